@@ -1,0 +1,109 @@
+// What a carrier uploads: scans of parcels and containers, and the order in which they count.
+
+// The name of a parcel, a container or a place. Names are compared byte for byte.
+pub type Name = Text where not it.is_empty(), "can't be empty"
+
+// A container is anything that holds other items, such as a bag, a cage or a trailer. A parcel and
+// a container may have the same name, and are still different items.
+pub type Item = parcel(Name) | container(Name)
+
+pub type Event =
+  | seen                  // arrived, sorted or checked
+  | unpacked(from: Name)  // taken out of this container
+  | emptied               // a container was tipped out, with no scan of what was in it
+  | packed(into: Name)    // put into this container
+  | departed(to: Name)    // left for this place
+  | attempted             // a delivery failed
+  | sent_back             // the trip back to the sender has begun
+  | delivered             // handed to the recipient
+  | returned              // handed back to the sender
+
+// `at` is when the scan was made, which may be long before it's uploaded.
+pub data Scan { at: Moment, place: Name, item: Item, event: Event }
+  where misfit(item, event) is none
+
+// Why an event can't happen to an item.
+pub table Misfit  | message: Str {
+  inside_itself   | "a container can't be inside itself"
+  needs_container | "only a container can be emptied"
+  needs_parcel    | "only a parcel can be attempted, sent back, delivered or returned"
+}
+
+Misfit is Shown {
+  fn text(self) -> Text { @message }
+}
+
+fn misfit(item: Item, event: Event) -> Misfit? {
+  match event {
+    :seen | :departed(_) => none
+    :unpacked(other) | :packed(other) => if item == :container(other) {
+      :inside_itself
+    } else {
+      none
+    }
+    :emptied => if item is :parcel(_) { :needs_container } else { none }
+    :attempted | :sent_back | :delivered | :returned => if item is :container(_) {
+      :needs_parcel
+    } else {
+      none
+    }
+  }
+}
+
+pub fn Scan.new(at: Moment, take place: Name, take item: Item, take event: Event) -> Scan {
+  if misfit(item, event) is some(reason) { fail reason }
+  Scan { at, place, item, event }
+}
+
+pub fn Item.name(self) -> Str {
+  match self {
+    :parcel(name) | :container(name) => name
+  }
+}
+
+// Scanners' clocks are coarse, so a whole visit to a depot can have one time. Events that tie count
+// in the order in which they'd happen on such a visit.
+table turn(event: Event) -> Int {
+  :seen        => 0
+  :unpacked(_) => 1
+  :emptied     => 2
+  :packed(_)   => 3
+  :departed(_) => 4
+  :attempted   => 5
+  :sent_back   => 6
+  :delivered   => 7
+  :returned    => 8
+}
+
+fn Event.other_name(self) -> Str {
+  match self {
+    :unpacked(name) | :packed(name) | :departed(name) => name
+    :seen | :emptied | :attempted | :sent_back | :delivered | :returned => ""
+  }
+}
+
+// Every part of a scan is in its key, so that the order of uploading never has to break a tie.
+fn Scan.key(self) -> (Moment, Int, Bool, Str, Str, Str) {
+  (@at, turn(@event), @item is :parcel(_), @item.name(), @place[..], @event.other_name())
+}
+
+// Returns the scans that had been made by `now`, oldest first, and each only once.
+pub fn history(scans: [Scan], now: Moment) -> List<Scan> {
+  claim every scan in result { scans.has(scan) and scan.at <= now }
+  claim every scan in scans { scan.at > now or result.has(scan) }
+  claim result.strictly_sorted((a, b) => a.key() < b.key())
+
+  var made = scans.filter(scan => scan.at <= now)
+  made.sort_with((a, b) => a.key() < b.key())
+  made.dedup()
+  made
+}
+
+pub proof fn history_ignores_uploading(a: [Scan], b: [Scan], now: Moment) {
+  require every scan in a { b.has(scan) }
+  require every scan in b { a.has(scan) }
+
+  claim identical(history(a, now), history(b, now))
+
+  same_members_sorted(history(a, now), history(b, now), (x, y) => x.key() < y.key())
+}
