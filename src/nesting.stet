@@ -27,6 +27,8 @@ pub spec fn Nesting.is_within(self, item: Int, outer: Int) -> Bool {
   item == outer or (@containers[item] is some(next) and @is_within(next, outer))
 }
 
+pub fn Nesting.new() -> Nesting { Nesting {} }
+
 // Adds an item that's inside nothing, and returns its number.
 pub fn Nesting.add(edit self) -> Size {
   claim result == old @containers.size

@@ -4,7 +4,7 @@ const cage = 2
 const trailer = 3
 
 fn loaded_trailer() -> Nesting {
-  var nesting = Nesting {}
+  var nesting = Nesting()
   for _ in parcel..=trailer { _ = nesting.add() }
   nesting.put_in(parcel, bag)
   nesting.put_in(bag, cage)

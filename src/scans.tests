@@ -1,4 +1,4 @@
-fn hour(n: Int) -> Moment { Moment.epoch() + n * 1h }
+import ./helpers { hour }
 
 test "an event has to fit its item" {
   expect Scan(hour(0), "Leeds", :container("B"), :packed("B")) fails :inside_itself
