@@ -23,3 +23,25 @@ pub fn best_evidence(direct: Sighting, inferred: Sighting?) -> Sighting {
 
   if inferred is some(other) and other.at > direct.at { other } else { direct }
 }
+
+// True if an item's own scan agrees with where its container is presumed to be, so that it may
+// still be inside.
+pub fn is_together(item: Sighting, container: Sighting) -> Bool {
+  claim if item.place != container.place { not result }
+
+  if item.place != container.place { return false }
+  if container.bound_for is none { return item.bound_for is none }
+
+  // An item that's scanned after its container has gone was left behind.
+  item.at == container.at and (item.bound_for is none or item.bound_for == container.bound_for)
+}
+
+// Returns the sighting that a container passes down to its contents. That's its best evidence,
+// unless it was scanned just as it was carried off, in which case its contents have left too.
+pub fn passed_down(direct: Sighting, inferred: Sighting?) -> Sighting {
+  if inferred is some(outer) and outer.bound_for is not none and is_together(direct, outer) {
+    return outer
+  }
+
+  best_evidence(direct, inferred)
+}

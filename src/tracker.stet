@@ -5,7 +5,7 @@
 
 import ./nesting { Nesting }
 import ./scans { Item, Name, Scan }
-import ./sightings { Sighting, best_evidence }
+import ./sightings { Sighting, is_together, passed_down }
 
 // An item's number is its position in both `records` and `nesting`.
 pub type Tracker {
@@ -23,7 +23,15 @@ type Record {
 // `history` has to be in the order that `scans.history` gives.
 pub fn Tracker.replay(history: [Scan]) -> Tracker {
   var tracker = Tracker {}
-  for scan in history { tracker.apply(scan) }
+  for moment in history.chunks_by(scan => scan.at) {
+    var scanned = List<Size>()
+    for scan in moment { tracker.apply(scan, edit scanned) }
+
+    // This waits for all the scans of one time. Otherwise a bag that arrives with its trailer would
+    // be a stray whenever its scan happened to sort first.
+    for number in scanned { tracker.take_out_if_stray(number) }
+  }
+
   tracker
 }
 
@@ -42,20 +50,23 @@ fn Tracker.number_of(self, item: Item) -> Size {
 fn Tracker.inferred_for(self, number: Size) -> Sighting? {
   around = @nesting.around(number)
   var inferred = @records[around.last() else number].tipped_out
-  for outer in reverse around { inferred = best_evidence(@records[outer].direct, inferred) }
+  for outer in reverse around { inferred = passed_down(@records[outer].direct, inferred) }
   inferred
 }
 
-fn Tracker.apply(edit self, scan: Scan) {
+// Adds the items that the scan names to `scanned`.
+fn Tracker.apply(edit self, scan: Scan, edit scanned: List<Size>) {
   number = @sight(Sighting.of(scan))
+  scanned.push(number)
   match scan.event {
     :packed(into) => {
       container = @sight(Sighting { ..Sighting.of(scan), item: :container(into) })
+      scanned.push(container)
       @nesting.put_in(number, container)
       @records[container].packed.push(number)
     }
     :unpacked(from) => {
-      _ = @sight(Sighting { ..Sighting.of(scan), item: :container(from) })
+      scanned.push(@sight(Sighting { ..Sighting.of(scan), item: :container(from) }))
       @nesting.take_out(number)
     }
     :emptied => @tip_out(number, Sighting.of(scan))
@@ -83,4 +94,11 @@ fn Tracker.tip_out(edit self, container: Size, sighting: Sighting) {
     @nesting.take_out(number)
     @records[number].tipped_out = sighting
   }
+}
+
+// An item that has turned up away from its container isn't in it after all.
+fn Tracker.take_out_if_stray(edit self, number: Size) {
+  container = @nesting.containers[number] else return
+  presumed = passed_down(@records[container].direct, @inferred_for(container))
+  if not is_together(@records[number].direct, presumed) { @nesting.take_out(number) }
 }

@@ -5,7 +5,7 @@ fn after_loading(later: List<Scan>) -> Text {
   tracker = Tracker.replay(scans.history(loading() + later, hour(99)))
   parcel = item_named("P1")
   direct = tracker.records[tracker.number_of(parcel)].direct
-  best = best_evidence(direct, tracker.inferred(parcel))
+  best = sightings.best_evidence(direct, tracker.inferred(parcel))
   place = if best.bound_for is some(to) { "{best.place} to {to}" } else { "{best.place}" }
   inside = tracker.containers_around(parcel).join(" ")
   "{place} by {best.item.name()} at {(best.at - hour(0)) / 1h} in [{inside}]"
@@ -53,4 +53,72 @@ test "emptying a bag doesn't touch a parcel that has moved to another" {
 test "a parcel that's handed over no longer travels with its bag" {
   handover = scan(4, "Leeds", "P1", each(scans.Event.delivered, :returned))
   expect after_loading([handover, scan(5, "York", "bag", :seen)]) == "Leeds by P1 at 4 in []"
+}
+
+test "a parcel that turns up elsewhere stops following its bag" {
+  expect after_loading([
+    scan(4, "York", "trailer", :seen),
+    scan(5, "Hull", "P1", :seen),
+    scan(6, "Derby", "trailer", :seen),
+  ]) == "Hull by P1 at 5 in []"
+}
+
+test "a bag that turns up elsewhere brings its parcels" {
+  expect after_loading([scan(4, "Hull", "bag", :seen), scan(5, "York", "trailer", :seen)])
+    == "Hull by bag at 4 in [bag]"
+}
+
+test "a bag turns up elsewhere when something is packed into it or taken out of it there" {
+  event = each(scans.Event.packed("bag"), :unpacked("bag"))
+  expect after_loading([scan(4, "Hull", "P2", event), scan(5, "York", "trailer", :seen)])
+    == "Hull by bag at 4 in [bag]"
+}
+
+test "a parcel that's checked where its trailer is stays inside" {
+  expect after_loading([
+    scan(4, "York", "trailer", :seen),
+    scan(5, "York", "P1", :seen),
+    scan(6, "Hull", "trailer", :seen),
+  ]) == "Hull by trailer at 6 in [bag cage trailer]"
+}
+
+test "a parcel that's scanned after its trailer has gone was left behind" {
+  expect after_loading([
+    scan(4, "Leeds", "trailer", :departed("York")),
+    scan(5, "Leeds", "P1", :seen),
+    scan(6, "York", "trailer", :seen),
+  ]) == "Leeds by P1 at 5 in []"
+}
+
+test "a parcel that leaves without its bag is no longer in it" {
+  expect after_loading([scan(4, "Leeds", "P1", :departed("York")), scan(5, "Leeds", "bag", :seen)])
+    == "Leeds to York by P1 at 4 in []"
+}
+
+test "a parcel's own scan wins a tie with its trailer's" {
+  event = each(scans.Event.seen, :departed("Derby"))
+  expect after_loading([scan(4, "York", "trailer", event), scan(4, "Hull", "P1", :seen)])
+    == "Hull by P1 at 4 in []"
+}
+
+test "a bag that's scanned at the same time as its trailer stays on it" {
+  event = each(scans.Event.seen, :departed("Hull"))
+  expect after_loading([
+    scan(4, "York", "bag", event),
+    scan(4, "York", "trailer", event),
+    scan(5, "Hull", "trailer", :seen),
+  ]) == "Hull by trailer at 5 in [bag cage trailer]"
+}
+
+test "a cage that's loaded as its trailer leaves goes with it" {
+  expect after_loading([
+    scan(3, "Leeds", "trailer", :departed("York")),
+    scan(4, "York", "trailer", :seen),
+  ]) == "York by trailer at 4 in [bag cage trailer]"
+}
+
+test "a parcel is left behind even if its cage was loaded as the trailer left" {
+  departure = scan(3, "Leeds", "trailer", :departed("York"))
+  expect after_loading([departure]) == "Leeds to York by trailer at 3 in [bag cage trailer]"
+  expect after_loading([departure, scan(4, "Leeds", "P1", :seen)]) == "Leeds by P1 at 4 in []"
 }
