@@ -1,0 +1,56 @@
+// What a parcel's own scans prove, whatever became of the containers around it.
+
+import ./scans { Scan }
+import ./sightings { Sighting }
+
+pub table Status | is_closed: Bool {
+  outbound       | false
+  returning      | false
+  delivered      | true
+  returned       | true
+}
+
+pub data Progress { status: Status, failed_attempts: Size, proven: Sighting }
+
+// `own` is all of one parcel's scans, in the order that `scans.history` gives.
+pub fn Progress.of(own: [Scan]) -> Progress {
+  require not own.is_empty()
+  claim result.proven == Sighting.of(own[own.size - 1])
+  claim result.failed_attempts <= own.count(scan => scan.event is :attempted)
+  claim if own[own.size - 1].event is :delivered { result.status is :delivered }
+  claim if own[own.size - 1].event is :returned { result.status is :returned }
+
+  var status = Status.outbound
+  for i, scan in own {
+    has_moved = i > 0 and scan.place != own[i - 1].place
+    status = status_after(status, scan.event, has_moved)
+  }
+
+  Progress { status, failed_attempts: count_attempts(own), proven: Sighting.of(own[own.size - 1]) }
+}
+
+fn status_after(status: Status, event: scans.Event, has_moved: Bool) -> Status {
+  match event {
+    :delivered => :delivered
+    :returned => :returned
+    :sent_back => :returning
+    // Another read of the label at the door doesn't undo a handover.
+    :seen | :unpacked(_) | :emptied => if has_moved { reopened(status) } else { status }
+    :packed(_) | :departed(_) | :attempted => reopened(status)
+  }
+}
+
+// A parcel that turns up after its handover is the carrier's again.
+table reopened(status: Status) -> Status {
+  :outbound or :delivered => :outbound
+  :returning or :returned => :returning
+}
+
+// Two reports with the same time are one attempt, even if they name the place differently.
+fn count_attempts(own: [Scan]) -> Size {
+  claim result <= own.count(scan => scan.event is :attempted)
+
+  var times = own.filter(scan => scan.event is :attempted).map(scan => scan.at)
+  times.dedup()
+  times.size
+}

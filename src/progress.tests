@@ -1,0 +1,40 @@
+import ./helpers { hour, scan }
+import ./scans { Event }
+
+// Each step is an hour after the last.
+fn progress_after(steps: List<(Str, Event)>) -> Progress {
+  Progress.of(List.filled_by(steps.size, i => scan(i, steps[i].0, "P1", steps[i].1)))
+}
+
+test "the last scan is the proven one" {
+  proven = progress_after([("Leeds", :seen), ("York", :departed("Hull"))]).proven
+  expect proven == Sighting { at: hour(1), place: "York", bound_for: "Hull", item: :parcel("P1") }
+}
+
+test "a parcel is outbound until it's delivered or sent back" {
+  expect progress_after([("Leeds", :seen), ("door", :attempted)]).status == :outbound
+  expect progress_after([("door", :attempted), ("door", :delivered)]).status == :delivered
+  expect progress_after([("York", :sent_back), ("Leeds", :seen)]).status == :returning
+  expect progress_after([("York", :sent_back), ("shop", :returned)]).status == :returned
+}
+
+test "a parcel that turns up after its handover is open again" {
+  expect progress_after([("door", :delivered), ("York", :seen)]).status == :outbound
+  expect progress_after([("door", :delivered), ("door", :packed("van"))]).status == :outbound
+  expect progress_after([("shop", :returned), ("York", :seen)]).status == :returning
+}
+
+test "another read at the door doesn't undo a delivery" {
+  event = each(Event.seen, :unpacked("van"))
+  expect progress_after([("door", :delivered), ("door", event)]).status == :delivered
+}
+
+test "attempts at the same time count once" {
+  own = [
+    scan(1, "1 High St", "P1", :attempted),
+    scan(1, "1 High Street", "P1", :attempted),
+    scan(2, "1 High St", "P1", :attempted),
+  ]
+
+  expect Progress.of(own).failed_attempts == 2
+}
