@@ -50,7 +50,8 @@ fn misfit(item: Item, event: Event) -> Misfit? {
   }
 }
 
-pub fn Scan.new(at: Moment, take place: Name, take item: Item, take event: Event) -> Scan {
+pub fn Scan.new(at: Moment, take place: Name, take item: Item, take event: Event) -> Scan
+    fails Misfit {
   if misfit(item, event) is some(reason) { fail reason }
   Scan { at, place, item, event }
 }

@@ -1,0 +1,69 @@
+import ./helpers { hour, loading, scan }
+
+const limits = Limits { search_after: 48h, lost_after: 240h, max_attempts: 2 }
+
+fn first_at(at_hour: Int, uploaded: [Scan]) -> Standing {
+  standings(uploaded, limits, hour(at_hour))[0]
+}
+
+test "a standing has the proven place and the presumed one" {
+  uploaded = loading() + [scan(5, "York", "trailer", :seen)]
+  expect standings(uploaded, limits, hour(6)) == [
+    Standing {
+      parcel: "P1",
+      status: :outbound,
+      proven: Sighting { at: hour(1), place: "Leeds", bound_for: none, item: :parcel("P1") },
+      presumed: Sighting {
+        at: hour(5),
+        place: "York",
+        bound_for: none,
+        item: :container("trailer"),
+      },
+      inside: ["bag", "cage", "trailer"],
+      failed_attempts: 0,
+      due: none,
+    },
+  ]
+}
+
+test "each parcel has one standing, in order of name, and a container has none" {
+  uploaded = [
+    scan(1, "York", "P2", :seen),
+    scan(2, "York", "P2", :seen),
+    scan(3, "York", "P1", :packed("bag")),
+  ]
+  expect standings(uploaded, limits, hour(9)).map(each => copy each.parcel) == ["P1", "P2"]
+  expect standings([], limits, hour(9)).is_empty()
+}
+
+test "a late trailer scan withdraws a loss claim" {
+  expect first_at(250, loading()).due == :loss_claim
+  expect first_at(250, loading() + [scan(100, "York", "trailer", :seen)]).due == :search
+  expect first_at(250, loading() + [scan(240, "York", "trailer", :seen)]).due is none
+}
+
+test "a late scan of the parcel withdraws what was inferred since" {
+  uploaded = loading() + [scan(60, "York", "trailer", :seen)]
+  expect first_at(61, uploaded).presumed.place == "York"
+
+  revised = first_at(61, uploaded + [scan(4, "Hull", "P1", :seen)])
+  expect revised.presumed.place == "Hull" and revised.inside.is_empty() and revised.due == :search
+}
+
+test "a bag that's used again doesn't hide a parcel that never came out of it" {
+  uploaded = loading() + [scan(5, "York", "bag", :emptied), scan(245, "Hull", "bag", :seen)]
+  expect first_at(245, uploaded).due == :loss_claim
+}
+
+test "a scan from the future counts only once its time has come" {
+  uploaded = loading() + [scan(900_000, "door", "P1", :delivered)]
+  expect first_at(250, uploaded).due == :loss_claim
+  expect first_at(900_000, uploaded).status == :delivered
+  expect standings(uploaded, limits, hour(0)).is_empty()
+}
+
+test "an attempt that's uploaded twice doesn't send a parcel back" {
+  attempt = scan(1, "door", "P1", :attempted)
+  expect first_at(3, [attempt, attempt]).due is none
+  expect first_at(3, [attempt, scan(2, "door", "P1", :attempted)]).due == :return_to_sender
+}
