@@ -1,0 +1,54 @@
+import ./helpers { scan }
+
+fn line_with(fields: Str) -> Text {
+  `{"at":"1970-01-01T02:00:00+01:00","place":"York",` + fields + "}"
+}
+
+fn refusal(text: Str) -> Text {
+  _ = parse_scan(text) catch e { return e.reason }
+  "accepted"
+}
+
+test "each event is read" {
+  expect parse_scan(line_with(`"container":"bag","event":"emptied"`))
+    == scan(1, "York", "bag", :emptied)
+
+  cases: List<(Str, Event)> = [
+    (`"seen"`, :seen),
+    (`"unpacked","from":"bag"`, :unpacked("bag")),
+    (`"packed","into":"bag"`, :packed("bag")),
+    (`"departed","to":"Hull"`, :departed("Hull")),
+    (`"attempted"`, :attempted),
+    (`"sent_back"`, :sent_back),
+    (`"delivered"`, :delivered),
+    (`"returned"`, :returned),
+  ]
+
+  for (text, event) in cases {
+    expect parse_scan(line_with(`"parcel":"P1","event":` + text)) == scan(1, "York", "P1", event)
+  }
+}
+
+test "a scan names exactly one item" {
+  fields = each(`"event":"seen"`, `"parcel":"P1","container":"bag","event":"seen"`)
+  expect refusal(line_with(fields)) == `a scan needs either "parcel" or "container"`
+}
+
+test "an event has its own field, and no other's" {
+  expect refusal(line_with(`"parcel":"P1","event":"packed"`)) == `the event packed needs "into"`
+  expect refusal(line_with(`"parcel":"P1","event":"seen","into":"bag"`))
+    == `"into" only goes with the event packed`
+}
+
+test "a scan that can't have happened is refused" {
+  expect refusal(line_with(`"container":"bag","event":"packed","into":"bag"`))
+    == "a container can't be inside itself"
+}
+
+test "a bad field is named" {
+  expect refusal(line_with(`"parcel":"","event":"seen"`)) == `"parcel": can't be empty`
+  expect refusal(line_with(`"parcel":"P1","event":"eaten"`)).starts_with(`"event": `)
+  expect refusal(line_with(`"parcel":"P1","event":"seen","wieght":3`))
+    == `"wieght": the name at column 79 isn't allowed here`
+  expect refusal(`{"at":"noon","place":"York","parcel":"P1","event":"seen"}`).starts_with(`"at": `)
+}
