@@ -6,10 +6,25 @@ pub data Limits {
   search_after: Duration,  // how long a parcel may be silent before it's searched for
   lost_after: Duration,    // how long it may be silent before it's declared lost
   max_attempts: Int,       // how many deliveries may fail before it's sent back
+} where 0s < search_after < lost_after, max_attempts >= 1
+
+pub table BadLimit | message: Str {
+  search_too_soon  | "the limit for a search has to be more than 0"
+  loss_too_soon    | "the limit for a loss has to be longer than the one for a search"
+  no_attempts      | "there has to be at least one delivery attempt"
 }
-  where search_after > 0s, "the limit for a search has to be more than 0",
-    lost_after > search_after, "the limit for a loss has to be longer than the one for a search",
-    max_attempts >= 1, "there has to be at least one attempt"
+
+BadLimit is Shown {
+  fn text(self) -> Text { @message }
+}
+
+pub fn Limits.new(search_after: Duration, lost_after: Duration, max_attempts: Int) -> Limits
+    fails BadLimit {
+  if search_after <= 0s { fail :search_too_soon }
+  if lost_after <= search_after { fail :loss_too_soon }
+  if max_attempts < 1 { fail :no_attempts }
+  Limits { search_after, lost_after, max_attempts }
+}
 
 pub type Action = search | return_to_sender | loss_claim
 

@@ -21,3 +21,10 @@ test "a silent parcel has to be found before it's returned" {
 test "nothing is due once a parcel has been handed over" {
   expect due(each(Status.delivered, :returned), 9999h, 9, limits) is none
 }
+
+test "limits that make no sense are refused" {
+  expect Limits(0s, 1h, 1) fails :search_too_soon
+  expect Limits(1h, 1h, 1) fails :loss_too_soon
+  expect Limits(1h, 2h, 0) fails :no_attempts
+  expect Limits(48h, 240h, 3) == limits
+}

@@ -9,6 +9,7 @@ import ./sightings { best_evidence }
 import ./tracker { Tracker }
 
 pub type Action = actions.Action
+pub type BadLimit = actions.BadLimit
 pub type Event = scans.Event
 pub type Item = scans.Item
 pub type Limits = actions.Limits
