@@ -1,0 +1,202 @@
+// Compares the library with a slow, plain model, on random histories that are full of ties, repeats
+// and contradictions. The model copies each container's scan to its contents, which the library
+// never does, and it calls none of the library's code.
+
+import random
+import ./helpers { hour }
+import ./parcels { Action, Event, Item, Limits, Name, Scan, Sighting, Standing, Status, standings }
+
+const limits = Limits { search_after: 3h, lost_after: 6h, max_attempts: 2 }
+
+data Thing {
+  own: Sighting,
+  position: Sighting,
+  container: Name? = none,
+  status: Status = :outbound,
+  attempt_times: Set<Moment> = Set(),
+}
+
+data World { things: Map<Item, Thing> = Map() }
+
+fn World.thing(self, item: Item) -> edit Thing { @things.get(item) else panic("it was scanned") }
+
+fn World.contents(self, item: Item) -> List<Item> {
+  :container(name) = item else return []
+  @things.keys().filter(each => @thing(each).container == name)
+}
+
+fn World.around(self, item: Item) -> List<Name> {
+  name = @thing(item).container else return []
+  outer: List<Name> = [name]
+  outer + @around(:container(name))
+}
+
+fn World.see(edit self, scan: Scan, item: Item, bound_for: Name?) {
+  sighting = Sighting { at: scan.at, place: scan.place, bound_for, item }
+  edit thing = @things.get_or_insert(item, Thing { own: sighting, position: sighting })
+  thing.own = sighting
+  thing.position = sighting
+}
+
+fn World.note_status(edit self, scan: Scan) {
+  edit thing = @things.get(scan.item) else return
+  is_reread = scan.event is :seen | :unpacked(_) and scan.place == thing.own.place
+  if not is_reread and thing.status is :delivered { thing.status = :outbound }
+  if not is_reread and thing.status is :returned { thing.status = :returning }
+}
+
+fn World.apply(edit self, scan: Scan) {
+  @note_status(scan)
+  @see(scan, scan.item, if scan.event is :departed(to) { to } else { none })
+  if scan.event is :packed(name) | :unpacked(name) { @see(scan, :container(name), none) }
+  if scan.event is :unpacked(_) | :delivered | :returned { @thing(scan.item).container = none }
+
+  match scan.event {
+    :packed(into) => {
+      if scan.item is :container(name) and @around(:container(into)).has(name) {
+        @thing(:container(into)).container = none
+      }
+
+      @thing(scan.item).container = into
+    }
+    :emptied => for item in @contents(scan.item) {
+      emptying = copy @thing(scan.item).own
+      @thing(item).container = none
+      if @thing(item).own.at < scan.at { @thing(item).position = emptying }
+    }
+    :attempted => @thing(scan.item).attempt_times.add(scan.at)
+    :sent_back => @thing(scan.item).status = :returning
+    :delivered => @thing(scan.item).status = :delivered
+    :returned => @thing(scan.item).status = :returned
+    :seen | :unpacked(_) | :departed(_) => {}
+  }
+}
+
+// Works inward from a container, once all the scans made at `time` are in.
+fn World.pass_down(edit self, container: Item, time: Moment) {
+  outer = copy @thing(container).position
+  for item in @contents(container) {
+    edit thing = @thing(item)
+    if thing.own.at < time {
+      if outer.at == time { thing.position = outer }
+    } else if outer.bound_for is none {
+      if thing.own.place != outer.place or thing.own.bound_for is not none {
+        thing.container = none
+      }
+    } else {
+      left_together = outer.at == time
+        and thing.own.place == outer.place
+        and (thing.own.bound_for else outer.bound_for) == outer.bound_for
+      if left_together { thing.position = outer } else { thing.container = none }
+    }
+
+    @pass_down(item, time)
+  }
+}
+
+fn tie_order(scan: Scan) -> (Int, Int, Text, Text, Text) {
+  (turn, other): (Int, Text) = match scan.event {
+    :seen => (0, "")
+    :unpacked(from) => (1, from)
+    :emptied => (2, "")
+    :packed(into) => (3, into)
+    :departed(to) => (4, to)
+    :attempted => (5, "")
+    :sent_back => (6, "")
+    :delivered => (7, "")
+    :returned => (8, "")
+  }
+
+  match scan.item {
+    :container(name) => (turn, 0, name, scan.place, other)
+    :parcel(name) => (turn, 1, name, scan.place, other)
+  }
+}
+
+fn model_due(thing: Thing, now: Moment) -> Action? {
+  if thing.status is :delivered | :returned { return none }
+  if thing.position.at + 6h <= now { return :loss_claim }
+  if thing.position.at + 3h <= now { return :search }
+  if thing.status is :outbound and thing.attempt_times.size >= 2 { :return_to_sender } else { none }
+}
+
+fn model_standings(scans: [Scan], last_hour: Int) -> List<Standing> {
+  var world = World {}
+  for n in 0..=last_hour {
+    for scan in scans.filter(each => each.at == hour(n)).sorted_by(tie_order) { world.apply(scan) }
+    for item in world.things.keys().filter(each => world.thing(each).container is none) {
+      world.pass_down(item, hour(n))
+    }
+  }
+
+  var all = List<Standing>()
+  for name in parcel_names {
+    thing = world.things.get(:parcel(name)) else continue
+    all.push(Standing {
+      parcel: name,
+      status: thing.status,
+      proven: thing.own,
+      presumed: if thing.position.at == thing.own.at { thing.own } else { thing.position },
+      inside: world.around(:parcel(name)),
+      failed_attempts: thing.attempt_times.size,
+      due: model_due(thing, hour(last_hour)),
+    })
+  }
+
+  all
+}
+
+const parcel_names: List<Name> = ["P1", "P2", "P3"]
+const container_names: List<Name> = ["P1", "bag", "cage", "trailer"]
+
+fn pick(edit rng: random.Rng, names: [Name]) -> Name { names[rng.below(names.size)] }
+
+fn random_event(edit rng: random.Rng) -> Event {
+  match rng.below(20) {
+    0..=7 => :packed(pick(edit rng, container_names))
+    8..=10 => :seen
+    11..=12 => :departed(pick(edit rng, ["York", "Hull"]))
+    13 => :unpacked(pick(edit rng, container_names))
+    14 => :emptied
+    15..=16 => :attempted
+    17 => :sent_back
+    18 => :delivered
+    else => :returned
+  }
+}
+
+// Most scans are in one place, or few containers would keep their contents for long.
+fn random_scans(edit rng: random.Rng, hours: Int) -> List<Scan> {
+  var scans = List<Scan>()
+  for _ in 0..rng.below(40) {
+    item: Item = if rng.below(3) == 0 {
+      :parcel(pick(edit rng, parcel_names))
+    } else {
+      :container(pick(edit rng, container_names))
+    }
+
+    place = pick(edit rng, ["Leeds", "Leeds", "Leeds", "York"])
+    scans.push(Scan(hour(rng.below(hours)), place, item, random_event(edit rng)) catch _ {
+      continue
+    })
+  }
+
+  scans
+}
+
+test "the standings agree with the model's at every hour" (seed: u64) {
+  var rng = random.new(seed)
+  hours = 1 + rng.below(12)
+  scans = random_scans(edit rng, hours)
+  for n in 0..hours + 6 {
+    expect standings(scans, limits, hour(n)) == model_standings(scans, n)
+  }
+}
+
+test "shuffling and repeating the uploads changes nothing" (seed: u64) {
+  var rng = random.new(seed)
+  scans = random_scans(edit rng, 4)
+  var again = scans + scans[..scans.size / 2]
+  rng.shuffle(edit again)
+  expect standings(again, limits, hour(5)) == standings(scans, limits, hour(5))
+}
