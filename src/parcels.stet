@@ -32,23 +32,80 @@ pub data Standing {
 // Returns the standing at `now` of each parcel that had been scanned by then, in order of name. The
 // scans may be in any order, and may have repeats. When late ones arrive, add them and ask again.
 pub fn standings(uploaded: [Scan], limits: Limits, now: Moment) -> List<Standing> {
+  // No parcel is forgotten.
+  claim every scan in uploaded {
+    if scan.at <= now and scan.item is :parcel(name) {
+      any each in result { each.parcel == name }
+    }
+  }
+
+  claim every standing in result {
+    is_backed_by(standing, own_scans(scans.history(uploaded, now), standing.parcel))
+  }
+
+  claim every standing in result { keeps_limits(standing, limits, now) }
+
   standings_after(scans.history(uploaded, now), limits, now)
 }
 
+spec fn own_scans(history: [Scan], parcel: Name) -> [Scan] {
+  history.filter(scan => scan.item == :parcel(parcel))
+}
+
+// What a standing owes to the parcel's own scans, which are oldest first.
+spec fn is_backed_by(standing: Standing, own: [Scan]) -> Bool {
+  last = own.last() else return false
+  standing.proven == Sighting.of(last)
+    and (standing.presumed == standing.proven or standing.presumed.at > last.at)
+    and standing.failed_attempts <= own.count(scan => scan.event is :attempted)
+    and (last.event is not :delivered or standing.status is :delivered)
+    and (last.event is not :returned or standing.status is :returned)
+}
+
+spec fn keeps_limits(standing: Standing, limits: Limits, now: Moment) -> Bool {
+  silence = now - standing.presumed.at
+  standing.due == actions.due(standing.status, silence, standing.failed_attempts, limits)
+}
+
 fn standings_after(history: [Scan], limits: Limits, now: Moment) -> List<Standing> {
+  claim every scan in history {
+    if scan.item is :parcel(name) {
+      any each in result { each.parcel == name }
+    }
+  }
+
+  claim every standing in result { is_backed_by(standing, own_scans(history, standing.parcel)) }
+  claim every standing in result { keeps_limits(standing, limits, now) }
+
   tracker = Tracker.replay(history)
-  by_parcel = history.filter(scan => scan.item is :parcel(_)).group_by(scan => scan.item)
-  var all = by_parcel.map((_, own) => standing_of(own, tracker, limits, now))
+  var all = List<Standing>()
+  for item, own in history.group_by(scan => scan.item) {
+    invariant every each in all { is_backed_by(each, own_scans(history, each.parcel)) }
+
+    :parcel(name) = item else continue
+    prove identical(own, own_scans(history, name))
+    all.push(standing_of(name, own, tracker, limits, now))
+  }
+
   all.sort_with((a, b) => a.parcel < b.parcel)
   all
 }
 
-// `own` is all of one parcel's scans, oldest first.
-fn standing_of(own: [Scan], tracker: Tracker, limits: Limits, now: Moment) -> Standing {
+// `own` is all of the parcel's scans, oldest first.
+fn standing_of(
+  parcel: Name,
+  own: [Scan],
+  tracker: Tracker,
+  limits: Limits,
+  now: Moment,
+) -> Standing {
+  require not own.is_empty()
+  claim result.parcel == parcel and is_backed_by(result, own) and keeps_limits(result, limits, now)
+
   Progress { status, failed_attempts, proven } = Progress.of(own)
   presumed = best_evidence(proven, tracker.inferred(proven.item))
   Standing {
-    parcel: proven.item.name(),
+    parcel,
     status,
     proven,
     presumed,

@@ -108,3 +108,19 @@ pub proof fn history_ignores_uploading(a: [Scan], b: [Scan], now: Moment) {
 
   same_members_sorted(history(a, now), history(b, now), (x, y) => x.key() < y.key())
 }
+
+// The last of an item's scans in a history is its latest, and a handover wins a tie.
+pub proof fn last_is_latest(scans: [Scan], now: Moment, item: Item, scan: Scan) {
+  require scans.has(scan) and scan.item == item and scan.at <= now
+
+  claim history(scans, now).filter(each => each.item == item).last() is some(last)
+    and scan.at <= last.at
+    and (scan.at < last.at
+      or scan.event is not :delivered | :returned
+      or last.event is :delivered | :returned)
+
+  own = history(scans, now).filter(each => each.item == item)
+  prove own.has(scan)
+  prove own.strictly_sorted((a, b) => a.key() < b.key())
+  prove scan == own[own.size - 1] or scan.key() < own[own.size - 1].key()
+}

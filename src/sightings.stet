@@ -19,7 +19,8 @@ pub fn Sighting.of(scan: Scan) -> Sighting {
 // Chooses between an item's own last scan and what's inferred from its containers. An inference
 // only speaks for the time after that scan.
 pub fn best_evidence(direct: Sighting, inferred: Sighting?) -> Sighting {
-  claim result == if inferred is some(other) and other.at > direct.at { other } else { direct }
+  claim result == direct or (result == inferred and result.at > direct.at)
+  claim if inferred is some(other) { result.at >= other.at }
 
   if inferred is some(other) and other.at > direct.at { other } else { direct }
 }

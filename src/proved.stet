@@ -1,0 +1,90 @@
+// The rules that the library's users rely on, stated for all that they could upload.
+
+import ./parcels { Limits, Scan, Standing, standings }
+import ./scans
+
+// The same scans give the same standings, in whatever order they were uploaded, and however often.
+pub proof fn uploading_is_ignored(a: [Scan], b: [Scan], limits: Limits, now: Moment) {
+  require every scan in a { b.has(scan) }
+  require every scan in b { a.has(scan) }
+
+  claim standings(a, limits, now) == standings(b, limits, now)
+
+  scans.history_ignores_uploading(a, b, now)
+}
+
+spec fn is_own(scan: Scan, standing: Standing, now: Moment) -> Bool {
+  scan.item == :parcel(standing.parcel) and scan.at <= now
+}
+
+// The proven place is that of the parcel's latest scan, and only a later scan can replace it as the
+// presumed one.
+pub proof fn direct_scan_outranks(
+  uploaded: [Scan],
+  limits: Limits,
+  now: Moment,
+  standing: Standing,
+) {
+  require standings(uploaded, limits, now).has(standing)
+
+  claim any scan in uploaded {
+    is_own(scan, standing, now)
+      and standing.proven.at == scan.at
+      and standing.proven.place == scan.place
+  }
+
+  claim every scan in uploaded {
+    if is_own(scan, standing, now) {
+      scan.at <= standing.proven.at
+        and (standing.presumed == standing.proven or scan.at < standing.presumed.at)
+    }
+  } by {
+    scans.last_is_latest(uploaded, now, :parcel(standing.parcel), scan)
+  }
+}
+
+// Nobody pays out for a parcel that was in their hands within the limit.
+pub proof fn recent_parcel_is_not_lost(
+  uploaded: [Scan],
+  limits: Limits,
+  now: Moment,
+  standing: Standing,
+  scan: Scan,
+) {
+  require standings(uploaded, limits, now).has(standing)
+  require uploaded.has(scan) and is_own(scan, standing, now) and now - scan.at < limits.lost_after
+
+  claim standing.due != :loss_claim
+
+  direct_scan_outranks(uploaded, limits, now, standing)
+}
+
+// Nothing is due for a parcel that was handed over and hasn't been scanned since.
+pub proof fn handover_settles_it(
+  uploaded: [Scan],
+  limits: Limits,
+  now: Moment,
+  standing: Standing,
+  handover: Scan,
+) {
+  require standings(uploaded, limits, now).has(standing)
+  require uploaded.has(handover)
+    and is_own(handover, standing, now)
+    and handover.event is :delivered | :returned
+  require every scan in uploaded {
+    if is_own(scan, standing, now) { scan.at <= handover.at }
+  }
+
+  claim standing.due is none
+
+  scans.last_is_latest(uploaded, now, :parcel(standing.parcel), handover)
+}
+
+// A recipient gets every attempt that they were promised, however often one was uploaded.
+pub proof fn no_early_return(uploaded: [Scan], limits: Limits, now: Moment, standing: Standing) {
+  require standings(uploaded, limits, now).has(standing) and standing.due == :return_to_sender
+
+  claim scans.history(uploaded, now)
+      .count(scan => scan.item == :parcel(standing.parcel) and scan.event is :attempted)
+    >= limits.max_attempts
+}
