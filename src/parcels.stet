@@ -44,6 +44,7 @@ pub fn standings(uploaded: [Scan], limits: Limits, now: Moment) -> List<Standing
   }
 
   claim every standing in result { keeps_limits(standing, limits, now) }
+  claim every standing in result { standing.presumed.is_among(scans.history(uploaded, now)) }
 
   standings_after(scans.history(uploaded, now), limits, now)
 }
@@ -58,6 +59,7 @@ spec fn is_backed_by(standing: Standing, own: [Scan]) -> Bool {
   standing.proven == Sighting.of(last)
     and (standing.presumed == standing.proven or standing.presumed.at > last.at)
     and standing.failed_attempts <= own.count(scan => scan.event is :attempted)
+    and (not standing.status.is_closed or own.any(scan => scan.event is :delivered | :returned))
     and (last.event is not :delivered or standing.status is :delivered)
     and (last.event is not :returned or standing.status is :returned)
 }
@@ -76,11 +78,13 @@ fn standings_after(history: [Scan], limits: Limits, now: Moment) -> List<Standin
 
   claim every standing in result { is_backed_by(standing, own_scans(history, standing.parcel)) }
   claim every standing in result { keeps_limits(standing, limits, now) }
+  claim every standing in result { standing.presumed.is_among(history) }
 
   tracker = Tracker.replay(history)
   var all = List<Standing>()
   for item, own in history.group_by(scan => scan.item) {
     invariant every each in all { is_backed_by(each, own_scans(history, each.parcel)) }
+    invariant every each in all { each.presumed.is_among(history) }
 
     :parcel(name) = item else continue
     prove identical(own, own_scans(history, name))
@@ -101,6 +105,7 @@ fn standing_of(
 ) -> Standing {
   require not own.is_empty()
   claim result.parcel == parcel and is_backed_by(result, own) and keeps_limits(result, limits, now)
+  claim result.presumed == result.proven or tracker.holds(result.presumed)
 
   Progress { status, failed_attempts, proven } = Progress.of(own)
   presumed = best_evidence(proven, tracker.inferred(proven.item))

@@ -17,6 +17,7 @@ pub fn Progress.of(own: [Scan]) -> Progress {
   require not own.is_empty()
   claim result.proven == Sighting.of(own[own.size - 1])
   claim result.failed_attempts <= own.count(scan => scan.event is :attempted)
+  claim if result.status.is_closed { own.any(scan => scan.event is :delivered | :returned) }
   claim if own[own.size - 1].event is :delivered { result.status is :delivered }
   claim if own[own.size - 1].event is :returned { result.status is :returned }
 

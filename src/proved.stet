@@ -38,6 +38,16 @@ pub proof fn direct_scan_outranks(
       scan.at <= standing.proven.at
         and (standing.presumed == standing.proven or scan.at < standing.presumed.at)
     }
+  }
+
+  // The standing rests on the last of the parcel's scans in the history, which is its latest.
+  own = scans.history(uploaded, now).filter(scan => scan.item == :parcel(standing.parcel))
+  prove own.size > 0
+  last = own[own.size - 1]
+  prove standing.proven.at == last.at and standing.proven.place == last.place
+  prove uploaded.has(last) and is_own(last, standing, now)
+  prove every scan in uploaded {
+    if is_own(scan, standing, now) { scan.at <= last.at }
   } by {
     scans.last_is_latest(uploaded, now, :parcel(standing.parcel), scan)
   }
@@ -87,4 +97,27 @@ pub proof fn no_early_return(uploaded: [Scan], limits: Limits, now: Moment, stan
   claim scans.history(uploaded, now)
       .count(scan => scan.item == :parcel(standing.parcel) and scan.event is :attempted)
     >= limits.max_attempts
+}
+
+// A parcel is only ever presumed where something was really scanned, and never in the future.
+pub proof fn nothing_is_made_up(uploaded: [Scan], limits: Limits, now: Moment, standing: Standing) {
+  require standings(uploaded, limits, now).has(standing)
+
+  claim any scan in uploaded {
+    scan.at <= now and scan.at == standing.presumed.at and scan.place == standing.presumed.place
+  }
+}
+
+// A parcel that was never handed over can't wait unnoticed past a limit.
+pub proof fn silence_is_noticed(uploaded: [Scan], limits: Limits, now: Moment, standing: Standing) {
+  require standings(uploaded, limits, now).has(standing)
+  require every scan in uploaded {
+    not (is_own(scan, standing, now) and scan.event is :delivered | :returned)
+  }
+
+  claim if now - standing.presumed.at >= limits.search_after {
+    standing.due is some(:search | :loss_claim)
+  }
+
+  claim if now - standing.presumed.at >= limits.lost_after { standing.due == :loss_claim }
 }

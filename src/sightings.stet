@@ -16,6 +16,11 @@ pub fn Sighting.of(scan: Scan) -> Sighting {
   Sighting { at: scan.at, place: scan.place, bound_for, item: scan.item }
 }
 
+// True if one of the scans was made at the sighting's time and place.
+pub spec fn Sighting.is_among(self, history: [Scan]) -> Bool {
+  any scan in history { scan.at == @at and scan.place == @place }
+}
+
 // Chooses between an item's own last scan and what's inferred from its containers. An inference
 // only speaks for the time after that scan.
 pub fn best_evidence(direct: Sighting, inferred: Sighting?) -> Sighting {
@@ -40,6 +45,8 @@ pub fn is_together(item: Sighting, container: Sighting) -> Bool {
 // Returns the sighting that a container passes down to its contents. That's its best evidence,
 // unless it was scanned just as it was carried off, in which case its contents have left too.
 pub fn passed_down(direct: Sighting, inferred: Sighting?) -> Sighting {
+  claim result == direct or result == inferred
+
   if inferred is some(outer) and outer.bound_for is not none and is_together(direct, outer) {
     return outer
   }

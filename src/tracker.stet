@@ -20,23 +20,51 @@ type Record {
   packed: List<Size> = [],       // what went in since it was last emptied, even if that has left
 }
 
+pub spec fn Tracker.holds(self, sighting: Sighting) -> Bool {
+  any record in @records { record.direct == sighting or record.tipped_out == sighting }
+}
+
+// True if every sighting that the tracker holds comes from this history.
+pub spec fn Tracker.follows(self, history: [Scan]) -> Bool {
+  every record in @records {
+    record.direct.is_among(history)
+      and if record.tipped_out is some(each) { each.is_among(history) }
+  }
+}
+
 // `history` has to be in the order that `scans.history` gives.
 pub fn Tracker.replay(history: [Scan]) -> Tracker {
+  claim result.follows(history)
+
   var tracker = Tracker {}
   for moment in history.chunks_by(scan => scan.at) {
+    invariant tracker.follows(history)
+
     var scanned = List<Size>()
-    for scan in moment { tracker.apply(scan, edit scanned) }
+    for scan in moment {
+      invariant tracker.follows(history)
+
+      tracker.apply(scan, edit scanned)
+    }
 
     // This waits for all the scans of one time. Otherwise a bag that arrives with its trailer would
     // be a stray whenever its scan happened to sort first.
-    for number in scanned { tracker.take_out_if_stray(number) }
+    for number in scanned {
+      invariant tracker.follows(history)
+
+      tracker.take_out_if_stray(number)
+    }
   }
 
   tracker
 }
 
 // Returns the latest sighting that an item gets from its containers, if it gets any.
-pub fn Tracker.inferred(self, item: Item) -> Sighting? { @inferred_for(@number_of(item)) }
+pub fn Tracker.inferred(self, item: Item) -> Sighting? {
+  claim if result is some(sighting) { @holds(sighting) }
+
+  @inferred_for(@number_of(item))
+}
 
 // Returns the containers that an item is presumed to be in, innermost first.
 pub fn Tracker.containers_around(self, item: Item) -> List<Name> {
@@ -48,6 +76,8 @@ fn Tracker.number_of(self, item: Item) -> Size {
 }
 
 fn Tracker.inferred_for(self, number: Size) -> Sighting? {
+  claim if result is some(sighting) { @holds(sighting) }
+
   around = @nesting.around(number)
   var inferred = @records[around.last() else number].tipped_out
   for outer in reverse around { inferred = passed_down(@records[outer].direct, inferred) }
