@@ -1,0 +1,44 @@
+#!/bin/sh
+# Runs the built program, $PROGRAM, on a million scans, and on absurdly deep nesting.
+set -eu
+
+parcels() {
+  "$PROGRAM" --search-after 48h --lost-after 240h --max-attempts 3 --now 2027-01-07T09:00:00Z "$@"
+}
+
+expect_count() {
+  count=$(grep -c -- "$1" out || true)
+  [ "$count" = "$2" ] || { echo "expected $2 lines with '$1', but got $count"; exit 1; }
+}
+
+scan='function scan(time, place, kind, name, event) {
+  printf "{\"at\":\"2027-01-%s:00:00Z\",\"place\":\"%s\",\"%s\":\"%s\",\"event\":%s}\n",
+    time, place, kind, name, event
+}
+function pack(time, kind, name, container) {
+  scan(time, "Leeds", kind, name, "\"packed\",\"into\":\"" container "\"")
+}'
+
+# 500,000 parcels go in 10,000 bags, 500 cages and 25 trailers. One in a thousand is left behind.
+# The newest scans are uploaded first.
+awk "$scan"' BEGIN {
+  for (i = 0; i < 25; i++) scan("06T12", "York", "container", "trailer" i, "\"seen\"")
+  for (i = 0; i < 500000; i += 1000) scan("04T12", "Leeds", "parcel", "P" i, "\"seen\"")
+  for (i = 0; i < 25; i++) scan("04T11", "Leeds", "container", "trailer" i, "\"departed\",\"to\":\"York\"")
+  for (i = 0; i < 500; i++) pack("04T10", "container", "cage" i, "trailer" i % 25)
+  for (i = 0; i < 10000; i++) pack("04T09", "container", "bag" i, "cage" i % 500)
+  for (i = 0; i < 500000; i++) pack("04T08", "parcel", "P" i, "bag" i % 10000)
+  for (i = 0; i < 500000; i++) scan("04T07", "Leeds", "parcel", "P" i, "\"seen\"")
+}' > wide
+parcels wide > out
+expect_count 'presumed  at York' 499500
+expect_count 'search due' 500
+
+# A parcel is 2,000 containers deep, and the outermost one is then seen in York.
+awk "$scan"' BEGIN {
+  pack("04T08", "parcel", "P", "box0")
+  for (i = 1; i < 2000; i++) pack("04T09", "container", "box" (i - 1), "box" i)
+  scan("06T12", "York", "container", "box1999", "\"seen\"")
+}' > deep
+parcels deep > out
+expect_count 'presumed  at York.*box1999' 1
