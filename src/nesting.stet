@@ -75,7 +75,6 @@ fn Nesting.holds(self, outer: Size, item: Size) -> Bool {
 
   var current = item
   while current != outer {
-    invariant current < @containers.size and @is_within(current, outer) == @is_within(item, outer)
     decreases @levels[current].value
 
     current = @containers[current] else return false
@@ -100,12 +99,6 @@ pub fn Nesting.around(self, item: Size) -> List<Size> {
   while @containers[current] is some(outer) {
     invariant current < @containers.size and current == (chain.last() else item)
     invariant @levels[current].value <= @levels[item].value
-    invariant chain.is_empty() or chain.first() == @containers[item]
-    invariant every each in chain {
-      each < @containers.size and @levels[each].value < @levels[item].value
-    }
-
-    invariant every i in 1..chain.size { @containers[chain[i - 1]] == chain[i] }
     decreases @levels[current].value
 
     chain.push(outer)

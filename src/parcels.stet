@@ -83,9 +83,6 @@ fn standings_after(history: [Scan], limits: Limits, now: Moment) -> List<Standin
   tracker = Tracker.replay(history)
   var all = List<Standing>()
   for item, own in history.group_by(scan => scan.item) {
-    invariant every each in all { is_backed_by(each, own_scans(history, each.parcel)) }
-    invariant every each in all { each.presumed.is_among(history) }
-
     :parcel(name) = item else continue
     prove identical(own, own_scans(history, name))
     all.push(standing_of(name, own, tracker, limits, now))

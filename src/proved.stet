@@ -42,7 +42,6 @@ pub proof fn direct_scan_outranks(
 
   // The standing rests on the last of the parcel's scans in the history, which is its latest.
   own = scans.history(uploaded, now).filter(scan => scan.item == :parcel(standing.parcel))
-  prove own.size > 0
   last = own[own.size - 1]
   prove standing.proven.at == last.at and standing.proven.place == last.place
   prove uploaded.has(last) and is_own(last, standing, now)

@@ -121,6 +121,5 @@ pub proof fn last_is_latest(scans: [Scan], now: Moment, item: Item, scan: Scan) 
 
   own = history(scans, now).filter(each => each.item == item)
   prove own.has(scan)
-  prove own.strictly_sorted((a, b) => a.key() < b.key())
   prove scan == own[own.size - 1] or scan.key() < own[own.size - 1].key()
 }

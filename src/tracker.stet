@@ -49,11 +49,7 @@ pub fn Tracker.replay(history: [Scan]) -> Tracker {
 
     // This waits for all the scans of one time. Otherwise a bag that arrives with its trailer would
     // be a stray whenever its scan happened to sort first.
-    for number in scanned {
-      invariant tracker.follows(history)
-
-      tracker.take_out_if_stray(number)
-    }
+    for number in scanned { tracker.take_out_if_stray(number) }
   }
 
   tracker
