@@ -15,3 +15,20 @@ SPEC.md is a short brief, so these were decided here. The owner may want other a
 4. No parcel is declared lost if it was delivered, or has been seen within the limit.
 5. No parcel is forgotten: each one that was scanned has a standing, and one that stays silent is searched for and then declared lost.
 6. No parcel is sent back before it has had all its delivery attempts.
+
+## Other rules
+- A scan that's dated after the time of the report is left out until that time comes.
+- Scans with the same time count in the order of README.md's table of events. Any tie that's left goes by the item's name and then the place's, and the last one wins.
+- Names are compared byte for byte, and a parcel and a container may have the same one.
+- Packing and unpacking are direct scans of both the item and the container.
+- Packing an item takes it out of the container that it was in. Unpacking leaves it loose, even if it was thought to be in a different container from the one named.
+- If a container is packed into something that was thought to be inside it, that inner one is taken to have come out first.
+- Emptying a container leaves what was directly inside it presumed at that place, with its own contents still packed.
+- An item that's scanned after its container has departed is no longer in it, even at the container's destination, unless the container's arrival there was scanned first or at the same time.
+- An item that's scanned departing is no longer in its container, unless that departs for the same place at the same time.
+- A parcel that's delivered or returned is in no container.
+- Any later scan undoes a handover, except for `seen` or `unpacked` at the same place. Earlier failed attempts still count.
+- Failed attempts at the same time count as one.
+- A limit is reached at exactly its length. Only one thing is due at a time: a loss claim comes before a search, and a search before a return.
+- What's due stays due until a scan changes it, and a late scan can withdraw it, even a loss claim.
+- One bad line, including one with an unknown field, stops the command before it reports anything. Blank lines are skipped.
