@@ -18,7 +18,8 @@ SPEC.md is a short brief, so these were decided here. The owner may want other a
 
 ## Other rules
 - A scan that's dated after the time of the report is left out until that time comes.
-- Scans with the same time count in the order of README.md's table of events. Any tie that's left goes by the item's name and then the place's, and the last one wins.
+- Scans with the same time count in the order of README.md's table of events. After that, containers come before parcels, and then they go by the names of the item, the place and any container or destination. The last one wins.
+- A parcel that's scanned just as its container departs stays inside, and is reported by its own scan until a later one.
 - Names are compared byte for byte, and a parcel and a container may have the same one.
 - Packing and unpacking are direct scans of both the item and the container.
 - Packing an item takes it out of the container that it was in. Unpacking leaves it loose, even if it was thought to be in a different container from the one named.

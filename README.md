@@ -66,7 +66,7 @@ Each call replays all its scans in memory. The command takes about 2 seconds and
 
 ## What's proved
 
-These hold for any scans and limits. Most are stated in [src/proved.stet](src/proved.stet).
+These hold for any scans and limits, counting the scans that were made by the time of the report. Most are stated in [src/proved.stet](src/proved.stet).
 
 - The same scans give the same standings, in whatever order they were uploaded, and however often.
 - The record of what's inside what gives each item at most one container, and never puts a container inside itself.
