@@ -39,6 +39,9 @@ pub fn standings(uploaded: [Scan], limits: Limits, now: Moment) -> List<Standing
     }
   }
 
+  // No parcel has two standings.
+  claim result.strictly_sorted((a, b) => a.parcel < b.parcel)
+
   claim every standing in result {
     is_backed_by(standing, own_scans(scans.history(uploaded, now), standing.parcel))
   }
@@ -76,13 +79,18 @@ fn standings_after(history: [Scan], limits: Limits, now: Moment) -> List<Standin
     }
   }
 
+  claim result.strictly_sorted((a, b) => a.parcel < b.parcel)
   claim every standing in result { is_backed_by(standing, own_scans(history, standing.parcel)) }
   claim every standing in result { keeps_limits(standing, limits, now) }
   claim every standing in result { standing.presumed.is_among(history) }
 
   tracker = Tracker.replay(history)
   var all = List<Standing>()
-  for item, own in history.group_by(scan => scan.item) {
+  groups = history.group_by(scan => scan.item)
+  for item, own in groups {
+    invariant all.all_distinct(each => each.parcel)
+    invariant every each in all { not _rest.has(:parcel(each.parcel)) }
+
     :parcel(name) = item else continue
     prove identical(own, own_scans(history, name))
     all.push(standing_of(name, own, tracker, limits, now))

@@ -13,6 +13,11 @@ pub proof fn uploading_is_ignored(a: [Scan], b: [Scan], limits: Limits, now: Mom
   scans.history_ignores_uploading(a, b, now)
 }
 
+// No parcel is searched for or paid out twice.
+pub proof fn one_standing_each(uploaded: [Scan], limits: Limits, now: Moment) {
+  claim standings(uploaded, limits, now).all_distinct(standing => standing.parcel)
+}
+
 spec fn is_own(scan: Scan, standing: Standing, now: Moment) -> Bool {
   scan.item == :parcel(standing.parcel) and scan.at <= now
 }
