@@ -58,10 +58,13 @@ spec fn own_scans(history: [Scan], parcel: Name) -> [Scan] {
 
 // What a standing owes to the parcel's own scans, which are oldest first.
 spec fn is_backed_by(standing: Standing, own: [Scan]) -> Bool {
+  opaque
+
   last = own.last() else return false
   standing.proven == Sighting.of(last)
     and (standing.presumed == standing.proven or standing.presumed.at > last.at)
     and standing.failed_attempts <= own.count(scan => scan.event is :attempted)
+    and standing.failed_attempts == progress.attempt_times(own).size()
     and (not standing.status.is_closed or own.any(scan => scan.event is :delivered | :returned))
     and (last.event is not :delivered or standing.status is :delivered)
     and (last.event is not :returned or standing.status is :returned)
@@ -73,6 +76,7 @@ spec fn keeps_limits(standing: Standing, limits: Limits, now: Moment) -> Bool {
 }
 
 fn standings_after(history: [Scan], limits: Limits, now: Moment) -> List<Standing> {
+  proved require scans.is_oldest_first(history)
   claim every scan in history {
     if scan.item is :parcel(name) {
       any each in result { each.parcel == name }
@@ -89,6 +93,7 @@ fn standings_after(history: [Scan], limits: Limits, now: Moment) -> List<Standin
   groups = history.group_by(scan => scan.item)
   for item, own in groups {
     invariant all.all_distinct(each => each.parcel)
+    invariant every each in all { each.presumed.is_among(history) }
     invariant every each in all { not _rest.has(:parcel(each.parcel)) }
 
     :parcel(name) = item else continue
@@ -109,6 +114,7 @@ fn standing_of(
   now: Moment,
 ) -> Standing {
   require not own.is_empty()
+  proved require scans.is_oldest_first(own)
   claim result.parcel == parcel and is_backed_by(result, own) and keeps_limits(result, limits, now)
   claim result.presumed == result.proven or tracker.holds(result.presumed)
 

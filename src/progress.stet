@@ -1,6 +1,6 @@
 // What a parcel's own scans prove, whatever became of the containers around it.
 
-import ./scans { Scan }
+import ./scans { Scan, is_oldest_first }
 import ./sightings { Sighting }
 
 pub table Status | is_closed: Bool {
@@ -12,11 +12,23 @@ pub table Status | is_closed: Bool {
 
 pub data Progress { status: Status, failed_attempts: Size, proven: Sighting }
 
+// The different times at which a delivery failed.
+pub spec fn attempt_times(own: [Scan]) -> SpecSet<Moment> {
+  claim every scan in own { scan.event is not :attempted or result.has(scan.at) }
+  claim every time in result.keys() {
+    any scan in own { scan.event is :attempted and scan.at == time }
+  }
+
+  SpecSet.of(own.filter(scan => scan.event is :attempted).map(scan => scan.at))
+}
+
 // `own` is all of one parcel's scans, in the order that `scans.history` gives.
 pub fn Progress.of(own: [Scan]) -> Progress {
   require not own.is_empty()
+  proved require is_oldest_first(own)
   claim result.proven == Sighting.of(own[own.size - 1])
   claim result.failed_attempts <= own.count(scan => scan.event is :attempted)
+  claim result.failed_attempts == attempt_times(own).size()
   claim if result.status.is_closed { own.any(scan => scan.event is :delivered | :returned) }
   claim if own[own.size - 1].event is :delivered { result.status is :delivered }
   claim if own[own.size - 1].event is :returned { result.status is :returned }
@@ -49,9 +61,15 @@ table reopened(status: Status) -> Status {
 
 // Two reports with the same time are one attempt, even if they name the place differently.
 fn count_attempts(own: [Scan]) -> Size {
+  proved require is_oldest_first(own)
   claim result <= own.count(scan => scan.event is :attempted)
+  claim result == attempt_times(own).size()
 
   var times = own.filter(scan => scan.event is :attempted).map(scan => scan.at)
+  prove times.sorted((a, b) => a < b)
   times.dedup()
+  prove times.strictly_sorted((a, b) => a < b)
+  proof pigeonhole(times, time => time, attempt_times(own).keys())
+  proof pigeonhole(attempt_times(own).keys(), time => time, times)
   times.size
 }

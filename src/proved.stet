@@ -1,6 +1,7 @@
 // The rules that the library's users rely on, stated for all that they could upload.
 
 import ./parcels { Limits, Scan, Standing, standings }
+import ./progress
 import ./scans
 
 // The same scans give the same standings, in whatever order they were uploaded, and however often.
@@ -101,6 +102,52 @@ pub proof fn no_early_return(uploaded: [Scan], limits: Limits, now: Moment, stan
   claim scans.history(uploaded, now)
       .count(scan => scan.item == :parcel(standing.parcel) and scan.event is :attempted)
     >= limits.max_attempts
+}
+
+// Each time at which a delivery failed counts once, however many scans report it.
+pub proof fn attempts_are_counted(
+  uploaded: [Scan],
+  limits: Limits,
+  now: Moment,
+  standing: Standing,
+  times: [Moment],
+) {
+  require standings(uploaded, limits, now).has(standing)
+  require times.all_distinct(time => time)
+
+  spec attempts = uploaded.filter(scan => is_own(scan, standing, now) and scan.event is :attempted)
+
+  // If a delivery failed at each of these times, they're all counted, and a return falls due unless
+  // the parcel is silent or no longer outbound.
+  claim if every time in times {
+    any scan in attempts { scan.at == time }
+  } {
+    standing.failed_attempts >= times.size
+      and if times.size >= limits.max_attempts
+          and standing.status is :outbound
+          and now - standing.presumed.at < limits.search_after {
+            standing.due == :return_to_sender
+          }
+  }
+
+  // If none failed at any other time, no more are counted.
+  claim if every scan in attempts { times.has(scan.at) } {
+    standing.failed_attempts <= times.size
+      and if times.size < limits.max_attempts { standing.due != :return_to_sender }
+  }
+
+  own = scans.history(uploaded, now).filter(scan => scan.item == :parcel(standing.parcel))
+  counted = progress.attempt_times(own).keys()
+  prove standing.failed_attempts == counted.size
+  prove every scan in attempts { own.has(scan) and counted.has(scan.at) }
+  prove every scan in own { scan.event is not :attempted or attempts.has(scan) }
+  if every time in times {
+    any scan in attempts { scan.at == time }
+  } {
+    pigeonhole(times, time => time, counted)
+  }
+
+  if every scan in attempts { times.has(scan.at) } { pigeonhole(counted, time => time, times) }
 }
 
 // A parcel is only ever presumed where something was really scanned, and never in the future.

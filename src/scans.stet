@@ -88,11 +88,18 @@ fn Scan.key(self) -> (Moment, Int, Bool, Str, Str, Str) {
   (@at, turn(@event), @item is :parcel(_), @item.name(), @place[..], @event.other_name())
 }
 
+pub spec fn is_oldest_first(scans: [Scan]) -> Bool {
+  every j in 0..scans.size {
+    every i in 0..j { scans[i].at <= scans[j].at }
+  }
+}
+
 // Returns the scans that had been made by `now`, oldest first, and each only once.
 pub fn history(scans: [Scan], now: Moment) -> List<Scan> {
   claim every scan in result { scans.has(scan) and scan.at <= now }
   claim every scan in scans { scan.at > now or result.has(scan) }
   claim result.strictly_sorted((a, b) => a.key() < b.key())
+  claim is_oldest_first(result)
 
   var made = scans.filter(scan => scan.at <= now)
   made.sort_with((a, b) => a.key() < b.key())
