@@ -22,6 +22,23 @@ pub spec fn attempt_times(own: [Scan]) -> SpecSet<Moment> {
   SpecSet.of(own.filter(scan => scan.event is :attempted).map(scan => scan.at))
 }
 
+// True if a scan only reads the label again where the parcel was handed over.
+pub spec fn is_reread(scan: Scan, handover: Scan) -> Bool {
+  scan.event is :seen | :unpacked(_) | :emptied and scan.place == handover.place
+}
+
+// The status goes by the last scan that set one, and by whether the parcel has turned up since.
+pub spec fn status_by_rule(own: [Scan]) -> Status {
+  last = own.find_last_where(scan => scan.event is :sent_back | :delivered | :returned)
+    else return :outbound
+  stands = every i in last + 1..own.size { is_reread(own[i], own[last]) }
+  match own[last].event {
+    :delivered => if stands { :delivered } else { :outbound }
+    :returned => if stands { :returned } else { :returning }
+    else => :returning
+  }
+}
+
 // `own` is all of one parcel's scans, in the order that `scans.history` gives.
 pub fn Progress.of(own: [Scan]) -> Progress {
   require not own.is_empty()
@@ -29,13 +46,17 @@ pub fn Progress.of(own: [Scan]) -> Progress {
   claim result.proven == Sighting.of(own[own.size - 1])
   claim result.failed_attempts <= own.count(scan => scan.event is :attempted)
   claim result.failed_attempts == attempt_times(own).size()
+  claim result.status == status_by_rule(own)
   claim if result.status.is_closed { own.any(scan => scan.event is :delivered | :returned) }
   claim if own[own.size - 1].event is :delivered { result.status is :delivered }
   claim if own[own.size - 1].event is :returned { result.status is :returned }
 
   var status = Status.outbound
   for i, scan in own {
+    invariant status == status_by_rule(own[..i])
+
     has_moved = i > 0 and scan.place != own[i - 1].place
+    proof status_follows_rule(own[..i + 1])
     status = status_after(status, scan.event, has_moved)
   }
 
@@ -51,6 +72,15 @@ fn status_after(status: Status, event: scans.Event, has_moved: Bool) -> Status {
     :seen | :unpacked(_) | :emptied => if has_moved { reopened(status) } else { status }
     :packed(_) | :departed(_) | :attempted => reopened(status)
   }
+}
+
+proof fn status_follows_rule(own: [Scan]) {
+  require own.size > 0
+
+  spec last = own.size - 1
+  spec has_moved = last > 0 and own[last].place != own[last - 1].place
+
+  claim status_by_rule(own) == status_after(status_by_rule(own[..last]), own[last].event, has_moved)
 }
 
 // A parcel that turns up after its handover is the carrier's again.

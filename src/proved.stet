@@ -172,3 +172,60 @@ pub proof fn silence_is_noticed(uploaded: [Scan], limits: Limits, now: Moment, s
 
   claim if now - standing.presumed.at >= limits.lost_after { standing.due == :loss_claim }
 }
+
+// True if `scan` shows that the carrier had the parcel after its supposed handover.
+spec fn turns_up_after(scan: Scan, handover: Scan) -> Bool {
+  scan.item == handover.item
+    and scan.at > handover.at
+    and (scan.place != handover.place
+      or scan.event is :packed(_) | :departed(_) | :attempted | :sent_back)
+}
+
+// A parcel that has turned up after each of its handovers is the carrier's again, so it can't wait
+// unnoticed either.
+pub proof fn turning_up_reopens(uploaded: [Scan], limits: Limits, now: Moment, standing: Standing) {
+  require standings(uploaded, limits, now).has(standing)
+  require every handover in uploaded {
+    if is_own(handover, standing, now) and handover.event is :delivered | :returned {
+      any scan in uploaded { scan.at <= now and turns_up_after(scan, handover) }
+    }
+  }
+
+  claim standing.status is :outbound | :returning
+  claim if now - standing.presumed.at >= limits.search_after {
+    standing.due is some(:search | :loss_claim)
+  }
+
+  claim if now - standing.presumed.at >= limits.lost_after { standing.due == :loss_claim }
+
+  history = scans.history(uploaded, now)
+  own = history.filter(scan => scan.item == :parcel(standing.parcel))
+  prove standing.status == progress.status_by_rule(own)
+  prove scans.is_oldest_first(own)
+  if own.find_last_where(scan => scan.event is :sent_back | :delivered | :returned) is some(last)
+      and own[last].event is :delivered | :returned {
+    prove uploaded.has(own[last]) and is_own(own[last], standing, now)
+    prove uploaded.any(scan => scan.at <= now and turns_up_after(scan, own[last]))
+    if uploaded.first_where(scan => scan.at <= now and turns_up_after(scan, own[last]))
+        is some(later) {
+      prove own.has(later)
+      prove any i in last + 1..own.size { not progress.is_reread(own[i], own[last]) }
+    }
+  }
+
+  prove standing.status is :outbound | :returning
+}
+
+// A parcel is outbound until one of its own scans says otherwise.
+pub proof fn starts_outbound(uploaded: [Scan], limits: Limits, now: Moment, standing: Standing) {
+  require standings(uploaded, limits, now).has(standing)
+  require every scan in uploaded {
+    not (is_own(scan, standing, now) and scan.event is :sent_back | :delivered | :returned)
+  }
+
+  claim standing.status is :outbound
+
+  own = scans.history(uploaded, now).filter(scan => scan.item == :parcel(standing.parcel))
+  prove standing.status == progress.status_by_rule(own)
+  prove every scan in own { scan.event is not :sent_back | :delivered | :returned }
+}
