@@ -4,9 +4,9 @@
 // The tracker is proved to give the same answers. So don't share any logic with it, or one slip
 // would change both.
 
-part proofs/depth
+part proofs/depth, proofs/strays
 
-import ./scans { Item, Name, Scan }
+import ./scans { Item, Name, Scan, is_oldest_first }
 import ./sightings { Sighting }
 
 // All that some scans show.
