@@ -4,6 +4,7 @@ pub module
 
 import ./actions
 import ./progress { Progress }
+import ./rules { World }
 import ./scans
 import ./sightings { best_evidence }
 import ./tracker { Tracker }
@@ -48,6 +49,9 @@ pub fn standings(uploaded: [Scan], limits: Limits, now: Moment) -> List<Standing
 
   claim every standing in result { keeps_limits(standing, limits, now) }
   claim every standing in result { standing.presumed.is_among(scans.history(uploaded, now)) }
+  claim every standing in result {
+    follows_containers(standing, World.of(scans.history(uploaded, now)))
+  }
 
   standings_after(scans.history(uploaded, now), limits, now)
 }
@@ -71,6 +75,14 @@ spec fn is_backed_by(standing: Standing, own: [Scan]) -> Bool {
     and (last.event is not :returned or standing.status is :returned)
 }
 
+// What a standing owes to the scans of containers. They only speak for the time after its own.
+spec fn follows_containers(standing: Standing, world: World) -> Bool {
+  inferred = world.inferred(:parcel(standing.parcel)) else standing.proven
+  standing.inside == world.around(:parcel(standing.parcel))
+    and standing.presumed
+      == if inferred.at > standing.proven.at { inferred } else { standing.proven }
+}
+
 spec fn keeps_limits(standing: Standing, limits: Limits, now: Moment) -> Bool {
   silence = now - standing.presumed.at
   standing.due == actions.due(standing.status, silence, standing.failed_attempts, limits)
@@ -88,6 +100,7 @@ fn standings_after(history: [Scan], limits: Limits, now: Moment) -> List<Standin
   claim every standing in result { is_backed_by(standing, own_scans(history, standing.parcel)) }
   claim every standing in result { keeps_limits(standing, limits, now) }
   claim every standing in result { standing.presumed.is_among(history) }
+  claim every standing in result { follows_containers(standing, World.of(history)) }
 
   tracker = Tracker.replay(history)
   var all = List<Standing>()
@@ -95,10 +108,12 @@ fn standings_after(history: [Scan], limits: Limits, now: Moment) -> List<Standin
   for item, own in groups {
     invariant all.all_distinct(each => each.parcel)
     invariant every each in all { each.presumed.is_among(history) }
+    invariant every each in all { follows_containers(each, tracker.world) }
     invariant every each in all { not _rest.has(:parcel(each.parcel)) }
 
     :parcel(name) = item else continue
     prove identical(own, own_scans(history, name))
+    proof rules.inference_is_real(history, item)
     all.push(standing_of(name, own, tracker, limits, now))
   }
 
@@ -115,9 +130,9 @@ fn standing_of(
   now: Moment,
 ) -> Standing {
   require not own.is_empty()
-  proved require scans.is_oldest_first(own)
+  proved require scans.is_oldest_first(own) and own[own.size - 1].item == :parcel(parcel)
   claim result.parcel == parcel and is_backed_by(result, own) and keeps_limits(result, limits, now)
-  claim result.presumed == result.proven or tracker.holds(result.presumed)
+  claim follows_containers(result, tracker.world)
 
   Progress { status, failed_attempts, proven } = Progress.of(own)
   presumed = best_evidence(proven, tracker.inferred(proven.item))

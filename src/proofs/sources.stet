@@ -1,0 +1,62 @@
+// Which scans a World's sightings come from.
+
+part of rules
+
+// True if the scan is a direct one of this item. Packing and unpacking scan the container too.
+pub spec fn names(scan: Scan, item: Item) -> Bool {
+  scan.item == item or (scan.event is :packed(name) | :unpacked(name) and item == :container(name))
+}
+
+pub proof fn scan_sights(world: World, scan: Scan, item: Item) {
+  claim world.after(scan).sightings.get(item)
+    == if names(scan, item) { sighting_of(scan, item) } else { world.sightings.get(item) }
+  claim world.after(scan).tipped_out.get(item) == world.tipped_out.get(item)
+    or (scan.event is :emptied
+      and world.after(scan).tipped_out.get(item) == sighting_of(scan, scan.item))
+
+  cases scan.event
+}
+
+pub proof fn sightings_are_real(history: [Scan], item: Item) {
+  decreases history.size
+
+  spec world = World.with_strays(history)
+
+  claim if history.find_last_where(scan => names(scan, item)) is some(last) {
+    world.sightings.get(item) == sighting_of(history[last], item)
+  } else {
+    not world.sightings.has(item)
+  }
+
+  claim if world.tipped_out.get(item) is some(emptying) {
+    any scan in history {
+      scan.event is :emptied and emptying == sighting_of(scan, scan.item)
+    }
+  }
+
+  if history.last() is some(scan) {
+    earlier = history[..history.size - 1]
+    sightings_are_real(earlier, item)
+    scan_sights(World.with_strays(earlier), scan, item)
+    scan_sights(World.with_strays(earlier).without_strays(), scan, item)
+  }
+}
+
+// True if one of the scans shows just this.
+pub spec fn is_shown_by(sighting: Sighting, history: [Scan]) -> Bool {
+  any scan in history {
+    names(scan, sighting.item) and sighting == sighting_of(scan, sighting.item)
+  }
+}
+
+pub proof fn inference_is_real(history: [Scan], item: Item) {
+  decreases depth(World.of(history).containers, item)
+
+  claim if World.of(history).inferred(item) is some(sighting) { is_shown_by(sighting, history) }
+
+  sightings_are_real(history, item)
+  if World.of(history).containers.get(item) is some(name) {
+    sightings_are_real(history, :container(name))
+    inference_is_real(history, :container(name))
+  }
+}
