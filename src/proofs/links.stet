@@ -1,0 +1,81 @@
+// What a World's containers say about the list around an item, and which scans put an item in one.
+
+part of rules
+
+// The item that's `steps` outward from `item`, when `around` is the containers around it.
+pub spec fn outward(item: Item, around: [Name], steps: Int) -> Item {
+  require 0 <= steps <= around.size
+
+  if steps == 0 { item } else { :container(around[steps - 1]) }
+}
+
+pub proof fn around_follows_links(world: World, item: Item, steps: Int) {
+  spec around = world.around(item)
+
+  require 0 <= steps <= around.size
+  decreases steps
+
+  claim world.containers.get(outward(item, around, steps)) == around.get(steps)
+
+  if steps > 0 {
+    around_follows_links(world, :container(around[0]), steps - 1)
+  }
+}
+
+pub proof fn around_has_no_repeats(world: World, item: Item) {
+  decreases depth(world.containers, item)
+
+  claim world.around(item).all_distinct(name => name)
+  claim every name in world.around(item) {
+    depth(world.containers, :container(name)) < depth(world.containers, item)
+  }
+
+  if world.containers.get(item) is some(name) { around_has_no_repeats(world, :container(name)) }
+}
+
+pub spec fn packs(scan: Scan, item: Item, into: Name) -> Bool {
+  scan.item == item and scan.event == :packed(into)
+}
+
+// True if the scan shows that the item is no longer directly in that container.
+pub spec fn releases(scan: Scan, item: Item, from: Name) -> Bool {
+  match scan.event {
+    :packed(into) => scan.item == item and into != from
+    :unpacked(_) | :delivered | :returned => scan.item == item
+    :emptied => scan.item == :container(from)
+    :seen | :departed(_) | :attempted | :sent_back => false
+  }
+}
+
+// True if the item was packed into that container, and no scan since has released it.
+pub spec fn was_left_in(history: [Scan], item: Item, name: Name) -> Bool {
+  history.find_last_where(scan => packs(scan, item, name) or releases(scan, item, name))
+      is some(last)
+    and packs(history[last], item, name)
+}
+
+proof fn scan_links(world: World, scan: Scan, item: Item) {
+  spec after = world.after(scan)
+
+  claim if after.containers.get(item) is some(name) {
+    packs(scan, item, name)
+      or (world.containers.get(item) == name and not releases(scan, item, name))
+  }
+
+  cases scan.event
+}
+
+pub proof fn links_are_real(history: [Scan], item: Item) {
+  decreases history.size
+
+  claim if World.with_strays(history).containers.get(item) is some(name) {
+    was_left_in(history, item, name)
+  }
+
+  if history.last() is some(scan) {
+    earlier = history[..history.size - 1]
+    links_are_real(earlier, item)
+    scan_links(World.with_strays(earlier), scan, item)
+    scan_links(World.with_strays(earlier).without_strays(), scan, item)
+  }
+}

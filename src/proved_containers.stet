@@ -1,0 +1,69 @@
+// What users rely on about containers, stated for all that they could upload.
+//
+// `standings` is proved to follow rules.stet. These say what must never go wrong whatever those
+// rules are, so they'd catch a mistake that was made in both.
+
+import ./parcels { Item, Limits, Name, Scan, Standing, standings }
+import ./rules { World, was_left_in }
+import ./scans
+
+// The item that a standing puts directly inside `inside[level]`: first the parcel, then its bag,
+// and so on. The last level is the outermost item, which is inside nothing.
+spec fn item_at(standing: Standing, level: Int) -> Item {
+  require 0 <= level <= standing.inside.size
+
+  if level == 0 { :parcel(standing.parcel) } else { :container(standing.inside[level - 1]) }
+}
+
+pub proof fn none_is_inside_itself(
+  uploaded: [Scan],
+  limits: Limits,
+  now: Moment,
+  standing: Standing,
+) {
+  require standings(uploaded, limits, now).has(standing)
+
+  claim standing.inside.all_distinct(name => name)
+
+  rules.around_has_no_repeats(World.of(scans.history(uploaded, now)), :parcel(standing.parcel))
+}
+
+// If two standings name the same item, they put it in the same container, or both put it in none.
+pub proof fn one_container_each(
+  uploaded: [Scan],
+  limits: Limits,
+  now: Moment,
+  a: Standing,
+  a_level: Size,
+  b: Standing,
+  b_level: Size,
+) {
+  require standings(uploaded, limits, now).has(a) and a_level <= a.inside.size
+  require standings(uploaded, limits, now).has(b) and b_level <= b.inside.size
+  require item_at(a, a_level) == item_at(b, b_level)
+
+  claim a.inside.get(a_level) == b.inside.get(b_level)
+
+  world = World.of(scans.history(uploaded, now))
+  rules.around_follows_links(world, :parcel(a.parcel), a_level)
+  rules.around_follows_links(world, :parcel(b.parcel), b_level)
+}
+
+// An item is only said to be in a container that it was packed into, and not after it has been
+// unpacked, packed into another, handed over or tipped out.
+pub proof fn inside_was_packed(
+  uploaded: [Scan],
+  limits: Limits,
+  now: Moment,
+  standing: Standing,
+  level: Size,
+) {
+  require standings(uploaded, limits, now).has(standing) and level < standing.inside.size
+
+  spec history = scans.history(uploaded, now)
+
+  claim was_left_in(history, item_at(standing, level), standing.inside[level])
+
+  rules.around_follows_links(World.of(history), :parcel(standing.parcel), level)
+  rules.links_are_real(history, item_at(standing, level))
+}
