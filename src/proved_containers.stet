@@ -4,7 +4,7 @@
 // rules are, so they'd catch a mistake that was made in both.
 
 import ./parcels { Item, Limits, Name, Scan, Standing, standings }
-import ./rules { World, was_left_in }
+import ./rules { World, names, was_left_in, was_tipped_out }
 import ./scans
 
 // The item that a standing puts directly inside `inside[level]`: first the parcel, then its bag,
@@ -66,4 +66,53 @@ pub proof fn inside_was_packed(
 
   rules.around_follows_links(World.of(history), :parcel(standing.parcel), level)
   rules.links_are_real(history, item_at(standing, level))
+}
+
+// A parcel that rides in a trailer is as fresh as the trailer's latest scan, however deep it is. So
+// it isn't searched for or declared lost while any container around it is being scanned.
+pub proof fn container_scans_pass_down(
+  uploaded: [Scan],
+  limits: Limits,
+  now: Moment,
+  standing: Standing,
+  container: Name,
+  scan: Scan,
+) {
+  require standings(uploaded, limits, now).has(standing) and standing.inside.has(container)
+  require uploaded.has(scan) and scan.at <= now and names(scan, :container(container))
+
+  claim standing.presumed.at >= scan.at
+  claim if now - scan.at < limits.lost_after { standing.due != :loss_claim }
+  claim if now - scan.at < limits.search_after { standing.due != :search }
+
+  history = scans.history(uploaded, now)
+  rules.world_is_settled(history, now)
+  rules.every_container_is_heard(World.of(history), now, :parcel(standing.parcel), container)
+  rules.sightings_are_real(history, :container(container))
+  prove history.has(scan)
+  prove World.of(history).sightings.get(:container(container)) is some(last) and last.at >= scan.at
+  prove standing.presumed.at >= scan.at
+}
+
+// No scan of an unrelated item can hide a lost parcel. It's presumed where it was itself scanned,
+// or where a container around it was, or where it was tipped out of one, perhaps still in its bag.
+pub proof fn only_its_containers_pass_down(
+  uploaded: [Scan],
+  limits: Limits,
+  now: Moment,
+  standing: Standing,
+) {
+  require standings(uploaded, limits, now).has(standing) and standing.presumed != standing.proven
+
+  spec history = scans.history(uploaded, now)
+
+  claim rules.is_shown_by(standing.presumed, history)
+  claim (standing.presumed.item is :container(name) and standing.inside.has(name))
+    or was_tipped_out(history, item_at(standing, standing.inside.size), standing.presumed)
+
+  prove World.of(history).inferred(:parcel(standing.parcel)) == standing.presumed
+  rules.world_is_settled(history, now)
+  rules.inference_is_real(history, :parcel(standing.parcel))
+  rules.only_containers_are_heard(World.of(history), :parcel(standing.parcel))
+  rules.tipping_is_real(history, item_at(standing, standing.inside.size))
 }

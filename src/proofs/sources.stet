@@ -10,9 +10,6 @@ pub spec fn names(scan: Scan, item: Item) -> Bool {
 pub proof fn scan_sights(world: World, scan: Scan, item: Item) {
   claim world.after(scan).sightings.get(item)
     == if names(scan, item) { sighting_of(scan, item) } else { world.sightings.get(item) }
-  claim world.after(scan).tipped_out.get(item) == world.tipped_out.get(item)
-    or (scan.event is :emptied
-      and world.after(scan).tipped_out.get(item) == sighting_of(scan, scan.item))
 
   cases scan.event
 }
@@ -26,12 +23,6 @@ pub proof fn sightings_are_real(history: [Scan], item: Item) {
     world.sightings.get(item) == sighting_of(history[last], item)
   } else {
     not world.sightings.has(item)
-  }
-
-  claim if world.tipped_out.get(item) is some(emptying) {
-    any scan in history {
-      scan.event is :emptied and emptying == sighting_of(scan, scan.item)
-    }
   }
 
   if history.last() is some(scan) {
@@ -54,7 +45,7 @@ pub proof fn inference_is_real(history: [Scan], item: Item) {
 
   claim if World.of(history).inferred(item) is some(sighting) { is_shown_by(sighting, history) }
 
-  sightings_are_real(history, item)
+  tipping_is_real(history, item)
   if World.of(history).containers.get(item) is some(name) {
     sightings_are_real(history, :container(name))
     inference_is_real(history, :container(name))

@@ -145,3 +145,13 @@ pub proof fn history_is_sound(history: [Scan]) {
   scan_is_update(before, scan)
   only_the_scanned_stray(before, before.after(scan), scan.at)
 }
+
+pub proof fn world_is_settled(history: [Scan], now: Moment) {
+  require is_oldest_first(history), every scan in history { scan.at <= now }
+
+  claim World.of(history).is_as_of(now)
+  claim World.of(history).has_no_strays()
+
+  if history.size > 0 { history_is_sound(history) }
+  no_strays_are_left(World.with_strays(history), now)
+}
