@@ -4,7 +4,7 @@
 // rules are, so they'd catch a mistake that was made in both.
 
 import ./parcels { Item, Limits, Name, Scan, Standing, standings }
-import ./rules { World, names, was_left_in, was_tipped_out }
+import ./rules { World, disturbs, names, was_left_in, was_tipped_out }
 import ./scans
 
 // The item that a standing puts directly inside `inside[level]`: first the parcel, then its bag,
@@ -68,6 +68,36 @@ pub proof fn inside_was_packed(
   rules.links_are_real(history, item_at(standing, level))
 }
 
+// A parcel, or a container around it, is in what it was packed into until a scan casts doubt on
+// that.
+pub proof fn packed_is_inside(
+  uploaded: [Scan],
+  limits: Limits,
+  now: Moment,
+  standing: Standing,
+  level: Size,
+  packing: Scan,
+  into: Name,
+) {
+  require standings(uploaded, limits, now).has(standing) and level <= standing.inside.size
+  require uploaded.has(packing) and packing.at <= now
+  require packing.item == item_at(standing, level) and packing.event == :packed(into)
+  require every scan in uploaded {
+    if packing.at <= scan.at <= now and scan != packing { not disturbs(scan, packing, into) }
+  }
+
+  claim standing.inside.get(level) == into
+
+  history = scans.history(uploaded, now)
+  prove history.has(packing)
+  if history.find_last_where(scan => scan == packing) is some(at) {
+    rules.packing_lasts(history, at, into)
+  }
+
+  prove World.of(history).containers.get(packing.item) == into
+  rules.around_follows_links(World.of(history), :parcel(standing.parcel), level)
+}
+
 // A parcel that rides in a trailer is as fresh as the trailer's latest scan, however deep it is. So
 // it isn't searched for or declared lost while any container around it is being scanned.
 pub proof fn container_scans_pass_down(
@@ -115,4 +145,45 @@ pub proof fn only_its_containers_pass_down(
   rules.inference_is_real(history, :parcel(standing.parcel))
   rules.only_containers_are_heard(World.of(history), :parcel(standing.parcel))
   rules.tipping_is_real(history, item_at(standing, standing.inside.size))
+}
+
+// No report has two parcels in one trailer, but in different places.
+pub proof fn one_container_one_place(
+  uploaded: [Scan],
+  limits: Limits,
+  now: Moment,
+  a: Standing,
+  b: Standing,
+  container: Name,
+) {
+  require standings(uploaded, limits, now).has(a) and a.inside.has(container)
+  require standings(uploaded, limits, now).has(b) and b.inside.has(container)
+
+  claim a.presumed.place == b.presumed.place
+
+  world = World.of(scans.history(uploaded, now))
+  standing_in_world(uploaded, limits, now, a)
+  standing_in_world(uploaded, limits, now, b)
+  rules.contents_share_a_place(world, now, :parcel(a.parcel), container)
+  rules.contents_share_a_place(world, now, :parcel(b.parcel), container)
+}
+
+proof fn standing_in_world(uploaded: [Scan], limits: Limits, now: Moment, standing: Standing) {
+  require standings(uploaded, limits, now).has(standing)
+
+  spec world = World.of(scans.history(uploaded, now))
+  spec parcel = Item.parcel(standing.parcel)
+
+  claim world.is_as_of(now) and world.has_no_strays()
+  claim world.around(parcel) == standing.inside
+  claim world.sightings.get(parcel) == standing.proven
+  claim world.position(parcel)?.place == standing.presumed.place
+  claim standing.presumed == standing.proven
+    or (standing.presumed == world.inferred(parcel) and standing.presumed.at > standing.proven.at)
+
+  history = scans.history(uploaded, now)
+  rules.world_is_settled(history, now)
+  rules.parcel_sighting_is_last(history, standing.parcel)
+  own = history.filter(scan => scan.item == :parcel(standing.parcel))
+  prove own.last() is some(last) and standing.proven == rules.sighting_of(last, parcel)
 }

@@ -79,3 +79,52 @@ pub proof fn links_are_real(history: [Scan], item: Item) {
     scan_links(World.with_strays(earlier).without_strays(), scan, item)
   }
 }
+
+// True if a scan that's no earlier than a packing could cast doubt on it: it's of the item, or
+// empties the container, or has the container in another place at the same time.
+pub spec fn disturbs(scan: Scan, packing: Scan, into: Name) -> Bool {
+  names(scan, packing.item)
+    or (scan.item == :container(into) and scan.event is :emptied)
+    or (names(scan, :container(into)) and scan.at == packing.at and scan.place != packing.place)
+}
+
+proof fn scan_keeps_link(world: World, scan: Scan, item: Item, into: Name) {
+  claim if packs(scan, item, into) { world.after(scan).containers.get(item) == into }
+  claim if world.containers.get(item) == into
+      and not names(scan, item)
+      and not releases(scan, item, into) {
+    world.after(scan).containers.get(item) == into
+  }
+
+  cases scan.event
+}
+
+pub proof fn packing_lasts(history: [Scan], at: Int, into: Name) {
+  require is_oldest_first(history), 0 <= at < history.size, history[at].event == :packed(into)
+  require every i in at + 1..history.size { not disturbs(history[i], history[at], into) }
+  decreases history.size
+
+  spec packing = history[at]
+  spec world = World.with_strays(history)
+
+  claim world.containers.get(packing.item) == into
+  claim not world.is_stray(packing.item)
+  claim world.sightings.get(packing.item) == sighting_of(packing, packing.item)
+  claim if history[history.size - 1].at == packing.at {
+    world.sightings.get(:container(into)) is some(sighting)
+      and sighting.at == packing.at
+      and sighting.place == packing.place
+  }
+
+  scan = history[history.size - 1]
+  earlier = history[..history.size - 1]
+  if at < earlier.size { packing_lasts(earlier, at, into) }
+  unsettled = World.with_strays(earlier)
+  before = if earlier.last()?.at == scan.at { unsettled } else { unsettled.without_strays() }
+  prove identical(world, before.after(scan))
+  scan_keeps_link(before, scan, packing.item, into)
+  scan_sights(before, scan, packing.item)
+  scan_sights(before, scan, :container(into))
+  history_is_sound(history)
+  nothing_is_inferred_later(world, scan.at, :container(into))
+}

@@ -65,3 +65,18 @@ proof fn scan_tips(world: World, scan: Scan, item: Item) {
 
   cases scan.event
 }
+
+pub proof fn contents_share_a_place(world: World, time: Moment, item: Item, name: Name) {
+  require world.is_as_of(time), world.has_no_strays(), world.around(item).has(name)
+  decreases depth(world.containers, item)
+
+  claim world.position(item) is some(inner)
+    and world.position(:container(name)) is some(outer)
+    and inner.place == outer.place
+
+  prove not world.is_stray(item)
+
+  if world.containers.get(item) is some(next) and next != name {
+    contents_share_a_place(world, time, :container(next), name)
+  }
+}

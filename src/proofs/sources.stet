@@ -51,3 +51,19 @@ pub proof fn inference_is_real(history: [Scan], item: Item) {
     inference_is_real(history, :container(name))
   }
 }
+
+// Only a parcel's own scans name it.
+pub proof fn parcel_sighting_is_last(history: [Scan], parcel: Name) {
+  decreases history.size
+
+  claim if history.filter(scan => scan.item == :parcel(parcel)).last() is some(last) {
+    World.with_strays(history).sightings.get(:parcel(parcel)) == sighting_of(last, :parcel(parcel))
+  }
+
+  if history.last() is some(scan) {
+    earlier = history[..history.size - 1]
+    parcel_sighting_is_last(earlier, parcel)
+    scan_sights(World.with_strays(earlier), scan, :parcel(parcel))
+    scan_sights(World.with_strays(earlier).without_strays(), scan, :parcel(parcel))
+  }
+}
