@@ -168,6 +168,37 @@ pub proof fn one_container_one_place(
   rules.contents_share_a_place(world, now, :parcel(b.parcel), container)
 }
 
+spec fn is_packed_since(uploaded: [Scan], parcel: Name, since: Moment, now: Moment) -> Bool {
+  any scan in uploaded {
+    scan.item == :parcel(parcel) and scan.event is :packed(_) and since <= scan.at <= now
+  }
+}
+
+// A parcel that's unpacked or handed over goes by its own scans alone, until it's packed again.
+pub proof fn released_parcel_stops_following(
+  uploaded: [Scan],
+  limits: Limits,
+  now: Moment,
+  standing: Standing,
+  release: Scan,
+) {
+  require standings(uploaded, limits, now).has(standing)
+  require uploaded.has(release) and release.at <= now and release.item == :parcel(standing.parcel)
+  require release.event is :unpacked(_) | :delivered | :returned
+  require not is_packed_since(uploaded, standing.parcel, release.at, now)
+
+  claim standing.inside.is_empty() and standing.presumed == standing.proven
+
+  history = scans.history(uploaded, now)
+  prove history.has(release)
+  if history.find_last_where(scan => scan == release) is some(at) {
+    rules.release_lasts(history, at)
+  }
+
+  prove World.of(history).is_alone(release.item)
+  standing_in_world(uploaded, limits, now, standing)
+}
+
 proof fn standing_in_world(uploaded: [Scan], limits: Limits, now: Moment, standing: Standing) {
   require standings(uploaded, limits, now).has(standing)
 
