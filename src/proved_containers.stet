@@ -199,6 +199,62 @@ pub proof fn released_parcel_stops_following(
   standing_in_world(uploaded, limits, now, standing)
 }
 
+// A parcel turns up away from where an earlier report presumed it, with no other news of it or of
+// its containers since that report. It then goes by its own scans alone, until it's packed again.
+pub proof fn stray_parcel_stops_following(
+  uploaded: [Scan],
+  limits: Limits,
+  then: Moment,
+  earlier: Standing,
+  stray: Scan,
+  now: Moment,
+  standing: Standing,
+) {
+  require standings(uploaded, limits, then).has(earlier)
+  require standings(uploaded, limits, now).has(standing) and standing.parcel == earlier.parcel
+  require uploaded.has(stray) and then < stray.at <= now and stray.item == :parcel(earlier.parcel)
+  require stray.place != earlier.presumed.place
+  require every scan in uploaded {
+    if then < scan.at <= stray.at {
+      (scan == stray or scan.item != stray.item)
+        and every container in earlier.inside { not names(scan, :container(container)) }
+    }
+  }
+
+  require not is_packed_since(uploaded, standing.parcel, stray.at, now)
+
+  claim standing.inside.is_empty() and standing.presumed == standing.proven
+
+  // It's taken out at the time of that scan.
+  before = scans.history(uploaded, then)
+  until_stray = scans.history(uploaded, stray.at)
+  scans.history_grows(uploaded, then, stray.at)
+  standing_in_world(uploaded, limits, then, earlier)
+  rules.sightings_are_real(before, stray.item)
+  rules.sightings_are_real(until_stray, stray.item)
+  prove until_stray.has(stray) and 0 < before.size < until_stray.size
+  prove until_stray[until_stray.size - 1].at == stray.at
+  prove rules.is_between_moments(until_stray, before.size)
+  prove rules.is_never_named(until_stray, before.size, earlier.inside)
+  prove rules.is_never_packed(until_stray, before.size, stray.item)
+  prove until_stray.find_last_where(scan => names(scan, stray.item)) is some(last)
+    and until_stray[last] == stray
+  rules.stray_is_left_alone(
+    until_stray,
+    before.size,
+    stray.item,
+    rules.sighting_of(stray, stray.item),
+  )
+
+  // Nothing puts it back.
+  history = scans.history(uploaded, now)
+  scans.history_grows(uploaded, stray.at, now)
+  prove rules.is_between_moments(history, until_stray.size)
+  prove rules.is_never_packed(history, until_stray.size, stray.item)
+  rules.being_alone_lasts(history, until_stray.size, stray.item)
+  standing_in_world(uploaded, limits, now, standing)
+}
+
 proof fn standing_in_world(uploaded: [Scan], limits: Limits, now: Moment, standing: Standing) {
   require standings(uploaded, limits, now).has(standing)
 

@@ -130,3 +130,19 @@ pub proof fn last_is_latest(scans: [Scan], now: Moment, item: Item, scan: Scan) 
   prove own.has(scan)
   prove scan == own[own.size - 1] or scan.key() < own[own.size - 1].key()
 }
+
+// A later history only adds later scans.
+pub proof fn history_grows(scans: [Scan], then: Moment, now: Moment) {
+  require then <= now
+
+  spec size = history(scans, then).size
+
+  claim history(scans, then).is_prefix_of(history(scans, now))
+  claim every i, scan in history(scans, now) { (i < size) == (scan.at <= then) }
+
+  all = history(scans, now)
+  early = all[..all.find_where(scan => scan.at > then) else all.size]
+  prove every scan in history(scans, then) { all.has(scan) and early.has(scan) }
+  prove every scan in early { history(scans, then).has(scan) }
+  same_members_sorted(history(scans, then), early, (a, b) => a.key() < b.key())
+}

@@ -59,3 +59,143 @@ pub proof fn release_lasts(history: [Scan], at: Int) {
   last_step(history)
   scan_leaves_alone(before_last(history), history[history.size - 1], history[at].item)
 }
+
+// True if the scans before `at` have different times from the rest.
+pub spec fn is_between_moments(history: [Scan], at: Int) -> Bool {
+  0 < at <= history.size and history.get(at)?.at != history[at - 1].at
+}
+
+pub proof fn being_alone_lasts(history: [Scan], from: Int, item: Item) {
+  require is_oldest_first(history), is_between_moments(history, from)
+  require World.of(history[..from]).is_alone(item), is_never_packed(history, from, item)
+  decreases history.size
+
+  claim World.of(history).is_alone(item)
+  claim history.size == from or World.with_strays(history).is_alone(item)
+
+  if from == history.size {
+    prove identical(history[..from], history)
+    return
+  }
+
+  earlier = history[..history.size - 1]
+  prove identical(earlier[..from], history[..from])
+  being_alone_lasts(earlier, from, item)
+  last_step(history)
+  scan_leaves_alone(before_last(history), history[history.size - 1], item)
+}
+
+// True if all that's known of these containers is as it is in `world`.
+spec fn World.keeps(self, world: World, chain: [Name]) -> Bool {
+  every name in chain {
+    @sightings.get(:container(name)) == world.sightings.get(:container(name))
+      and @containers.get(:container(name)) == world.containers.get(:container(name))
+      and @tipped_out.get(:container(name)) == world.tipped_out.get(:container(name))
+  }
+}
+
+// True if the container of each of these containers is one of them.
+spec fn World.encloses(self, chain: [Name]) -> Bool {
+  every name in chain {
+    if @containers.get(:container(name)) is some(outer) { chain.has(outer) }
+  }
+}
+
+proof fn around_encloses(world: World, item: Item) {
+  decreases depth(world.containers, item)
+
+  claim world.encloses(world.around(item))
+
+  if world.containers.get(item) is some(name) { around_encloses(world, :container(name)) }
+}
+
+proof fn kept_chain_infers_the_same(world: World, after: World, chain: [Name], name: Name) {
+  require world.encloses(chain), after.keeps(world, chain), chain.has(name)
+  decreases depth(world.containers, :container(name))
+
+  claim after.inferred(:container(name)) == world.inferred(:container(name))
+
+  if world.containers.get(:container(name)) is some(outer) {
+    kept_chain_infers_the_same(world, after, chain, outer)
+  }
+}
+
+proof fn scan_keeps_chain(world: World, scan: Scan, chain: [Name]) {
+  require world.encloses(chain), every name in chain { not names(scan, :container(name)) }
+
+  claim world.after(scan).keeps(world, chain)
+
+  cases scan.event
+}
+
+proof fn settling_keeps_chain(world: World, after: World, chain: [Name]) {
+  require world.encloses(chain), after.keeps(world, chain), world.has_no_strays()
+
+  claim after.without_strays().keeps(world, chain)
+
+  prove every name in chain { not after.is_stray(:container(name)) } by {
+    prove not world.is_stray(:container(name))
+    kept_chain_infers_the_same(world, after, chain, name)
+  }
+}
+
+// True if no scan from position `from` on names any of these containers.
+pub spec fn is_never_named(history: [Scan], from: Int, chain: [Name]) -> Bool {
+  every i, scan in history {
+    i < from or every name in chain { not names(scan, :container(name)) }
+  }
+}
+
+// `start` is the world after the scans before `from`.
+proof fn unscanned_chain_lasts(history: [Scan], from: Int, start: World, item: Item) {
+  require is_oldest_first(history), is_between_moments(history, from), from < history.size
+  require identical(start, World.of(history[..from])), start.has_no_strays()
+  require is_never_named(history, from, start.around(item)), is_never_packed(history, from, item)
+  decreases history.size
+
+  spec world = World.with_strays(history)
+
+  claim world.keeps(start, start.around(item))
+  claim not world.containers.has(item) or world.containers.get(item) == start.containers.get(item)
+
+  earlier = history[..history.size - 1]
+  chain = start.around(item)
+  around_encloses(start, item)
+  prove identical(earlier[..from], history[..from])
+  if from < earlier.size {
+    unscanned_chain_lasts(earlier, from, start, item)
+    settling_keeps_chain(start, World.with_strays(earlier), chain)
+  } else {
+    prove identical(earlier, history[..from])
+  }
+
+  last_step(history)
+  prove before_last(history).keeps(start, chain)
+  scan_keeps_chain(before_last(history), history[history.size - 1], chain)
+  scan_links(before_last(history), history[history.size - 1], item)
+}
+
+// The item has just been scanned away from where it was, and its containers haven't been scanned.
+pub proof fn stray_is_left_alone(history: [Scan], from: Int, item: Item, own: Sighting) {
+  require is_oldest_first(history), is_between_moments(history, from), from < history.size
+
+  spec start = World.of(history[..from])
+
+  require is_never_named(history, from, start.around(item)), is_never_packed(history, from, item)
+  require World.with_strays(history).sightings.get(item) == own
+  require own.at == history[history.size - 1].at, start.position(item)?.place != own.place
+
+  claim World.of(history).is_alone(item)
+
+  world = World.with_strays(history)
+  world_is_settled(history[..from], own.at)
+  history_is_sound(history)
+  unscanned_chain_lasts(history, from, start, item)
+  if world.containers.get(item) is some(name) {
+    around_encloses(start, item)
+    kept_chain_infers_the_same(start, world, start.around(item), name)
+    contents_share_a_place(start, own.at, item, name)
+    nothing_is_inferred_later(world, own.at, item)
+    prove world.is_stray(item)
+  }
+}
