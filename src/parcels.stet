@@ -33,6 +33,10 @@ pub data Standing {
 // Returns the standing at `now` of each parcel that had been scanned by then, in order of name. The
 // scans may be in any order, and may have repeats. When late ones arrive, add them and ask again.
 pub fn standings(uploaded: [Scan], limits: Limits, now: Moment) -> List<Standing> {
+  // No scan, however odd, can stop the report for all the others.
+  claim never panics
+  claim terminates
+
   // No parcel is forgotten.
   claim every scan in uploaded {
     if scan.at <= now and scan.item is :parcel(name) {
@@ -113,6 +117,7 @@ fn standings_after(history: [Scan], limits: Limits, now: Moment) -> List<Standin
 
     :parcel(name) = item else continue
     prove identical(own, own_scans(history, name))
+    proof rules.parcel_sighting_is_last(history, name)
     proof rules.inference_is_real(history, item)
     all.push(standing_of(name, own, tracker, limits, now))
   }
@@ -131,6 +136,7 @@ fn standing_of(
 ) -> Standing {
   require not own.is_empty()
   proved require scans.is_oldest_first(own) and own[own.size - 1].item == :parcel(parcel)
+  proved require tracker.world.sightings.has(:parcel(parcel))
   claim result.parcel == parcel and is_backed_by(result, own) and keeps_limits(result, limits, now)
   claim follows_containers(result, tracker.world)
 

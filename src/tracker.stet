@@ -19,6 +19,9 @@ pub type Tracker {
 }
   claim are_numbered(@numbers, @records) and @nesting.containers.size == @records.size
   claim lists_contents(@records, @nesting.containers)
+  claim every record in @records {
+    every number in record.packed { number < @records.size }
+  }
   claim mirrors(@world, @numbers, @records, @nesting.containers)
 
 type Record {
@@ -56,6 +59,7 @@ pub fn Tracker.replay(history: [Scan]) -> Tracker {
 
 // Returns the latest sighting that an item gets from its containers, if it gets any.
 pub fn Tracker.inferred(self, item: Item) -> Sighting? {
+  proved require @world.sightings.has(item)
   claim result == @world.inferred(item)
 
   @inferred_for(@number_of(item))
@@ -63,6 +67,7 @@ pub fn Tracker.inferred(self, item: Item) -> Sighting? {
 
 // Returns the containers that an item is presumed to be in, innermost first.
 pub fn Tracker.containers_around(self, item: Item) -> List<Name> {
+  proved require @world.sightings.has(item)
   claim result == @world.around(item)
 
   around = @nesting.around(@number_of(item))
@@ -71,6 +76,8 @@ pub fn Tracker.containers_around(self, item: Item) -> List<Name> {
 }
 
 fn Tracker.number_of(self, item: Item) -> Size {
+  proved require @world.sightings.has(item)
+
   @numbers.get(item) else panic("only an item in the history is looked up")
 }
 
@@ -167,7 +174,7 @@ fn Tracker.tip_out(edit self, container: Size, sighting: Sighting) {
     invariant @records.size == before.records.size and @nesting.containers.size == @records.size
     invariant every each, record in @records {
       record.direct == before.records[each].direct
-        and (each == container or record.packed == before.records[each].packed)
+        and record.packed == (if each == container { [] } else { before.records[each].packed })
         and if before.nesting.containers[each] == container and packed[..i].has(each) {
           @nesting.containers[each] is none and record.tipped_out == sighting
         } else {
