@@ -26,3 +26,25 @@ test "scans with one time count in the order of a visit to a depot" {
   scans = visit.map(event => Scan(hour(0), "Leeds", :parcel("P"), event))
   expect history(scans.reversed(), hour(0)) == scans
 }
+
+test "every tie is broken as NOTES.md says" {
+  tied = [
+    Scan(hour(0), "York", :container("B"), :seen),
+    Scan(hour(0), "York", :parcel("A"), :seen),
+    Scan(hour(0), "Hull", :parcel("B"), :seen),
+    Scan(hour(0), "York", :parcel("B"), :seen),
+    Scan(hour(0), "York", :parcel("B"), :unpacked("C")),
+    Scan(hour(0), "York", :container("B"), :emptied),
+    Scan(hour(0), "Hull", :container("B"), :packed("D")),
+    Scan(hour(0), "York", :container("B"), :packed("C")),
+    Scan(hour(0), "York", :container("B"), :packed("D")),
+    Scan(hour(0), "York", :container("B"), :departed("Derby")),
+    Scan(hour(0), "York", :container("B"), :departed("Hull")),
+    Scan(hour(0), "York", :parcel("D"), :attempted),
+    Scan(hour(0), "York", :parcel("C"), :sent_back),
+    Scan(hour(0), "York", :parcel("B"), :delivered),
+    Scan(hour(0), "York", :parcel("A"), :returned),
+  ]
+
+  expect history(tied.reversed(), hour(0)) == tied
+}

@@ -31,3 +31,10 @@ grep -qF 'bad, line 1' err
 
 expect_exit 2 parcels missing
 grep -qF 'no such file or folder' err
+
+# A report that couldn't be written mustn't pass for a whole one.
+if [ -c /dev/full ]; then
+  to_full_disk() { parcels "$@" > /dev/full; }
+  expect_exit 3 to_full_disk "$examples/scans.jsonl"
+  grep -qF 'the output is incomplete' err
+fi

@@ -1,0 +1,52 @@
+import ./helpers { hour }
+import ./parcels { Status }
+
+const own = Sighting { at: hour(1), place: "Leeds", bound_for: none, item: :parcel("P1") }
+
+fn plain_standing() -> Standing {
+  Standing {
+    parcel: "P1",
+    status: :outbound,
+    proven: own,
+    presumed: own,
+    inside: [],
+    failed_attempts: 0,
+    due: none,
+  }
+}
+
+test "every part of a standing is printed, each in its own place" {
+  standing = Standing {
+    ..plain_standing(),
+    status: :returning,
+    presumed: Sighting {
+      at: hour(5) + 1500us,
+      place: "York",
+      bound_for: "Hull",
+      item: :container("cage"),
+    },
+    inside: ["bag", "cage"],
+    failed_attempts: 1,
+    due: :search,
+  }
+
+  expect describe(standing) == """
+    P1: returning, search due
+      proven    at Leeds, 1970-01-01T01:00:00Z
+      presumed  left York for Hull, 1970-01-01T05:00:00.0015Z, by a scan of cage
+      inside    bag in cage
+      attempts  1 failed
+
+    """
+}
+
+test "a handover is reported as what it was" {
+  (status, word) = each((Status.delivered, "delivered"), (:returned, "returned"))
+  expect describe(Standing { ..plain_standing(), status }).lines()[0] == "P1: {word}, nothing due"
+}
+
+test "no name can add a line, or take one away" (standing: Standing) {
+  lines = 3 + Int(not standing.inside.is_empty()) + Int(standing.failed_attempts > 0)
+  expect describe(standing).count("\n") == lines
+  expect not describe(standing).contains("\r")
+}
