@@ -1,5 +1,6 @@
 // The rules that the library's users rely on, stated for all that they could upload.
 
+import ./actions
 import ./parcels { Limits, Scan, Standing, standings }
 import ./progress
 import ./scans
@@ -93,6 +94,12 @@ pub proof fn handover_settles_it(
   claim standing.due is none
 
   scans.last_is_latest(uploaded, now, :parcel(standing.parcel), handover)
+
+  // These steps keep the search short.
+  own = scans.history(uploaded, now).filter(scan => scan.item == :parcel(standing.parcel))
+  standing_is_backed(uploaded, limits, now, standing)
+  prove own.last() is some(last) and uploaded.has(last) and is_own(last, standing, now)
+  prove standing.status is :delivered | :returned
 }
 
 // A recipient gets every attempt that they were promised, however often one was uploaded.
@@ -102,6 +109,12 @@ pub proof fn no_early_return(uploaded: [Scan], limits: Limits, now: Moment, stan
   claim scans.history(uploaded, now)
       .count(scan => scan.item == :parcel(standing.parcel) and scan.event is :attempted)
     >= limits.max_attempts
+
+  // These steps keep the search short.
+  history = scans.history(uploaded, now)
+  own = history.filter(scan => scan.item == :parcel(standing.parcel))
+  standing_is_backed(uploaded, limits, now, standing)
+  prove own.count(scan => scan.event is :attempted) >= limits.max_attempts
 }
 
 // Each time at which a delivery failed counts once, however many scans report it.
@@ -171,6 +184,12 @@ pub proof fn silence_is_noticed(uploaded: [Scan], limits: Limits, now: Moment, s
   }
 
   claim if now - standing.presumed.at >= limits.lost_after { standing.due == :loss_claim }
+
+  // These steps keep the search short.
+  own = scans.history(uploaded, now).filter(scan => scan.item == :parcel(standing.parcel))
+  standing_is_backed(uploaded, limits, now, standing)
+  prove every scan in own { scan.event is not :delivered | :returned }
+  prove standing.status is :outbound | :returning
 }
 
 // True if `scan` shows that the carrier had the parcel after its supposed handover.
@@ -228,4 +247,16 @@ pub proof fn starts_outbound(uploaded: [Scan], limits: Limits, now: Moment, stan
   own = scans.history(uploaded, now).filter(scan => scan.item == :parcel(standing.parcel))
   prove standing.status == progress.status_by_rule(own)
   prove every scan in own { scan.event is not :sent_back | :delivered | :returned }
+}
+
+// Picks out what `standings` claims of one standing, so that each proof needn't search for it.
+proof fn standing_is_backed(uploaded: [Scan], limits: Limits, now: Moment, standing: Standing) {
+  require standings(uploaded, limits, now).has(standing)
+
+  spec own = scans.history(uploaded, now).filter(scan => scan.item == :parcel(standing.parcel))
+
+  claim standing.status == progress.status_by_rule(own)
+  claim standing.failed_attempts <= own.count(scan => scan.event is :attempted)
+  claim standing.due
+    == actions.due(standing.status, now - standing.presumed.at, standing.failed_attempts, limits)
 }
