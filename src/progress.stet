@@ -53,10 +53,10 @@ pub fn Progress.of(own: [Scan]) -> Progress {
 
   var status = Status.outbound
   for i, scan in own {
+    // Each step keeps to the rule, for the scans so far.
     invariant status == status_by_rule(own[..i])
 
     has_moved = i > 0 and scan.place != own[i - 1].place
-    proof status_follows_rule(own[..i + 1])
     status = status_after(status, scan.event, has_moved)
   }
 
@@ -72,15 +72,6 @@ fn status_after(status: Status, event: scans.Event, has_moved: Bool) -> Status {
     :seen | :unpacked(_) | :emptied => if has_moved { reopened(status) } else { status }
     :packed(_) | :departed(_) | :attempted => reopened(status)
   }
-}
-
-proof fn status_follows_rule(own: [Scan]) {
-  require own.size > 0
-
-  spec last = own.size - 1
-  spec has_moved = last > 0 and own[last].place != own[last - 1].place
-
-  claim status_by_rule(own) == status_after(status_by_rule(own[..last]), own[last].event, has_moved)
 }
 
 // A parcel that turns up after its handover is the carrier's again.

@@ -110,11 +110,7 @@ pub proof fn no_early_return(uploaded: [Scan], limits: Limits, now: Moment, stan
       .count(scan => scan.item == :parcel(standing.parcel) and scan.event is :attempted)
     >= limits.max_attempts
 
-  // These steps keep the search short.
-  history = scans.history(uploaded, now)
-  own = history.filter(scan => scan.item == :parcel(standing.parcel))
   standing_is_backed(uploaded, limits, now, standing)
-  prove own.count(scan => scan.event is :attempted) >= limits.max_attempts
 }
 
 // Each time at which a delivery failed counts once, however many scans report it.
@@ -185,11 +181,7 @@ pub proof fn silence_is_noticed(uploaded: [Scan], limits: Limits, now: Moment, s
 
   claim if now - standing.presumed.at >= limits.lost_after { standing.due == :loss_claim }
 
-  // These steps keep the search short.
-  own = scans.history(uploaded, now).filter(scan => scan.item == :parcel(standing.parcel))
   standing_is_backed(uploaded, limits, now, standing)
-  prove every scan in own { scan.event is not :delivered | :returned }
-  prove standing.status is :outbound | :returning
 }
 
 // True if `scan` shows that the carrier had the parcel after its supposed handover.
@@ -223,16 +215,12 @@ pub proof fn turning_up_reopens(uploaded: [Scan], limits: Limits, now: Moment, s
   prove scans.is_oldest_first(own)
   if own.find_last_where(scan => scan.event is :sent_back | :delivered | :returned) is some(last)
       and own[last].event is :delivered | :returned {
-    prove uploaded.has(own[last]) and is_own(own[last], standing, now)
     prove uploaded.any(scan => scan.at <= now and turns_up_after(scan, own[last]))
     if uploaded.first_where(scan => scan.at <= now and turns_up_after(scan, own[last]))
         is some(later) {
       prove own.has(later)
-      prove any i in last + 1..own.size { not progress.is_reread(own[i], own[last]) }
     }
   }
-
-  prove standing.status is :outbound | :returning
 }
 
 // A parcel is outbound until one of its own scans says otherwise.
@@ -246,7 +234,6 @@ pub proof fn starts_outbound(uploaded: [Scan], limits: Limits, now: Moment, stan
 
   own = scans.history(uploaded, now).filter(scan => scan.item == :parcel(standing.parcel))
   prove standing.status == progress.status_by_rule(own)
-  prove every scan in own { scan.event is not :sent_back | :delivered | :returned }
 }
 
 // Picks out what `standings` claims of one standing, so that each proof needn't search for it.

@@ -89,12 +89,10 @@ pub proof fn packed_is_inside(
   claim standing.inside.get(level) == into
 
   history = scans.history(uploaded, now)
-  prove history.has(packing)
   if history.find_last_where(scan => scan == packing) is some(at) {
     rules.packing_lasts(history, at, into)
   }
 
-  prove World.of(history).containers.get(packing.item) == into
   rules.around_follows_links(World.of(history), :parcel(standing.parcel), level)
 }
 
@@ -121,7 +119,6 @@ pub proof fn container_scans_pass_down(
   rules.sightings_are_real(history, :container(container))
   prove history.has(scan)
   prove World.of(history).sightings.get(:container(container)) is some(last) and last.at >= scan.at
-  prove standing.presumed.at >= scan.at
 }
 
 // No scan of an unrelated item can hide a lost parcel. It's presumed where it was itself scanned,
@@ -195,7 +192,6 @@ pub proof fn released_parcel_stops_following(
     rules.release_lasts(history, at)
   }
 
-  prove World.of(history).is_alone(release.item)
   standing_in_world(uploaded, limits, now, standing)
 }
 
@@ -231,10 +227,7 @@ pub proof fn stray_parcel_stops_following(
   scans.history_grows(uploaded, then, stray.at)
   standing_in_world(uploaded, limits, then, earlier)
   rules.sightings_are_real(before, stray.item)
-  rules.sightings_are_real(until_stray, stray.item)
   prove until_stray.has(stray) and 0 < before.size < until_stray.size
-  prove until_stray[until_stray.size - 1].at == stray.at
-  prove rules.is_between_moments(until_stray, before.size)
   prove rules.is_never_named(until_stray, before.size, earlier.inside)
   prove rules.is_never_packed(until_stray, before.size, stray.item)
   prove until_stray.find_last_where(scan => names(scan, stray.item)) is some(last)
@@ -250,7 +243,6 @@ pub proof fn stray_parcel_stops_following(
   history = scans.history(uploaded, now)
   scans.history_grows(uploaded, stray.at, now)
   prove rules.is_between_moments(history, until_stray.size)
-  prove rules.is_never_packed(history, until_stray.size, stray.item)
   rules.being_alone_lasts(history, until_stray.size, stray.item)
   standing_in_world(uploaded, limits, now, standing)
 }

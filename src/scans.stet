@@ -142,7 +142,5 @@ pub proof fn history_grows(scans: [Scan], then: Moment, now: Moment) {
 
   all = history(scans, now)
   early = all[..all.find_where(scan => scan.at > then) else all.size]
-  prove every scan in history(scans, then) { all.has(scan) and early.has(scan) }
-  prove every scan in early { history(scans, then).has(scan) }
   same_members_sorted(history(scans, then), early, (a, b) => a.key() < b.key())
 }

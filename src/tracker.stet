@@ -199,7 +199,6 @@ fn Tracker.take_out_strays(edit self, scanned: [Size], time: ProofOnly<Moment>) 
 
   spec before = self
   for i, number in scanned {
-    invariant identical(@numbers, before.numbers) and identical(@records, before.records)
     invariant @world.lacks_strays_of(before.world)
     invariant every done in scanned[..i] {
       not (before.world.is_stray(before.item(done)) and @world.containers.has(before.item(done)))

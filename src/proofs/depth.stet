@@ -30,7 +30,6 @@ proof fn ranked_has_no_cycle(containers: SpecMap<Item, Name>, rank: fn(Item) -> 
     depth(containers, :container(name)) < depth(containers, item)
   } by {
     depth_ignores_inner_links(containers, containers.without(item), :container(name), rank)
-    unfold depth(containers, item)
   }
 }
 
@@ -46,8 +45,6 @@ proof fn depth_ignores_inner_links(
 
   claim depth(a, start) == depth(b, start)
 
-  unfold depth(a, start)
-  unfold depth(b, start)
   if a.get(start) is some(name) {
     depth_ignores_inner_links(a.without(start), b.without(start), :container(name), rank)
   }

@@ -21,8 +21,6 @@ proof fn scan_leaves_alone(world: World, scan: Scan, item: Item) {
     or (scan.item == item and scan.event is :unpacked(_) | :delivered | :returned)
 
   claim world.after(scan).is_alone(item)
-
-  cases scan.event
 }
 
 // `World.with_strays(history)` is this world after the last scan.
@@ -57,7 +55,6 @@ pub proof fn release_lasts(history: [Scan], at: Int) {
 
   if at < history.size - 1 { release_lasts(history[..history.size - 1], at) }
   last_step(history)
-  scan_leaves_alone(before_last(history), history[history.size - 1], history[at].item)
 }
 
 // True if the scans before `at` have different times from the rest.
@@ -73,13 +70,9 @@ pub proof fn being_alone_lasts(history: [Scan], from: Int, item: Item) {
   claim World.of(history).is_alone(item)
   claim history.size == from or World.with_strays(history).is_alone(item)
 
-  if from == history.size {
-    prove identical(history[..from], history)
-    return
-  }
+  if from == history.size { return }
 
   earlier = history[..history.size - 1]
-  prove identical(earlier[..from], history[..from])
   being_alone_lasts(earlier, from, item)
   last_step(history)
   scan_leaves_alone(before_last(history), history[history.size - 1], item)
@@ -124,8 +117,6 @@ proof fn scan_keeps_chain(world: World, scan: Scan, chain: [Name]) {
   require world.encloses(chain), every name in chain { not names(scan, :container(name)) }
 
   claim world.after(scan).keeps(world, chain)
-
-  cases scan.event
 }
 
 proof fn settling_keeps_chain(world: World, after: World, chain: [Name]) {
@@ -134,7 +125,6 @@ proof fn settling_keeps_chain(world: World, after: World, chain: [Name]) {
   claim after.without_strays().keeps(world, chain)
 
   prove every name in chain { not after.is_stray(:container(name)) } by {
-    prove not world.is_stray(:container(name))
     kept_chain_infers_the_same(world, after, chain, name)
   }
 }
@@ -161,7 +151,6 @@ proof fn unscanned_chain_lasts(history: [Scan], from: Int, start: World, item: I
   earlier = history[..history.size - 1]
   chain = start.around(item)
   around_encloses(start, item)
-  prove identical(earlier[..from], history[..from])
   if from < earlier.size {
     unscanned_chain_lasts(earlier, from, start, item)
     settling_keeps_chain(start, World.with_strays(earlier), chain)
@@ -172,7 +161,6 @@ proof fn unscanned_chain_lasts(history: [Scan], from: Int, start: World, item: I
   last_step(history)
   prove before_last(history).keeps(start, chain)
   scan_keeps_chain(before_last(history), history[history.size - 1], chain)
-  scan_links(before_last(history), history[history.size - 1], item)
 }
 
 // The item has just been scanned away from where it was, and its containers haven't been scanned.
@@ -194,8 +182,6 @@ pub proof fn stray_is_left_alone(history: [Scan], from: Int, item: Item, own: Si
   if world.containers.get(item) is some(name) {
     around_encloses(start, item)
     kept_chain_infers_the_same(start, world, start.around(item), name)
-    contents_share_a_place(start, own.at, item, name)
     nothing_is_inferred_later(world, own.at, item)
-    prove world.is_stray(item)
   }
 }

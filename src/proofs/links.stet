@@ -61,8 +61,6 @@ proof fn scan_links(world: World, scan: Scan, item: Item) {
     packs(scan, item, name)
       or (world.containers.get(item) == name and not releases(scan, item, name))
   }
-
-  cases scan.event
 }
 
 pub proof fn links_are_real(history: [Scan], item: Item) {
@@ -95,8 +93,6 @@ proof fn scan_keeps_link(world: World, scan: Scan, item: Item, into: Name) {
       and not releases(scan, item, into) {
     world.after(scan).containers.get(item) == into
   }
-
-  cases scan.event
 }
 
 pub proof fn packing_lasts(history: [Scan], at: Int, into: Name) {
@@ -126,5 +122,4 @@ pub proof fn packing_lasts(history: [Scan], at: Int, into: Name) {
   scan_sights(before, scan, packing.item)
   scan_sights(before, scan, :container(into))
   history_is_sound(history)
-  nothing_is_inferred_later(world, scan.at, :container(into))
 }

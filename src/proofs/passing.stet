@@ -47,23 +47,9 @@ pub proof fn tipping_is_real(history: [Scan], item: Item) {
 
   if history.last() is some(scan) {
     earlier = history[..history.size - 1]
-    world = World.with_strays(earlier)
     tipping_is_real(earlier, item)
     links_are_real(earlier, item)
-    scan_tips(world, scan, item)
-    scan_tips(world.without_strays(), scan, item)
-    prove every i in 0..earlier.size { identical(earlier[..i], history[..i]) }
   }
-}
-
-proof fn scan_tips(world: World, scan: Scan, item: Item) {
-  claim world.after(scan).tipped_out.get(item) == world.tipped_out.get(item)
-    or (scan.event is :emptied
-      and world.containers.get(item) is some(name)
-      and scan.item == :container(name)
-      and world.after(scan).tipped_out.get(item) == sighting_of(scan, scan.item))
-
-  cases scan.event
 }
 
 pub proof fn contents_share_a_place(world: World, time: Moment, item: Item, name: Name) {
@@ -73,8 +59,6 @@ pub proof fn contents_share_a_place(world: World, time: Moment, item: Item, name
   claim world.position(item) is some(inner)
     and world.position(:container(name)) is some(outer)
     and inner.place == outer.place
-
-  prove not world.is_stray(item)
 
   if world.containers.get(item) is some(next) and next != name {
     contents_share_a_place(world, time, :container(next), name)

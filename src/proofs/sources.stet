@@ -10,8 +10,6 @@ pub spec fn names(scan: Scan, item: Item) -> Bool {
 pub proof fn scan_sights(world: World, scan: Scan, item: Item) {
   claim world.after(scan).sightings.get(item)
     == if names(scan, item) { sighting_of(scan, item) } else { world.sightings.get(item) }
-
-  cases scan.event
 }
 
 pub proof fn sightings_are_real(history: [Scan], item: Item) {
@@ -29,7 +27,6 @@ pub proof fn sightings_are_real(history: [Scan], item: Item) {
     earlier = history[..history.size - 1]
     sightings_are_real(earlier, item)
     scan_sights(World.with_strays(earlier), scan, item)
-    scan_sights(World.with_strays(earlier).without_strays(), scan, item)
   }
 }
 
@@ -63,7 +60,5 @@ pub proof fn parcel_sighting_is_last(history: [Scan], parcel: Name) {
   if history.last() is some(scan) {
     earlier = history[..history.size - 1]
     parcel_sighting_is_last(earlier, parcel)
-    scan_sights(World.with_strays(earlier), scan, :parcel(parcel))
-    scan_sights(World.with_strays(earlier).without_strays(), scan, :parcel(parcel))
   }
 }

@@ -68,7 +68,6 @@ pub proof fn no_strays_are_left(world: World, time: Moment) {
   claim world.without_strays().has_no_strays()
 
   after = world.without_strays()
-  prove after.lacks_strays_of(world)
   prove every item: Item { not after.is_stray(item) } by {
     strays_move_nothing(world, after, time, item)
   }
@@ -140,8 +139,6 @@ pub proof fn history_is_sound(history: [Scan]) {
   }
 
   before = if earlier.last()?.at == scan.at { world } else { world.without_strays() }
-  prove before.is_as_of(scan.at)
-  prove before.has_only_strays_at(scan.at)
   scan_is_update(before, scan)
   only_the_scanned_stray(before, before.after(scan), scan.at)
 }
