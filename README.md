@@ -66,17 +66,29 @@ Each call replays all its scans in memory. The command takes about 2 seconds and
 
 ## What's proved
 
-These hold for any scans and limits, counting the scans that were made by the time of the report. Most are stated in [src/proved.stet](src/proved.stet).
+These hold of `standings` for any scans and limits, counting the scans that were made by the time of the report. It always answers, unless it runs out of memory.
 
+**Standings** ([src/proved.stet](src/proved.stet))
 - The same scans give the same standings, in whatever order they were uploaded, and however often.
-- The record of what's inside what gives each item at most one container, and never puts a container inside itself.
-- Every parcel that has been scanned has a standing, whose proven place is that of its own latest scan. Only a strictly later scan can replace that as the presumed place, which is always one where something was really scanned at that time.
+- Every parcel that has been scanned has exactly one standing, whose proven place is that of its own latest scan. Only a strictly later scan can replace that as the presumed place, which is always one where something was really scanned at that time.
 - A parcel isn't declared lost if it was itself scanned within the limit, and nothing is due for one whose latest scan is its handover.
-- A parcel that was never handed over is due a search, and then a loss claim, once the sighting that's presumed for it is as old as those limits.
-- A return is never due with fewer different `attempted` scans than the limit.
+- A parcel that was never handed over, or has turned up after each handover, is due a search, and then a loss claim, once the sighting that's presumed for it is as old as those limits. To turn up is to be scanned later in another place, or later packed, departed, attempted or sent back.
+- Each time at which a delivery failed counts as exactly one attempt. A return is never due below the limit. From the limit on it's always due, while the parcel is outbound and not silent, and a parcel is outbound if it was never sent back or handed over.
+
+**Containers** ([src/proved_containers.stet](src/proved_containers.stet))
+- No container is listed twice in a parcel's `inside`. Two standings never put one container directly inside different ones, and never presume parcels that share a container at different places.
+- A parcel, or a container around it, is only listed inside something that it was packed into, and not after it was unpacked, packed into another, handed over or tipped out.
+- It's always listed there if, from the time of that packing on, it has had no other scan and the container hasn't been emptied, and no scan of the same time has the container elsewhere.
+- A parcel's presumed sighting is at least as recent as every scan of every container in `inside`. So it isn't searched for or declared lost if one of those was scanned within the limit.
+- No other item's scan counts for it, except the emptying of a container that it, or the outermost container around it, had been left in.
+- A parcel that's unpacked or handed over is in no container, and goes by its own scans alone, unless it's packed at that time or later. The same goes for one that's scanned away from where an earlier report presumed it, with no other scan of it or of its containers in between or at the same time.
+
+**The finer cases,** such as a spot check, a parcel that's left behind or a bag that turns up elsewhere, are proved in another way. `inside` and the presumed place are exactly what [src/rules.stet](src/rules.stet) says, and the status is exactly what `status_by_rule` in [src/progress.stet](src/progress.stet) says. Those restate NOTES.md, so they'd share a mistake that's made there.
 
 ## What's only tested
 
-Which containers a parcel is in, and so which of their scans count for it, is only tested. So are the exact count of attempts, and the status of a parcel that's sent back or turns up after a handover. Those are compared with a plain model on random histories. Reading the scans and printing the report are tested by examples.
+- Which of two scans with the same time counts first, apart from a handover winning the tie. The proofs take that order as it's written in src/scans.stet.
+- That the finer cases are the ones that NOTES.md describes. They have examples, and the whole library is compared with a separate, plain model on random histories.
+- The command: reading scans, printing the report, and its exit codes. Time and memory are only measured.
 
 `Scan(…)` and `Limits(…)` check their arguments at run time, and fail with the reason.
