@@ -44,7 +44,7 @@ A parcel's status is `outbound`, `returning`, `delivered` or `returned`. Until i
 [src/parcels.stet](src/parcels.stet) has the types and one function, `standings`. It keeps no state, so when late scans arrive, add them to the list and ask again.
 
 ```stet
-import ./parcels { Limits, Scan }
+import carrier/parcels { Limits, Scan }
 
 fn main() {
   now = Clock.now()
