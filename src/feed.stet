@@ -1,7 +1,7 @@
 // Reads a scan from a line of JSON.
 
 import json { Json }
-import ./parcels { Event, Item, Name, Scan }
+import parcels { Event, Item, Name, Scan }
 
 pub data BadLine { reason: Text }
 

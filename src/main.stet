@@ -4,7 +4,7 @@ import cli
 import io
 import system
 import ./feed
-import ./parcels { Limits, Scan }
+import parcels { Limits, Scan }
 import ./report
 
 // Says where each parcel stands, from scans with one JSON object on each line.

@@ -4,7 +4,7 @@
 
 import random
 import ./helpers { hour }
-import ./parcels { Action, Event, Item, Limits, Name, Scan, Sighting, Standing, Status, standings }
+import parcels { Action, Event, Item, Limits, Name, Scan, Sighting, Standing, Status, standings }
 
 const limits = Limits { search_after: 3h, lost_after: 6h, max_attempts: 2 }
 

@@ -2,7 +2,7 @@
 
 import printf
 import time
-import ./parcels { Action, Sighting, Standing }
+import parcels { Action, Sighting, Standing }
 
 // Returns whole lines, each ending with a newline.
 pub fn describe(standing: Standing) -> Text {
