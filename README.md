@@ -4,9 +4,9 @@ A library, with a small command, that says where each parcel stands. It passes t
 
 ## The command
 
-Build it with `stet build`, and then:
+Build it with `stet build src/parcels/main.stet -o tmp/parcels`, and then:
 
-    tmp/main --search-after 48h --lost-after 240h --max-attempts 2 \
+    tmp/parcels --search-after 48h --lost-after 240h --max-attempts 2 \
       --now 2027-01-07T09:00:00Z examples/scans.jsonl
 
 That prints [examples/standings.txt](examples/standings.txt), which begins:
@@ -41,7 +41,7 @@ A parcel's status is `outbound`, `returning`, `delivered` or `returned`. Until i
 
 ## The library
 
-[src/parcels.stet](src/parcels.stet) has the types and one function, `standings`. It keeps no state, so when late scans arrive, add them to the list and ask again.
+Add this folder to your project with `stet add DIR carrier/parcels`, using any scope in place of `carrier`. [parcels.stet](parcels.stet) has the types and one function, `standings`. It keeps no state, so when late scans arrive, add them to the list and ask again.
 
 ```stet
 import carrier/parcels { Limits, Scan }
@@ -68,14 +68,14 @@ Each call replays all its scans in memory. The command takes about 2 seconds and
 
 These hold of `standings` for any scans and limits, counting the scans that were made by the time of the report. It always answers, unless it runs out of memory.
 
-**Standings** ([src/proved.stet](src/proved.stet))
+**Standings** ([proved.stet](proved.stet))
 - The same scans give the same standings, in whatever order they were uploaded, and however often.
 - Every parcel that has been scanned has exactly one standing, whose proven place is that of its own latest scan. Only a strictly later scan can replace that as the presumed place, which is always one where something was really scanned at that time.
 - A parcel isn't declared lost if it was itself scanned within the limit, and nothing is due for one whose latest scan is its handover.
 - A parcel that was never handed over, or has turned up after each handover, is due a search, and then a loss claim, once the sighting that's presumed for it is as old as those limits. To turn up is to be scanned later in another place, or later packed, departed, attempted or sent back.
 - Each time at which a delivery failed counts as exactly one attempt. A return is never due below the limit. From the limit on it's always due, while the parcel is outbound and not silent, and a parcel is outbound if it was never sent back or handed over.
 
-**Containers** ([src/proved_containers.stet](src/proved_containers.stet))
+**Containers** ([proved_containers.stet](proved_containers.stet))
 - No container is listed twice in a parcel's `inside`. Two standings never put one container directly inside different ones, and never presume parcels that share a container at different places.
 - A parcel, or a container around it, is only listed inside something that it was packed into, and not after it was unpacked, packed into another, handed over or tipped out.
 - It's always listed there if, from the time of that packing on, it has had no other scan and the container hasn't been emptied, and no scan of the same time has the container elsewhere.

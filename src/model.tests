@@ -2,9 +2,9 @@
 // and contradictions. The model copies each container's scan to its contents, which the library
 // never does, and it calls none of the library's code.
 
+import parcels { Action, Event, Item, Limits, Name, Scan, Sighting, Standing, Status, standings }
 import random
 import ./helpers { hour }
-import parcels { Action, Event, Item, Limits, Name, Scan, Sighting, Standing, Status, standings }
 
 const limits = Limits { search_after: 3h, lost_after: 6h, max_attempts: 2 }
 

@@ -2,6 +2,10 @@
 # Runs the built program, $PROGRAM, on a million scans, and on absurdly deep nesting.
 set -eu
 
+scratch=$(mktemp -d)
+trap 'rm -rf "$scratch"' EXIT
+cd "$scratch"
+
 parcels() {
   "$PROGRAM" --search-after 48h --lost-after 240h --max-attempts 3 --now 2027-01-07T09:00:00Z "$@"
 }

@@ -2,8 +2,8 @@
 
 import server/scenarios { CommandResult, run_command, start_command, write_file }
 
-const example_scans: Str = embed "../examples/scans.jsonl"
-const example_standings: Str = embed "../examples/standings.txt"
+const example_scans: Str = embed "../../examples/scans.jsonl"
+const example_standings: Str = embed "../../examples/standings.txt"
 
 const limits = "--search-after 48h --lost-after 240h --max-attempts 2"
 const options = "{limits} --now 2027-01-07T09:00:00Z"

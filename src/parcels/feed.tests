@@ -1,4 +1,4 @@
-import ./helpers { scan }
+import ../helpers { scan }
 
 fn line_with(fields: Str) -> Text {
   `{"at":"1970-01-01T02:00:00+01:00","place":"York",` + fields + "}"

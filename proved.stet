@@ -1,9 +1,9 @@
 // The rules that the library's users rely on, stated for all that they could upload.
 
-import ./actions
+import ./src/actions
 import ./parcels { Limits, Scan, Standing, standings }
-import ./progress
-import ./scans
+import ./src/progress
+import ./src/scans
 
 // The same scans give the same standings, in whatever order they were uploaded, and however often.
 pub proof fn uploading_is_ignored(a: [Scan], b: [Scan], limits: Limits, now: Moment) {

@@ -2,9 +2,9 @@
 
 import cli
 import io
+import parcels { Limits, Scan }
 import system
 import ./feed
-import parcels { Limits, Scan }
 import ./report
 
 // Says where each parcel stands, from scans with one JSON object on each line.

@@ -4,8 +4,8 @@
 // rules are, so they'd catch a mistake that was made in both.
 
 import ./parcels { Item, Limits, Name, Scan, Standing, standings }
-import ./rules { World, disturbs, names, was_left_in, was_tipped_out }
-import ./scans
+import ./src/rules { World, disturbs, names, was_left_in, was_tipped_out }
+import ./src/scans
 
 // The item that a standing puts directly inside `inside[level]`: first the parcel, then its bag,
 // and so on. The last level is the outermost item, which is inside nothing.

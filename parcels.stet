@@ -2,12 +2,12 @@
 
 pub module
 
-import ./actions
-import ./progress { Progress }
-import ./rules { World }
-import ./scans
-import ./sightings { best_evidence }
-import ./tracker { Tracker }
+import ./src/actions
+import ./src/progress { Progress }
+import ./src/rules { World }
+import ./src/scans
+import ./src/sightings { best_evidence }
+import ./src/tracker { Tracker }
 
 pub type Action = actions.Action
 pub type BadLimit = actions.BadLimit

@@ -1,4 +1,4 @@
-import ./helpers { hour, loading, scan }
+import ./src/helpers { hour, loading, scan }
 
 const limits = Limits { search_after: 48h, lost_after: 240h, max_attempts: 2 }
 

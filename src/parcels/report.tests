@@ -1,5 +1,5 @@
-import ./helpers { hour }
 import parcels { Status }
+import ../helpers { hour }
 
 const own = Sighting { at: hour(1), place: "Leeds", bound_for: none, item: :parcel("P1") }
 

@@ -1,8 +1,8 @@
 // Writes a standing for people to read.
 
+import parcels { Action, Sighting, Standing }
 import printf
 import time
-import parcels { Action, Sighting, Standing }
 
 // Returns whole lines, each ending with a newline.
 pub fn describe(standing: Standing) -> Text {
