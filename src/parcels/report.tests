@@ -50,3 +50,17 @@ test "no name can add a line, or take one away" (standing: Standing) {
   expect describe(standing).count("\n") == lines
   expect not describe(standing).contains("\r")
 }
+
+// A scan's zone can put it there, as in 0000-01-01T00:00:00+01:00.
+test "a time outside the years 0000 to 9999 isn't printed as one inside them" {
+  first = time.parse("0000-01-01T00:00:00Z") else panic("it's a time")
+  last = time.parse("9999-12-31T23:59:59.999999Z") else panic("it's a time")
+  (at, text) = each(
+    (first - 1us, "-000001-12-31T23:59:59.999999Z"),
+    (first, "0000-01-01T00:00:00Z"),
+    (last, "9999-12-31T23:59:59.999999Z"),
+    (last + 1us, "+010000-01-01T00:00:00.000Z"),
+  )
+
+  expect sighting_text(Sighting { ..own, at }) == "at Leeds, {text}"
+}
