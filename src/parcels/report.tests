@@ -1,3 +1,4 @@
+import json
 import parcels { Status }
 import ../helpers { hour }
 
@@ -63,4 +64,9 @@ test "a time outside the years 0000 to 9999 isn't printed as one inside them" {
   )
 
   expect sighting_text(Sighting { ..own, at }) == "at Leeds, {text}"
+}
+
+test "any time that's printed reads back as the same time" (at: Moment) {
+  printed = sighting_text(Sighting { ..own, at })
+  expect json.decode<Moment>("\"{printed.trim_prefix("at Leeds, ")}\"") == at
 }
