@@ -34,5 +34,11 @@ fn sighting_text(sighting: Sighting) -> Text {
   }
 
   source = if sighting.item is :container(name) { ", by a scan of {name}" } else { "" }
-  "{place}, {time.Timestamp.of(sighting.at)}{source}"
+  "{place}, {time_text(sighting.at)}{source}"
+}
+
+// A Timestamp has the shorter text, but only holds the years 0000 to 9999, and clamps the rest.
+fn time_text(at: Moment) -> Text {
+  timestamp = time.Timestamp.of(at)
+  if timestamp.moment() == at { "{timestamp}" } else { "{at}" }
 }
