@@ -66,7 +66,7 @@ Each call replays all its scans in memory. The command takes about 2 seconds and
 
 ## What's proved
 
-These hold of `standings` for any scans and limits, counting the scans that were made by the time of the report. It always answers, unless it runs out of memory.
+These hold of `standings` for any scans and limits, counting the scans that were made by the time of the report. Packing or unpacking anything counts as a scan of that container too. It always answers, unless it runs out of memory.
 
 **Standings** ([proved.stet](proved.stet))
 - The same scans give the same standings, in whatever order they were uploaded, and however often.
@@ -80,15 +80,16 @@ These hold of `standings` for any scans and limits, counting the scans that were
 - A parcel, or a container around it, is only listed inside something that it was packed into, and not after it was unpacked, packed into another, handed over or tipped out.
 - It's always listed there if, from the time of that packing on, it has had no other scan and the container hasn't been emptied, and no scan of the same time has the container elsewhere.
 - A parcel's presumed sighting is at least as recent as every scan of every container in `inside`. So it isn't searched for or declared lost if one of those was scanned within the limit.
-- No other item's scan counts for it, except the emptying of a container that it, or the outermost container around it, had been left in.
+- No scan counts for it but its own and those containers', except the emptying of a container that it, or the outermost container around it, had been left in.
 - A parcel that's unpacked or handed over is in no container, and goes by its own scans alone, unless it's packed at that time or later. The same goes for one that's scanned away from where an earlier report presumed it, with no other scan of it or of its containers in between or at the same time.
 
 **The finer cases,** such as a spot check, a parcel that's left behind or a bag that turns up elsewhere, are proved in another way. `inside` and the presumed place are exactly what [src/rules.stet](src/rules.stet) says, and the status is exactly what `status_by_rule` in [src/progress.stet](src/progress.stet) says. Those restate NOTES.md, so they'd share a mistake that's made there.
 
 ## What's only tested
 
-- Which of two scans with the same time counts first, apart from a handover winning the tie. The proofs take that order as it's written in src/scans.stet.
+- Which of two scans with the same time counts first, apart from a handover winning the tie. The proofs take that order as it's written in src/scans.stet, and "after" above goes by it. So a parcel that's packed into a bag and unpacked from it at the same time is listed inside.
 - That the finer cases are the ones that NOTES.md describes. They have examples, and the whole library is compared with a separate, plain model on random histories.
 - The command: reading scans, printing the report, and its exit codes. Time and memory are only measured.
+- That another project can add the library and run the example above.
 
-`Scan(…)` and `Limits(…)` check their arguments at run time, and fail with the reason.
+`Scan(…)` fails with the reason if its event doesn't fit its item, and `Limits(…)` if its limits make no sense. An empty text isn't a `Name`, and passing one panics, so check text from outside with `Name.of(text)`, which returns none for it.
