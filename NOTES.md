@@ -3,17 +3,23 @@
 ## Open questions
 SPEC.md is a short brief, so these were decided here. The owner may want other answers.
 
-1. **Does a container's scan break a parcel's silence?** Here it does, since most parcels are scanned in no other way. The cost is that a parcel which fell out of a bag isn't searched for until that bag is reported emptied or falls silent itself.
+1. **Does a container's scan break a parcel's silence?** Here it does, since most parcels are scanned in no other way. The cost is that a parcel which fell out of a bag isn't searched for until that bag is reported emptied or falls silent itself. If bags are reused with no `emptied` scan, that's never. The alternative is a second, longer limit on the parcel's own silence.
 2. **Does a parcel's own scan take it out of its bag?** Only if it's somewhere other than where the bag is presumed to be. A spot check beside the bag leaves it inside.
-3. **Is a delivery final?** No. A delivered parcel that turns up again is the carrier's again, and can be searched for and declared lost. So rule 4 below speaks of a delivery that still stands.
+3. **Is a delivery final?** No. A delivered parcel that turns up again is the carrier's again, and can be searched for and declared lost. So rule 4 below speaks of a delivery that still stands. The cost is that a reread a second later, at "1 High Street" in place of "1 High St", ends in a loss claim. A parcel that was sent back and then scanned `delivered` also reopens as outbound, and can be due a second return. The alternative is a grace period after a handover, or making it final.
 4. **Must a search come before a loss claim?** The library isn't told about searches, so it goes by silence alone. The limit for a loss has to be longer than the one for a search.
+5. **How close in time must a bag's scan and its trailer's be?** Here they must be equal. A bag that's scanned departing for York a second before or after its trailer does, or is seen in York a second before it, is taken to have left the trailer. Unless it's scanned again, its parcels are declared lost while the trailer is still being scanned. The alternative is a tolerance, or keeping an item inside while its scans fit the trailer's route.
+6. **How far apart are two delivery attempts?** Any difference in time will do, so a label that's read twice a second apart uses up two attempts, and can send the parcel back early. The alternative is a least gap, or one attempt a day.
+7. **Can scans with the same time be put in a better order?** They go by a fixed one. A parcel that's packed into bag B by mistake, unpacked from it and packed into bag A, all at one time, follows B. A trailer that leaves and arrives at one time is still on its way. The alternative is a sequence number from the scanner.
+8. **Should a scan that's dated in the future be reported?** It's left out without a word, so a parcel whose only scan has the wrong year has no standing. The alternative is to list such scans, or to refuse them.
+9. **Is there a limit to nesting?** There's none, and the time grows with the square of the depth: a chain of 20,000 containers takes 13 seconds. If the feed can't be trusted, a limit would stop one bad upload from holding up the report.
+10. **Does a direct scan outrank a later inference too?** SPEC.md says "always". Here it always gives the proven place, but a later scan of a container that the parcel is still in gives the presumed one. Otherwise the two could never differ.
 
 ## Rules that must always hold
 1. A parcel or a container is directly inside at most one container, and no container is inside itself, however deep.
 2. A parcel's own scan always outranks a position that's inferred from a container scan of the same time or earlier.
 3. The same scans give the same standing, in whatever order they were uploaded, and however often.
 4. No parcel is declared lost if it was delivered, or has been seen within the limit.
-5. No parcel is forgotten: each one that was scanned has exactly one standing, and one that stays silent is searched for and then declared lost.
+5. No parcel is forgotten: each one that was scanned by the time of the report has exactly one standing, and one that stays silent is searched for and then declared lost.
 6. No parcel is sent back before it has had all its delivery attempts, and a return does fall due once it has.
 7. A parcel follows the scans of the containers that it's in, and of no others. It stops when it turns up elsewhere, or is unpacked or handed over.
 
