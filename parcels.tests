@@ -1,4 +1,4 @@
-import ./src/helpers { hour, loading, scan }
+import ./src/helpers { hour, january, loading, scan, scan_at }
 
 const limits = Limits { search_after: 48h, lost_after: 240h, max_attempts: 2 }
 
@@ -66,4 +66,23 @@ test "an attempt that's uploaded twice doesn't send a parcel back" {
   attempt = scan(1, "door", "P1", :attempted)
   expect first_at(3, [attempt, attempt]).due is none
   expect first_at(3, [attempt, scan(2, "door", "P1", :attempted)]).due == :return_to_sender
+}
+
+fn first_on_the_7th(uploaded: [Scan]) -> Standing {
+  standings(uploaded, limits, january(7, "09:00:00"))[0]
+}
+
+fn attempts_at(clocks: List<Str>) -> List<Scan> {
+  clocks.map(clock => scan_at(january(6, clock), "1 High St", "P2", :attempted))
+}
+
+test "a label that's read again within 10 minutes doesn't use up an attempt" {
+  standing = first_on_the_7th(attempts_at(["12:00:00", "12:00:01", "12:10:00"]))
+  expect standing.failed_attempts == 1 and standing.due is none
+  expect standing.proven.place == "1 High St" and standing.proven.at == january(6, "12:10:00")
+}
+
+test "the 10 minutes run from the last attempt that counted" {
+  standing = first_on_the_7th(attempts_at(["12:00:00", "12:00:01", "12:10:00", "12:11:00"]))
+  expect standing.failed_attempts == 2 and standing.due == :return_to_sender
 }

@@ -1,15 +1,25 @@
 // Short ways to write scans in tests. A name that begins with P is a parcel's.
 
+import time
 import ./scans { Event, Item, Name, Scan }
 
 pub fn hour(n: Int) -> Moment { Moment.epoch() + n * 1h }
+
+// A day in January 2027, and a time of day in UTC such as "08:00:00".
+pub fn january(day: Int, clock: Str) -> Moment {
+  time.parse("2027-01-{day.zero_pad(2)}T{clock}Z") else panic("a test's time is valid")
+}
 
 pub fn item_named(name: Name) -> Item {
   if name.starts_with("P") { :parcel(name) } else { :container(name) }
 }
 
 pub fn scan(at_hour: Int, place: Name, name: Name, event: Event) -> Scan {
-  Scan { at: hour(at_hour), place, item: item_named(name), event }
+  scan_at(hour(at_hour), place, name, event)
+}
+
+pub fn scan_at(at: Moment, place: Name, name: Name, event: Event) -> Scan {
+  Scan { at, place, item: item_named(name), event }
 }
 
 // P1 is in a bag, in a cage, in a trailer at Leeds by hour 3.
