@@ -102,18 +102,35 @@ pub proof fn handover_settles_it(
   prove standing.status is :delivered | :returned
 }
 
-// A recipient gets every attempt that they were promised, however often one was uploaded.
+// True if the parcel's delivery failed at each of these times, and each is more than 10 minutes
+// after those before it.
+spec fn are_separate_attempts(
+  times: [Moment],
+  uploaded: [Scan],
+  standing: Standing,
+  now: Moment,
+) -> Bool {
+  times.strictly_sorted((a, b) => b - a > 10m) and every time in times {
+    any scan in uploaded { is_attempt(scan, standing, now) and scan.at == time }
+  }
+}
+
+spec fn is_attempt(scan: Scan, standing: Standing, now: Moment) -> Bool {
+  is_own(scan, standing, now) and scan.event is :attempted
+}
+
+// A recipient gets every attempt that they were promised, however often one was read or uploaded.
 pub proof fn no_early_return(uploaded: [Scan], limits: Limits, now: Moment, standing: Standing) {
   require standings(uploaded, limits, now).has(standing) and standing.due == :return_to_sender
 
-  claim scans.history(uploaded, now)
-      .count(scan => scan.item == :parcel(standing.parcel) and scan.event is :attempted)
-    >= limits.max_attempts
+  claim any times: [Moment] {
+    times.size >= limits.max_attempts and are_separate_attempts(times, uploaded, standing, now)
+  }
 
   standing_is_backed(uploaded, limits, now, standing)
 }
 
-// Each time at which a delivery failed counts once, however many scans report it.
+// Each visit to the door counts once, however many scans report it.
 pub proof fn attempts_are_counted(
   uploaded: [Scan],
   limits: Limits,
@@ -122,15 +139,10 @@ pub proof fn attempts_are_counted(
   times: [Moment],
 ) {
   require standings(uploaded, limits, now).has(standing)
-  require times.all_distinct(time => time)
 
-  spec attempts = uploaded.filter(scan => is_own(scan, standing, now) and scan.event is :attempted)
-
-  // If a delivery failed at each of these times, they're all counted, and a return falls due unless
-  // the parcel is silent or no longer outbound.
-  claim if every time in times {
-    any scan in attempts { scan.at == time }
-  } {
+  // Separate attempts are all counted, and a return falls due unless the parcel is silent or no
+  // longer outbound.
+  claim if are_separate_attempts(times, uploaded, standing, now) {
     standing.failed_attempts >= times.size
       and if times.size >= limits.max_attempts
           and standing.status is :outbound
@@ -139,24 +151,17 @@ pub proof fn attempts_are_counted(
           }
   }
 
-  // If none failed at any other time, no more are counted.
-  claim if every scan in attempts { times.has(scan.at) } {
+  // If none failed but within 10 minutes after one of these times, no more are counted.
+  claim if every scan in uploaded {
+    if is_attempt(scan, standing, now) {
+      any time in times { 0s <= scan.at - time <= 10m }
+    }
+  } {
     standing.failed_attempts <= times.size
       and if times.size < limits.max_attempts { standing.due != :return_to_sender }
   }
 
-  own = scans.history(uploaded, now).filter(scan => scan.item == :parcel(standing.parcel))
-  counted = progress.attempt_times(own).keys()
-  prove standing.failed_attempts == counted.size
-  prove every scan in attempts { own.has(scan) and counted.has(scan.at) }
-  prove every scan in own { scan.event is not :attempted or attempts.has(scan) }
-  if every time in times {
-    any scan in attempts { scan.at == time }
-  } {
-    pigeonhole(times, time => time, counted)
-  }
-
-  if every scan in attempts { times.has(scan.at) } { pigeonhole(counted, time => time, times) }
+  standing_is_backed(uploaded, limits, now, standing)
 }
 
 // A parcel is only ever presumed where something was really scanned, and never in the future.

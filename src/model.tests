@@ -6,14 +6,17 @@ import parcels { Action, Event, Item, Limits, Name, Scan, Sighting, Standing, St
 import random
 import ./helpers { hour }
 
-const limits = Limits { search_after: 3h, lost_after: 6h, max_attempts: 2 }
+// Scans are a whole number of ticks apart. A short tick puts many of them within 10 minutes.
+fn limits_for(tick: Duration) -> Limits {
+  Limits { search_after: 3 * tick, lost_after: 6 * tick, max_attempts: 2 }
+}
 
 data Thing {
   own: Sighting,
   position: Sighting,
   container: Name? = none,
   status: Status = :outbound,
-  attempt_times: Set<Moment> = Set(),
+  attempt_times: List<Moment> = [],
 }
 
 data World { things: Map<Item, Thing> = Map() }
@@ -64,7 +67,9 @@ fn World.apply(edit self, scan: Scan) {
       @thing(item).container = none
       if @thing(item).own.at < scan.at { @thing(item).position = emptying }
     }
-    :attempted => @thing(scan.item).attempt_times.add(scan.at)
+    :attempted => if @thing(scan.item).attempt_times.all(time => time + 10m < scan.at) {
+      @thing(scan.item).attempt_times.push(scan.at)
+    }
     :sent_back => @thing(scan.item).status = :returning
     :delivered => @thing(scan.item).status = :delivered
     :returned => @thing(scan.item).status = :returned
@@ -113,19 +118,20 @@ fn tie_order(scan: Scan) -> (Int, Int, Text, Text, Text) {
   }
 }
 
-fn model_due(thing: Thing, now: Moment) -> Action? {
+fn model_due(thing: Thing, limits: Limits, now: Moment) -> Action? {
   if thing.status is :delivered | :returned { return none }
-  if thing.position.at + 6h <= now { return :loss_claim }
-  if thing.position.at + 3h <= now { return :search }
+  if thing.position.at + limits.lost_after <= now { return :loss_claim }
+  if thing.position.at + limits.search_after <= now { return :search }
   if thing.status is :outbound and thing.attempt_times.size >= 2 { :return_to_sender } else { none }
 }
 
-fn model_standings(scans: [Scan], last_hour: Int) -> List<Standing> {
+fn model_standings(scans: [Scan], tick: Duration, ticks: Int) -> List<Standing> {
   var world = World {}
-  for n in 0..=last_hour {
-    for scan in scans.filter(each => each.at == hour(n)).sorted_by(tie_order) { world.apply(scan) }
+  for n in 0..=ticks {
+    time = hour(0) + n * tick
+    for scan in scans.filter(each => each.at == time).sorted_by(tie_order) { world.apply(scan) }
     for item in world.things.keys().filter(each => world.thing(each).container is none) {
-      world.pass_down(item, hour(n))
+      world.pass_down(item, time)
     }
   }
 
@@ -139,7 +145,7 @@ fn model_standings(scans: [Scan], last_hour: Int) -> List<Standing> {
       presumed: if thing.position.at == thing.own.at { thing.own } else { thing.position },
       inside: world.around(:parcel(name)),
       failed_attempts: thing.attempt_times.size,
-      due: model_due(thing, hour(last_hour)),
+      due: model_due(thing, limits_for(tick), hour(0) + ticks * tick),
     })
   }
 
@@ -166,7 +172,7 @@ fn random_event(edit rng: random.Rng) -> Event {
 }
 
 // Most scans are in one place, or few containers would keep their contents for long.
-fn random_scans(edit rng: random.Rng, hours: Int) -> List<Scan> {
+fn random_scans(edit rng: random.Rng, tick: Duration, ticks: Int) -> List<Scan> {
   var scans = List<Scan>()
   for _ in 0..rng.below(40) {
     item: Item = if rng.below(3) == 0 {
@@ -176,27 +182,32 @@ fn random_scans(edit rng: random.Rng, hours: Int) -> List<Scan> {
     }
 
     place = pick(edit rng, ["Leeds", "Leeds", "Leeds", "York"])
-    scans.push(Scan(hour(rng.below(hours)), place, item, random_event(edit rng)) catch _ {
-      continue
-    })
+    at = hour(0) + rng.below(ticks) * tick
+    scans.push(Scan(at, place, item, random_event(edit rng)) catch _ { continue })
   }
 
   scans
 }
 
-test "the standings agree with the model's at every hour" (seed: u64) {
+test "the standings agree with the model's at every tick" (seed: u64) {
   var rng = random.new(seed)
-  hours = 1 + rng.below(12)
-  scans = random_scans(edit rng, hours)
-  for n in 0..hours + 6 {
-    expect standings(scans, limits, hour(n)) == model_standings(scans, n)
+  ticks = 1 + rng.below(12)
+  for tick in [1h, 5m, 3m] {
+    scans = random_scans(edit rng, tick, ticks)
+    for n in 0..ticks + 6 {
+      now = hour(0) + n * tick
+      expect standings(scans, limits_for(tick), now) == model_standings(scans, tick, n)
+    }
   }
 }
 
 test "shuffling and repeating the uploads changes nothing" (seed: u64) {
   var rng = random.new(seed)
-  scans = random_scans(edit rng, 4)
-  var again = scans + scans[..scans.size / 2]
-  rng.shuffle(edit again)
-  expect standings(again, limits, hour(5)) == standings(scans, limits, hour(5))
+  for tick in [1h, 5m] {
+    scans = random_scans(edit rng, tick, 4)
+    var again = scans + scans[..scans.size / 2]
+    rng.shuffle(edit again)
+    now = hour(0) + 5 * tick
+    expect standings(again, limits_for(tick), now) == standings(scans, limits_for(tick), now)
+  }
 }
