@@ -39,6 +39,12 @@ Each line is one scan. It has the time that it was made, a place, either a `parc
 
 A parcel's status is `outbound`, `returning`, `delivered` or `returned`. Until it's handed over, it's due a search once neither it nor a container around it has been scanned for `--search-after`, and a loss claim after `--lost-after`. Otherwise an outbound parcel is due a return once `--max-attempts` deliveries have failed. [NOTES.md](NOTES.md) has the finer rules.
 
+## Where the scans can't settle it
+
+Scanners never agree to the second, labels get read twice, and bags get reused. These rules are simple, so each has a limit. The 10 minutes are fixed, and "within" includes exactly 10.
+
+- **A double read is one attempt.** Going from the oldest, a failed attempt doesn't count if it's within 10 minutes after the last one that counted. *The limit:* a real second visit within 10 minutes isn't counted, and a reread after more than 10 is.
+
 ## The library
 
 Add this folder to your project with `stet add DIR carrier/parcels`, using any scope in place of `carrier`. [parcels.stet](parcels.stet) has the types and one function, `standings`. It keeps no state, so when late scans arrive, add them to the list and ask again.
@@ -73,7 +79,7 @@ These hold of `standings` for any scans and limits, counting the scans that were
 - Every parcel that has been scanned has exactly one standing, whose proven place is that of its own latest scan. Only a strictly later scan can replace that as the presumed place, which is always one where something was really scanned at that time.
 - A parcel isn't declared lost if it was itself scanned within the limit, and nothing is due for one whose latest scan is its handover.
 - A parcel that was never handed over, or has turned up after each handover, is due a search, and then a loss claim, once the sighting that's presumed for it is as old as those limits. To turn up is to be scanned later in another place, or later packed, departed, attempted or sent back.
-- Each time at which a delivery failed counts as exactly one attempt. A return is never due below the limit. From the limit on it's always due, while the parcel is outbound and not silent, and a parcel is outbound if it was never sent back or handed over.
+- The number of failed attempts is exactly the most that can be picked with each more than 10 minutes after the one before. A return is never due below the limit. From the limit on it's always due, while the parcel is outbound and not silent, and a parcel is outbound if it was never sent back or handed over.
 
 **Containers** ([proved_containers.stet](proved_containers.stet))
 - No container is listed twice in a parcel's `inside`. Two standings never put one container directly inside different ones, and never presume parcels that share a container at different places.

@@ -72,7 +72,7 @@ spec fn is_backed_by(standing: Standing, own: [Scan]) -> Bool {
   standing.proven == Sighting.of(last)
     and (standing.presumed == standing.proven or standing.presumed.at > last.at)
     and standing.failed_attempts <= own.count(scan => scan.event is :attempted)
-    and standing.failed_attempts == progress.attempt_times(own).size()
+    and standing.failed_attempts == progress.attempt_times(own).size
     and standing.status == progress.status_by_rule(own)
     and (not standing.status.is_closed or own.any(scan => scan.event is :delivered | :returned))
     and (last.event is not :delivered or standing.status is :delivered)

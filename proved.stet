@@ -115,6 +115,18 @@ spec fn are_separate_attempts(
   }
 }
 
+// True if each of the parcel's failed attempts was within 10 minutes after one of these times.
+spec fn covers_attempts(
+  times: [Moment],
+  uploaded: [Scan],
+  standing: Standing,
+  now: Moment,
+) -> Bool {
+  every scan in uploaded {
+    not is_attempt(scan, standing, now) or any time in times { 0s <= scan.at - time <= 10m }
+  }
+}
+
 spec fn is_attempt(scan: Scan, standing: Standing, now: Moment) -> Bool {
   is_own(scan, standing, now) and scan.event is :attempted
 }
@@ -128,6 +140,9 @@ pub proof fn no_early_return(uploaded: [Scan], limits: Limits, now: Moment, stan
   }
 
   standing_is_backed(uploaded, limits, now, standing)
+  own = scans.history(uploaded, now).filter(scan => scan.item == :parcel(standing.parcel))
+  counted_attempts(uploaded, now, standing)
+  prove are_separate_attempts(progress.attempt_times(own), uploaded, standing, now)
 }
 
 // Each visit to the door counts once, however many scans report it.
@@ -151,17 +166,45 @@ pub proof fn attempts_are_counted(
           }
   }
 
-  // If none failed but within 10 minutes after one of these times, no more are counted.
-  claim if every scan in uploaded {
-    if is_attempt(scan, standing, now) {
-      any time in times { 0s <= scan.at - time <= 10m }
-    }
-  } {
+  // If these times account for every attempt, no more are counted.
+  claim if covers_attempts(times, uploaded, standing, now) {
     standing.failed_attempts <= times.size
       and if times.size < limits.max_attempts { standing.due != :return_to_sender }
   }
 
   standing_is_backed(uploaded, limits, now, standing)
+  own = scans.history(uploaded, now).filter(scan => scan.item == :parcel(standing.parcel))
+  counted = progress.attempt_times(own)
+  counted_attempts(uploaded, now, standing)
+  if are_separate_attempts(times, uploaded, standing, now) { one_in_each_span(times, counted) }
+  if covers_attempts(times, uploaded, standing, now) { one_in_each_span(counted, times) }
+}
+
+proof fn counted_attempts(uploaded: [Scan], now: Moment, standing: Standing) {
+  spec own = scans.history(uploaded, now).filter(scan => scan.item == :parcel(standing.parcel))
+
+  claim are_separate_attempts(progress.attempt_times(own), uploaded, standing, now)
+  claim covers_attempts(progress.attempt_times(own), uploaded, standing, now)
+
+  prove every scan in uploaded { not is_attempt(scan, standing, now) or own.has(scan) }
+  prove every scan in own { uploaded.has(scan) and is_own(scan, standing, now) }
+  progress.attempts_are_covered(own)
+}
+
+// No span of 10 minutes has room for two separate times.
+proof fn one_in_each_span(times: [Moment], starts: [Moment]) {
+  require times.strictly_sorted((a, b) => b - a > 10m)
+  require every time in times {
+    any start in starts { 0s <= time - start <= 10m }
+  }
+
+  claim times.size <= starts.size
+
+  pigeonhole(
+    times,
+    time => starts.first_where(start => 0s <= time - start <= 10m) else time,
+    starts,
+  )
 }
 
 // A parcel is only ever presumed where something was really scanned, and never in the future.
@@ -248,7 +291,7 @@ proof fn standing_is_backed(uploaded: [Scan], limits: Limits, now: Moment, stand
   spec own = scans.history(uploaded, now).filter(scan => scan.item == :parcel(standing.parcel))
 
   claim standing.status == progress.status_by_rule(own)
-  claim standing.failed_attempts <= own.count(scan => scan.event is :attempted)
+  claim standing.failed_attempts == progress.attempt_times(own).size
   claim standing.due
     == actions.due(standing.status, now - standing.presumed.at, standing.failed_attempts, limits)
 }

@@ -1,6 +1,6 @@
 // What a parcel's own scans prove, whatever became of the containers around it.
 
-import ./scans { Scan, is_oldest_first }
+import ./scans { Scan, is_oldest_first, leeway }
 import ./sightings { Sighting }
 
 pub table Status | is_closed: Bool {
@@ -12,14 +12,31 @@ pub table Status | is_closed: Bool {
 
 pub data Progress { status: Status, failed_attempts: Size, proven: Sighting }
 
-// The different times at which a delivery failed.
-pub spec fn attempt_times(own: [Scan]) -> SpecSet<Moment> {
-  claim every scan in own { scan.event is not :attempted or result.has(scan.at) }
-  claim every time in result.keys() {
+// The times of the failed attempts that count. `own` is oldest first.
+pub spec fn attempt_times(own: [Scan]) -> [Moment] {
+  decreases own.size
+  claim result.size <= own.count(scan => scan.event is :attempted)
+  claim result.strictly_sorted((a, b) => b - a > 10m)
+  claim every time in result {
     any scan in own { scan.event is :attempted and scan.at == time }
   }
 
-  SpecSet.of(own.filter(scan => scan.event is :attempted).map(scan => scan.at))
+  scan = own.last() else return []
+  earlier = attempt_times(own[..own.size - 1])
+  counts = scan.event is :attempted and every time in earlier { scan.at - time > 10m }
+  if counts { earlier + [scan.at] } else { earlier }
+}
+
+// An attempt that doesn't count is within 10 minutes after one that does.
+pub proof fn attempts_are_covered(own: [Scan]) {
+  require is_oldest_first(own)
+  decreases own.size
+
+  claim every scan in own {
+    scan.event is not :attempted or any time in attempt_times(own) { 0s <= scan.at - time <= 10m }
+  }
+
+  if own.size > 0 { attempts_are_covered(own[..own.size - 1]) }
 }
 
 // True if a scan only reads the label again where the parcel was handed over.
@@ -45,7 +62,7 @@ pub fn Progress.of(own: [Scan]) -> Progress {
   proved require is_oldest_first(own)
   claim result.proven == Sighting.of(own[own.size - 1])
   claim result.failed_attempts <= own.count(scan => scan.event is :attempted)
-  claim result.failed_attempts == attempt_times(own).size()
+  claim result.failed_attempts == attempt_times(own).size
   claim result.status == status_by_rule(own)
   claim if result.status.is_closed { own.any(scan => scan.event is :delivered | :returned) }
   claim if own[own.size - 1].event is :delivered { result.status is :delivered }
@@ -80,17 +97,21 @@ table reopened(status: Status) -> Status {
   :returning or :returned => :returning
 }
 
-// Two reports with the same time are one attempt, even if they name the place differently.
+// A label that's read again at the door is the same attempt, even if it names the place
+// differently.
 fn count_attempts(own: [Scan]) -> Size {
-  proved require is_oldest_first(own)
-  claim result <= own.count(scan => scan.event is :attempted)
-  claim result == attempt_times(own).size()
+  claim result == attempt_times(own).size
 
-  var times = own.filter(scan => scan.event is :attempted).map(scan => scan.at)
-  prove times.sorted((a, b) => a < b)
-  times.dedup()
-  prove times.strictly_sorted((a, b) => a < b)
-  proof pigeonhole(times, time => time, attempt_times(own).keys())
-  proof pigeonhole(attempt_times(own).keys(), time => time, times)
-  times.size
+  var count = 0, last_counted: Moment? = none
+  for i, scan in own {
+    invariant count == attempt_times(own[..i]).size and count <= i
+    invariant last_counted == attempt_times(own[..i]).last()
+
+    if scan.event is not :attempted { continue }
+    if last_counted is some(time) and scan.at - time <= leeway { continue }
+    count += 1
+    last_counted = scan.at
+  }
+
+  count
 }

@@ -22,6 +22,10 @@ pub type Event =
 pub data Scan { at: Moment, place: Name, item: Item, event: Event }
   where misfit(item, event) is none
 
+// Scanners never agree to the second, and labels get read twice. So scans that are up to this far
+// apart may be of one happening.
+pub const leeway = 10m
+
 // Why an event can't happen to an item.
 pub table Misfit  | message: Str {
   inside_itself   | "a container can't be inside itself"
