@@ -86,3 +86,26 @@ test "the 10 minutes run from the last attempt that counted" {
   standing = first_on_the_7th(attempts_at(["12:00:00", "12:00:01", "12:10:00", "12:11:00"]))
   expect standing.failed_attempts == 2 and standing.due == :return_to_sender
 }
+
+// P3 is delivered at noon on the 4th, is scanned once more that day, and is reported on the 20th.
+fn after_delivery(clock: Str, event: Event) -> Standing {
+  uploaded = [
+    scan_at(january(4, "12:00:00"), "1 High St", "P3", :delivered),
+    scan_at(january(4, clock), "1 High Street", "P3", event),
+  ]
+
+  standings(uploaded, limits, january(20, "09:00:00"))[0]
+}
+
+test "a read within 10 minutes doesn't undo a delivery, however it spells the place" {
+  clock = each("12:00:01", "12:10:00")
+  standing = after_delivery(clock, each(Event.seen, :unpacked("van")))
+  expect standing.status == :delivered and standing.due is none
+  expect standing.proven.place == "1 High Street" and standing.proven.at == january(4, clock)
+}
+
+test "a later read elsewhere, or any other event, undoes a delivery" {
+  for standing in [after_delivery("12:10:01", :seen), after_delivery("12:00:01", :attempted)] {
+    expect standing.status == :outbound and standing.due == :loss_claim
+  }
+}

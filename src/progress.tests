@@ -1,4 +1,4 @@
-import ./helpers { hour, scan }
+import ./helpers { hour, scan, scan_at }
 import ./scans { Event }
 
 // Each step is an hour after the last.
@@ -37,4 +37,19 @@ test "attempts at the same time count once" {
   ]
 
   expect Progress.of(own).failed_attempts == 2
+}
+
+test "a later read is judged by the handover's own place and time, and not by the read before" {
+  (event, closed, open) = each(
+    (Event.delivered, Status.delivered, Status.outbound),
+    (Event.returned, Status.returned, Status.returning),
+  )
+
+  own: List<Scan> = [
+    scan(1, "1 High St", "P1", event),
+    scan_at(hour(1) + 9m, "1 High Street", "P1", :seen),
+  ]
+
+  expect Progress.of(own + [scan(2, "1 High St", "P1", :seen)]).status == closed
+  expect Progress.of(own + [scan_at(hour(1) + 11m, "1 High Street", "P1", :seen)]).status == open
 }
