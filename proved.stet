@@ -102,6 +102,43 @@ pub proof fn handover_settles_it(
   prove standing.status is :delivered | :returned
 }
 
+// True if `scan` only reads the label again, just after the handover or in the same place.
+spec fn rereads(scan: Scan, handover: Scan) -> Bool {
+  scan.event is :seen | :unpacked(_)
+    and (scan.at - handover.at <= 10m or scan.place == handover.place)
+}
+
+// Nobody searches or pays out for a parcel that was handed over, however often it's read again.
+pub proof fn rereads_leave_it_settled(
+  uploaded: [Scan],
+  limits: Limits,
+  now: Moment,
+  standing: Standing,
+  handover: Scan,
+) {
+  require standings(uploaded, limits, now).has(standing)
+  require uploaded.has(handover)
+    and is_own(handover, standing, now)
+    and handover.event is :delivered | :returned
+  require every scan in uploaded {
+    if is_own(scan, standing, now) and scan.at >= handover.at {
+      scan == handover or rereads(scan, handover)
+    }
+  }
+
+  claim standing.status == if handover.event is :delivered { :delivered } else { :returned }
+  claim standing.due is none
+
+  own = scans.history(uploaded, now).filter(scan => scan.item == :parcel(standing.parcel))
+  standing_is_backed(uploaded, limits, now, standing)
+  prove own.has(handover) and scans.is_oldest_first(own)
+  prove every scan in own { uploaded.has(scan) and is_own(scan, standing, now) }
+  if own.find_last_where(scan => scan == handover) is some(at) {
+    prove every i in at + 1..own.size { rereads(own[i], handover) }
+    prove own.find_last_where(scan => scan.event is :sent_back | :delivered | :returned) == at
+  }
+}
+
 // True if the parcel's delivery failed at each of these times, and each is more than 10 minutes
 // after those before it.
 spec fn are_separate_attempts(
@@ -236,7 +273,7 @@ pub proof fn silence_is_noticed(uploaded: [Scan], limits: Limits, now: Moment, s
 spec fn turns_up_after(scan: Scan, handover: Scan) -> Bool {
   scan.item == handover.item
     and scan.at > handover.at
-    and (scan.place != handover.place
+    and ((scan.place != handover.place and scan.at - handover.at > 10m)
       or scan.event is :packed(_) | :departed(_) | :attempted | :sent_back)
 }
 

@@ -16,6 +16,7 @@ data Thing {
   position: Sighting,
   container: Name? = none,
   status: Status = :outbound,
+  handover: Scan? = none,
   attempt_times: List<Moment> = [],
 }
 
@@ -43,14 +44,17 @@ fn World.see(edit self, scan: Scan, item: Item, bound_for: Name?) {
 
 fn World.note_status(edit self, scan: Scan) {
   edit thing = @things.get(scan.item) else return
-  is_reread = scan.event is :seen | :unpacked(_) and scan.place == thing.own.place
+  if scan.event is :delivered | :returned { thing.handover = scan }
+  handover = thing.handover else return
+  is_reread = scan.event is :seen | :unpacked(_)
+    and (scan.at <= handover.at + 10m or scan.place == handover.place)
   if not is_reread and thing.status is :delivered { thing.status = :outbound }
   if not is_reread and thing.status is :returned { thing.status = :returning }
 }
 
 fn World.apply(edit self, scan: Scan) {
-  @note_status(scan)
   @see(scan, scan.item, if scan.event is :departed(to) { to } else { none })
+  @note_status(scan)
   if scan.event is :packed(name) | :unpacked(name) { @see(scan, :container(name), none) }
   if scan.event is :unpacked(_) | :delivered | :returned { @thing(scan.item).container = none }
 
