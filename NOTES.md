@@ -5,7 +5,6 @@ SPEC.md is a short brief, so these were decided here. The owner may want other a
 
 1. **Does a container's scan break a parcel's silence?** Here it does, since most parcels are scanned in no other way. The cost is that a parcel which fell out of a bag isn't searched for until that bag is reported emptied or falls silent itself. If bags are reused with no `emptied` scan, that's never. The alternative is a second, longer limit on the parcel's own silence.
 2. **Does a parcel's own scan take it out of its bag?** Only if it's somewhere other than where the bag is presumed to be. A spot check beside the bag leaves it inside.
-3. **Is a delivery final?** No. A delivered parcel that turns up again is the carrier's again, and can be searched for and declared lost. So rule 4 below speaks of a delivery that still stands. The cost is that a reread a second later, at "1 High Street" in place of "1 High St", ends in a loss claim. A parcel that was sent back and then scanned `delivered` also reopens as outbound, and can be due a second return. The alternative is a grace period after a handover, or making it final.
 4. **Must a search come before a loss claim?** The library isn't told about searches, so it goes by silence alone. The limit for a loss has to be longer than the one for a search.
 5. **How close in time must a bag's scan and its trailer's be?** Here they must be equal. A bag that's scanned departing for York a second before or after its trailer does, or is seen in York a second before it, is taken to have left the trailer. Unless it's scanned again, its parcels are declared lost while the trailer is still being scanned. The alternative is a tolerance, or keeping an item inside while its scans fit the trailer's route.
 7. **Can scans with the same time be put in a better order?** They go by a fixed one. A parcel that's packed into bag B by mistake, unpacked from it and packed into bag A, all at one time, follows B. A trailer that leaves and arrives at one time is still on its way. The alternative is a sequence number from the scanner.
@@ -17,7 +16,7 @@ SPEC.md is a short brief, so these were decided here. The owner may want other a
 1. A parcel or a container is directly inside at most one container, and no container is inside itself, however deep.
 2. A parcel's own scan always outranks a position that's inferred from a container scan of the same time or earlier.
 3. The same scans give the same standing, in whatever order they were uploaded, and however often.
-4. No parcel is declared lost if it was delivered, or has been seen within the limit.
+4. No parcel is declared lost if its delivery still stands, or if it has been seen within the limit.
 5. No parcel is forgotten: each one that was scanned by the time of the report has exactly one standing, and one that stays silent is searched for and then declared lost.
 6. No parcel is sent back until it has had all its attempts, each more than 10 minutes after the one before, and a return does fall due once it has.
 7. A parcel follows the scans of the containers that it's in, and of no others. It stops when it turns up elsewhere, or is unpacked or handed over.
@@ -34,7 +33,7 @@ SPEC.md is a short brief, so these were decided here. The owner may want other a
 - An item that's scanned after its container has departed is no longer in it, even at the container's destination, unless the container's arrival there was scanned first or at the same time.
 - An item that's scanned departing is no longer in its container, unless that departs for the same place at the same time.
 - A parcel that's delivered or returned is in no container.
-- Any later scan undoes a handover, except for `seen` or `unpacked` at the same place. Earlier failed attempts still count.
+- A handover that README.md's rule undoes leaves the parcel the carrier's again: outbound if it was delivered, and returning if it was returned. Earlier failed attempts still count, so a parcel that was sent back and then delivered can be due a second return.
 - A failed attempt that doesn't count is still a scan of the parcel.
 - A limit is reached at exactly its length. Only one thing is due at a time: a loss claim comes before a search, and a search before a return.
 - What's due stays due until a scan changes it, and a late scan can withdraw it, even a loss claim.

@@ -44,6 +44,7 @@ A parcel's status is `outbound`, `returning`, `delivered` or `returned`. Until i
 Scanners never agree to the second, labels get read twice, and bags get reused. These rules are simple, so each has a limit. The 10 minutes are fixed, and "within" includes exactly 10.
 
 - **A double read is one attempt.** Going from the oldest, a failed attempt doesn't count if it's within 10 minutes after the last one that counted. *The limit:* a real second visit within 10 minutes isn't counted, and a reread after more than 10 is.
+- **A reread doesn't undo a handover.** That's a `seen` or `unpacked` within 10 minutes after a `delivered` or `returned`, whatever its place, or at any time in the handover's own place. Every other scan of the parcel undoes it. *The limit:* a parcel that's really taken back, and only read within those 10 minutes, stays handed over. A later reread that spells the place differently still reopens it, and can end in a loss claim.
 
 ## The library
 
@@ -77,8 +78,8 @@ These hold of `standings` for any scans and limits, counting the scans that were
 **Standings** ([proved.stet](proved.stet))
 - The same scans give the same standings, in whatever order they were uploaded, and however often.
 - Every parcel that has been scanned has exactly one standing, whose proven place is that of its own latest scan. Only a strictly later scan can replace that as the presumed place, which is always one where something was really scanned at that time.
-- A parcel isn't declared lost if it was itself scanned within the limit, and nothing is due for one whose latest scan is its handover.
-- A parcel that was never handed over, or has turned up after each handover, is due a search, and then a loss claim, once the sighting that's presumed for it is as old as those limits. To turn up is to be scanned later in another place, or later packed, departed, attempted or sent back.
+- A parcel isn't declared lost if it was itself scanned within the limit, and nothing is due for one whose latest scan is its handover, or that has only been reread from the time of its handover on.
+- A parcel that was never handed over, or has turned up after each handover, is due a search, and then a loss claim, once the sighting that's presumed for it is as old as those limits. To turn up is to be scanned in another place more than 10 minutes later, or later packed, departed, attempted or sent back.
 - The number of failed attempts is exactly the most that can be picked with each more than 10 minutes after the one before. A return is never due below the limit. From the limit on it's always due, while the parcel is outbound and not silent, and a parcel is outbound if it was never sent back or handed over.
 
 **Containers** ([proved_containers.stet](proved_containers.stet))

@@ -39,9 +39,10 @@ pub proof fn attempts_are_covered(own: [Scan]) {
   if own.size > 0 { attempts_are_covered(own[..own.size - 1]) }
 }
 
-// True if a scan only reads the label again where the parcel was handed over.
+// True if a scan only reads the label again, just after the handover or in the same place.
 pub spec fn is_reread(scan: Scan, handover: Scan) -> Bool {
-  scan.event is :seen | :unpacked(_) | :emptied and scan.place == handover.place
+  scan.event is :seen | :unpacked(_) | :emptied
+    and (scan.at - handover.at <= 10m or scan.place == handover.place)
 }
 
 // The status goes by the last scan that set one, and by whether the parcel has turned up since.
@@ -68,18 +69,25 @@ pub fn Progress.of(own: [Scan]) -> Progress {
   claim if own[own.size - 1].event is :delivered { result.status is :delivered }
   claim if own[own.size - 1].event is :returned { result.status is :returned }
 
-  var status = Status.outbound
+  var status = Status.outbound, handover = 0
   for i, scan in own {
     // Each step keeps to the rule, for the scans so far.
     invariant status == status_by_rule(own[..i])
+    invariant 0 <= handover < own.size
+    invariant if status.is_closed {
+      own[..i].find_last_where(each => each.event is :sent_back | :delivered | :returned)
+        == handover
+    }
 
-    has_moved = i > 0 and scan.place != own[i - 1].place
+    if scan.event is :delivered | :returned { handover = i }
+    has_moved = scan.place != own[handover].place and scan.at - own[handover].at > leeway
     status = status_after(status, scan.event, has_moved)
   }
 
   Progress { status, failed_attempts: count_attempts(own), proven: Sighting.of(own[own.size - 1]) }
 }
 
+// `has_moved` is about the last handover, so it only matters while that stands.
 fn status_after(status: Status, event: scans.Event, has_moved: Bool) -> Status {
   match event {
     :delivered => :delivered
