@@ -109,3 +109,28 @@ test "a later read elsewhere, or any other event, undoes a delivery" {
     expect standing.status == :outbound and standing.due == :loss_claim
   }
 }
+
+// P4 is packed on the 4th, and its sack is seen at Hull each day from the 5th to the 30th.
+fn in_reused_sack(now: Moment) -> Standing {
+  var uploaded: List<Scan> = [scan_at(january(4, "08:00:00"), "Leeds", "P4", :packed("sack"))]
+  for day in 5..=30 {
+    uploaded.push(scan_at(january(day, "07:00:00"), "Hull", "sack", :seen))
+  }
+
+  standings(uploaded, limits, now)[0]
+}
+
+test "a parcel that's silent for the limit for a loss is searched for, though its bag isn't" {
+  expect in_reused_sack(january(14, "07:59:59")).due is none
+
+  (day, clock) = each((14, "08:00:00"), (30, "09:00:00"))
+  standing = in_reused_sack(january(day, clock))
+  expect standing.due == :search and standing.inside == ["sack"]
+  expect standing.presumed.place == "Hull" and standing.presumed.at == january(day, "07:00:00")
+}
+
+test "a loss claim still waits until the bag is silent too" {
+  ninth_of_february = january(31, "07:00:00") + 9 * 24h
+  expect in_reused_sack(ninth_of_february - 1s).due == :search
+  expect in_reused_sack(ninth_of_february).due == :loss_claim
+}
