@@ -269,6 +269,25 @@ pub proof fn silence_is_noticed(uploaded: [Scan], limits: Limits, now: Moment, s
   standing_is_backed(uploaded, limits, now, standing)
 }
 
+// No container's scans can hide a missing parcel for longer than the limit for a loss.
+pub proof fn own_silence_is_noticed(
+  uploaded: [Scan],
+  limits: Limits,
+  now: Moment,
+  standing: Standing,
+) {
+  require standings(uploaded, limits, now).has(standing)
+  require standing.status is :outbound | :returning
+  require every scan in uploaded {
+    if is_own(scan, standing, now) { now - scan.at >= limits.lost_after }
+  }
+
+  claim standing.due is some(:search | :loss_claim)
+
+  direct_scan_outranks(uploaded, limits, now, standing)
+  standing_is_backed(uploaded, limits, now, standing)
+}
+
 // True if `scan` shows that the carrier had the parcel after its supposed handover.
 spec fn turns_up_after(scan: Scan, handover: Scan) -> Bool {
   scan.item == handover.item

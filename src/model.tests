@@ -126,6 +126,7 @@ fn model_due(thing: Thing, limits: Limits, now: Moment) -> Action? {
   if thing.status is :delivered | :returned { return none }
   if thing.position.at + limits.lost_after <= now { return :loss_claim }
   if thing.position.at + limits.search_after <= now { return :search }
+  if thing.own.at + limits.lost_after <= now { return :search }
   if thing.status is :outbound and thing.attempt_times.size >= 2 { :return_to_sender } else { none }
 }
 
