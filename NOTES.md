@@ -3,7 +3,6 @@
 ## Open questions
 SPEC.md is a short brief, so these were decided here. The owner may want other answers.
 
-1. **Does a container's scan break a parcel's silence?** Here it does, since most parcels are scanned in no other way. The cost is that a parcel which fell out of a bag isn't searched for until that bag is reported emptied or falls silent itself. If bags are reused with no `emptied` scan, that's never. The alternative is a second, longer limit on the parcel's own silence.
 2. **Does a parcel's own scan take it out of its bag?** Only if it's somewhere other than where the bag is presumed to be. A spot check beside the bag leaves it inside.
 4. **Must a search come before a loss claim?** The library isn't told about searches, so it goes by silence alone. The limit for a loss has to be longer than the one for a search.
 5. **How close in time must a bag's scan and its trailer's be?** Here they must be equal. A bag that's scanned departing for York a second before or after its trailer does, or is seen in York a second before it, is taken to have left the trailer. Unless it's scanned again, its parcels are declared lost while the trailer is still being scanned. The alternative is a tolerance, or keeping an item inside while its scans fit the trailer's route.
@@ -17,7 +16,7 @@ SPEC.md is a short brief, so these were decided here. The owner may want other a
 2. A parcel's own scan always outranks a position that's inferred from a container scan of the same time or earlier.
 3. The same scans give the same standing, in whatever order they were uploaded, and however often.
 4. No parcel is declared lost if its delivery still stands, or if it has been seen within the limit.
-5. No parcel is forgotten: each one that was scanned by the time of the report has exactly one standing, and one that stays silent is searched for and then declared lost.
+5. No parcel is forgotten: each one that was scanned by the time of the report has exactly one standing, and one that stays silent is searched for and then declared lost. One that isn't handed over, and has had no scan of its own for the limit for a loss, always has a search or a loss claim due.
 6. No parcel is sent back until it has had all its attempts, each more than 10 minutes after the one before, and a return does fall due once it has.
 7. A parcel follows the scans of the containers that it's in, and of no others. It stops when it turns up elsewhere, or is unpacked or handed over.
 

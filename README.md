@@ -37,7 +37,7 @@ Each line is one scan. It has the time that it was made, a place, either a `parc
 | `delivered` | a parcel | The recipient has it. |
 | `returned` | a parcel | The sender has it. |
 
-A parcel's status is `outbound`, `returning`, `delivered` or `returned`. Until it's handed over, it's due a search once neither it nor a container around it has been scanned for `--search-after`, and a loss claim after `--lost-after`. Otherwise an outbound parcel is due a return once `--max-attempts` deliveries have failed. [NOTES.md](NOTES.md) has the finer rules.
+A parcel's status is `outbound`, `returning`, `delivered` or `returned`. Until it's handed over, it's due a search once neither it nor a container around it has been scanned for `--search-after`, and a loss claim after `--lost-after`. It's also due a search once it has had no scan of its own for `--lost-after`. Otherwise an outbound parcel is due a return once `--max-attempts` deliveries have failed. [NOTES.md](NOTES.md) has the finer rules.
 
 ## Where the scans can't settle it
 
@@ -45,6 +45,7 @@ Scanners never agree to the second, labels get read twice, and bags get reused. 
 
 - **A double read is one attempt.** Going from the oldest, a failed attempt doesn't count if it's within 10 minutes after the last one that counted. *The limit:* a real second visit within 10 minutes isn't counted, and a reread after more than 10 is.
 - **A reread doesn't undo a handover.** That's a `seen` or `unpacked` within 10 minutes after a `delivered` or `returned`, whatever its place, or at any time in the handover's own place. Every other scan of the parcel undoes it. *The limit:* a parcel that's really taken back, and only read within those 10 minutes, stays handed over. A later reread that spells the place differently still reopens it, and can end in a loss claim.
+- **A reused bag can't hide a parcel.** One that isn't handed over, and has had no scan of its own for `--lost-after`, is due a search, however recently its containers were scanned. *The limit:* a parcel that's safely in its bag for that long is searched for too. One that's really gone isn't due a loss claim until those containers have been silent for as long.
 
 ## The library
 
@@ -80,13 +81,14 @@ These hold of `standings` for any scans and limits, counting the scans that were
 - Every parcel that has been scanned has exactly one standing, whose proven place is that of its own latest scan. Only a strictly later scan can replace that as the presumed place, which is always one where something was really scanned at that time.
 - A parcel isn't declared lost if it was itself scanned within the limit, and nothing is due for one whose latest scan is its handover, or that has only been reread from the time of its handover on.
 - A parcel that was never handed over, or has turned up after each handover, is due a search, and then a loss claim, once the sighting that's presumed for it is as old as those limits. To turn up is to be scanned in another place more than 10 minutes later, or later packed, departed, attempted or sent back.
-- The number of failed attempts is exactly the most that can be picked with each more than 10 minutes after the one before. A return is never due below the limit. From the limit on it's always due, while the parcel is outbound and not silent, and a parcel is outbound if it was never sent back or handed over.
+- A parcel that's outbound or returning, and has had no scan of its own for the limit for a loss, always has a search or a loss claim due.
+- The number of failed attempts is exactly the most that can be picked with each more than 10 minutes after the one before. A return is never due below the limit. From the limit on it's always due, while the parcel is outbound and not silent for long enough to be searched for, and a parcel is outbound if it was never sent back or handed over.
 
 **Containers** ([proved_containers.stet](proved_containers.stet))
 - No container is listed twice in a parcel's `inside`. Two standings never put one container directly inside different ones, and never presume parcels that share a container at different places.
 - A parcel, or a container around it, is only listed inside something that it was packed into, and not after it was unpacked, packed into another, handed over or tipped out.
 - It's always listed there if, from the time of that packing on, it has had no other scan and the container hasn't been emptied, and no scan of the same time has the container elsewhere.
-- A parcel's presumed sighting is at least as recent as every scan of every container in `inside`. So it isn't searched for or declared lost if one of those was scanned within the limit.
+- A parcel's presumed sighting is at least as recent as every scan of every container in `inside`. So it isn't declared lost if one of those was scanned within the limit. Nor is it searched for, until its own silence reaches the limit for a loss.
 - No scan counts for it but its own and those containers', except the emptying of a container that it, or the outermost container around it, had been left in.
 - A parcel that's unpacked or handed over is in no container, and goes by its own scans alone, unless it's packed at that time or later. The same goes for one that's scanned away from where an earlier report presumed it, with no other scan of it or of its containers in between or at the same time.
 

@@ -89,7 +89,9 @@ spec fn follows_containers(standing: Standing, world: World) -> Bool {
 
 spec fn keeps_limits(standing: Standing, limits: Limits, now: Moment) -> Bool {
   silence = now - standing.presumed.at
-  standing.due == actions.due(standing.status, silence, standing.failed_attempts, limits)
+  own_silence = now - standing.proven.at
+  standing.due
+    == actions.due(standing.status, silence, own_silence, standing.failed_attempts, limits)
 }
 
 fn standings_after(history: [Scan], limits: Limits, now: Moment) -> List<Standing> {
@@ -149,6 +151,6 @@ fn standing_of(
     presumed,
     inside: tracker.containers_around(proven.item),
     failed_attempts,
-    due: actions.due(status, now - presumed.at, failed_attempts, limits),
+    due: actions.due(status, now - presumed.at, now - proven.at, failed_attempts, limits),
   }
 }

@@ -39,7 +39,10 @@ test "each parcel has one standing, in order of name, and a container has none" 
 test "a late trailer scan withdraws a loss claim" {
   expect first_at(250, loading()).due == :loss_claim
   expect first_at(250, loading() + [scan(100, "York", "trailer", :seen)]).due == :search
-  expect first_at(250, loading() + [scan(240, "York", "trailer", :seen)]).due is none
+
+  // With a fresh scan of the trailer, only the parcel's own silence since hour 1 counts.
+  expect first_at(240, loading() + [scan(240, "York", "trailer", :seen)]).due is none
+  expect first_at(250, loading() + [scan(240, "York", "trailer", :seen)]).due == :search
 }
 
 test "a late scan of the parcel withdraws what was inferred since" {

@@ -198,7 +198,8 @@ pub proof fn attempts_are_counted(
     standing.failed_attempts >= times.size
       and if times.size >= limits.max_attempts
           and standing.status is :outbound
-          and now - standing.presumed.at < limits.search_after {
+          and now - standing.presumed.at < limits.search_after
+          and now - standing.proven.at < limits.lost_after {
             standing.due == :return_to_sender
           }
   }
@@ -348,6 +349,11 @@ proof fn standing_is_backed(uploaded: [Scan], limits: Limits, now: Moment, stand
 
   claim standing.status == progress.status_by_rule(own)
   claim standing.failed_attempts == progress.attempt_times(own).size
-  claim standing.due
-    == actions.due(standing.status, now - standing.presumed.at, standing.failed_attempts, limits)
+  claim standing.due == actions.due(
+    standing.status,
+    now - standing.presumed.at,
+    now - standing.proven.at,
+    standing.failed_attempts,
+    limits,
+  )
 }

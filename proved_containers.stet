@@ -97,7 +97,8 @@ pub proof fn packed_is_inside(
 }
 
 // A parcel that rides in a trailer is as fresh as the trailer's latest scan, however deep it is. So
-// it isn't searched for or declared lost while any container around it is being scanned.
+// it isn't declared lost while any container around it is being scanned, or searched for until its
+// own silence reaches the limit for a loss.
 pub proof fn container_scans_pass_down(
   uploaded: [Scan],
   limits: Limits,
@@ -111,7 +112,9 @@ pub proof fn container_scans_pass_down(
 
   claim standing.presumed.at >= scan.at
   claim if now - scan.at < limits.lost_after { standing.due != :loss_claim }
-  claim if now - scan.at < limits.search_after { standing.due != :search }
+  claim if now - scan.at < limits.search_after and now - standing.proven.at < limits.lost_after {
+    standing.due != :search
+  }
 
   history = scans.history(uploaded, now)
   rules.world_is_settled(history, now)

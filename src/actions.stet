@@ -28,20 +28,26 @@ pub fn Limits.new(search_after: Duration, lost_after: Duration, max_attempts: In
 
 pub type Action = search | return_to_sender | loss_claim
 
-// A parcel has to be found before it can be sent back, so silence comes first.
-pub fn due(status: Status, silence: Duration, failed_attempts: Int, limits: Limits) -> Action? {
+// `silence` is the time since the parcel or a container around it was scanned, and `own_silence`
+// since the parcel itself was. It has to be found before it can be sent back, so those come first.
+pub fn due(
+  status: Status,
+  silence: Duration,
+  own_silence: Duration,
+  failed_attempts: Int,
+  limits: Limits,
+) -> Action? {
   spec is_open = status is :outbound | :returning
+  spec is_missing = silence >= limits.search_after or own_silence >= limits.lost_after
 
   claim (result == :loss_claim) == (is_open and silence >= limits.lost_after)
-  claim (result == :search) == (is_open and limits.search_after <= silence < limits.lost_after)
+  claim (result == :search) == (is_open and is_missing and silence < limits.lost_after)
   claim (result == :return_to_sender)
-    == (status is :outbound
-      and silence < limits.search_after
-      and failed_attempts >= limits.max_attempts)
+    == (status is :outbound and not is_missing and failed_attempts >= limits.max_attempts)
 
   if status.is_closed { return none }
   if silence >= limits.lost_after { return :loss_claim }
-  if silence >= limits.search_after { return :search }
+  if silence >= limits.search_after or own_silence >= limits.lost_after { return :search }
   if status is :outbound and failed_attempts >= limits.max_attempts { return :return_to_sender }
   none
 }

@@ -2,24 +2,29 @@ const limits = Limits { search_after: 48h, lost_after: 240h, max_attempts: 3 }
 
 test "silence makes a search due, and then a loss claim, as each limit is reached" {
   status = each(Status.outbound, :returning)
-  expect due(status, 48h - 1us, 0, limits) is none
-  expect due(status, 48h, 0, limits) == :search
-  expect due(status, 240h - 1us, 0, limits) == :search
-  expect due(status, 240h, 0, limits) == :loss_claim
+  expect due(status, 48h - 1us, 48h - 1us, 0, limits) is none
+  expect due(status, 48h, 48h, 0, limits) == :search
+  expect due(status, 240h - 1us, 240h - 1us, 0, limits) == :search
+  expect due(status, 240h, 240h, 0, limits) == :loss_claim
 }
 
 test "a return is due after the last attempt, until the parcel is sent back" {
-  expect due(:outbound, 0s, 2, limits) is none
-  expect due(:outbound, 0s, 3, limits) == :return_to_sender
-  expect due(:returning, 0s, 3, limits) is none
+  expect due(:outbound, 0s, 0s, 2, limits) is none
+  expect due(:outbound, 0s, 0s, 3, limits) == :return_to_sender
+  expect due(:returning, 0s, 0s, 3, limits) is none
 }
 
 test "a silent parcel has to be found before it's returned" {
-  expect due(:outbound, 48h, 3, limits) == :search
+  expect due(:outbound, 48h, 48h, 3, limits) == :search
+}
+
+test "a parcel's own silence makes a search due at the limit for a loss, even ahead of a return" {
+  expect due(:outbound, 0s, 240h - 1us, 3, limits) == :return_to_sender
+  expect due(each(Status.outbound, :returning), 0s, each(240h, 9999h), 3, limits) == :search
 }
 
 test "nothing is due once a parcel has been handed over" {
-  expect due(each(Status.delivered, :returned), 9999h, 9, limits) is none
+  expect due(each(Status.delivered, :returned), 9999h, 9999h, 9, limits) is none
 }
 
 test "limits that make no sense are refused" {
