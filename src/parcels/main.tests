@@ -39,6 +39,33 @@ test "no scans make an empty report" with scenarios {
   with_tool(() => { expect run_command(options, input: "") == CommandResult {} })
 }
 
+fn seen_line(at: Str, parcel: Str) -> Text {
+  "\{\"at\":\"{at}\",\"place\":\"Leeds\",\"parcel\":\"{parcel}\",\"event\":\"seen\"}\n"
+}
+
+test "scans with the wrong year are left out, and one line says how many" with scenarios {
+  with_tool(() => {
+    attempts = """
+      \{"at":"2027-01-06T12:00:00Z","place":"1 High St","parcel":"P2","event":"attempted"}
+      \{"at":"2027-01-06T12:00:01Z","place":"1 High St","parcel":"P2","event":"attempted"}
+      \{"at":"2027-01-06T12:10:00Z","place":"1 High St","parcel":"P2","event":"attempted"}
+
+      """
+    stdout = """
+      P2: outbound, nothing due
+        proven    at 1 High St, 2027-01-06T12:10:00Z
+        presumed  at 1 High St, 2027-01-06T12:10:00Z
+        attempts  1 failed
+
+      """
+    wrong_year = seen_line("2072-01-06T12:00:00Z", "P5")
+    expect run_command(options, input: attempts + wrong_year + wrong_year) == CommandResult {
+      stdout,
+      stderr: "parcels: scans left out for being after the time of the report: 2\n",
+    }
+  })
+}
+
 test "a bad line is named, and nothing is reported" with scenarios {
   with_tool(() => {
     write_file("bad", "\n\{}\n")
