@@ -1,6 +1,7 @@
 // These tests run the real main on a simulated machine.
 
 import server/scenarios { CommandResult, run_command, start_command, write_file }
+import ../helpers { january }
 
 const example_scans: Str = embed "../../examples/scans.jsonl"
 const example_standings: Str = embed "../../examples/standings.txt"
@@ -63,6 +64,26 @@ test "scans with the wrong year are left out, and one line says how many" with s
       stdout,
       stderr: "parcels: scans left out for being after the time of the report: 2\n",
     }
+  })
+}
+
+// Each line is of a different parcel, and is dated that many microseconds after the report.
+test "every line is either reported or counted as left out" (offsets: List<i8>) with scenarios {
+  with_tool(() => {
+    var lines = List<Text>()
+    for i, offset in offsets {
+      lines.push(seen_line("{january(7, "09:00:00") + Int(offset) * 1us}", "P{i}"))
+    }
+
+    write_file("first", lines[..lines.size / 2].join("\n"))
+    write_file("second", lines[lines.size / 2..].join("\n"))
+    result = run_command("{options} first second")
+    reported = result.stdout.count("nothing due")
+    expect result.exit_code == 0 and reported == offsets.count(offset => offset <= 0)
+
+    left_out = offsets.size - reported
+    warning = "parcels: scans left out for being after the time of the report: {left_out}\n"
+    expect result.stderr == if left_out == 0 { "" } else { warning }
   })
 }
 
