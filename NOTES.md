@@ -7,7 +7,6 @@ SPEC.md is a short brief, so these were decided here. The owner may want other a
 4. **Must a search come before a loss claim?** The library isn't told about searches, so it goes by silence alone. The limit for a loss has to be longer than the one for a search.
 5. **How close in time must a bag's scan and its trailer's be?** Here they must be equal. A bag that's scanned departing for York a second before or after its trailer does, or is seen in York a second before it, is taken to have left the trailer. Unless it's scanned again, its parcels are declared lost while the trailer is still being scanned. The alternative is a tolerance, or keeping an item inside while its scans fit the trailer's route.
 7. **Can scans with the same time be put in a better order?** They go by a fixed one. A parcel that's packed into bag B by mistake, unpacked from it and packed into bag A, all at one time, follows B. A trailer that leaves and arrives at one time is still on its way. The alternative is a sequence number from the scanner.
-8. **Should a scan that's dated in the future be reported?** It's left out without a word, so a parcel whose only scan has the wrong year has no standing. The alternative is to list such scans, or to refuse them.
 9. **Is there a limit to nesting?** There's none, and the time grows with the square of the depth: a chain of 20,000 containers takes 13 seconds. If the feed can't be trusted, a limit would stop one bad upload from holding up the report.
 10. **Does a direct scan outrank a later inference too?** SPEC.md says "always". Here it always gives the proven place, but a later scan of a container that the parcel is still in gives the presumed one. Otherwise the two could never differ.
 
@@ -21,7 +20,7 @@ SPEC.md is a short brief, so these were decided here. The owner may want other a
 7. A parcel follows the scans of the containers that it's in, and of no others. It stops when it turns up elsewhere, or is unpacked or handed over.
 
 ## Other rules
-- A scan that's dated after the time of the report is left out until that time comes.
+- A scan that's dated after the time of the report is left out until that time comes. The command's warning counts each such line, even one that repeats another.
 - Scans with the same time count in the order of README.md's table of events. After that, containers come before parcels, and then they go by the names of the item, the place and any container or destination. The last one wins.
 - A parcel that's scanned just as its container departs stays inside, and is reported by its own scan until a later one.
 - Names are compared byte for byte, and a parcel and a container may have the same one.

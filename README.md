@@ -46,6 +46,7 @@ Scanners never agree to the second, labels get read twice, and bags get reused. 
 - **A double read is one attempt.** Going from the oldest, a failed attempt doesn't count if it's within 10 minutes after the last one that counted. *The limit:* a real second visit within 10 minutes isn't counted, and a reread after more than 10 is.
 - **A reread doesn't undo a handover.** That's a `seen` or `unpacked` within 10 minutes after a `delivered` or `returned`, whatever its place, or at any time in the handover's own place. Every other scan of the parcel undoes it. *The limit:* a parcel that's really taken back, and only read within those 10 minutes, stays handed over. A later reread that spells the place differently still reopens it, and can end in a loss claim.
 - **A reused bag can't hide a parcel.** One that isn't handed over, and has had no scan of its own for `--lost-after`, is due a search, however recently its containers were scanned. *The limit:* a parcel that's safely in its bag for that long is searched for too. One that's really gone isn't due a loss claim until those containers have been silent for as long.
+- **A scan from the future is left out, with a warning.** If any scans are dated after the time of the report, the command writes one line on standard error with the number of such input lines, and still exits with 0. *The limit:* it doesn't say which lines, a wrong date in the past isn't noticed, and the library gives no warning.
 
 ## The library
 
@@ -98,7 +99,7 @@ These hold of `standings` for any scans and limits, counting the scans that were
 
 - Which of two scans with the same time counts first, apart from a handover winning the tie. The proofs take that order as it's written in src/scans.stet, and "after" above goes by it. So a parcel that's packed into a bag and unpacked from it at the same time is listed inside.
 - That the finer cases are the ones that NOTES.md describes. They have examples, and the whole library is compared with a separate, plain model on random histories.
-- The command: reading scans, printing the report, and its exit codes. Time and memory are only measured.
+- The command: reading scans, printing the report, its warning and its exit codes. Time and memory are only measured.
 - That another project can add the library and run the example above.
 
 `Scan(…)` fails with the reason if its event doesn't fit its item, and `Limits(…)` if its limits make no sense. An empty text isn't a `Name`, and passing one panics, so check text from outside with `Name.of(text)`, which returns none for it.

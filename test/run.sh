@@ -41,3 +41,9 @@ if [ -c /dev/full ]; then
   expect_exit 3 to_full_disk "$examples/scans.jsonl"
   grep -qF 'the output is incomplete' err
 fi
+
+# A scan from the future changes nothing but standard error.
+echo '{"at":"2072-01-04T08:00:00Z","place":"Leeds","parcel":"P5","event":"seen"}' > future
+expect_exit 0 parcels future "$examples/scans.jsonl" future
+diff "$examples/standings.txt" out
+echo 'parcels: scans left out for being after the time of the report: 2' | diff - err

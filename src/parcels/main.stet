@@ -56,7 +56,13 @@ fn main() -> u8 {
     }
   }
 
-  standings = parcels.standings(scans, limits, options.now else Clock.now())
+  now = options.now else Clock.now()
+  left_out = scans.count(scan => scan.at > now)
+  if left_out > 0 {
+    Log.line("parcels: scans left out for being after the time of the report: {left_out}")
+  }
+
+  standings = parcels.standings(scans, limits, now)
   io.with_stdout(add => for standing in standings { add(report.describe(standing)) }) catch e {
     return report_error(3, "the output is incomplete: {e}")
   }
