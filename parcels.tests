@@ -137,3 +137,66 @@ test "a loss claim still waits until the bag is silent too" {
   expect in_reused_sack(ninth_of_february - 1s).due == :search
   expect in_reused_sack(ninth_of_february).due == :loss_claim
 }
+
+fn on_the_4th(clock: Str, place: Name, name: Name, event: Event) -> Scan {
+  scan_at(january(4, clock), place, name, event)
+}
+
+// P1's trailer leaves Leeds for York at 11:00 on the 4th, and is seen at Hull on the 6th.
+fn trip_with(extra: List<Scan>) -> List<Scan> {
+  extra + [
+    on_the_4th("08:00:00", "Leeds", "P1", :packed("bag")),
+    on_the_4th("09:00:00", "Leeds", "bag", :packed("cage")),
+    on_the_4th("10:00:00", "Leeds", "cage", :packed("trailer")),
+    on_the_4th("11:00:00", "Leeds", "trailer", :departed("York")),
+    scan_at(january(6, "15:00:00"), "Hull", "trailer", :seen),
+  ]
+}
+
+fn standing_in(inside: List<Name>, presumed_by: Scan, due: Action?) -> Standing {
+  Standing {
+    parcel: "P1",
+    status: :outbound,
+    proven: Sighting.of(on_the_4th("08:00:00", "Leeds", "P1", :packed("bag"))),
+    presumed: Sighting.of(presumed_by),
+    inside,
+    failed_attempts: 0,
+    due,
+  }
+}
+
+fn following_the_trailer() -> Standing {
+  trailer_scan = scan_at(january(6, "15:00:00"), "Hull", "trailer", :seen)
+  standing_in(["bag", "cage", "trailer"], trailer_scan, none)
+}
+
+fn off_the_trailer(last_bag_scan: Scan) -> Standing { standing_in(["bag"], last_bag_scan, :search) }
+
+test "a bag that departs within 10 minutes after its trailer stays on it" {
+  departure = on_the_4th(each("11:00:01", "11:10:00"), "Leeds", "bag", :departed("York"))
+  expect first_on_the_7th(trip_with([departure])) == following_the_trailer()
+
+  // Until the trailer is scanned again, the bag's scan is the latest news.
+  expect standings(trip_with([departure]), limits, january(4, "12:00:00"))
+    == [standing_in(["bag", "cage", "trailer"], departure, none)]
+}
+
+test "a bag whose scan doesn't fit its trailer's departure is off it" {
+  bag_scan = each(
+    on_the_4th("10:49:59", "Leeds", "bag", :departed("York")),
+    on_the_4th("11:10:01", "Leeds", "bag", :departed("York")),
+    on_the_4th("10:59:00", "Leeds", "bag", :departed("Hull")),
+    on_the_4th("11:00:01", "Leeds", "bag", :departed("Hull")),
+    on_the_4th("11:00:01", "Derby", "bag", :departed("York")),
+    on_the_4th("11:00:01", "Leeds", "bag", :seen),
+  )
+
+  expect first_on_the_7th(trip_with([bag_scan])) == off_the_trailer(bag_scan)
+}
+
+test "a bag's 10 minutes run from the latest departure of any container around it" {
+  expect first_on_the_7th(trip_with([
+    on_the_4th("11:08:00", "Leeds", "cage", :departed("York")),
+    on_the_4th("11:16:00", "Leeds", "bag", :departed("York")),
+  ])) == following_the_trailer()
+}
