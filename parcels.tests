@@ -1,3 +1,4 @@
+import random
 import ./src/helpers { hour, january, loading, scan, scan_at }
 
 const limits = Limits { search_after: 48h, lost_after: 240h, max_attempts: 2 }
@@ -199,4 +200,22 @@ test "a bag's 10 minutes run from the latest departure of any container around i
     on_the_4th("11:08:00", "Leeds", "cage", :departed("York")),
     on_the_4th("11:16:00", "Leeds", "bag", :departed("York")),
   ])) == following_the_trailer()
+}
+
+// The trailer makes two trips. Each time, some of its load is read up to twice, as it leaves.
+test "a load that's scanned within 10 minutes of its trailer stays whole" (seed: u64) {
+  var rng = random.new(seed), uploaded = loading()
+  for (start, place, to) in [(hour(4), "Leeds", "York"), (hour(6), "York", "Hull")] {
+    uploaded.push(scan_at(start - 1h, place, "trailer", :seen))
+    uploaded.push(scan_at(start, place, "trailer", :departed(to)))
+    for name in ["P1", "bag", "cage"] {
+      for _ in 0..rng.below(3) {
+        uploaded.push(scan_at(start + rng.below(11) * 1m, place, name, :departed(to)))
+      }
+    }
+  }
+
+  standing = first_at(100, uploaded + [scan(99, "Derby", "trailer", :seen)])
+  expect standing.inside == ["bag", "cage", "trailer"]
+  expect standing.presumed.place == "Derby" and standing.due is none
 }

@@ -96,7 +96,14 @@ fn World.pass_down(edit self, container: Item, time: Moment) {
       left_together = outer.at == time
         and thing.own.place == outer.place
         and (thing.own.bound_for else outer.bound_for) == outer.bound_for
-      if left_together { thing.position = outer } else { thing.container = none }
+      left_just_after = time <= outer.at + 10m
+        and thing.own.place == outer.place
+        and thing.own.bound_for == outer.bound_for
+      if left_together {
+        thing.position = outer
+      } else if not left_just_after {
+        thing.container = none
+      }
     }
 
     @pass_down(item, time)
