@@ -28,8 +28,8 @@ SPEC.md is a short brief, so these were decided here. The owner may want other a
 - Packing an item takes it out of the container that it was in. Unpacking leaves it loose, even if it was thought to be in a different container from the one named.
 - If a container is packed into something that was thought to be inside it, that inner one is taken to have come out first.
 - Emptying a container leaves what was directly inside it presumed at that place, with its own contents still packed.
-- An item that's scanned after its container has departed is no longer in it, even at the container's destination, unless the container's arrival there was scanned first or at the same time.
-- An item that's scanned departing is no longer in its container, unless that departs for the same place at the same time.
+- An item that's scanned after its container has departed, and isn't departing with it, is taken out of it. That's so even at the container's destination, unless the container's arrival there was scanned first or at the same time.
+- An item that's scanned departing is taken out of its container, unless that departed the same place for the same place at that time or within 10 minutes before.
 - A parcel that's delivered or returned is in no container.
 - A handover that README.md's rule undoes leaves the parcel the carrier's again: outbound if it was delivered, and returning if it was returned. Earlier failed attempts still count, so a parcel that was sent back and then delivered can be due a second return.
 - A failed attempt that doesn't count is still a scan of the parcel.

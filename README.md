@@ -43,6 +43,7 @@ A parcel's status is `outbound`, `returning`, `delivered` or `returned`. Until i
 
 Scanners never agree to the second, labels get read twice, and bags get reused. These rules are simple, so each has a limit. The 10 minutes are fixed, and "within" includes exactly 10.
 
+- **A bag may depart just after its trailer.** A container is *sighted* by its own scans and by those of the containers around it. An item stays in its container if the container's latest sighting is a departure, and the item departs the same place for the same place within 10 minutes after it. An item that's merely `seen` after its container left is left behind. *The limit:* a bag that really left on the next trailer, within those 10 minutes, is taken to be on the first.
 - **A double read is one attempt.** Going from the oldest, a failed attempt doesn't count if it's within 10 minutes after the last one that counted. *The limit:* a real second visit within 10 minutes isn't counted, and a reread after more than 10 is.
 - **A reread doesn't undo a handover.** That's a `seen` or `unpacked` within 10 minutes after a `delivered` or `returned`, whatever its place, or at any time in the handover's own place. Every other scan of the parcel undoes it. *The limit:* a parcel that's really taken back, and only read within those 10 minutes, stays handed over. A later reread that spells the place differently still reopens it, and can end in a loss claim.
 - **A reused bag can't hide a parcel.** One that isn't handed over, and has had no scan of its own for `--lost-after`, is due a search, however recently its containers were scanned. *The limit:* a parcel that's safely in its bag for that long is searched for too. One that's really gone isn't due a loss claim until those containers have been silent for as long.

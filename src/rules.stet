@@ -62,15 +62,17 @@ pub spec fn World.inferred(self, item: Item) -> Sighting? {
 pub spec fn passed_on(own: Sighting?, inferred: Sighting?) -> Sighting? {
   direct = own else return none
   outer = inferred else return direct
-  is_carried_off = outer.bound_for is not none and agrees(direct, outer)
+  is_carried_off = outer.bound_for is not none and outer.at == direct.at and agrees(direct, outer)
   if outer.at > direct.at or is_carried_off { outer } else { direct }
 }
 
 // True if an item could have been scanned like this while it was inside that container.
 pub spec fn agrees(item: Sighting, container: Sighting) -> Bool {
-  item.place == container.place and match container.bound_for {
-    none => item.bound_for is none
-    some(to) => item.at == container.at and (item.bound_for else to) == to
+  item.place == container.place and match (item.bound_for, container.bound_for) {
+    (none, none) => true
+    (some(_), none) => false
+    (none, some(_)) => item.at == container.at
+    (some(own_to), some(to)) => own_to == to and 0s <= item.at - container.at <= 10m
   }
 }
 

@@ -1,6 +1,6 @@
 // Where a scan shows an item to be, and which of two sightings to believe.
 
-import ./scans { Item, Name, Scan }
+import ./scans { Item, Name, Scan, leeway }
 
 pub data Sighting {
   at: Moment,
@@ -38,8 +38,9 @@ pub fn is_together(item: Sighting, container: Sighting) -> Bool {
   if item.place != container.place { return false }
   if container.bound_for is none { return item.bound_for is none }
 
-  // An item that's scanned after its container has gone was left behind.
-  item.at == container.at and (item.bound_for is none or item.bound_for == container.bound_for)
+  // An item that's merely seen after its container has gone was left behind.
+  if item.bound_for is none { return item.at == container.at }
+  item.bound_for == container.bound_for and 0s <= item.at - container.at <= leeway
 }
 
 // Returns the sighting that a container passes down to its contents. That's its best evidence,
@@ -47,7 +48,10 @@ pub fn is_together(item: Sighting, container: Sighting) -> Bool {
 pub fn passed_down(direct: Sighting, inferred: Sighting?) -> Sighting {
   claim result == direct or result == inferred
 
-  if inferred is some(outer) and outer.bound_for is not none and is_together(direct, outer) {
+  if inferred is some(outer)
+      and outer.bound_for is not none
+      and outer.at == direct.at
+      and is_together(direct, outer) {
     return outer
   }
 
