@@ -202,6 +202,35 @@ test "a bag's 10 minutes run from the latest departure of any container around i
   ])) == following_the_trailer()
 }
 
+test "a bag that departs within 10 minutes before its trailer goes back on it" {
+  departure = on_the_4th(each("10:50:00", "10:59:59"), "Leeds", "bag", :departed("York"))
+  expect first_on_the_7th(trip_with([departure])) == following_the_trailer()
+}
+
+// The bag is read twice at York, just before its trailer is.
+fn arrival() -> List<Scan> {
+  [
+    on_the_4th("13:59:00", "York", "bag", :seen),
+    on_the_4th("13:59:01", "York", "bag", :seen),
+    on_the_4th("14:00:00", "York", "trailer", :seen),
+  ]
+}
+
+test "a bag that's seen just before its trailer is off it until the trailer is seen too" {
+  expect standings(trip_with(arrival()), limits, january(4, "13:59:30"))
+    == [standing_in(["bag"], arrival()[1], none)]
+  expect first_on_the_7th(trip_with(arrival())) == following_the_trailer()
+}
+
+test "a bag doesn't go back if by then its cage was emptied, or it had another scan" {
+  clock = each("13:59:30", "14:00:00")
+  emptying = on_the_4th(clock, "York", "cage", :emptied)
+  expect first_on_the_7th(trip_with(arrival() + [emptying])) == off_the_trailer(arrival()[1])
+
+  other = on_the_4th(clock, "York", "bag", :unpacked("cage"))
+  expect first_on_the_7th(trip_with(arrival() + [other])) == off_the_trailer(other)
+}
+
 // The trailer makes two trips. Each time, some of its load is read up to twice, as it leaves.
 test "a load that's scanned within 10 minutes of its trailer stays whole" (seed: u64) {
   var rng = random.new(seed), uploaded = loading()
