@@ -231,15 +231,21 @@ test "a bag doesn't go back if by then its cage was emptied, or it had another s
   expect first_on_the_7th(trip_with(arrival() + [other])) == off_the_trailer(other)
 }
 
-// The trailer makes two trips. Each time, some of its load is read up to twice, as it leaves.
+// The trailer makes two trips. Each time that it arrives or leaves, some of its load is read up to
+// twice, and all of those scans are within 10 minutes, in any order.
 test "a load that's scanned within 10 minutes of its trailer stays whole" (seed: u64) {
   var rng = random.new(seed), uploaded = loading()
-  for (start, place, to) in [(hour(4), "Leeds", "York"), (hour(6), "York", "Hull")] {
-    uploaded.push(scan_at(start - 1h, place, "trailer", :seen))
-    uploaded.push(scan_at(start, place, "trailer", :departed(to)))
-    for name in ["P1", "bag", "cage"] {
-      for _ in 0..rng.below(3) {
-        uploaded.push(scan_at(start + rng.below(11) * 1m, place, name, :departed(to)))
+  stops: List<(Int, Name, Event)> = [
+    (4, "Leeds", :departed("York")),
+    (5, "York", :seen),
+    (6, "York", :departed("Hull")),
+    (7, "Hull", :seen),
+  ]
+
+  for (at_hour, place, event) in stops {
+    for name in ["P1", "bag", "cage", "trailer"] {
+      for _ in 0..if name == "trailer" { 1 } else { rng.below(3) } {
+        uploaded.push(scan_at(hour(at_hour) + rng.below(11) * 1m, place, name, event))
       }
     }
   }

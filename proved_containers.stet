@@ -49,8 +49,8 @@ pub proof fn one_container_each(
   rules.around_follows_links(world, :parcel(b.parcel), b_level)
 }
 
-// An item is only said to be in a container that it was packed into, and not after it has been
-// unpacked, packed into another, handed over or tipped out.
+// An item is only said to be in the container that it was last packed into, even if it fell out and
+// went back, and not after it has been unpacked, handed over or tipped out.
 pub proof fn inside_was_packed(
   uploaded: [Scan],
   limits: Limits,

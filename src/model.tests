@@ -11,10 +11,15 @@ fn limits_for(tick: Duration) -> Limits {
   Limits { search_after: 3 * tick, lost_after: 6 * tick, max_attempts: 2 }
 }
 
+// The scan that took a thing out of this container, while it may still go back.
+data Misfit { scan: Scan, container: Name }
+
 data Thing {
   own: Sighting,
   position: Sighting,
+  last_scan: Scan,
   container: Name? = none,
+  misfit: Misfit? = none,
   status: Status = :outbound,
   handover: Scan? = none,
   attempt_times: List<Moment> = [],
@@ -37,7 +42,13 @@ fn World.around(self, item: Item) -> List<Name> {
 
 fn World.see(edit self, scan: Scan, item: Item, bound_for: Name?) {
   sighting = Sighting { at: scan.at, place: scan.place, bound_for, item }
-  edit thing = @things.get_or_insert(item, Thing { own: sighting, position: sighting })
+  edit thing =
+    @things.get_or_insert(item, Thing { own: sighting, position: sighting, last_scan: scan })
+  thing.last_scan = scan
+  if thing.misfit is some(misfit) and misfit.scan != (Scan { ..scan, at: misfit.scan.at }) {
+    thing.misfit = none
+  }
+
   thing.own = sighting
   thing.position = sighting
 }
@@ -58,8 +69,15 @@ fn World.apply(edit self, scan: Scan) {
   if scan.event is :packed(name) | :unpacked(name) { @see(scan, :container(name), none) }
   if scan.event is :unpacked(_) | :delivered | :returned { @thing(scan.item).container = none }
 
+  for _, edit thing in @things {
+    if scan.event is :emptied and thing.misfit?.container == scan.item.name() {
+      thing.misfit = none
+    }
+  }
+
   match scan.event {
     :packed(into) => {
+      @thing(scan.item).misfit = none
       if scan.item is :container(name) and @around(:container(into)).has(name) {
         @thing(:container(into)).container = none
       }
@@ -81,6 +99,11 @@ fn World.apply(edit self, scan: Scan) {
   }
 }
 
+fn Thing.fall_out(edit self) {
+  container = @container.take() else panic("it was inside one")
+  @misfit = Misfit { scan: @last_scan, container }
+}
+
 // Works inward from a container, once all the scans made at `time` are in.
 fn World.pass_down(edit self, container: Item, time: Moment) {
   outer = copy @thing(container).position
@@ -89,9 +112,7 @@ fn World.pass_down(edit self, container: Item, time: Moment) {
     if thing.own.at < time {
       if outer.at == time { thing.position = outer }
     } else if outer.bound_for is none {
-      if thing.own.place != outer.place or thing.own.bound_for is not none {
-        thing.container = none
-      }
+      if thing.own.place != outer.place or thing.own.bound_for is not none { thing.fall_out() }
     } else {
       left_together = outer.at == time
         and thing.own.place == outer.place
@@ -99,14 +120,33 @@ fn World.pass_down(edit self, container: Item, time: Moment) {
       left_just_after = time <= outer.at + 10m
         and thing.own.place == outer.place
         and thing.own.bound_for == outer.bound_for
-      if left_together {
-        thing.position = outer
-      } else if not left_just_after {
-        thing.container = none
-      }
+      if left_together { thing.position = outer } else if not left_just_after { thing.fall_out() }
     }
 
     @pass_down(item, time)
+  }
+}
+
+fn World.settle(edit self, time: Moment) {
+  for item in @things.keys().filter(each => @thing(each).container is none) {
+    @pass_down(item, time)
+  }
+}
+
+// Looks at everything that has fallen out, to see whether its container has just caught up with it.
+fn World.put_back(edit self, time: Moment) {
+  var settled = copy self
+  settled.settle(time)
+  for item in @things.keys().sorted_by(each => (each is :parcel(_), copy each.name())) {
+    misfit = @thing(item).misfit else continue
+    container = Item.container(misfit.container)
+    sighting = settled.thing(container).position
+    to: Name? = if misfit.scan.event is :departed(place) { place } else { none }
+    if sighting.at != time or time > misfit.scan.at + 10m { continue }
+    if sighting.place != misfit.scan.place or sighting.bound_for != to { continue }
+    if item is :container(name) and @around(container).has(name) { continue }
+    @thing(item).container = misfit.container
+    @thing(item).misfit = none
   }
 }
 
@@ -141,10 +181,15 @@ fn model_standings(scans: [Scan], tick: Duration, ticks: Int) -> List<Standing> 
   var world = World {}
   for n in 0..=ticks {
     time = hour(0) + n * tick
-    for scan in scans.filter(each => each.at == time).sorted_by(tie_order) { world.apply(scan) }
-    for item in world.things.keys().filter(each => world.thing(each).container is none) {
-      world.pass_down(item, time)
+    tied = scans.filter(each => each.at == time).sorted_by(tie_order)
+    first_departure = tied.find_where(each => each.event is :departed(_))
+    for i, scan in tied {
+      if i == first_departure { world.put_back(time) }
+      world.apply(scan)
     }
+
+    world.put_back(time)
+    world.settle(time)
   }
 
   var all = List<Standing>()
