@@ -5,7 +5,6 @@ SPEC.md is a short brief, so these were decided here. The owner may want other a
 
 2. **Does a parcel's own scan take it out of its bag?** Only if it's somewhere other than where the bag is presumed to be. A spot check beside the bag leaves it inside.
 4. **Must a search come before a loss claim?** The library isn't told about searches, so it goes by silence alone. The limit for a loss has to be longer than the one for a search.
-5. **How close in time must a bag's scan and its trailer's be?** Here they must be equal. A bag that's scanned departing for York a second before or after its trailer does, or is seen in York a second before it, is taken to have left the trailer. Unless it's scanned again, its parcels are declared lost while the trailer is still being scanned. The alternative is a tolerance, or keeping an item inside while its scans fit the trailer's route.
 7. **Can scans with the same time be put in a better order?** They go by a fixed one. A parcel that's packed into bag B by mistake, unpacked from it and packed into bag A, all at one time, follows B. A trailer that leaves and arrives at one time is still on its way. The alternative is a sequence number from the scanner.
 9. **Is there a limit to nesting?** There's none, and the time grows with the square of the depth: a chain of 20,000 containers takes 13 seconds. If the feed can't be trusted, a limit would stop one bad upload from holding up the report.
 10. **Does a direct scan outrank a later inference too?** SPEC.md says "always". Here it always gives the proven place, but a later scan of a container that the parcel is still in gives the presumed one. Otherwise the two could never differ.
@@ -17,7 +16,8 @@ SPEC.md is a short brief, so these were decided here. The owner may want other a
 4. No parcel is declared lost if its delivery still stands, or if it has been seen within the limit.
 5. No parcel is forgotten: each one that was scanned by the time of the report has exactly one standing, and one that stays silent is searched for and then declared lost. One that isn't handed over, and has had no scan of its own for the limit for a loss, always has a search or a loss claim due.
 6. No parcel is sent back until it has had all its attempts, each more than 10 minutes after the one before, and a return does fall due once it has.
-7. A parcel follows the scans of the containers that it's in, and of no others. It stops when it turns up elsewhere, or is unpacked or handed over.
+7. A parcel follows the scans of the containers that it's in, and of no others. It stops when it's unpacked or handed over, or turns up elsewhere and isn't put back by README.md's rule.
+8. An item only ever goes back into the container that it was last packed into, and never so that a container is inside itself.
 
 ## Other rules
 - A scan that's dated after the time of the report is left out until that time comes. The command's warning counts each such line, even one that repeats another.
@@ -30,6 +30,10 @@ SPEC.md is a short brief, so these were decided here. The owner may want other a
 - Emptying a container leaves what was directly inside it presumed at that place, with its own contents still packed.
 - An item that's scanned after its container has departed, and isn't departing with it, is taken out of it. That's so even at the container's destination, unless the container's arrival there was scanned first or at the same time.
 - An item that's scanned departing is taken out of its container, unless that departed the same place for the same place at that time or within 10 minutes before.
+- A repeat is the same scan but for its time. It doesn't restart the 10 minutes in which an item can go back. Packing or unpacking something else is another scan of a bag, so the bag then stays out.
+- Among scans with the same time, a match is looked for before the departures, and again after the last scan. So a trailer that arrives and leaves at one time matches either way, and an emptying or unpacking at the time of a match prevents it.
+- Emptying a trailer sights the containers that were in it, so it can match a bag that came out of one of them.
+- If two items are matched at once, and only one can go back without a container being inside itself, the first by name does.
 - A parcel that's delivered or returned is in no container.
 - A handover that README.md's rule undoes leaves the parcel the carrier's again: outbound if it was delivered, and returning if it was returned. Earlier failed attempts still count, so a parcel that was sent back and then delivered can be due a second return.
 - A failed attempt that doesn't count is still a scan of the parcel.

@@ -44,6 +44,7 @@ A parcel's status is `outbound`, `returning`, `delivered` or `returned`. Until i
 Scanners never agree to the second, labels get read twice, and bags get reused. These rules are simple, so each has a limit. The 10 minutes are fixed, and "within" includes exactly 10.
 
 - **A bag may depart just after its trailer.** A container is *sighted* by its own scans and by those of the containers around it. An item stays in its container if the container's latest sighting is a departure, and the item departs the same place for the same place within 10 minutes after it. An item that's merely `seen` after its container left is left behind. *The limit:* a bag that really left on the next trailer, within those 10 minutes, is taken to be on the first.
+- **A bag may be scanned just before its trailer.** An item that was taken out because its own scan didn't fit goes back in if, within 10 minutes after that scan, the container is sighted to match: the same place, and the same destination or both with none. It doesn't if by then the container was emptied, or the item has had any scan but a repeat of that one. *The limit:* it's reported as out until the match, and stays out if that comes later. A bag that was really unloaded with no `unpacked` scan goes back in, until it turns up elsewhere.
 - **A double read is one attempt.** Going from the oldest, a failed attempt doesn't count if it's within 10 minutes after the last one that counted. *The limit:* a real second visit within 10 minutes isn't counted, and a reread after more than 10 is.
 - **A reread doesn't undo a handover.** That's a `seen` or `unpacked` within 10 minutes after a `delivered` or `returned`, whatever its place, or at any time in the handover's own place. Every other scan of the parcel undoes it. *The limit:* a parcel that's really taken back, and only read within those 10 minutes, stays handed over. A later reread that spells the place differently still reopens it, and can end in a loss claim.
 - **A reused bag can't hide a parcel.** One that isn't handed over, and has had no scan of its own for `--lost-after`, is due a search, however recently its containers were scanned. *The limit:* a parcel that's safely in its bag for that long is searched for too. One that's really gone isn't due a loss claim until those containers have been silent for as long.
@@ -88,18 +89,18 @@ These hold of `standings` for any scans and limits, counting the scans that were
 
 **Containers** ([proved_containers.stet](proved_containers.stet))
 - No container is listed twice in a parcel's `inside`. Two standings never put one container directly inside different ones, and never presume parcels that share a container at different places.
-- A parcel, or a container around it, is only listed inside something that it was packed into, and not after it was unpacked, packed into another, handed over or tipped out.
+- A parcel, or a container around it, is only listed inside the container that it was last packed into, even if it fell out and went back. It isn't after it was unpacked or handed over, or that container was emptied.
 - It's always listed there if, from the time of that packing on, it has had no other scan and the container hasn't been emptied, and no scan of the same time has the container elsewhere.
 - A parcel's presumed sighting is at least as recent as every scan of every container in `inside`. So it isn't declared lost if one of those was scanned within the limit. Nor is it searched for, until its own silence reaches the limit for a loss.
 - No scan counts for it but its own and those containers', except the emptying of a container that it, or the outermost container around it, had been left in.
-- A parcel that's unpacked or handed over is in no container, and goes by its own scans alone, unless it's packed at that time or later. The same goes for one that's scanned away from where an earlier report presumed it, with no other scan of it or of its containers in between or at the same time.
+- A parcel that's unpacked or handed over is in no container, and goes by its own scans alone, unless it's packed at that time or later. The same goes for one that's scanned away from where an earlier report presumed it, with no other scan of it or of its containers in between or at the same time. That leaves out two cases in which something may go back: one of those containers is scanned at the parcel's new place, or packed, in the next 10 minutes; or the outermost item had been packed before, and was scanned in the 10 minutes up to the earlier report.
 
-**The finer cases,** such as a spot check, a parcel that's left behind or a bag that turns up elsewhere, are proved in another way. `inside` and the presumed place are exactly what [src/rules.stet](src/rules.stet) says, and the status is exactly what `status_by_rule` in [src/progress.stet](src/progress.stet) says. Those restate NOTES.md, so they'd share a mistake that's made there.
+**The finer cases,** such as a spot check, a parcel that's left behind, or a bag that stays on its trailer, falls off it or goes back, are proved in another way. `inside` and the presumed place are exactly what [src/rules.stet](src/rules.stet) says, and the status is exactly what `status_by_rule` in [src/progress.stet](src/progress.stet) says. Those restate the rules above and in NOTES.md, so they'd share a mistake that's made there.
 
 ## What's only tested
 
 - Which of two scans with the same time counts first, apart from a handover winning the tie. The proofs take that order as it's written in src/scans.stet, and "after" above goes by it. So a parcel that's packed into a bag and unpacked from it at the same time is listed inside.
-- That the finer cases are the ones that NOTES.md describes. They have examples, and the whole library is compared with a separate, plain model on random histories.
+- That the finer cases are the ones that this page and NOTES.md describe. They have examples, and the whole library is compared with a separate, plain model on random histories.
 - The command: reading scans, printing the report, its warning and its exit codes. Time and memory are only measured.
 - That another project can add the library and run the example above.
 

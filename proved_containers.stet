@@ -4,7 +4,7 @@
 // rules are, so they'd catch a mistake that was made in both.
 
 import ./parcels { Item, Limits, Name, Scan, Standing, standings }
-import ./src/rules { World, disturbs, names, was_left_in, was_tipped_out }
+import ./src/rules { World, could_match, disturbs, names, was_left_in, was_tipped_out }
 import ./src/scans
 
 // The item that a standing puts directly inside `inside[level]`: first the parcel, then its bag,
@@ -198,6 +198,28 @@ pub proof fn released_parcel_stops_following(
   standing_in_world(uploaded, limits, now, standing)
 }
 
+// True if the item has been packed before, and was scanned less than 10 minutes before `then`. That
+// scan may have taken it out of a container that it can still go back into.
+spec fn may_go_back(uploaded: [Scan], item: Item, then: Moment) -> Bool {
+  (any scan in uploaded {
+    scan.item == item and scan.event is :packed(_) and scan.at <= then
+  }) and any scan in uploaded { names(scan, item) and 0s <= then - scan.at < 10m }
+}
+
+proof fn comes_to_rest(uploaded: [Scan], item: Item, then: Moment) {
+  require not may_go_back(uploaded, item, then)
+
+  claim World.of(scans.history(uploaded, then)).is_at_rest(item, then)
+
+  history = scans.history(uploaded, then)
+  rules.world_is_settled(history, then)
+  rules.links_are_real(history, item)
+  rules.sightings_are_real(history, item)
+  if World.of(history).absences.get(item) is some(absence) {
+    prove was_left_in(history, item, absence.from)
+  }
+}
+
 // A parcel turns up away from where an earlier report presumed it, with no other news of it or of
 // its containers since that report. It then goes by its own scans alone, until it's packed again.
 pub proof fn stray_parcel_stops_following(
@@ -220,6 +242,14 @@ pub proof fn stray_parcel_stops_following(
     }
   }
 
+  // The earlier report was settled, and none of its containers soon follows the parcel.
+  require not may_go_back(uploaded, item_at(earlier, earlier.inside.size), then)
+  require every scan in uploaded {
+    if 0s < scan.at - stray.at <= 10m and scan.at <= now {
+      not could_match(scan, earlier.inside, stray.place)
+    }
+  }
+
   require not is_packed_since(uploaded, standing.parcel, stray.at, now)
 
   claim standing.inside.is_empty() and standing.presumed == standing.proven
@@ -235,18 +265,16 @@ pub proof fn stray_parcel_stops_following(
   prove rules.is_never_packed(until_stray, before.size, stray.item)
   prove until_stray.find_last_where(scan => names(scan, stray.item)) is some(last)
     and until_stray[last] == stray
-  rules.stray_is_left_alone(
-    until_stray,
-    before.size,
-    stray.item,
-    rules.sighting_of(stray, stray.item),
-  )
+  own = rules.sighting_of(stray, stray.item)
+  rules.sightings_are_real(until_stray, stray.item)
+  comes_to_rest(uploaded, item_at(earlier, earlier.inside.size), then)
+  rules.stray_is_left_alone(until_stray, before.size, then, stray.item, own)
 
   // Nothing puts it back.
   history = scans.history(uploaded, now)
   scans.history_grows(uploaded, stray.at, now)
-  prove rules.is_between_moments(history, until_stray.size)
-  rules.being_alone_lasts(history, until_stray.size, stray.item)
+  prove identical(history[..until_stray.size], until_stray)
+  rules.stray_stays_out(history, until_stray.size, earlier.inside, then, own)
   standing_in_world(uploaded, limits, now, standing)
 }
 

@@ -68,7 +68,7 @@ pub fn Nesting.put_in(edit self, item: Size, container: Size) {
   )
 }
 
-fn Nesting.holds(self, outer: Size, item: Size) -> Bool {
+pub fn Nesting.holds(self, outer: Size, item: Size) -> Bool {
   require item < @containers.size
   claim result == @is_within(item, outer)
   claim terminates

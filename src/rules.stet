@@ -4,7 +4,8 @@
 // The tracker is proved to give the same answers. So don't share any logic with it, or one slip
 // would change both.
 
-part proofs/depth, proofs/leaving, proofs/links, proofs/passing, proofs/sources, proofs/strays
+part proofs/depth, proofs/leaving, proofs/links, proofs/passing, proofs/sources
+part proofs/staying_out, proofs/strays
 
 import ./scans { Item, Name, Scan, is_oldest_first }
 import ./sightings { Sighting }
@@ -14,25 +15,49 @@ pub spec type World {
   pub readonly sightings: SpecMap<Item, Sighting>,   // each item's own last scan
   pub readonly containers: SpecMap<Item, Name>,      // what each item is directly inside
   pub readonly tipped_out: SpecMap<Item, Sighting>,  // the last emptying that left it loose
+  pub readonly last_scans: SpecMap<Item, Scan>,      // where each of `sightings` comes from
+  pub readonly absences: SpecMap<Item, Absence>,     // the strays that may still go back
 }
   claim has_no_cycle(@containers)
 
+// An item was taken out of this container, because its scan at this time didn't fit.
+pub data Absence { from: Name, since: Moment }
+
 pub spec fn World.new() -> World {
-  World { sightings: SpecMap(), containers: SpecMap(), tipped_out: SpecMap() }
+  World {
+    sightings: SpecMap(),
+    containers: SpecMap(),
+    tipped_out: SpecMap(),
+    last_scans: SpecMap(),
+    absences: SpecMap(),
+  }
 }
 
 // `history` is oldest first.
-pub spec fn World.of(history: [Scan]) -> World { World.with_strays(history).without_strays() }
+pub spec fn World.of(history: [Scan]) -> World {
+  last = history.last() else return World.new()
+  World.with_strays(history).settled(last.at)
+}
 
-// Strays are only taken out once all the scans of one time are in.
+// The world just after the last scan, which others of the same time may follow.
 pub spec fn World.with_strays(history: [Scan]) -> World {
   decreases history.size
 
   scan = history.last() else return World.new()
   earlier = history[..history.size - 1]
-  world = World.with_strays(earlier)
-  if earlier.last()?.at == scan.at { world.after(scan) } else { world.without_strays().after(scan) }
+  previous = earlier.last() else return World.new().after(scan)
+  World.with_strays(earlier).between(previous, scan).after(scan)
 }
+
+// Strays are only taken out once all the scans of one time are in. Matches are looked for then, and
+// before that time's departures.
+pub spec fn World.between(self, previous: Scan, next: Scan) -> World {
+  if previous.at != next.at { return @settled(previous.at) }
+  is_first_departure = next.event is :departed(_) and previous.event is not :departed(_)
+  if is_first_departure { @putting_back(previous.at) } else { self }
+}
+
+pub spec fn World.settled(self, time: Moment) -> World { @putting_back(time).without_strays() }
 
 // The containers around an item, innermost first.
 pub spec fn World.around(self, item: Item) -> [Name] {
@@ -55,6 +80,11 @@ pub spec fn World.inferred(self, item: Item) -> Sighting? {
 
   name = @containers.get(item) else return @tipped_out.get(item)
   passed_on(@sightings.get(:container(name)), @inferred(:container(name)))
+}
+
+// What an item would tell its contents.
+pub spec fn World.position(self, item: Item) -> Sighting? {
+  passed_on(@sightings.get(item), @inferred(item))
 }
 
 // What a container tells its contents: the later of its own scan and what it's told itself. Its own
@@ -86,21 +116,118 @@ pub spec fn World.is_stray(self, item: Item) -> Bool {
 }
 
 pub spec fn World.without_strays(self) -> World {
-  claim identical(result.sightings, @sightings) and identical(result.tipped_out, @tipped_out)
+  claim result.has_same_scans(self)
   claim every item: Item {
     result.containers.get(item) == if @is_stray(item) { none } else { @containers.get(item) }
   }
 
+  claim every item: Item {
+    result.absences.get(item) == if @is_stray(item) { @absence(item) } else { @absences.get(item) }
+  }
+
   containers = @containers.filter((item, _) => not @is_stray(item))
   taking_out_makes_no_cycle(self, containers)
-  World { ..self, containers }
+  strays = @containers.filter((item, _) => @is_stray(item))
+  World { ..self, containers, absences: @absences_with(strays.keys()) }
+}
+
+// Takes out just one of the strays.
+pub spec fn World.without_stray(self, item: Item) -> World {
+  absence = @absence(item) else return self
+  World { ..@taking_out(item), absences: @absences.with_entry(item, absence) }
+}
+
+// The absence that would begin if the item were taken out as a stray.
+pub spec fn World.absence(self, item: Item) -> Absence? {
+  from = @containers.get(item) else return none
+  own = @sightings.get(item) else return none
+  Absence { from, since: own.at }
+}
+
+spec fn World.absences_with(self, items: [Item]) -> SpecMap<Item, Absence> {
+  decreases items.size
+  claim every item: Item {
+    result.get(item)
+      == if items.has(item) and @absence(item) is not none {
+        @absence(item)
+      } else {
+        @absences.get(item)
+      }
+  }
+
+  last = items.last() else return @absences
+  others = @absences_with(items[..items.size - 1])
+  if @absence(last) is some(absence) { others.with_entry(last, absence) } else { others }
+}
+
+// True if the container that an item is absent from has been sighted at `time` to match its scan.
+pub spec fn World.is_matched(self, item: Item, time: Moment) -> Bool {
+  @absences.get(item) is some(absence)
+    and time - absence.since <= 10m
+    and @sightings.get(item) is some(own)
+    and @position(:container(absence.from)) is some(outer)
+    and outer.at == time
+    and outer.place == own.place
+    and outer.bound_for == own.bound_for
+}
+
+// The order only matters if two items would each end up inside the other.
+pub spec fn World.matched(self, time: Moment) -> [Item] {
+  claim every item: Item { result.has(item) == @is_matched(item, time) }
+  claim result.strictly_sorted((a, b) => a.key() < b.key())
+
+  in_order(@absences.keys().filter(item => @is_matched(item, time)))
+}
+
+spec fn in_order(items: [Item]) -> [Item] {
+  decreases items.size
+  claim every item: Item { result.has(item) == items.has(item) }
+  claim result.strictly_sorted((a, b) => a.key() < b.key())
+
+  last = items.last() else return []
+  others = in_order(items[..items.size - 1])
+  others.filter(item => item.key() < last.key())
+    + [last]
+    + others.filter(item => last.key() < item.key())
+}
+
+pub spec fn World.putting_back(self, time: Moment) -> World { @returning(@matched(time)) }
+
+// Each of the items goes back in turn.
+pub spec fn World.returning(self, items: [Item]) -> World {
+  decreases items.size
+  claim result.has_same_scans(self)
+  claim every item: Item {
+    (result.containers.get(item) == @containers.get(item)
+        and result.absences.get(item) == @absences.get(item))
+      or (items.has(item)
+        and @absences.get(item) is some(absence)
+        and result.containers.get(item) == absence.from
+        and not result.absences.has(item))
+  }
+
+  item = items.last() else return self
+  @returning(items[..items.size - 1]).going_back(item)
+}
+
+// An item stays absent if going back would put it inside itself.
+pub spec fn World.going_back(self, item: Item) -> World {
+  absence = @absences.get(item) else return self
+  if @is_within(:container(absence.from), item) { self } else { @packing(item, absence.from) }
+}
+
+// True if the worlds only differ in what's inside what.
+pub spec fn World.has_same_scans(self, other: World) -> Bool {
+  identical(@sightings, other.sightings)
+    and identical(@tipped_out, other.tipped_out)
+    and identical(@last_scans, other.last_scans)
 }
 
 pub spec fn World.after(self, scan: Scan) -> World {
-  world = @seeing(sighting_of(scan, scan.item))
+  world = @seeing(scan, scan.item)
   match scan.event {
-    :packed(into) => world.seeing(sighting_of(scan, :container(into))).packing(scan.item, into)
-    :unpacked(from) => world.seeing(sighting_of(scan, :container(from))).taking_out(scan.item)
+    :packed(into) => world.seeing(scan, :container(into)).packing(scan.item, into)
+    :unpacked(from) => world.seeing(scan, :container(from)).taking_out(scan.item)
     :emptied => world.emptying(sighting_of(scan, scan.item))
     :delivered | :returned => world.taking_out(scan.item)
     :seen | :departed(_) | :attempted | :sent_back => world
@@ -113,13 +240,20 @@ pub spec fn sighting_of(scan: Scan, item: Item) -> Sighting {
   Sighting { at: scan.at, place: scan.place, bound_for, item }
 }
 
-pub spec fn World.seeing(self, sighting: Sighting) -> World {
-  World { ..self, sightings: @sightings.with_entry(sighting.item, sighting) }
+// An absent item can't go back once it has had any scan but a repeat.
+pub spec fn World.seeing(self, scan: Scan, item: Item) -> World {
+  is_repeat = @last_scans.get(item) is some(last) and scan == (Scan { ..last, at: scan.at })
+  World {
+    ..self,
+    sightings: @sightings.with_entry(item, sighting_of(scan, item)),
+    last_scans: @last_scans.with_entry(item, scan),
+    absences: if is_repeat { @absences } else { @absences.without(item) },
+  }
 }
 
 pub spec fn World.taking_out(self, item: Item) -> World {
   taking_out_makes_no_cycle(self, @containers.without(item))
-  World { ..self, containers: @containers.without(item) }
+  World { ..self, containers: @containers.without(item), absences: @absences.without(item) }
 }
 
 // If the container was thought to be inside the item, it must have come out first.
@@ -128,12 +262,25 @@ pub spec fn World.packing(self, item: Item, into: Name) -> World {
 
   world = if @is_within(:container(into), item) { @taking_out(:container(into)) } else { self }
   packing_makes_no_cycle(world, item, into)
-  World { ..world, containers: world.containers.with_entry(item, into) }
+  World {
+    ..world,
+    containers: world.containers.with_entry(item, into),
+    absences: world.absences.without(item),
+  }
 }
 
-// What was directly inside the sighted container is left loose, where it was emptied.
+// What was directly inside the sighted container is left loose, where it was emptied. What was
+// absent from it can no longer go back.
 pub spec fn World.emptying(self, sighting: Sighting) -> World {
-  claim identical(result.sightings, @sightings)
+  claim identical(result.sightings, @sightings) and identical(result.last_scans, @last_scans)
+  claim every item: Item {
+    if @absences.get(item) is some(absence) and sighting.item == :container(absence.from) {
+      not result.absences.has(item)
+    } else {
+      result.absences.get(item) == @absences.get(item)
+    }
+  }
+
   claim every item: Item {
     if @containers.get(item) is some(name) and sighting.item == :container(name) {
       not result.containers.has(item) and result.tipped_out.get(item) == sighting
@@ -146,7 +293,13 @@ pub spec fn World.emptying(self, sighting: Sighting) -> World {
   contents = @containers.filter((_, name) => sighting.item == :container(name))
   containers = @containers.filter((_, name) => sighting.item != :container(name))
   taking_out_makes_no_cycle(self, containers)
-  World { ..self, containers, tipped_out: with_each(@tipped_out, contents.keys(), sighting) }
+  absences = @absences.filter((_, absence) => sighting.item != :container(absence.from))
+  World {
+    ..self,
+    containers,
+    absences,
+    tipped_out: with_each(@tipped_out, contents.keys(), sighting),
+  }
 }
 
 spec fn with_each(

@@ -66,6 +66,11 @@ pub fn Item.name(self) -> Str {
   }
 }
 
+// True if the two scans differ in nothing but their times.
+pub fn Scan.repeats(self, other: Scan) -> Bool {
+  @place == other.place and @item == other.item and @event == other.event
+}
+
 // Scanners' clocks are coarse, so a whole visit to a depot can have one time. Events that tie count
 // in the order in which they'd happen on such a visit.
 table turn(event: Event) -> Int {
@@ -86,6 +91,9 @@ fn Event.other_name(self) -> Str {
     :seen | :emptied | :attempted | :sent_back | :delivered | :returned => ""
   }
 }
+
+// Items that tie go in this order.
+pub fn Item.key(self) -> (Bool, Str) { (self is :parcel(_), @name()) }
 
 // Every part of a scan is in its key, so that the order of uploading never has to break a tie.
 fn Scan.key(self) -> (Moment, Int, Bool, Str, Str, Str) {

@@ -7,14 +7,18 @@ part proofs/tracker
 
 import ./nesting { Nesting }
 import ./rules { World }
-import ./scans { Item, Name, Scan, is_oldest_first }
+import ./scans { Item, Name, Scan, is_oldest_first, leeway }
 import ./sightings { Sighting, is_together, passed_down }
+import ./waitlist { Course, Waitlist }
 
 // An item's number is its position in both `records` and `nesting`.
 pub type Tracker {
   numbers: Map<Item, Size> = Map(),
   records: List<Record> = [],
   nesting: Nesting = Nesting(),
+  waitlist: Waitlist = Waitlist(),
+  last_visits: Map<Name, Moment>,  // when each place last scans a container, in the whole history
+  time: ProofOnly<Moment>,  // the time whose scans are being applied
   pub readonly world: ProofOnly<World> = proof_only(World.new()),  // the same, as the rules put it
 }
   claim are_numbered(@numbers, @records) and @nesting.containers.size == @records.size
@@ -23,21 +27,40 @@ pub type Tracker {
     every number in record.packed { number < @records.size }
   }
   claim mirrors(@world, @numbers, @records, @nesting.containers)
+  claim @waitlist.is_below(@records.size) and @waitlist.leads_outward(@nesting.containers)
+  claim every record in @records { record.is_sound(@last_visits) }
+  claim every number, record in @records {
+    @waitlist.woken.has(number) or record.is_listed(number, @waitlist, @last_visits, @time)
+  }
+  claim every number, record in @records { record.has_woken(number, @waitlist, @time) }
 
 type Record {
   direct: Sighting,              // the item's own last scan
+  last_scan: read Scan,          // the same, in full
+  absence: Absence? = none,      // the container that it may still go back into
   tipped_out: Sighting? = none,  // the last time that the container it was in was emptied
   packed: List<Size> = [],       // what went in since it was last emptied, even if that has left
 }
+
+// An item was taken out of this container, because its scan at this time didn't fit. It goes back
+// if the container is soon sighted on the same course.
+data Absence { from: Size, since: Moment }
 
 // `history` has to be in the order that `scans.history` gives.
 pub fn Tracker.replay(history: [Scan]) -> Tracker {
   proved require is_oldest_first(history)
   claim identical(result.world, World.of(history))
 
-  var tracker = Tracker {}, scanned = List<Size>()
+  var tracker = Tracker {
+    last_visits: last_visits(history),
+    time: proof_only(history.first()?.at else Moment.epoch()),
+  }
+
+  var scanned = List<Size>()
   for i, scan in history {
     invariant identical(tracker.world, world_before(history, i))
+    invariant i == history.size or tracker.time == history[i].at
+    invariant every each in history { is_foreseen(each, tracker.last_visits) }
     invariant if is_amid_moment(history, i) {
       tracker.lists_scanned_at(history[i].at, scanned)
     } else {
@@ -47,14 +70,41 @@ pub fn Tracker.replay(history: [Scan]) -> Tracker {
     proof next_world(history, i)
     tracker.apply(scan, edit scanned)
 
+    next = history.get(i + 1)
+    if next?.at == scan.at {
+      // A container that arrives and leaves at one time is sighted doing both.
+      if next?.event is some(:departed(_)) and scan.event is not :departed(_) {
+        tracker.put_back(scan.at)
+      }
+
+      continue
+    }
+
     // This waits for all the scans of one time. Otherwise a bag that arrives with its trailer would
     // be a stray whenever its scan happened to sort first.
-    if history.get(i + 1)?.at == scan.at { continue }
-    tracker.take_out_strays(scanned, proof_only(scan.at))
+    tracker.put_back(scan.at)
+    tracker.take_out_strays(scanned)
     scanned.clear()
+    if next is some(later) { tracker.wait_for_matches(later.at) }
   }
 
   tracker
+}
+
+fn last_visits(history: [Scan]) -> Map<Name, Moment> {
+  proved require is_oldest_first(history)
+  claim every scan in history { is_foreseen(scan, result) }
+
+  var visits = Map<Name, Moment>()
+  for i, scan in history {
+    invariant every earlier in history[..i] { is_foreseen(earlier, visits) }
+
+    if scan.item is :container(_) or scan.event is :packed(_) | :unpacked(_) {
+      visits[scan.place] = scan.at
+    }
+  }
+
+  visits
 }
 
 // Returns the latest sighting that an item gets from its containers, if it gets any.
@@ -98,18 +148,21 @@ fn Tracker.inferred_for(self, number: Size) -> Sighting? {
 
 // Adds the items that the scan names to `scanned`.
 fn Tracker.apply(edit self, scan: Scan, edit scanned: List<Size>) {
+  from scan
+
   proved require @lists_scanned_at(scan.at, scanned)
+  proved require scan.at == @time and is_foreseen(scan, @last_visits)
   claim identical(@world, (old self).world.after(scan))
   claim @lists_scanned_at(scan.at, scanned)
 
-  number = @sight(Sighting.of(scan), edit scanned)
+  number = @sight(scan, scan.item, edit scanned)
   match scan.event {
     :packed(into) => {
-      container = @sight(Sighting { ..Sighting.of(scan), item: :container(into) }, edit scanned)
+      container = @sight(scan, :container(into), edit scanned)
       @put_in(number, container)
     }
     :unpacked(from) => {
-      _ = @sight(Sighting { ..Sighting.of(scan), item: :container(from) }, edit scanned)
+      _ = @sight(scan, :container(from), edit scanned)
       @take_out(number)
     }
     :emptied => @tip_out(number, Sighting.of(scan))
@@ -118,24 +171,31 @@ fn Tracker.apply(edit self, scan: Scan, edit scanned: List<Size>) {
   }
 }
 
-// Records a direct scan, adds the number of its item to `scanned`, and returns that number.
-fn Tracker.sight(edit self, take sighting: Sighting, edit scanned: List<Size>) -> Size {
-  proved require @lists_scanned_at(sighting.at, scanned)
-  claim identical(@world, (old self).world.seeing(old sighting))
-  claim @lists_scanned_at((old sighting).at, scanned)
-  claim @numbers.get((old sighting).item) == result
-  claim every item, number in old @numbers { @numbers.get(item) == number }
+// Records a direct scan of `item`, adds its number to `scanned`, and returns that number.
+fn Tracker.sight(edit self, scan: Scan, item: Item, edit scanned: List<Size>) -> Size {
+  from scan
 
-  @world = proof_only(@world.seeing(sighting))
-  if @numbers.get(sighting.item) is some(number) {
-    @records[number].direct = sighting
+  proved require @lists_scanned_at(scan.at, scanned)
+  proved require item is :parcel(_) or is_visited(@last_visits, scan.place, scan.at)
+  claim identical(@world, (old self).world.seeing(scan, item))
+  claim @lists_scanned_at(scan.at, scanned)
+  claim @numbers.get(item) == result
+  claim every other, number in old @numbers { @numbers.get(other) == number }
+
+  @world = proof_only(@world.seeing(scan, item))
+  direct = Sighting { ..Sighting.of(scan), item }
+  if @numbers.get(item) is some(number) {
+    @waitlist.wake(number, Course.of(direct), proof_only(@records.size))
+    if not scan.repeats(@records[number].last_scan) { @records[number].absence = none }
+    @records[number].direct = direct
+    @records[number].last_scan = scan
     scanned.push(number)
     return number
   }
 
   number = @nesting.add()
-  @numbers[sighting.item] = number
-  @records.push(Record { direct: sighting })
+  @numbers[item] = number
+  @records.push(Record { direct, last_scan: scan })
   scanned.push(number)
   number
 }
@@ -150,21 +210,27 @@ fn Tracker.put_in(edit self, number: Size, container: Size) {
 
   proof same_within(self, container, number)
   @world = proof_only(@world.packing(@item(number), into))
+
+  // What's waiting for it now has other containers to wait for too.
+  @waitlist.wake_all(number, proof_only(@records.size))
   @nesting.put_in(number, container)
+  @records[number].absence = none
   @records[container].packed.push(number)
 }
 
 fn Tracker.take_out(edit self, number: Size) {
   proved require number < @records.size
   claim identical(@world, (old self).world.taking_out((old self).item(number)))
-  claim identical(@numbers, old @numbers) and identical(@records, old @records)
+  claim identical(@numbers, old @numbers)
 
   @world = proof_only(@world.taking_out(@item(number)))
   @nesting.take_out(number)
+  @records[number].absence = none
 }
 
 fn Tracker.tip_out(edit self, container: Size, sighting: Sighting) {
   proved require @numbers.get(sighting.item) == container
+  proved require @records[container].direct == sighting and sighting.item is :container(_)
   claim identical(@world, (old self).world.emptying(sighting))
   claim identical(@numbers, old @numbers)
 
@@ -174,6 +240,13 @@ fn Tracker.tip_out(edit self, container: Size, sighting: Sighting) {
     invariant @records.size == before.records.size and @nesting.containers.size == @records.size
     invariant every each, record in @records {
       record.direct == before.records[each].direct
+        and record.last_scan == before.records[each].last_scan
+        and record.absence
+          == (if before.records[each].absence?.from == container and packed[..i].has(each) {
+            none
+          } else {
+            before.records[each].absence
+          })
         and record.packed == (if each == container { [] } else { before.records[each].packed })
         and if before.nesting.containers[each] == container and packed[..i].has(each) {
           @nesting.containers[each] is none and record.tipped_out == sighting
@@ -183,6 +256,7 @@ fn Tracker.tip_out(edit self, container: Size, sighting: Sighting) {
         }
     }
 
+    if @records[number].absence?.from == container { @records[number].absence = none }
     if @nesting.containers[number] != container { continue }
     @nesting.take_out(number)
     @records[number].tipped_out = sighting
@@ -192,28 +266,50 @@ fn Tracker.tip_out(edit self, container: Size, sighting: Sighting) {
 }
 
 // An item that has turned up away from its container isn't in it after all.
-fn Tracker.take_out_strays(edit self, scanned: [Size], time: ProofOnly<Moment>) {
-  proved require @lists_scanned_at(time, scanned)
-  proved require @world.is_as_of(time) and @world.has_only_strays_at(time)
+fn Tracker.take_out_strays(edit self, scanned: [Size]) {
+  proved require @lists_scanned_at(@time, scanned)
+  proved require @world.is_as_of(@time) and @world.has_only_strays_at(@time)
   claim identical(@world, (old self).world.without_strays())
 
   spec before = self
   for i, number in scanned {
     invariant @world.lacks_strays_of(before.world)
+    invariant every item: Item {
+      @world.absences.get(item)
+        == if @world.containers.has(item) == before.world.containers.has(item) {
+          before.world.absences.get(item)
+        } else {
+          before.world.absence(item)
+        }
+    }
+
     invariant every done in scanned[..i] {
       not (before.world.is_stray(before.item(done)) and @world.containers.has(before.item(done)))
     }
 
-    proof rules.strays_move_nothing(before.world, @world, time, @item(number))
-    proof rules.nothing_is_inferred_later(before.world, time, @item(number))
-    if @is_away(number) { @take_out(number) }
+    proof rules.strays_move_nothing(before.world, @world, @time, @item(number))
+    proof rules.nothing_is_inferred_later(before.world, @time, @item(number))
+    if @is_away(number) { @take_out_stray(number) }
   }
 
   prove every item: Item {
     @world.containers.get(item) == before.world.without_strays().containers.get(item)
+      and @world.absences.get(item) == before.world.without_strays().absences.get(item)
   }
 
   @world = proof_only(before.world.without_strays())
+}
+
+fn Tracker.take_out_stray(edit self, number: Size) {
+  proved require number < @records.size and @world.containers.has(@item(number))
+  claim identical(@world, (old self).world.without_stray((old self).item(number)))
+  claim identical(@numbers, old @numbers)
+
+  from = @nesting.containers[number] else panic("a stray is in a container")
+  @world = proof_only(@world.without_stray(@item(number)))
+  @nesting.take_out(number)
+  @records[number].absence = Absence { from, since: @records[number].direct.at }
+  @waitlist.wake_item(number)
 }
 
 // True if an item is in a container, but its last scan disagrees with where that's presumed to be.
@@ -225,6 +321,122 @@ fn Tracker.is_away(self, number: Size) -> Bool {
       and not rules.agrees(@records[number].direct, outer))
 
   container = @nesting.containers[number] else return false
-  presumed = passed_down(@records[container].direct, @inferred_for(container))
-  not is_together(@records[number].direct, presumed)
+  not is_together(@records[number].direct, @position(container))
+}
+
+// Returns the latest sighting of a container, by its own scans and by those of the ones around it.
+fn Tracker.position(self, container: Size) -> Sighting {
+  proved require container < @records.size
+  claim result == @world.position(@item(container))
+
+  passed_down(@records[container].direct, @inferred_for(container))
+}
+
+// Puts back each absent item whose container has been sighted at `time` to match it.
+fn Tracker.put_back(edit self, time: Moment) {
+  proved require time == @time
+  claim identical(@world, (old self).world.putting_back(time))
+  claim identical(@numbers, old @numbers)
+
+  spec before = self
+  matched = @matched(time)
+  spec items = @world.matched(time)
+  for i, number in matched {
+    invariant identical(@numbers, before.numbers)
+    invariant identical(@world, before.world.returning(items[..i]))
+
+    prove identical(items[..i + 1][..i], items[..i])
+    prove @numbers.get(items[i]) == number
+    @go_back(number)
+  }
+}
+
+fn Tracker.go_back(edit self, number: Size) {
+  proved require number < @records.size
+  claim identical(@world, (old self).world.going_back((old self).item(number)))
+  claim identical(@numbers, old @numbers)
+
+  absence = @records[number].absence else return
+  proof same_within(self, absence.from, number)
+  if not @nesting.holds(number, absence.from) { @put_in(number, absence.from) }
+}
+
+fn Tracker.matched(self, time: Moment) -> List<Size> {
+  proved require time == @time
+  claim result.size == @world.matched(time).size
+  claim every i, number in result { @numbers.get(@world.matched(time)[i]) == number }
+
+  var matched = List<Size>()
+  for number in @waitlist.woken {
+    invariant matched.all_distinct(each => each)
+    invariant every each in matched {
+      not _rest.has(each) and each < @records.size and @world.is_matched(@item(each), time)
+    }
+
+    invariant every each in @waitlist.woken {
+      _rest.has(each) or matched.has(each) or not @world.is_matched(@item(each), time)
+    }
+
+    if @is_matched(number, time) { matched.push(number) }
+  }
+
+  matched.sort_with((a, b) => @records[a].direct.item.key() < @records[b].direct.item.key())
+  prove matched.all_distinct(number => number)
+  prove every number in matched {
+    number < @records.size and @world.is_matched(@item(number), time)
+  }
+
+  prove every number in @waitlist.woken {
+    matched.has(number) or not @world.is_matched(@item(number), time)
+  }
+
+  prove matched.sorted((a, b) => @records[a].direct.item.key() < @records[b].direct.item.key())
+  proof same_matches(self, matched)
+  matched
+}
+
+fn Tracker.is_matched(self, number: Size, time: Moment) -> Bool {
+  proved require number < @records.size
+  claim result == @world.is_matched(@item(number), time)
+
+  container = @records[number].awaited(time) else return false
+  sighting = @position(container)
+  sighting.at == time and Course.of(sighting) == Course.of(@records[number].direct)
+}
+
+// Returns the container that an item is absent from, unless `time` is too late to go back.
+fn Record.awaited(self, time: Moment) -> Size? {
+  absence = try @absence
+  if time - absence.since <= leeway { absence.from } else { none }
+}
+
+// Moves on to a later time, and lists each woken item that may still go back.
+fn Tracker.wait_for_matches(edit self, time: Moment) {
+  proved require @world.is_as_of(@time) and @time < time
+  claim @time == time
+
+  spec before = self
+  woken = @waitlist.take_woken()
+  for number in woken {
+    invariant @waitlist.is_below(@records.size) and @waitlist.leads_outward(@nesting.containers)
+    invariant @waitlist.has_lists_of(before.waitlist)
+    invariant every each in woken {
+      _rest.has(each) or @records[each].is_listed(each, @waitlist, @last_visits, time)
+    }
+
+    record = @records[number]
+    container = record.awaited(time) else continue
+
+    // Most strays are at a door, where no container will come. Listing those would be a waste.
+    if is_visited(@last_visits, record.direct.place, time) {
+      @waitlist.add(number, container, Course.of(record.direct), @nesting)
+    }
+  }
+
+  @time = proof_only(time)
+}
+
+// True if a container is scanned at this place, at `time` or later.
+fn is_visited(last_visits: Map<Name, Moment>, place: Name, time: Moment) -> Bool {
+  last_visits.get(place) is some(last) and last >= time
 }

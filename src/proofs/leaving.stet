@@ -17,32 +17,18 @@ pub spec fn is_never_packed(history: [Scan], from: Int, item: Item) -> Bool {
 
 proof fn scan_leaves_alone(world: World, scan: Scan, item: Item) {
   require world.is_as_of(scan.at), scan.item != item or scan.event is not :packed(_)
-  require world.is_alone(item)
-    or (scan.item == item and scan.event is :unpacked(_) | :delivered | :returned)
 
-  claim world.after(scan).is_alone(item)
-}
+  spec is_release = scan.item == item and scan.event is :unpacked(_) | :delivered | :returned
+  spec after = world.after(scan)
 
-// `World.with_strays(history)` is this world after the last scan.
-spec fn before_last(history: [Scan]) -> World {
-  require history.size > 0
+  require world.is_alone(item) or is_release
 
-  earlier = history[..history.size - 1]
-  is_same_time = earlier.last()?.at == history[history.size - 1].at
-  if is_same_time { World.with_strays(earlier) } else { World.of(earlier) }
-}
-
-proof fn last_step(history: [Scan]) {
-  require history.size > 0, is_oldest_first(history)
-
-  spec scan = history[history.size - 1]
-
-  claim identical(World.with_strays(history), before_last(history).after(scan))
-  claim before_last(history).is_as_of(scan.at)
-
-  earlier = history[..history.size - 1]
-  if earlier.size > 0 { history_is_sound(earlier) }
-  world_is_settled(earlier, scan.at)
+  claim after.is_alone(item)
+  claim if after.absences.has(item) {
+    not is_release
+      and after.absences.get(item) == world.absences.get(item)
+      and after.sightings.get(item)?.place == world.sightings.get(item)?.place
+  }
 }
 
 pub proof fn release_lasts(history: [Scan], at: Int) {
@@ -51,82 +37,110 @@ pub proof fn release_lasts(history: [Scan], at: Int) {
   require is_never_packed(history, at, history[at].item)
   decreases history.size
 
-  claim World.with_strays(history).is_alone(history[at].item)
+  spec item = history[at].item
+
+  claim World.with_strays(history).is_alone(item)
+    and not World.with_strays(history).absences.has(item)
+  claim World.of(history).is_alone(item)
 
   if at < history.size - 1 { release_lasts(history[..history.size - 1], at) }
-  last_step(history)
-}
-
-// True if the scans before `at` have different times from the rest.
-pub spec fn is_between_moments(history: [Scan], at: Int) -> Bool {
-  0 < at <= history.size and history.get(at)?.at != history[at - 1].at
-}
-
-pub proof fn being_alone_lasts(history: [Scan], from: Int, item: Item) {
-  require is_oldest_first(history), is_between_moments(history, from)
-  require World.of(history[..from]).is_alone(item), is_never_packed(history, from, item)
-  decreases history.size
-
-  claim World.of(history).is_alone(item)
-  claim history.size == from or World.with_strays(history).is_alone(item)
-
-  if from == history.size { return }
-
-  earlier = history[..history.size - 1]
-  being_alone_lasts(earlier, from, item)
-  last_step(history)
+  history_is_sound(history)
   scan_leaves_alone(before_last(history), history[history.size - 1], item)
 }
 
-// True if all that's known of these containers is as it is in `world`.
-spec fn World.keeps(self, world: World, chain: [Name]) -> Bool {
+// True if it's too late, after `then`, for the item to go back into anything.
+pub spec fn World.is_at_rest(self, item: Item, then: Moment) -> Bool {
+  if @absences.get(item) is some(absence) { then - absence.since >= 10m }
+}
+
+// True if, after `then`, only a packing could put the item in a container that isn't one of these.
+pub spec fn World.confines(self, item: Item, chain: [Name], then: Moment) -> Bool {
+  (if @containers.get(item) is some(outer) { chain.has(outer) })
+    and if @absences.get(item) is some(absence) {
+      chain.has(absence.from) or then - absence.since >= 10m
+    }
+}
+
+pub spec fn World.encloses(self, chain: [Name], then: Moment) -> Bool {
+  every name in chain { @confines(:container(name), chain, then) }
+}
+
+// True if these containers are as they are in `world`, and none can go back into another.
+spec fn World.keeps(self, world: World, chain: [Name], then: Moment) -> Bool {
   every name in chain {
     @sightings.get(:container(name)) == world.sightings.get(:container(name))
       and @containers.get(:container(name)) == world.containers.get(:container(name))
       and @tipped_out.get(:container(name)) == world.tipped_out.get(:container(name))
+      and @is_at_rest(:container(name), then)
   }
 }
 
-// True if the container of each of these containers is one of them.
-spec fn World.encloses(self, chain: [Name]) -> Bool {
-  every name in chain {
-    if @containers.get(:container(name)) is some(outer) { chain.has(outer) }
-  }
-}
+// Of an item and the containers around it, only the outermost can be absent.
+proof fn around_encloses(world: World, item: Item, then: Moment) {
+  spec around = world.around(item)
 
-proof fn around_encloses(world: World, item: Item) {
+  require world.is_as_of(then), world.is_at_rest(outward(item, around, around.size), then)
   decreases depth(world.containers, item)
 
-  claim world.encloses(world.around(item))
+  claim world.is_at_rest(item, then) and world.confines(item, around, then)
+  claim world.encloses(around, then) and world.keeps(world, around, then)
 
-  if world.containers.get(item) is some(name) { around_encloses(world, :container(name)) }
+  if world.containers.get(item) is some(name) { around_encloses(world, :container(name), then) }
 }
 
-proof fn kept_chain_infers_the_same(world: World, after: World, chain: [Name], name: Name) {
-  require world.encloses(chain), after.keeps(world, chain), chain.has(name)
+proof fn kept_chain_infers_the_same(
+  world: World,
+  after: World,
+  chain: [Name],
+  then: Moment,
+  name: Name,
+) {
+  require world.encloses(chain, then), after.keeps(world, chain, then), chain.has(name)
   decreases depth(world.containers, :container(name))
 
   claim after.inferred(:container(name)) == world.inferred(:container(name))
 
   if world.containers.get(:container(name)) is some(outer) {
-    kept_chain_infers_the_same(world, after, chain, outer)
+    kept_chain_infers_the_same(world, after, chain, then, outer)
   }
 }
 
-proof fn scan_keeps_chain(world: World, scan: Scan, chain: [Name]) {
-  require world.encloses(chain), every name in chain { not names(scan, :container(name)) }
+proof fn scan_keeps_chain(start: World, world: World, scan: Scan, chain: [Name], then: Moment) {
+  require start.encloses(chain, then), world.keeps(start, chain, then)
+  require every name in chain { not names(scan, :container(name)) }
 
-  claim world.after(scan).keeps(world, chain)
+  claim world.after(scan).keeps(start, chain, then)
 }
 
-proof fn settling_keeps_chain(world: World, after: World, chain: [Name]) {
-  require world.encloses(chain), after.keeps(world, chain), world.has_no_strays()
+proof fn settling_keeps_chain(
+  start: World,
+  world: World,
+  chain: [Name],
+  then: Moment,
+  time: Moment,
+) {
+  require start.encloses(chain, then),
+    world.keeps(start, chain, then),
+    start.has_no_strays(),
+    then < time
 
-  claim after.without_strays().keeps(world, chain)
+  claim world.putting_back(time).keeps(start, chain, then)
+  claim world.settled(time).keeps(start, chain, then)
 
+  after = world.putting_back(time)
+  prove after.keeps(start, chain, then)
   prove every name in chain { not after.is_stray(:container(name)) } by {
-    kept_chain_infers_the_same(world, after, chain, name)
+    kept_chain_infers_the_same(start, after, chain, then, name)
   }
+}
+
+// True if, after `then`, only a packing could put the item in another container than it has in
+// `start`.
+spec fn World.holds_to(self, start: World, item: Item, then: Moment) -> Bool {
+  (not @containers.has(item) or @containers.get(item) == start.containers.get(item))
+    and if @absences.get(item) is some(absence) {
+      start.containers.get(item) == absence.from or then - absence.since >= 10m
+    }
 }
 
 // True if no scan from position `from` on names any of these containers.
@@ -136,52 +150,82 @@ pub spec fn is_never_named(history: [Scan], from: Int, chain: [Name]) -> Bool {
   }
 }
 
+// True if just the scans before position `from` had been made by `then`.
+pub spec fn is_split_at(history: [Scan], from: Int, then: Moment) -> Bool {
+  0 < from <= history.size and every i, scan in history { (i < from) == (scan.at <= then) }
+}
+
 // `start` is the world after the scans before `from`.
-proof fn unscanned_chain_lasts(history: [Scan], from: Int, start: World, item: Item) {
-  require is_oldest_first(history), is_between_moments(history, from), from < history.size
+proof fn unscanned_chain_lasts(history: [Scan], from: Int, then: Moment, start: World, item: Item) {
+  spec chain = start.around(item)
+
+  require is_oldest_first(history), is_split_at(history, from, then), from < history.size
   require identical(start, World.of(history[..from])), start.has_no_strays()
-  require is_never_named(history, from, start.around(item)), is_never_packed(history, from, item)
+  require start.encloses(chain, then), start.keeps(start, chain, then), start.is_at_rest(item, then)
+  require is_never_named(history, from, chain), is_never_packed(history, from, item)
   decreases history.size
 
-  spec world = World.with_strays(history)
+  claim World.with_strays(history).keeps(start, chain, then)
+  claim World.with_strays(history).holds_to(start, item, then)
 
-  claim world.keeps(start, start.around(item))
-  claim not world.containers.has(item) or world.containers.get(item) == start.containers.get(item)
-
+  scan = history[history.size - 1]
   earlier = history[..history.size - 1]
-  chain = start.around(item)
-  around_encloses(start, item)
+  before = before_last(history)
   if from < earlier.size {
-    unscanned_chain_lasts(earlier, from, start, item)
-    settling_keeps_chain(start, World.with_strays(earlier), chain)
+    unscanned_chain_lasts(earlier, from, then, start, item)
+    settling_keeps_chain(
+      start,
+      World.with_strays(earlier),
+      chain,
+      then,
+      earlier[earlier.size - 1].at,
+    )
   } else {
     prove identical(earlier, history[..from])
+    prove identical(before, start)
   }
 
-  last_step(history)
-  prove before_last(history).keeps(start, chain)
-  scan_keeps_chain(before_last(history), history[history.size - 1], chain)
+  prove before.keeps(start, chain, then)
+  prove before.holds_to(start, item, then)
+  scan_keeps_chain(start, before, scan, chain, then)
+  prove before.after(scan).holds_to(start, item, then)
 }
 
 // The item has just been scanned away from where it was, and its containers haven't been scanned.
-pub proof fn stray_is_left_alone(history: [Scan], from: Int, item: Item, own: Sighting) {
-  require is_oldest_first(history), is_between_moments(history, from), from < history.size
+pub proof fn stray_is_left_alone(
+  history: [Scan],
+  from: Int,
+  then: Moment,
+  item: Item,
+  own: Sighting,
+) {
+  require is_oldest_first(history), is_split_at(history, from, then), from < history.size
 
   spec start = World.of(history[..from])
+  spec chain = start.around(item)
 
-  require is_never_named(history, from, start.around(item)), is_never_packed(history, from, item)
+  require start.is_at_rest(outward(item, chain, chain.size), then)
+  require is_never_named(history, from, chain), is_never_packed(history, from, item)
   require World.with_strays(history).sightings.get(item) == own
   require own.at == history[history.size - 1].at, start.position(item)?.place != own.place
 
-  claim World.of(history).is_alone(item)
+  claim World.of(history).is_alone(item) and World.of(history).confines(item, chain, then)
+  claim World.of(history).encloses(chain, then)
 
-  world = World.with_strays(history)
-  world_is_settled(history[..from], own.at)
+  unsettled = World.with_strays(history)
+  world = unsettled.putting_back(own.at)
+  world_is_settled(history[..from], then)
   history_is_sound(history)
-  unscanned_chain_lasts(history, from, start, item)
+  putting_back_is_sound(unsettled, own.at)
+  around_encloses(start, item, then)
+  unscanned_chain_lasts(history, from, then, start, item)
+  settling_keeps_chain(start, unsettled, chain, then, own.at)
+  prove world.holds_to(start, item, then)
   if world.containers.get(item) is some(name) {
-    around_encloses(start, item)
-    kept_chain_infers_the_same(start, world, start.around(item), name)
-    nothing_is_inferred_later(world, own.at, item)
+    kept_chain_infers_the_same(start, world, chain, then, name)
+    nothing_is_inferred_later(start, then, item)
+    prove world.is_stray(item)
   }
+
+  prove identical(World.of(history), world.without_strays())
 }

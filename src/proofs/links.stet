@@ -54,27 +54,45 @@ pub spec fn was_left_in(history: [Scan], item: Item, name: Name) -> Bool {
     and packs(history[last], item, name)
 }
 
-proof fn scan_links(world: World, scan: Scan, item: Item) {
-  spec after = world.after(scan)
+// True if the item is directly inside that container, or is absent from it.
+pub spec fn World.is_tied(self, item: Item, name: Name) -> Bool {
+  @containers.get(item) == name or @absences.get(item)?.from == name
+}
 
-  claim if after.containers.get(item) is some(name) {
-    packs(scan, item, name)
-      or (world.containers.get(item) == name and not releases(scan, item, name))
+proof fn scan_links(world: World, scan: Scan, item: Item) {
+  claim every name: Name {
+    if world.after(scan).is_tied(item, name) {
+      packs(scan, item, name) or (world.is_tied(item, name) and not releases(scan, item, name))
+    }
+  }
+}
+
+// Only a packing ties an item to a container.
+proof fn between_keeps_ties(world: World, previous: Scan, next: Scan, item: Item) {
+  claim every name: Name {
+    if world.between(previous, next).is_tied(item, name) { world.is_tied(item, name) }
   }
 }
 
 pub proof fn links_are_real(history: [Scan], item: Item) {
   decreases history.size
 
-  claim if World.with_strays(history).containers.get(item) is some(name) {
-    was_left_in(history, item, name)
+  claim every name: Name {
+    if World.with_strays(history).is_tied(item, name) { was_left_in(history, item, name) }
+  }
+
+  claim every name: Name {
+    if World.of(history).is_tied(item, name) { World.with_strays(history).is_tied(item, name) }
   }
 
   if history.last() is some(scan) {
     earlier = history[..history.size - 1]
     links_are_real(earlier, item)
-    scan_links(World.with_strays(earlier), scan, item)
-    scan_links(World.with_strays(earlier).without_strays(), scan, item)
+    if earlier.last() is some(previous) {
+      between_keeps_ties(World.with_strays(earlier), previous, scan, item)
+    }
+
+    scan_links(before_last(history), scan, item)
   }
 }
 
@@ -104,7 +122,7 @@ pub proof fn packing_lasts(history: [Scan], at: Int, into: Name) {
   spec world = World.with_strays(history)
 
   claim world.containers.get(packing.item) == into
-  claim not world.is_stray(packing.item)
+  claim World.of(history).containers.get(packing.item) == into
   claim world.sightings.get(packing.item) == sighting_of(packing, packing.item)
   claim if history[history.size - 1].at == packing.at {
     world.sightings.get(:container(into)) is some(sighting)
@@ -115,11 +133,16 @@ pub proof fn packing_lasts(history: [Scan], at: Int, into: Name) {
   scan = history[history.size - 1]
   earlier = history[..history.size - 1]
   if at < earlier.size { packing_lasts(earlier, at, into) }
-  unsettled = World.with_strays(earlier)
-  before = if earlier.last()?.at == scan.at { unsettled } else { unsettled.without_strays() }
+  history_is_sound(history)
+  if earlier.size > 0 { history_is_sound(earlier) }
+  before = before_last(history)
   prove identical(world, before.after(scan))
+  prove at == earlier.size or before.containers.get(packing.item) == into
   scan_keeps_link(before, scan, packing.item, into)
   scan_sights(before, scan, packing.item)
   scan_sights(before, scan, :container(into))
-  history_is_sound(history)
+  prove world.containers.get(packing.item) == into
+  putting_back_is_sound(world, scan.at)
+  nothing_is_inferred_later(world.putting_back(scan.at), scan.at, :container(into))
+  prove not world.putting_back(scan.at).is_stray(packing.item)
 }

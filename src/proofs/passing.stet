@@ -49,6 +49,9 @@ pub proof fn tipping_is_real(history: [Scan], item: Item) {
     earlier = history[..history.size - 1]
     tipping_is_real(earlier, item)
     links_are_real(earlier, item)
+    if earlier.last() is some(previous) {
+      between_keeps_ties(World.with_strays(earlier), previous, scan, item)
+    }
   }
 }
 

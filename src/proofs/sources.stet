@@ -26,7 +26,7 @@ pub proof fn sightings_are_real(history: [Scan], item: Item) {
   if history.last() is some(scan) {
     earlier = history[..history.size - 1]
     sightings_are_real(earlier, item)
-    scan_sights(World.with_strays(earlier), scan, item)
+    scan_sights(before_last(history), scan, item)
   }
 }
 

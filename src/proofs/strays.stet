@@ -12,6 +12,14 @@ pub spec fn World.is_as_of(self, time: Moment) -> Bool {
         and @sightings.get(item) is some(own)
         and if @tipped_out.get(item) is some(emptying) { emptying.at <= own.at }
     }
+    and (every item, scan in @last_scans { @sightings.get(item) == sighting_of(scan, item) })
+    and every item, absence in @absences {
+      not @containers.has(item)
+        and @sightings.has(:container(absence.from))
+        and @sightings.get(item) is some(own)
+        and absence.since <= own.at
+        and if @tipped_out.get(item) is some(emptying) { emptying.at <= own.at }
+    }
 }
 
 pub spec fn World.has_only_strays_at(self, time: Moment) -> Bool {
@@ -20,11 +28,6 @@ pub spec fn World.has_only_strays_at(self, time: Moment) -> Bool {
 
 pub spec fn World.has_no_strays(self) -> Bool {
   every item: Item { not @is_stray(item) }
-}
-
-// What an item would tell its contents.
-pub spec fn World.position(self, item: Item) -> Sighting? {
-  passed_on(@sightings.get(item), @inferred(item))
 }
 
 pub proof fn nothing_is_inferred_later(world: World, time: Moment, item: Item) {
@@ -40,12 +43,10 @@ pub proof fn nothing_is_inferred_later(world: World, time: Moment, item: Item) {
 
 // True if this is `world` with some of its strays taken out.
 pub spec fn World.lacks_strays_of(self, world: World) -> Bool {
-  identical(@sightings, world.sightings)
-    and identical(@tipped_out, world.tipped_out)
-    and every item: Item {
-      @containers.get(item) == world.containers.get(item)
-        or (not @containers.has(item) and world.is_stray(item))
-    }
+  @has_same_scans(world) and every item: Item {
+    @containers.get(item) == world.containers.get(item)
+      or (not @containers.has(item) and world.is_stray(item))
+  }
 }
 
 // A stray already goes by its own scan, so taking it out moves nothing.
@@ -80,8 +81,10 @@ pub spec fn World.is_update_of(self, world: World, time: Moment) -> Bool {
       or (@sightings.get(item) == world.sightings.get(item)
         and if @containers.get(item) == world.containers.get(item) {
           @containers.has(item) or @tipped_out.get(item) == world.tipped_out.get(item)
+        } else if @containers.get(item) is some(name) {
+          world.position(:container(name))?.at == time
         } else {
-          not @containers.has(item) and @tipped_out.get(item)?.at == time
+          @tipped_out.get(item)?.at == time
         })
   }
 }
@@ -121,26 +124,58 @@ proof fn only_the_scanned_stray(world: World, after: World, time: Moment) {
   }
 }
 
+// An item only goes back into a container that has just been sighted.
+pub proof fn putting_back_is_sound(world: World, time: Moment) {
+  require world.is_as_of(time), world.has_only_strays_at(time)
+
+  claim world.putting_back(time).is_as_of(time)
+  claim world.putting_back(time).has_only_strays_at(time)
+
+  after = world.putting_back(time)
+  prove after.is_as_of(time)
+  prove after.is_update_of(world, time)
+  only_the_scanned_stray(world, after, time)
+}
+
+// `World.with_strays(history)` is this world after the last scan.
+pub spec fn before_last(history: [Scan]) -> World {
+  require history.size > 0
+
+  earlier = history[..history.size - 1]
+  previous = earlier.last() else return World.new()
+  World.with_strays(earlier).between(previous, history[history.size - 1])
+}
+
 pub proof fn history_is_sound(history: [Scan]) {
   require history.size > 0, is_oldest_first(history)
   decreases history.size
 
   spec time = history[history.size - 1].at
 
+  claim before_last(history).is_as_of(time)
   claim World.with_strays(history).is_as_of(time)
   claim World.with_strays(history).has_only_strays_at(time)
 
   scan = history[history.size - 1]
   earlier = history[..history.size - 1]
-  world = World.with_strays(earlier)
+  before = before_last(history)
   if earlier.last() is some(previous) {
     history_is_sound(earlier)
-    no_strays_are_left(world, previous.at)
+    between_is_sound(World.with_strays(earlier), previous, scan)
   }
 
-  before = if earlier.last()?.at == scan.at { world } else { world.without_strays() }
   scan_is_update(before, scan)
   only_the_scanned_stray(before, before.after(scan), scan.at)
+}
+
+proof fn between_is_sound(world: World, previous: Scan, next: Scan) {
+  require world.is_as_of(previous.at), world.has_only_strays_at(previous.at), previous.at <= next.at
+
+  claim world.between(previous, next).is_as_of(next.at)
+  claim world.between(previous, next).has_only_strays_at(next.at)
+
+  putting_back_is_sound(world, previous.at)
+  no_strays_are_left(world.putting_back(previous.at), previous.at)
 }
 
 pub proof fn world_is_settled(history: [Scan], now: Moment) {
@@ -149,6 +184,9 @@ pub proof fn world_is_settled(history: [Scan], now: Moment) {
   claim World.of(history).is_as_of(now)
   claim World.of(history).has_no_strays()
 
-  if history.size > 0 { history_is_sound(history) }
-  no_strays_are_left(World.with_strays(history), now)
+  if history.last() is some(last) {
+    history_is_sound(history)
+    putting_back_is_sound(World.with_strays(history), last.at)
+    no_strays_are_left(World.with_strays(history).putting_back(last.at), last.at)
+  }
 }

@@ -34,11 +34,26 @@ spec fn mirrors(
 ) -> Bool {
   (every item: Item {
     numbers.has(item)
-      or not (world.sightings.has(item) or world.containers.has(item) or world.tipped_out.has(item))
+      or not (world.sightings.has(item)
+        or world.containers.has(item)
+        or world.tipped_out.has(item)
+        or world.last_scans.has(item)
+        or world.absences.has(item))
   })
     and every number, record in records {
       world.sightings.get(record.direct.item) == record.direct
         and world.tipped_out.get(record.direct.item) == record.tipped_out
+        and world.last_scans.get(record.direct.item) == record.last_scan
+        and (if record.absence is some(absence) {
+          absence.from < records.size
+            and not world.containers.has(record.direct.item)
+            and records[absence.from].packed.has(number)
+            and world.absences.get(record.direct.item) is some(ruled)
+            and ruled.since == absence.since
+            and records[absence.from].direct.item == :container(ruled.from)
+        } else {
+          not world.absences.has(record.direct.item)
+        })
         and if containers.get(number) is some(some(outer)) and outer < records.size {
           world.containers.get(record.direct.item) is some(name)
             and records[outer].direct.item == :container(name)
@@ -46,6 +61,96 @@ spec fn mirrors(
           not world.containers.has(record.direct.item)
         }
     }
+}
+
+spec fn is_foreseen(scan: Scan, last_visits: Map<Name, Moment>) -> Bool {
+  if scan.item is :container(_) or scan.event is :packed(_) | :unpacked(_) {
+    is_visited(last_visits, scan.place, scan.at)
+  }
+}
+
+spec fn Record.is_sound(self, last_visits: Map<Name, Moment>) -> Bool {
+  @direct == rules.sighting_of(@last_scan, @direct.item)
+    and (@direct.item is :parcel(_) or is_visited(last_visits, @direct.place, @direct.at))
+    and if @tipped_out is some(emptying) { is_visited(last_visits, emptying.place, emptying.at) }
+}
+
+// True if the item is on the waitlist, or can't go back at `time` or later.
+spec fn Record.is_listed(
+  self,
+  number: Size,
+  waitlist: Waitlist,
+  last_visits: Map<Name, Moment>,
+  time: Moment,
+) -> Bool {
+  if @awaited(time) is some(container) and is_visited(last_visits, @direct.place, time) {
+    waitlist.has(container, Course.of(@direct), number)
+  }
+}
+
+// True unless something still waits for a sighting that the item has had at `time`.
+spec fn Record.has_woken(self, number: Size, waitlist: Waitlist, time: Moment) -> Bool {
+  (@direct.at != time or not waitlist.awaits(number, Course.of(@direct)))
+    and if @tipped_out is some(emptying) and emptying.at == time {
+      not waitlist.awaits(number, Course.of(emptying))
+    }
+}
+
+// A container hasn't just been sighted on a course that's still awaited, or where none is scanned.
+proof fn sighting_is_noticed(tracker: Tracker, number: Size) {
+  require number < tracker.records.size, tracker.item(number) is :container(_)
+  decreases rules.depth(tracker.world.containers, tracker.item(number))
+
+  claim if tracker.world.position(tracker.item(number)) is some(sighting)
+      and sighting.at == tracker.time {
+    not tracker.waitlist.awaits(number, Course.of(sighting))
+      and is_visited(tracker.last_visits, sighting.place, sighting.at)
+  }
+
+  if tracker.nesting.containers[number] is some(outer) { sighting_is_noticed(tracker, outer) }
+}
+
+proof fn match_is_woken(tracker: Tracker, item: Item) {
+  require tracker.world.is_matched(item, tracker.time)
+
+  claim tracker.numbers.get(item) is some(number) and tracker.waitlist.woken.has(number)
+
+  if tracker.numbers.get(item) is some(number)
+      and tracker.records[number].absence is some(absence) {
+    sighting_is_noticed(tracker, absence.from)
+  }
+}
+
+// Looking at the woken items finds the same matches as looking at them all.
+proof fn same_matches(tracker: Tracker, found: [Size]) {
+  spec world = tracker.world
+
+  require every number in found {
+    number < tracker.records.size and world.is_matched(tracker.item(number), tracker.time)
+  }
+
+  require every number in tracker.waitlist.woken {
+    found.has(number) or not world.is_matched(tracker.item(number), tracker.time)
+  }
+
+  require found.all_distinct(number => number)
+  require every j in 0..found.size {
+    every i in 0..j { tracker.item(found[i]).key() <= tracker.item(found[j]).key() }
+  }
+
+  claim found.size == world.matched(tracker.time).size
+  claim every i, number in found {
+    tracker.numbers.get(world.matched(tracker.time)[i]) == number
+  }
+
+  items = found.map(number => tracker.item(number))
+  prove every item in world.matched(tracker.time) { items.has(item) } by {
+    match_is_woken(tracker, item)
+  }
+
+  prove items.all_distinct(item => item)
+  prove items.strictly_sorted((a, b) => a.key() < b.key())
+  same_members_sorted(items, world.matched(tracker.time), (a, b) => a.key() < b.key())
 }
 
 // True if `scanned` has the numbers of just those items whose last scan was made at `time`.
@@ -91,7 +196,7 @@ spec fn world_before(history: [Scan], i: Int) -> World {
   require 0 <= i <= history.size
 
   if is_amid_moment(history, i) {
-    World.with_strays(history[..i])
+    World.with_strays(history[..i]).between(history[i - 1], history[i])
   } else if i == 0 {
     World.new()
   } else {
@@ -106,10 +211,15 @@ proof fn next_world(history: [Scan], i: Int) {
 
   claim identical(next, world_before(history, i).after(history[i]))
   claim next.is_as_of(history[i].at) and next.has_only_strays_at(history[i].at)
+  claim next.putting_back(history[i].at).is_as_of(history[i].at)
+  claim next.putting_back(history[i].at).has_only_strays_at(history[i].at)
+  claim next.settled(history[i].at).is_as_of(history[i].at)
   claim is_amid_moment(history, i)
     or every _, sighting in world_before(history, i).sightings { sighting.at < history[i].at }
 
   prove identical(history[..i + 1][..i], history[..i])
   rules.history_is_sound(history[..i + 1])
+  rules.putting_back_is_sound(next, history[i].at)
+  rules.no_strays_are_left(next.putting_back(history[i].at), history[i].at)
   if i > 0 { rules.history_is_sound(history[..i]) }
 }
