@@ -1,4 +1,4 @@
-import ./helpers { hour, item_named, loading, scan }
+import ./helpers { hour, item_named, loading, scan, scan_at }
 
 // Says where P1 is presumed to be, once it has been loaded and these scans have followed.
 fn after_loading(later: List<Scan>) -> Text {
@@ -121,4 +121,102 @@ test "a parcel is left behind even if its cage was loaded as the trailer left" {
   departure = scan(3, "Leeds", "trailer", :departed("York"))
   expect after_loading([departure]) == "Leeds to York by trailer at 3 in [bag cage trailer]"
   expect after_loading([departure, scan(4, "Leeds", "P1", :seen)]) == "Leeds by P1 at 4 in []"
+}
+
+// A scan that's made some minutes after hour 4.
+fn minute(n: Int, place: Name, name: Name, event: scans.Event) -> Scan {
+  scan_at(hour(4) + n * 1m, place, name, event)
+}
+
+fn inside_after(later: List<Scan>) -> Text {
+  history = scans.history(loading() + later, hour(99))
+  Tracker.replay(history).containers_around(item_named("P1")).join(" ")
+}
+
+test "a repeat doesn't restart the 10 minutes in which a bag can go back" {
+  reads: List<Scan> = [minute(0, "York", "bag", :seen), minute(9, "York", "bag", :seen)]
+  expect inside_after(reads + [minute(10, "York", "trailer", :seen)]) == "bag cage trailer"
+  expect inside_after(reads + [minute(11, "York", "trailer", :seen)]) == "bag"
+}
+
+test "a repeat has to be the same in all but its time" {
+  first = minute(0, "York", "P2", :unpacked("bag"))
+  arrival = minute(2, "York", "trailer", :seen)
+  expect inside_after([first, minute(1, "York", "P2", :unpacked("bag")), arrival])
+    == "bag cage trailer"
+
+  other = each(minute(1, "York", "P3", :unpacked("bag")), minute(1, "York", "bag", :seen))
+  expect inside_after([first, other, arrival]) == "bag"
+}
+
+test "a bag waits through its trailer's other scans for one that matches" {
+  waiting: List<Scan> = [
+    minute(0, "Leeds", "bag", :departed("York")),
+    minute(1, "Leeds", "trailer", :seen),
+    minute(2, "Leeds", "trailer", :departed("Hull")),
+    minute(3, "Derby", "trailer", :departed("York")),
+    minute(4, "Leeds", "van", :departed("York")),
+  ]
+
+  expect inside_after(waiting) == "bag"
+  expect inside_after(waiting + [minute(5, "Leeds", "trailer", :departed("York"))])
+    == "bag cage trailer"
+}
+
+test "a bag is matched by the containers that are around its cage by then" {
+  moved: List<Scan> = [
+    minute(0, "Leeds", "bag", :departed("York")),
+    minute(1, "Leeds", "cage", :packed("van")),
+  ]
+
+  expect inside_after(moved + [minute(2, "Leeds", "van", :departed("York"))]) == "bag cage van"
+  expect inside_after(moved + [minute(2, "Leeds", "trailer", :departed("York"))]) == "bag"
+}
+
+test "a parcel is matched through a bag that has itself gone back" {
+  expect inside_after([
+    minute(0, "York", "bag", :seen),
+    minute(1, "York", "P1", :departed("Hull")),
+    minute(2, "York", "trailer", :seen),
+    minute(each(2, 3), "York", "trailer", :departed("Hull")),
+  ]) == "bag cage trailer"
+}
+
+test "a trailer's scan doesn't match through a cage that's elsewhere at that time" {
+  expect inside_after([
+    minute(0, "York", "bag", :seen),
+    minute(1, "York", "trailer", :seen),
+    minute(1, "Hull", "cage", :seen),
+  ]) == "bag"
+}
+
+test "emptying a trailer matches a bag that came out of one of its cages" {
+  expect inside_after([minute(0, "York", "bag", :seen), minute(1, "York", "trailer", :emptied)])
+    == "bag cage"
+}
+
+test "a bag that's been packed into something else doesn't go back" {
+  expect inside_after([
+    minute(0, "York", "bag", :seen),
+    minute(1, "York", "bag", :packed("van")),
+    minute(2, "York", "trailer", :seen),
+  ]) == "bag van"
+}
+
+test "a cage doesn't go back into a trailer that's now inside it" {
+  expect inside_after([
+    minute(0, "York", "cage", :seen),
+    minute(1, "York", "trailer", :packed("bag")),
+  ]) == "bag cage"
+}
+
+test "of two containers that would each go back inside the other, the first by name does" {
+  expect inside_after([
+    scan(1, "Leeds", "pouch", :packed("sack")),
+    scan(2, "Leeds", "sack", :packed("van")),
+    minute(0, "York", "sack", :seen),
+    minute(0, "York", "cage", :seen),
+    minute(1, "York", "van", :packed("bag")),
+    minute(1, "York", "trailer", :packed("pouch")),
+  ]) == "bag cage trailer pouch sack"
 }

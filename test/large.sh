@@ -1,5 +1,6 @@
 #!/bin/sh
-# Runs the built program, $PROGRAM, on a million scans, and on absurdly deep nesting.
+# Runs the built program, $PROGRAM, on a million scans, on absurdly deep nesting, and on a crowd of
+# parcels that are waiting to go back.
 set -eu
 
 scratch=$(mktemp -d)
@@ -46,3 +47,19 @@ awk "$scan"' BEGIN {
 }' > deep
 parcels deep > out
 expect_count 'presumed  at York.*box1999' 1
+
+# In under 10 minutes, 100,000 parcels are each loaded and then read departing, before their trailer
+# leaves. Looking at every waiting parcel on each of the trailer's scans would take billions of steps.
+awk 'function scan(ms, kind, name, event) {
+  printf "{\"at\":\"2027-01-06T08:%02d:%06.3fZ\",\"place\":\"Leeds\",\"%s\":\"%s\",\"event\":%s}\n",
+    ms / 60000, ms % 60000 / 1000, kind, name, event
+}
+BEGIN {
+  for (i = 0; i < 100000; i++) {
+    scan(4 * i, "parcel", "P" i, "\"packed\",\"into\":\"trailer\"")
+    scan(4 * i + 2, "parcel", "P" i, "\"departed\",\"to\":\"York\"")
+  }
+  scan(500000, "container", "trailer", "\"departed\",\"to\":\"York\"")
+}' > busy
+parcels busy > out
+expect_count 'inside    trailer' 100000
