@@ -1,14 +1,5 @@
 # Notes
 
-## Open questions
-SPEC.md is a short brief, so these were decided here. The owner may want other answers.
-
-2. **Does a parcel's own scan take it out of its bag?** Only if it's somewhere other than where the bag is presumed to be. A spot check beside the bag leaves it inside.
-4. **Must a search come before a loss claim?** The library isn't told about searches, so it goes by silence alone. The limit for a loss has to be longer than the one for a search.
-7. **Can scans with the same time be put in a better order?** They go by a fixed one. A parcel that's packed into bag B by mistake, unpacked from it and packed into bag A, all at one time, follows B. A trailer that leaves and arrives at one time is still on its way. The alternative is a sequence number from the scanner.
-9. **Is there a limit to nesting?** There's none, and the time grows with the square of the depth: a chain of 20,000 containers takes 13 seconds. If the feed can't be trusted, a limit would stop one bad upload from holding up the report.
-10. **Does a direct scan outrank a later inference too?** SPEC.md says "always". Here it always gives the proven place, but a later scan of a container that the parcel is still in gives the presumed one. Otherwise the two could never differ.
-
 ## Rules that must always hold
 1. A parcel or a container is directly inside at most one container, and no container is inside itself, however deep.
 2. A parcel's own scan always outranks a position that's inferred from a container scan of the same time or earlier.
@@ -20,8 +11,12 @@ SPEC.md is a short brief, so these were decided here. The owner may want other a
 8. An item only ever goes back into the container that it was last packed into, and never so that a container is inside itself.
 
 ## Other rules
+- A parcel's own scan only takes it out of its bag if it doesn't fit where the bag is presumed to be. A spot check beside the bag leaves it inside.
+- A parcel's own last scan always gives the proven place, but a later scan of a container that it's still in gives the presumed one.
+- A loss claim needs no search first, and goes by silence alone. Its limit has to be longer than the one for a search.
+- Nesting has no limit.
 - A scan that's dated after the time of the report is left out until that time comes. The command's warning counts each such line, even one that repeats another.
-- Scans with the same time count in the order of README.md's table of events. After that, containers come before parcels, and then they go by the names of the item, the place and any container or destination. The last one wins.
+- Scans with the same time count in the order of README.md's table of events. After that, containers come before parcels, and then they go by the names of the item, the place and any container or destination. The last one wins. So a parcel that's packed into bag B, unpacked and packed into bag A, all at one time, follows B, and a trailer that leaves and arrives at one time is still on its way.
 - A parcel that's scanned just as its container departs stays inside, and is reported by its own scan until a later one.
 - Names are compared byte for byte, and a parcel and a container may have the same one.
 - Packing and unpacking are direct scans of both the item and the container.
