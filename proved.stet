@@ -52,6 +52,8 @@ pub proof fn direct_scan_outranks(
   last = own[own.size - 1]
   prove standing.proven.at == last.at and standing.proven.place == last.place
   prove uploaded.has(last) and is_own(last, standing, now)
+
+  // None of its other scans is later.
   prove every scan in uploaded {
     if is_own(scan, standing, now) { scan.at <= last.at }
   } by {
@@ -132,10 +134,8 @@ pub proof fn rereads_leave_it_settled(
   own = scans.history(uploaded, now).filter(scan => scan.item == :parcel(standing.parcel))
   standing_is_backed(uploaded, limits, now, standing)
   prove own.has(handover) and scans.is_oldest_first(own)
-  prove every scan in own { uploaded.has(scan) and is_own(scan, standing, now) }
   if own.find_last_where(scan => scan == handover) is some(at) {
     prove every i in at + 1..own.size { rereads(own[i], handover) }
-    prove own.find_last_where(scan => scan.event is :sent_back | :delivered | :returned) == at
   }
 }
 
@@ -176,10 +176,9 @@ pub proof fn no_early_return(uploaded: [Scan], limits: Limits, now: Moment, stan
     times.size >= limits.max_attempts and are_separate_attempts(times, uploaded, standing, now)
   }
 
+  // The times are those of the attempts that were counted.
   standing_is_backed(uploaded, limits, now, standing)
-  own = scans.history(uploaded, now).filter(scan => scan.item == :parcel(standing.parcel))
   counted_attempts(uploaded, now, standing)
-  prove are_separate_attempts(progress.attempt_times(own), uploaded, standing, now)
 }
 
 // Each visit to the door counts once, however many scans report it.
@@ -224,8 +223,6 @@ proof fn counted_attempts(uploaded: [Scan], now: Moment, standing: Standing) {
   claim are_separate_attempts(progress.attempt_times(own), uploaded, standing, now)
   claim covers_attempts(progress.attempt_times(own), uploaded, standing, now)
 
-  prove every scan in uploaded { not is_attempt(scan, standing, now) or own.has(scan) }
-  prove every scan in own { uploaded.has(scan) and is_own(scan, standing, now) }
   progress.attempts_are_covered(own)
 }
 
@@ -286,7 +283,6 @@ pub proof fn own_silence_is_noticed(
   claim standing.due is some(:search | :loss_claim)
 
   direct_scan_outranks(uploaded, limits, now, standing)
-  standing_is_backed(uploaded, limits, now, standing)
 }
 
 // True if `scan` shows that the carrier had the parcel after its supposed handover.

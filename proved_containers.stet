@@ -259,7 +259,6 @@ pub proof fn stray_parcel_stops_following(
   until_stray = scans.history(uploaded, stray.at)
   scans.history_grows(uploaded, then, stray.at)
   standing_in_world(uploaded, limits, then, earlier)
-  rules.sightings_are_real(before, stray.item)
   prove until_stray.has(stray) and 0 < before.size < until_stray.size
   prove rules.is_never_named(until_stray, before.size, earlier.inside)
   prove rules.is_never_packed(until_stray, before.size, stray.item)

@@ -73,7 +73,6 @@ pub fn Progress.of(own: [Scan]) -> Progress {
   for i, scan in own {
     // Each step keeps to the rule, for the scans so far.
     invariant status == status_by_rule(own[..i])
-    invariant 0 <= handover < own.size
     invariant if status.is_closed {
       own[..i].find_last_where(each => each.event is :sent_back | :delivered | :returned)
         == handover

@@ -60,7 +60,6 @@ pub fn Tracker.replay(history: [Scan]) -> Tracker {
   for i, scan in history {
     invariant identical(tracker.world, world_before(history, i))
     invariant i == history.size or tracker.time == history[i].at
-    invariant every each in history { is_foreseen(each, tracker.last_visits) }
     invariant if is_amid_moment(history, i) {
       tracker.lists_scanned_at(history[i].at, scanned)
     } else {
@@ -342,10 +341,8 @@ fn Tracker.put_back(edit self, time: Moment) {
   matched = @matched(time)
   spec items = @world.matched(time)
   for i, number in matched {
-    invariant identical(@numbers, before.numbers)
     invariant identical(@world, before.world.returning(items[..i]))
 
-    prove identical(items[..i + 1][..i], items[..i])
     prove @numbers.get(items[i]) == number
     @go_back(number)
   }

@@ -128,7 +128,6 @@ proof fn settling_keeps_chain(
   claim world.settled(time).keeps(start, chain, then)
 
   after = world.putting_back(time)
-  prove after.keeps(start, chain, then)
   prove every name in chain { not after.is_stray(:container(name)) } by {
     kept_chain_infers_the_same(start, after, chain, then, name)
   }

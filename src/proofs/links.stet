@@ -143,6 +143,5 @@ pub proof fn packing_lasts(history: [Scan], at: Int, into: Name) {
   scan_sights(before, scan, :container(into))
   prove world.containers.get(packing.item) == into
   putting_back_is_sound(world, scan.at)
-  nothing_is_inferred_later(world.putting_back(scan.at), scan.at, :container(into))
   prove not world.putting_back(scan.at).is_stray(packing.item)
 }

@@ -72,8 +72,8 @@ proof fn settling_keeps_out(
     chain_misses(world, chain, then, stray, absence.from)
   }
 
+  // Either it's too late, or its container hasn't been sighted at that place since.
   prove not world.is_matched(stray.item, time)
-  prove time - stray.at > 10m or world.putting_back(time).stays_away(chain, then, stray)
 }
 
 // The scans before `from` end with the time at which the stray was taken out of this chain.
@@ -119,9 +119,7 @@ pub proof fn stray_stays_out(
   }
 
   prove before.has_out(chain, then, stray)
-  prove scan.at - stray.at > 10m or before.stays_away(chain, then, stray)
   history_is_sound(history)
-  prove identical(world, before.after(scan))
   scan_leaves_alone(before, scan, stray.item)
   if scan.at - stray.at <= 10m { scan_stays_away(before, scan, chain, then, stray) }
   settling_keeps_out(world, scan.at, chain, then, stray)
