@@ -2,6 +2,9 @@
 //
 // A container's scan is stored once, and not copied to its contents. They find it by looking
 // outward, so a full trailer costs no more to scan than an empty one.
+//
+// A stray is an item whose scan doesn't fit its container. It's taken out at once, and is then
+// absent from that container until it goes back or its time runs out.
 
 part proofs/tracker
 
@@ -29,6 +32,7 @@ pub type Tracker {
   claim mirrors(@world, @numbers, @records, @nesting.containers)
   claim @waitlist.is_below(@records.size) and @waitlist.leads_outward(@nesting.containers)
   claim every record in @records { record.is_sound(@last_visits) }
+  // No match is missed: an absent item stays listed until a sighting that could match wakes it.
   claim every number, record in @records {
     @waitlist.woken.has(number) or record.is_listed(number, @waitlist, @last_visits, @time)
   }
@@ -358,6 +362,7 @@ fn Tracker.go_back(edit self, number: Size) {
   if not @nesting.holds(number, absence.from) { @put_in(number, absence.from) }
 }
 
+// Returns the items that are matched at `time`, in the order in which they go back.
 fn Tracker.matched(self, time: Moment) -> List<Size> {
   proved require time == @time
   claim result.size == @world.matched(time).size

@@ -129,7 +129,7 @@ fn Waitlist.push(edit self, container: Size, course: Course, item: Size) -> Bool
 
 pub fn Waitlist.wake_item(edit self, item: Size) { @woken.add(item) }
 
-// Wakes what's waiting for `container` to be sighted on `course`.
+// Wakes what's waiting for `container` to be sighted on `course`. `size` is the number of items.
 pub fn Waitlist.wake(edit self, container: Size, course: Course, size: ProofOnly<Int>) {
   proved require @is_below(size)
   claim @is_below(size) and @only_woke(old self) and not @awaits(container, course)

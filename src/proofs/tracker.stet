@@ -63,12 +63,14 @@ spec fn mirrors(
     }
 }
 
+// True if `last_visits` has taken this scan into account.
 spec fn is_foreseen(scan: Scan, last_visits: Map<Name, Moment>) -> Bool {
   if scan.item is :container(_) or scan.event is :packed(_) | :unpacked(_) {
     is_visited(last_visits, scan.place, scan.at)
   }
 }
 
+// True if the record's sightings come from scans that `last_visits` has taken into account.
 spec fn Record.is_sound(self, last_visits: Map<Name, Moment>) -> Bool {
   @direct == rules.sighting_of(@last_scan, @direct.item)
     and (@direct.item is :parcel(_) or is_visited(last_visits, @direct.place, @direct.at))
