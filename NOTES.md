@@ -28,7 +28,7 @@
 - A repeat is the same scan but for its time. It doesn't restart the 10 minutes in which an item can go back. Packing or unpacking something else is another scan of a bag, so the bag then stays out.
 - Among scans with the same time, a match is looked for before the departures, and again after the last scan. So a trailer that arrives and leaves at one time matches either way, and an emptying or unpacking at the time of a match prevents it.
 - Emptying a trailer sights the containers that were in it, so it can match a bag that came out of one of them.
-- If two items are matched at once, and only one can go back without a container being inside itself, the first by name does.
+- If two items are matched at once, and only one can go back without a container being inside itself, the one that first appeared in a scan does.
 - A parcel that's delivered or returned is in no container.
 - A handover that README.md's rule undoes leaves the parcel the carrier's again: outbound if it was delivered, and returning if it was returned. Earlier failed attempts still count, so a parcel that was sent back and then delivered can be due a second return.
 - A failed attempt that doesn't count is still a scan of the parcel.

@@ -73,7 +73,7 @@ fn main() {
 }
 ```
 
-Each call replays all its scans in memory. The command takes about 2 seconds and 850 MB for a million. Nesting has no limit, but a scan's cost grows with its depth, so a chain of 30,000 containers takes half a minute.
+Each call replays all its scans in memory. The command takes about 2 seconds and 850 MB for a million, or nearer 3 seconds if every parcel falls out of its bag and goes back. Nesting has no limit, but a scan's cost grows with its depth, so a chain of 30,000 containers takes half a minute. An item that's waiting to go back also takes memory for each container around it.
 
 ## What's proved
 

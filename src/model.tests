@@ -137,7 +137,7 @@ fn World.settle(edit self, time: Moment) {
 fn World.put_back(edit self, time: Moment) {
   var settled = copy self
   settled.settle(time)
-  for item in @things.keys().sorted_by(each => (each is :parcel(_), copy each.name())) {
+  for item in @things.keys() {
     misfit = @thing(item).misfit else continue
     container = Item.container(misfit.container)
     sighting = settled.thing(container).position

@@ -171,24 +171,12 @@ pub spec fn World.is_matched(self, item: Item, time: Moment) -> Bool {
     and outer.bound_for == own.bound_for
 }
 
-// The order only matters if two items would each end up inside the other.
+// In the order that they were first scanned, which only matters if two items would each end up
+// inside the other.
 pub spec fn World.matched(self, time: Moment) -> [Item] {
   claim every item: Item { result.has(item) == @is_matched(item, time) }
-  claim result.strictly_sorted((a, b) => a.key() < b.key())
 
-  in_order(@absences.keys().filter(item => @is_matched(item, time)))
-}
-
-spec fn in_order(items: [Item]) -> [Item] {
-  decreases items.size
-  claim every item: Item { result.has(item) == items.has(item) }
-  claim result.strictly_sorted((a, b) => a.key() < b.key())
-
-  last = items.last() else return []
-  others = in_order(items[..items.size - 1])
-  others.filter(item => item.key() < last.key())
-    + [last]
-    + others.filter(item => last.key() < item.key())
+  @sightings.keys().filter(item => @is_matched(item, time))
 }
 
 pub spec fn World.putting_back(self, time: Moment) -> World { @returning(@matched(time)) }

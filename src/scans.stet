@@ -92,9 +92,6 @@ fn Event.other_name(self) -> Str {
   }
 }
 
-// Items that tie go in this order.
-pub fn Item.key(self) -> (Bool, Str) { (self is :parcel(_), @name()) }
-
 // Every part of a scan is in its key, so that the order of uploading never has to break a tie.
 fn Scan.key(self) -> (Moment, Int, Bool, Str, Str, Str) {
   (@at, turn(@event), @item is :parcel(_), @item.name(), @place[..], @event.other_name())

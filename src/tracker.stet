@@ -25,6 +25,9 @@ pub type Tracker {
   pub readonly world: ProofOnly<World> = proof_only(World.new()),  // the same, as the rules put it
 }
   claim are_numbered(@numbers, @records) and @nesting.containers.size == @records.size
+  // Items are numbered in the order that the rules go through them.
+  claim @world.sightings.keys().size == @records.size
+    and every number, record in @records { @world.sightings.keys()[number] == record.direct.item }
   claim lists_contents(@records, @nesting.containers)
   claim every record in @records {
     every number in record.packed { number < @records.size }
@@ -185,6 +188,7 @@ fn Tracker.sight(edit self, scan: Scan, item: Item, edit scanned: List<Size>) ->
   claim @numbers.get(item) == result
   claim every other, number in old @numbers { @numbers.get(other) == number }
 
+  proof order_is_kept(@world, scan, item)
   @world = proof_only(@world.seeing(scan, item))
   direct = Sighting { ..Sighting.of(scan), item }
   if @numbers.get(item) is some(number) {
@@ -382,7 +386,7 @@ fn Tracker.matched(self, time: Moment) -> List<Size> {
     if @is_matched(number, time) { matched.push(number) }
   }
 
-  matched.sort_with((a, b) => @records[a].direct.item.key() < @records[b].direct.item.key())
+  matched.sort()
   prove matched.all_distinct(number => number)
   prove every number in matched {
     number < @records.size and @world.is_matched(@item(number), time)
@@ -392,7 +396,6 @@ fn Tracker.matched(self, time: Moment) -> List<Size> {
     matched.has(number) or not @world.is_matched(@item(number), time)
   }
 
-  prove matched.sorted((a, b) => @records[a].direct.item.key() < @records[b].direct.item.key())
   proof same_matches(self, matched)
   matched
 }

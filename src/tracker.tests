@@ -210,7 +210,7 @@ test "a cage doesn't go back into a trailer that's now inside it" {
   ]) == "bag cage"
 }
 
-test "of two containers that would each go back inside the other, the first by name does" {
+test "of two containers that would each go back inside the other, the first scanned does" {
   expect inside_after([
     scan(1, "Leeds", "pouch", :packed("sack")),
     scan(2, "Leeds", "sack", :packed("van")),
@@ -218,5 +218,5 @@ test "of two containers that would each go back inside the other, the first by n
     minute(0, "York", "cage", :seen),
     minute(1, "York", "van", :packed("bag")),
     minute(1, "York", "trailer", :packed("pouch")),
-  ]) == "bag cage trailer pouch sack"
+  ]) == "bag cage"
 }

@@ -123,6 +123,10 @@ proof fn match_is_woken(tracker: Tracker, item: Item) {
   }
 }
 
+spec fn Tracker.is_older(self, a: Item, b: Item) -> Bool {
+  (@numbers.get(a) else 0) < (@numbers.get(b) else 0)
+}
+
 // Looking at the woken items finds the same matches as looking at them all.
 proof fn same_matches(tracker: Tracker, found: [Size]) {
   spec world = tracker.world
@@ -135,10 +139,7 @@ proof fn same_matches(tracker: Tracker, found: [Size]) {
     found.has(number) or not world.is_matched(tracker.item(number), tracker.time)
   }
 
-  require found.all_distinct(number => number)
-  require every j in 0..found.size {
-    every i in 0..j { tracker.item(found[i]).key() <= tracker.item(found[j]).key() }
-  }
+  require found.strictly_sorted((a, b) => a < b)
 
   claim found.size == world.matched(tracker.time).size
   claim every i, number in found {
@@ -150,9 +151,10 @@ proof fn same_matches(tracker: Tracker, found: [Size]) {
     match_is_woken(tracker, item)
   }
 
-  prove items.all_distinct(item => item)
-  prove items.strictly_sorted((a, b) => a.key() < b.key())
-  same_members_sorted(items, world.matched(tracker.time), (a, b) => a.key() < b.key())
+  prove world.sightings.keys().strictly_sorted((a, b) => tracker.is_older(a, b))
+  prove world.matched(tracker.time).strictly_sorted((a, b) => tracker.is_older(a, b))
+  prove items.strictly_sorted((a, b) => tracker.is_older(a, b))
+  same_members_sorted(items, world.matched(tracker.time), (a, b) => tracker.is_older(a, b))
 }
 
 // True if `scanned` has the numbers of just those items whose last scan was made at `time`.
@@ -160,6 +162,16 @@ spec fn Tracker.lists_scanned_at(self, time: Moment, scanned: [Size]) -> Bool {
   (every number in scanned { number < @records.size }) and every item, number in @numbers {
     scanned.has(number) == (@world.sightings.get(item)?.at == time)
   }
+}
+
+// An item keeps its place among a World's sightings, and a new one comes last.
+proof fn order_is_kept(world: World, scan: Scan, item: Item) {
+  claim world.seeing(scan, item).sightings.keys()
+    == if world.sightings.has(item) {
+      world.sightings.keys()
+    } else {
+      world.sightings.keys() + [item]
+    }
 }
 
 proof fn same_within(tracker: Tracker, number: Size, outer: Size) {
