@@ -66,6 +66,8 @@ pub fn Tracker.replay(history: [Scan]) -> Tracker {
   var scanned = List<Size>()
   for i, scan in history {
     invariant identical(tracker.world, world_before(history, i))
+
+    // The waitlist is ready for this scan's time.
     invariant i == history.size or tracker.time == history[i].at
     invariant if is_amid_moment(history, i) {
       tracker.lists_scanned_at(history[i].at, scanned)
@@ -351,7 +353,6 @@ fn Tracker.put_back(edit self, time: Moment) {
   for i, number in matched {
     invariant identical(@world, before.world.returning(items[..i]))
 
-    prove @numbers.get(items[i]) == number
     @go_back(number)
   }
 }

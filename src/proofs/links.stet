@@ -88,9 +88,6 @@ pub proof fn links_are_real(history: [Scan], item: Item) {
   if history.last() is some(scan) {
     earlier = history[..history.size - 1]
     links_are_real(earlier, item)
-    if earlier.last() is some(previous) {
-      between_keeps_ties(World.with_strays(earlier), previous, scan, item)
-    }
 
     scan_links(before_last(history), scan, item)
   }

@@ -153,7 +153,6 @@ proof fn same_matches(tracker: Tracker, found: [Size]) {
 
   prove world.sightings.keys().strictly_sorted((a, b) => tracker.is_older(a, b))
   prove world.matched(tracker.time).strictly_sorted((a, b) => tracker.is_older(a, b))
-  prove items.strictly_sorted((a, b) => tracker.is_older(a, b))
   same_members_sorted(items, world.matched(tracker.time), (a, b) => tracker.is_older(a, b))
 }
 
