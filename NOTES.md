@@ -3,19 +3,21 @@
 ## Rules that must always hold
 1. A parcel or a container is directly inside at most one container, and no container is inside itself, however deep.
 2. A parcel's own scan always outranks a position that's inferred from a container scan of the same time or earlier.
-3. The same scans give the same standing, in whatever order they were uploaded, and however often.
-4. No parcel is declared lost if its delivery still stands, or if it has been seen within the limit.
-5. No parcel is forgotten: each one that was scanned by the time of the report has exactly one standing, and one that stays silent is searched for and then declared lost. One that isn't handed over, and has had no scan of its own for the limit for a loss, always has a search or a loss claim due.
-6. No parcel is sent back until it has had all its attempts, each more than 10 minutes after the one before, and a return does fall due once it has.
+3. The same scans and records give the same standings, in whatever order they were uploaded, and however often.
+4. No parcel is declared lost if its delivery still stands, or if it has had a scan of its own within the limit. Nor is it if a container around it has, unless it has been searched for in every place.
+5. No parcel is forgotten: each one that was scanned by the time of the report has exactly one standing, and one that stays silent is searched for and then declared lost. One that isn't handed over, and has had no scan of its own for the limit for a loss, always has a search or a loss claim due. None of that is due while a payment stands.
+6. No parcel is sent back until it has had all its attempts, each more than 10 minutes after the one before, and a return does fall due once it has, unless it's missing or a payment stands.
 7. A parcel follows the scans of the containers that it's in, and of no others. It stops when it's unpacked or handed over, or turns up elsewhere and isn't put back by README.md's rule.
 8. An item only ever goes back into the container that it was last packed into, and never so that a container is inside itself.
+9. No loss claim is ever due while a payment stands.
+10. A record never changes any parcel's status, proven or presumed sighting, containers or failed attempts.
 
 ## Other rules
 - A parcel's own scan only takes it out of its bag if it doesn't fit where the bag is presumed to be. A spot check beside the bag leaves it inside.
 - A parcel's own last scan always gives the proven place, but a later scan of a container that it's still in gives the presumed one.
-- A loss claim needs no search first, and goes by silence alone. Its limit has to be longer than the one for a search.
+- A loss claim needs no search first, if the parcel and its containers are all silent. Its limit has to be longer than the one for a search.
 - Nesting has no limit.
-- A scan that's dated after the time of the report is left out until that time comes. The command's warning counts each such line, even one that repeats another.
+- A scan or a record that's dated after the time of the report is left out until that time comes. The command's warnings count each line, even one that repeats another. A record that's both too late and for a parcel with no scan only counts as too late.
 - Scans with the same time count in the order of README.md's table of events. After that, containers come before parcels, and then they go by the names of the item, the place and any container or destination. The last one wins. So a parcel that's packed into bag B, unpacked and packed into bag A, all at one time, follows B, and a trailer that leaves and arrives at one time is still on its way.
 - A parcel that's scanned just as its container departs stays inside, and is reported by its own scan until a later one.
 - Names are compared byte for byte, and a parcel and a container may have the same one.
@@ -32,6 +34,12 @@
 - A parcel that's delivered or returned is in no container.
 - A handover that README.md's rule undoes leaves the parcel the carrier's again: outbound if it was delivered, and returning if it was returned. Earlier failed attempts still count, so a parcel that was sent back and then delivered can be due a second return.
 - A failed attempt that doesn't count is still a scan of the parcel.
-- A limit is reached at exactly its length. Only one thing is due at a time: a loss claim comes before a search, and a search before a return.
-- What's due stays due until a scan changes it, and a late scan can withdraw it, even a loss claim.
+- A limit is reached at exactly its length. Only one thing is due at a time: a loss claim comes before a search, and a search before a return. A recovery is only due while a payment stands, when none of those is.
+- What's due stays due until a scan or a record changes it, and a late one can withdraw it, even a loss claim.
+- A search's places are the presumed sighting's destination and place, and then the proven one's. A `searched` crosses one off if it's at or after the time that the search fell due, so a new scan can bring a place back. With none left, nothing is due until the parcel's own silence reaches the limit for a loss, and then a loss claim is.
+- A `searched` counts even if a payment stood when it was made, or the bag only reached that place afterward.
+- A payment stands from a `paid` until a `recovered`. Unless it's `waived`, a recovery is due once the parcel is handed over, or has a scan of its own later than the payment.
+- Records with the same time count in the order `searched`, `paid`, `waived`, `recovered`. So a new payment at the very time that an old one is recovered doesn't stand.
+- The place of a `paid`, `waived` or `recovered` is needed, but changes nothing.
+- A record that's dated before its parcel's first scan counts like any other, once there's a scan. A scan of a container with the same name isn't one.
 - One bad line, including one with an unknown field, stops the command before it reports anything. Blank lines are skipped.
