@@ -18,6 +18,7 @@ That prints [examples/standings.txt](examples/standings.txt), which begins:
     P2: outbound, search due
       proven    at Leeds, 2027-01-04T13:00:00Z
       presumed  at Leeds, 2027-01-04T13:00:00Z
+      look at   Leeds
 
 It reads any number of files, or else standard input, and `--now` defaults to the present. It exits with 1 for a bad scan, 2 for a wrong option or a file that can't be read, and 3 if output was lost.
 

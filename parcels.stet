@@ -6,6 +6,7 @@ import ./src/actions
 import ./src/progress { Progress }
 import ./src/rules { World }
 import ./src/scans
+import ./src/searches
 import ./src/sightings { best_evidence }
 import ./src/tracker { Tracker }
 
@@ -28,6 +29,7 @@ pub data Standing {
   inside: List<Name>,  // the containers that it's presumed to be in, innermost first
   failed_attempts: Size,
   due: Action?,
+  look_at: List<Name>,  // the places that are left to search, in order, while a search is due
 }
 
 // Returns the standing at `now` of each parcel that had been scanned by then, in order of name. The
@@ -144,6 +146,7 @@ fn standing_of(
 
   Progress { status, failed_attempts, proven } = Progress.of(own)
   presumed = best_evidence(proven, tracker.inferred(proven.item))
+  due = actions.due(status, now - presumed.at, now - proven.at, failed_attempts, limits)
   Standing {
     parcel,
     status,
@@ -151,6 +154,7 @@ fn standing_of(
     presumed,
     inside: tracker.containers_around(proven.item),
     failed_attempts,
-    due: actions.due(status, now - presumed.at, now - proven.at, failed_attempts, limits),
+    due,
+    look_at: if due == :search { searches.places(presumed, proven) } else { [] },
   }
 }

@@ -23,6 +23,7 @@ test "a standing has the proven place and the presumed one" {
       inside: ["bag", "cage", "trailer"],
       failed_attempts: 0,
       due: none,
+      look_at: [],
     },
   ]
 }
@@ -163,6 +164,7 @@ fn standing_in(inside: List<Name>, presumed_by: Scan, due: Action?) -> Standing 
     inside,
     failed_attempts: 0,
     due,
+    look_at: [],
   }
 }
 
@@ -171,7 +173,12 @@ fn following_the_trailer() -> Standing {
   standing_in(["bag", "cage", "trailer"], trailer_scan, none)
 }
 
-fn off_the_trailer(last_bag_scan: Scan) -> Standing { standing_in(["bag"], last_bag_scan, :search) }
+fn off_the_trailer(last_bag_scan: Scan) -> Standing {
+  var look_at: List<Name> = if last_bag_scan.event is :departed(to) { [to] } else { [] }
+  look_at.push(last_bag_scan.place)
+  look_at.push_unique("Leeds")
+  Standing { ..standing_in(["bag"], last_bag_scan, :search), look_at }
+}
 
 test "a bag that departs within 10 minutes after its trailer stays on it" {
   departure = on_the_4th(each("11:00:01", "11:10:00"), "Leeds", "bag", :departed("York"))

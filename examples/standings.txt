@@ -5,6 +5,7 @@ P1: outbound, nothing due
 P2: outbound, search due
   proven    at Leeds, 2027-01-04T13:00:00Z
   presumed  at Leeds, 2027-01-04T13:00:00Z
+  look at   Leeds
 P3: outbound, return due
   proven    at 1 High St, 2027-01-06T12:00:00Z
   presumed  at 1 High St, 2027-01-06T12:00:00Z

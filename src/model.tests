@@ -169,6 +169,11 @@ fn tie_order(scan: Scan) -> (Int, Int, Text, Text, Text) {
   }
 }
 
+fn model_places(presumed: Sighting, proven: Sighting) -> List<Name> {
+  named: List<Name?> = [presumed.bound_for, presumed.place, proven.bound_for, proven.place]
+  Set.of(named.filter_map(place => copy place)).keys()
+}
+
 fn model_due(thing: Thing, limits: Limits, now: Moment) -> Action? {
   if thing.status is :delivered | :returned { return none }
   if thing.position.at + limits.lost_after <= now { return :loss_claim }
@@ -195,14 +200,17 @@ fn model_standings(scans: [Scan], tick: Duration, ticks: Int) -> List<Standing> 
   var all = List<Standing>()
   for name in parcel_names {
     thing = world.things.get(:parcel(name)) else continue
+    presumed = if thing.position.at == thing.own.at { thing.own } else { thing.position }
+    due = model_due(thing, limits_for(tick), hour(0) + ticks * tick)
     all.push(Standing {
       parcel: name,
       status: thing.status,
       proven: thing.own,
-      presumed: if thing.position.at == thing.own.at { thing.own } else { thing.position },
+      presumed,
       inside: world.around(:parcel(name)),
       failed_attempts: thing.attempt_times.size,
-      due: model_due(thing, limits_for(tick), hour(0) + ticks * tick),
+      due,
+      look_at: if due == :search { model_places(presumed, thing.own) } else { [] },
     })
   }
 

@@ -14,6 +14,7 @@ pub fn describe(standing: Standing) -> Text {
 
   if not standing.inside.is_empty() { lines.push("  inside    {standing.inside.join(" in ")}") }
   if standing.failed_attempts > 0 { lines.push("  attempts  {standing.failed_attempts} failed") }
+  for place in standing.look_at { lines.push("  look at   {place}") }
 
   // Names come from the feed, and one with a line break in it could pass for another standing.
   lines.map(line => "{printf.replace_control_chars(line)}\n").join("")

@@ -13,6 +13,7 @@ fn plain_standing() -> Standing {
     inside: [],
     failed_attempts: 0,
     due: none,
+    look_at: [],
   }
 }
 
@@ -29,6 +30,7 @@ test "every part of a standing is printed, each in its own place" {
     inside: ["bag", "cage"],
     failed_attempts: 1,
     due: :search,
+    look_at: ["Hull", "York"],
   }
 
   expect describe(standing) == """
@@ -37,6 +39,8 @@ test "every part of a standing is printed, each in its own place" {
       presumed  left York for Hull, 1970-01-01T05:00:00.0015Z, by a scan of cage
       inside    bag in cage
       attempts  1 failed
+      look at   Hull
+      look at   York
 
     """
 }
@@ -47,7 +51,10 @@ test "a handover is reported as what it was" {
 }
 
 test "no name can add a line, or take one away" (standing: Standing) {
-  lines = 3 + Int(not standing.inside.is_empty()) + Int(standing.failed_attempts > 0)
+  lines = 3
+    + Int(not standing.inside.is_empty())
+    + Int(standing.failed_attempts > 0)
+    + standing.look_at.size
   expect describe(standing).count("\n") == lines
   expect not describe(standing).contains("\r")
 }
