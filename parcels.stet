@@ -1,9 +1,11 @@
-// The library's entry point: from a carrier's scans to where each of its parcels stands.
+// The library's entry point: from a carrier's scans and records to where each of its parcels
+// stands.
 
 pub module
 
 import ./src/actions
 import ./src/progress { Progress }
+import ./src/records
 import ./src/rules { World }
 import ./src/scans
 import ./src/searches
@@ -17,6 +19,8 @@ pub type Item = scans.Item
 pub type Limits = actions.Limits
 pub type Misfit = scans.Misfit
 pub type Name = scans.Name
+pub type Record = records.Record
+pub type RecordEvent = records.RecordEvent
 pub type Scan = scans.Scan
 pub type Sighting = sightings.Sighting
 pub type Status = progress.Status
@@ -33,8 +37,14 @@ pub data Standing {
 }
 
 // Returns the standing at `now` of each parcel that had been scanned by then, in order of name. The
-// scans may be in any order, and may have repeats. When late ones arrive, add them and ask again.
-pub fn standings(uploaded: [Scan], limits: Limits, now: Moment) -> List<Standing> {
+// scans and records may be in any order, and may have repeats. When late ones arrive, add them and
+// ask again.
+pub fn standings(
+  uploaded: [Scan],
+  limits: Limits,
+  now: Moment,
+  recorded: [Record] = [],
+) -> List<Standing> {
   // No scan, however odd, can stop the report for all the others.
   claim never panics
   claim terminates
@@ -59,7 +69,7 @@ pub fn standings(uploaded: [Scan], limits: Limits, now: Moment) -> List<Standing
     follows_containers(standing, World.of(scans.history(uploaded, now)))
   }
 
-  standings_after(scans.history(uploaded, now), limits, now)
+  standings_after(scans.history(uploaded, now), records.history(recorded, now), limits, now)
 }
 
 spec fn own_scans(history: [Scan], parcel: Name) -> [Scan] {
@@ -96,7 +106,12 @@ spec fn keeps_limits(standing: Standing, limits: Limits, now: Moment) -> Bool {
     == actions.due(standing.status, silence, own_silence, standing.failed_attempts, limits)
 }
 
-fn standings_after(history: [Scan], limits: Limits, now: Moment) -> List<Standing> {
+fn standings_after(
+  history: [Scan],
+  recorded: [Record],
+  limits: Limits,
+  now: Moment,
+) -> List<Standing> {
   proved require scans.is_oldest_first(history)
   claim every scan in history {
     if scan.item is :parcel(name) {
@@ -113,6 +128,7 @@ fn standings_after(history: [Scan], limits: Limits, now: Moment) -> List<Standin
   tracker = Tracker.replay(history)
   var all = List<Standing>()
   groups = history.group_by(scan => scan.item)
+  records_by_parcel = recorded.group_by(record => record.parcel)
   for item, own in groups {
     invariant all.all_distinct(each => each.parcel)
     invariant every each in all { each.presumed.is_among(history) }
@@ -123,17 +139,18 @@ fn standings_after(history: [Scan], limits: Limits, now: Moment) -> List<Standin
     prove identical(own, own_scans(history, name))
     proof rules.parcel_sighting_is_last(history, name)
     proof rules.inference_is_real(history, item)
-    all.push(standing_of(name, own, tracker, limits, now))
+    all.push(standing_of(name, own, records_by_parcel.get(name) else [], tracker, limits, now))
   }
 
   all.sort_with((a, b) => a.parcel < b.parcel)
   all
 }
 
-// `own` is all of the parcel's scans, oldest first.
+// `own` is all of the parcel's scans, and `recorded` is all of its records. Both are oldest first.
 fn standing_of(
   parcel: Name,
   own: [Scan],
+  recorded: [Record],
   tracker: Tracker,
   limits: Limits,
   now: Moment,
@@ -146,7 +163,13 @@ fn standing_of(
 
   Progress { status, failed_attempts, proven } = Progress.of(own)
   presumed = best_evidence(proven, tracker.inferred(proven.item))
-  due = actions.due(status, now - presumed.at, now - proven.at, failed_attempts, limits)
+  var due = actions.due(status, now - presumed.at, now - proven.at, failed_attempts, limits)
+  var look_at = List<Name>()
+  if due == :search {
+    look_at = searches.places_left(presumed, proven, recorded, limits)
+    if look_at.is_empty() { due = actions.due_after_search(now - proven.at, limits) }
+  }
+
   Standing {
     parcel,
     status,
@@ -155,6 +178,6 @@ fn standing_of(
     inside: tracker.containers_around(proven.item),
     failed_attempts,
     due,
-    look_at: if due == :search { searches.places(presumed, proven) } else { [] },
+    look_at,
   }
 }

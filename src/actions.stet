@@ -26,8 +26,15 @@ pub fn Limits.new(search_after: Duration, lost_after: Duration, max_attempts: In
   Limits { search_after, lost_after, max_attempts }
 }
 
+// True if a parcel with these silences, as `due` takes them, has to be searched for.
+pub fn Limits.call_for_search(self, silence: Duration, own_silence: Duration) -> Bool {
+  silence >= @search_after or own_silence >= @lost_after
+}
+
 pub type Action = search | return_to_sender | loss_claim
 
+// What the scans alone make due.
+//
 // `silence` is the time since the parcel or a container around it was scanned, and `own_silence`
 // since the parcel itself was. It has to be found before it can be sent back, so those come first.
 pub fn due(
@@ -47,7 +54,13 @@ pub fn due(
 
   if status.is_closed { return none }
   if silence >= limits.lost_after { return :loss_claim }
-  if silence >= limits.search_after or own_silence >= limits.lost_after { return :search }
+  if limits.call_for_search(silence, own_silence) { return :search }
   if status is :outbound and failed_attempts >= limits.max_attempts { return :return_to_sender }
   none
+}
+
+// What's due in place of a search, once it has no place left. Its containers no longer vouch for
+// the parcel, so only its own silence counts.
+pub fn due_after_search(own_silence: Duration, limits: Limits) -> Action? {
+  if own_silence >= limits.lost_after { :loss_claim } else { none }
 }

@@ -1,6 +1,7 @@
 // Short ways to write scans in tests. A name that begins with P is a parcel's.
 
 import time
+import ./records { Record }
 import ./scans { Event, Item, Name, Scan }
 
 pub fn hour(n: Int) -> Moment { Moment.epoch() + n * 1h }
@@ -29,4 +30,17 @@ pub fn loading() -> List<Scan> {
     scan(2, "Leeds", "bag", :packed("cage")),
     scan(3, "Leeds", "cage", :packed("trailer")),
   ]
+}
+
+// On the 4th, P1 is packed at Leeds, and its bag is seen at York and then leaves for Hull.
+pub fn bound_for_hull() -> List<Scan> {
+  [
+    scan_at(january(4, "08:00:00"), "Leeds", "P1", :packed("bag")),
+    scan_at(january(4, "14:00:00"), "York", "bag", :seen),
+    scan_at(january(4, "15:00:00"), "York", "bag", :departed("Hull")),
+  ]
+}
+
+pub fn searched(at: Moment, place: Name, parcel: Name) -> Record {
+  Record { at, place, parcel, event: :searched }
 }

@@ -2,7 +2,8 @@
 // and contradictions. The model copies each container's scan to its contents, which the library
 // never does, and it calls none of the library's code.
 
-import parcels { Action, Event, Item, Limits, Name, Scan, Sighting, Standing, Status, standings }
+import parcels { Action, Event, Item, Limits, Name, Record, Scan, Sighting, Standing, Status }
+import parcels { standings }
 import random
 import ./helpers { hour }
 
@@ -23,6 +24,7 @@ data Thing {
   status: Status = :outbound,
   handover: Scan? = none,
   attempt_times: List<Moment> = [],
+  searches: List<Record> = [],
 }
 
 data World { things: Map<Item, Thing> = Map() }
@@ -169,20 +171,41 @@ fn tie_order(scan: Scan) -> (Int, Int, Text, Text, Text) {
   }
 }
 
-fn model_places(presumed: Sighting, proven: Sighting) -> List<Name> {
-  named: List<Name?> = [presumed.bound_for, presumed.place, proven.bound_for, proven.place]
-  Set.of(named.filter_map(place => copy place)).keys()
+fn Thing.presumed(self) -> Sighting {
+  if @position.at == @own.at { @own } else { @position }
+}
+
+fn Thing.is_missing(self, limits: Limits, time: Moment) -> Bool {
+  @position.at + limits.search_after <= time or @own.at + limits.lost_after <= time
+}
+
+fn Thing.places_left(self, limits: Limits) -> List<Name> {
+  named: List<Name?> = [@presumed().bound_for, @presumed().place, @own.bound_for, @own.place]
+  var places = Set.of(named.filter_map(place => copy place)).keys()
+  for search in @searches {
+    if @is_missing(limits, search.at) { places.retain(place => place != search.place) }
+  }
+
+  places
 }
 
 fn model_due(thing: Thing, limits: Limits, now: Moment) -> Action? {
   if thing.status is :delivered | :returned { return none }
   if thing.position.at + limits.lost_after <= now { return :loss_claim }
-  if thing.position.at + limits.search_after <= now { return :search }
-  if thing.own.at + limits.lost_after <= now { return :search }
+  if thing.is_missing(limits, now) {
+    if thing.places_left(limits).size > 0 { return :search }
+    return if thing.own.at + limits.lost_after <= now { :loss_claim } else { none }
+  }
+
   if thing.status is :outbound and thing.attempt_times.size >= 2 { :return_to_sender } else { none }
 }
 
-fn model_standings(scans: [Scan], tick: Duration, ticks: Int) -> List<Standing> {
+fn model_standings(
+  scans: [Scan],
+  recorded: [Record],
+  tick: Duration,
+  ticks: Int,
+) -> List<Standing> {
   var world = World {}
   for n in 0..=ticks {
     time = hour(0) + n * tick
@@ -197,20 +220,23 @@ fn model_standings(scans: [Scan], tick: Duration, ticks: Int) -> List<Standing> 
     world.settle(time)
   }
 
+  limits = limits_for(tick)
+  now = hour(0) + ticks * tick
   var all = List<Standing>()
   for name in parcel_names {
-    thing = world.things.get(:parcel(name)) else continue
-    presumed = if thing.position.at == thing.own.at { thing.own } else { thing.position }
-    due = model_due(thing, limits_for(tick), hour(0) + ticks * tick)
+    var thing = copy world.things.get(:parcel(name)) else continue
+    own = recorded.filter(each => each.parcel == name and each.at <= now)
+    thing.searches = own.filter(each => each.event is :searched)
+    due = model_due(thing, limits, now)
     all.push(Standing {
       parcel: name,
       status: thing.status,
       proven: thing.own,
-      presumed,
+      presumed: thing.presumed(),
       inside: world.around(:parcel(name)),
       failed_attempts: thing.attempt_times.size,
       due,
-      look_at: if due == :search { model_places(presumed, thing.own) } else { [] },
+      look_at: if due == :search { thing.places_left(limits) } else { [] },
     })
   }
 
@@ -254,14 +280,32 @@ fn random_scans(edit rng: random.Rng, tick: Duration, ticks: Int) -> List<Scan> 
   scans
 }
 
+// Records go on after the last scan, since most searches only fall due then.
+fn random_records(edit rng: random.Rng, tick: Duration, ticks: Int) -> List<Record> {
+  var recorded = List<Record>()
+  for _ in 0..rng.below(60) {
+    recorded.push(Record {
+      at: hour(0) + rng.below(ticks + 6) * tick,
+      place: pick(edit rng, ["Leeds", "Leeds", "York", "Hull"]),
+      parcel: pick(edit rng, parcel_names),
+      event: :searched,
+    })
+  }
+
+  recorded
+}
+
 test "the standings agree with the model's at every tick" (seed: u64) {
   var rng = random.new(seed)
   ticks = 1 + rng.below(12)
   for tick in [1h, 5m, 3m] {
     scans = random_scans(edit rng, tick, ticks)
+    recorded = random_records(edit rng, tick, ticks)
     for n in 0..ticks + 6 {
       now = hour(0) + n * tick
-      expect standings(scans, limits_for(tick), now) == model_standings(scans, tick, n)
+      expect standings(scans, limits_for(tick), now) == model_standings(scans, [], tick, n)
+      expect standings(scans, limits_for(tick), now, recorded)
+        == model_standings(scans, recorded, tick, n)
     }
   }
 }
@@ -272,7 +316,12 @@ test "shuffling and repeating the uploads changes nothing" (seed: u64) {
     scans = random_scans(edit rng, tick, 4)
     var again = scans + scans[..scans.size / 2]
     rng.shuffle(edit again)
+    recorded = random_records(edit rng, tick, 4)
+    var recorded_again = recorded + recorded[..recorded.size / 2]
+    rng.shuffle(edit recorded_again)
     now = hour(0) + 5 * tick
     expect standings(again, limits_for(tick), now) == standings(scans, limits_for(tick), now)
+    expect standings(again, limits_for(tick), now, recorded_again)
+      == standings(scans, limits_for(tick), now, recorded)
   }
 }

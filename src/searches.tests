@@ -1,4 +1,7 @@
-import ./helpers { hour }
+import parcels { Action, Scan, Standing, standings }
+import ./helpers { bound_for_hull, hour, january, scan_at, searched }
+
+const limits = Limits { search_after: 48h, lost_after: 240h, max_attempts: 2 }
 
 fn sighting(at_hour: Int, place: Name, bound_for: Name?) -> Sighting {
   Sighting { at: hour(at_hour), place, bound_for, item: :parcel("P1") }
@@ -12,4 +15,93 @@ test "a destination comes before its place, and the presumed sighting before the
 test "each place is listed once, where it first comes" {
   expect places(sighting(1, "York", "York"), sighting(1, "York", "York")) == ["York"]
   expect places(sighting(2, "York", "Leeds"), sighting(1, "Leeds", "York")) == ["Leeds", "York"]
+}
+
+test "a search crosses off its place, from the time that the search fell due" {
+  now = january(7, "09:00:00")
+  before = standings(bound_for_hull(), limits, now)[0]
+  expect before.due == :search and before.look_at == ["Hull", "York", "Leeds"]
+
+  recorded = [
+    searched(january(6, "14:59:59"), "Hull", "P1"),
+    searched(january(6, "15:00:00"), "York", "P1"),
+    searched(january(6, "16:00:00"), "Derby", "P1"),
+  ]
+
+  expect standings(bound_for_hull(), limits, now, recorded)
+    == [Standing { ..before, look_at: ["Hull", "Leeds"] }]
+}
+
+test "a search for another parcel, or one that's still to come, crosses nothing off" {
+  now = january(7, "09:00:00")
+  record = each(searched(now, "Hull", "P2"), searched(now + 1us, "Hull", "P1"))
+  expect standings(bound_for_hull(), limits, now, [record])
+    == standings(bound_for_hull(), limits, now)
+}
+
+fn searched_everywhere() -> List<Record> {
+  ["Hull", "York", "Leeds"].map(place => searched(january(6, "16:00:00"), place, "P1"))
+}
+
+test "with no place left, nothing is due until the parcel's own silence makes it a loss" {
+  (now, due) = each<(Moment, Action?)>(
+    (january(7, "09:00:00"), none),
+    (january(14, "07:59:59"), none),
+    (january(14, "08:00:00"), :loss_claim),
+  )
+
+  standing = standings(bound_for_hull(), limits, now, searched_everywhere())[0]
+  expect standing.due == due and standing.look_at.is_empty()
+}
+
+test "a late scan brings places back" {
+  uploaded = bound_for_hull() + [scan_at(january(4, "20:00:00"), "Hull", "bag", :seen)]
+  standing = standings(uploaded, limits, january(7, "09:00:00"), searched_everywhere())[0]
+  expect standing.due == :search and standing.look_at == ["Hull", "Leeds"]
+}
+
+test "a parcel that's missing from a reused sack is lost once it's been searched for everywhere" {
+  var uploaded: List<Scan> = [scan_at(january(4, "08:00:00"), "Leeds", "P4", :packed("sack"))]
+  for day in 5..=30 {
+    uploaded.push(scan_at(january(day, "07:00:00"), "Hull", "sack", :seen))
+  }
+
+  var recorded: List<Record> = [
+    searched(january(13, "12:00:00"), "Hull", "P4"),
+    searched(january(15, "12:00:00"), "Leeds", "P4"),
+  ]
+
+  missing = standings(uploaded, limits, january(30, "09:00:00"), recorded)[0]
+  expect missing.due == :search and missing.look_at == ["Hull"]
+
+  recorded.push(searched(january(16, "12:00:00"), "Hull", "P4"))
+  lost = standings(uploaded, limits, january(30, "09:00:00"), recorded)[0]
+  expect lost.due == :loss_claim and lost.look_at.is_empty() and lost.inside == ["sack"]
+}
+
+test "a search doesn't undo a delivery, or stop a parcel from going back in its cage" {
+  uploaded = [
+    scan_at(january(4, "12:00:00"), "1 High St", "P3", :delivered),
+    scan_at(january(4, "08:00:00"), "Leeds", "P5", :packed("cage")),
+    scan_at(january(4, "13:59:00"), "York", "P5", :seen),
+    scan_at(january(4, "14:00:00"), "York", "cage", :seen),
+  ]
+
+  recorded = [
+    searched(january(5, "12:00:00"), "Leeds", "P3"),
+    searched(january(4, "13:59:30"), "Derby", "P5"),
+  ]
+
+  [p3, p5] = standings(uploaded, limits, january(6, "09:00:00"), recorded)
+    else panic("there are two parcels")
+  expect p3.due is none and p3.status == :delivered and p3.proven.place == "1 High St"
+  expect p5.due is none and p5.inside == ["cage"]
+  expect p5.proven.place == "York" and p5.proven.at == january(4, "13:59:00")
+}
+
+test "a parcel that was searched for and not found can't be returned" {
+  uploaded = [4, 5].map(day => scan_at(january(day, "12:00:00"), "1 High St", "P2", :attempted))
+  recorded = [searched(january(7, "13:00:00"), "1 High St", "P2")]
+  standing = standings(uploaded, limits, january(7, "14:00:00"), recorded)[0]
+  expect standing.due is none and standing.failed_attempts == 2
 }
