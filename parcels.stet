@@ -4,6 +4,7 @@
 pub module
 
 import ./src/actions
+import ./src/payments
 import ./src/progress { Progress }
 import ./src/records
 import ./src/rules { World }
@@ -19,6 +20,7 @@ pub type Item = scans.Item
 pub type Limits = actions.Limits
 pub type Misfit = scans.Misfit
 pub type Name = scans.Name
+pub type Payment = payments.Payment
 pub type Record = records.Record
 pub type RecordEvent = records.RecordEvent
 pub type Scan = scans.Scan
@@ -34,6 +36,7 @@ pub data Standing {
   failed_attempts: Size,
   due: Action?,
   look_at: List<Name>,  // the places that are left to search, in order, while a search is due
+  payment: Payment?,    // the payment of a loss claim, while it stands
 }
 
 // Returns the standing at `now` of each parcel that had been scanned by then, in order of name. The
@@ -165,7 +168,10 @@ fn standing_of(
   presumed = best_evidence(proven, tracker.inferred(proven.item))
   var due = actions.due(status, now - presumed.at, now - proven.at, failed_attempts, limits)
   var look_at = List<Name>()
-  if due == :search {
+  payment = Payment.of(recorded)
+  if payment is some(paid) {
+    due = actions.due_while_paid(paid, status, proven.at)
+  } else if due == :search {
     look_at = searches.places_left(presumed, proven, recorded, limits)
     if look_at.is_empty() { due = actions.due_after_search(now - proven.at, limits) }
   }
@@ -179,5 +185,6 @@ fn standing_of(
     failed_attempts,
     due,
     look_at,
+    payment,
   }
 }

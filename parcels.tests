@@ -24,6 +24,7 @@ test "a standing has the proven place and the presumed one" {
       failed_attempts: 0,
       due: none,
       look_at: [],
+      payment: none,
     },
   ]
 }
@@ -165,6 +166,7 @@ fn standing_in(inside: List<Name>, presumed_by: Scan, due: Action?) -> Standing 
     failed_attempts: 0,
     due,
     look_at: [],
+    payment: none,
   }
 }
 

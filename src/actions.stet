@@ -1,5 +1,6 @@
 // The carrier's limits, and what they make due.
 
+import ./payments { Payment }
 import ./progress { Status }
 
 pub data Limits {
@@ -31,7 +32,7 @@ pub fn Limits.call_for_search(self, silence: Duration, own_silence: Duration) ->
   silence >= @search_after or own_silence >= @lost_after
 }
 
-pub type Action = search | return_to_sender | loss_claim
+pub type Action = search | return_to_sender | loss_claim | recovery
 
 // What the scans alone make due.
 //
@@ -63,4 +64,11 @@ pub fn due(
 // the parcel, so only its own silence counts.
 pub fn due_after_search(own_silence: Duration, limits: Limits) -> Action? {
   if own_silence >= limits.lost_after { :loss_claim } else { none }
+}
+
+// What's due in place of anything else, while a payment stands. `last_scanned` is the time of the
+// parcel's own last scan, since a scan of its bag doesn't show that it has turned up.
+pub fn due_while_paid(payment: Payment, status: Status, last_scanned: Moment) -> Action? {
+  has_turned_up = status.is_closed or last_scanned > payment.at
+  if has_turned_up and not payment.is_waived { :recovery } else { none }
 }

@@ -2,8 +2,8 @@
 // and contradictions. The model copies each container's scan to its contents, which the library
 // never does, and it calls none of the library's code.
 
-import parcels { Action, Event, Item, Limits, Name, Record, Scan, Sighting, Standing, Status }
-import parcels { standings }
+import parcels { Action, Event, Item, Limits, Name, Payment, Record, RecordEvent, Scan, Sighting }
+import parcels { Standing, Status, standings }
 import random
 import ./helpers { hour }
 
@@ -25,6 +25,7 @@ data Thing {
   handover: Scan? = none,
   attempt_times: List<Moment> = [],
   searches: List<Record> = [],
+  payment: Payment? = none,
 }
 
 data World { things: Map<Item, Thing> = Map() }
@@ -189,7 +190,23 @@ fn Thing.places_left(self, limits: Limits) -> List<Name> {
   places
 }
 
+// The payment that stands is the first one that's later than every recovery.
+fn model_payment(own: [Record]) -> Payment? {
+  unrecovered = own.filter(paid => {
+    paid.event is :paid and not own.any(each => each.event is :recovered and each.at >= paid.at)
+  })
+
+  at = try unrecovered.map(paid => paid.at).min()
+  Payment { at, is_waived: own.any(each => each.event is :waived and each.at >= at) }
+}
+
 fn model_due(thing: Thing, limits: Limits, now: Moment) -> Action? {
+  if thing.payment is some(payment) {
+    if payment.is_waived { return none }
+    if thing.status is :delivered | :returned { return :recovery }
+    return if thing.own.at > payment.at { :recovery } else { none }
+  }
+
   if thing.status is :delivered | :returned { return none }
   if thing.position.at + limits.lost_after <= now { return :loss_claim }
   if thing.is_missing(limits, now) {
@@ -227,6 +244,7 @@ fn model_standings(
     var thing = copy world.things.get(:parcel(name)) else continue
     own = recorded.filter(each => each.parcel == name and each.at <= now)
     thing.searches = own.filter(each => each.event is :searched)
+    thing.payment = model_payment(own)
     due = model_due(thing, limits, now)
     all.push(Standing {
       parcel: name,
@@ -237,6 +255,7 @@ fn model_standings(
       failed_attempts: thing.attempt_times.size,
       due,
       look_at: if due == :search { thing.places_left(limits) } else { [] },
+      payment: thing.payment,
     })
   }
 
@@ -288,7 +307,7 @@ fn random_records(edit rng: random.Rng, tick: Duration, ticks: Int) -> List<Reco
       at: hour(0) + rng.below(ticks + 6) * tick,
       place: pick(edit rng, ["Leeds", "Leeds", "York", "Hull"]),
       parcel: pick(edit rng, parcel_names),
-      event: :searched,
+      event: if rng.below(3) == 0 { RecordEvent.all[rng.below(4)] } else { :searched },
     })
   }
 

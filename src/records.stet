@@ -7,7 +7,10 @@ import ./scans { Name }
 
 // Records with the same time count in this order.
 pub type RecordEvent =
-  | searched  // it was looked for at the record's place, and not found
+  | searched   // it was looked for at the record's place, and not found
+  | paid       // its loss claim was paid
+  | waived     // the carrier won't ask for that money back
+  | recovered  // the carrier got the money back
 
 pub data Record { at: Moment, place: Name, parcel: Name, event: RecordEvent }
 

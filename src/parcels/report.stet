@@ -15,6 +15,10 @@ pub fn describe(standing: Standing) -> Text {
   if not standing.inside.is_empty() { lines.push("  inside    {standing.inside.join(" in ")}") }
   if standing.failed_attempts > 0 { lines.push("  attempts  {standing.failed_attempts} failed") }
   for place in standing.look_at { lines.push("  look at   {place}") }
+  if standing.payment is some(payment) {
+    waiver = if payment.is_waived { ", waived" } else { "" }
+    lines.push("  paid      {time_text(payment.at)}{waiver}")
+  }
 
   // Names come from the feed, and one with a line break in it could pass for another standing.
   lines.map(line => "{printf.replace_control_chars(line)}\n").join("")
@@ -25,6 +29,7 @@ table due_text(due: Action?) -> Str {
   some(:search)           => "search due"
   some(:return_to_sender) => "return due"
   some(:loss_claim)       => "loss claim due"
+  some(:recovery)         => "recovery due"
 }
 
 fn sighting_text(sighting: Sighting) -> Text {

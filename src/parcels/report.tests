@@ -1,5 +1,5 @@
 import json
-import parcels { Status }
+import parcels { Payment, Status }
 import ../helpers { hour }
 
 const own = Sighting { at: hour(1), place: "Leeds", bound_for: none, item: :parcel("P1") }
@@ -14,6 +14,7 @@ fn plain_standing() -> Standing {
     failed_attempts: 0,
     due: none,
     look_at: [],
+    payment: none,
   }
 }
 
@@ -45,6 +46,22 @@ test "every part of a standing is printed, each in its own place" {
     """
 }
 
+test "a payment comes last, and says if it was waived" {
+  payment = Payment { at: hour(2), is_waived: false }
+  paid = Standing { ..plain_standing(), failed_attempts: 1, due: :recovery, payment }
+  expect describe(paid) == """
+    P1: outbound, recovery due
+      proven    at Leeds, 1970-01-01T01:00:00Z
+      presumed  at Leeds, 1970-01-01T01:00:00Z
+      attempts  1 failed
+      paid      1970-01-01T02:00:00Z
+
+    """
+
+  waived = Standing { ..paid, due: none, payment: Payment { ..payment, is_waived: true } }
+  expect describe(waived).ends_with("\n  paid      1970-01-01T02:00:00Z, waived\n")
+}
+
 test "a handover is reported as what it was" {
   (status, word) = each((Status.delivered, "delivered"), (:returned, "returned"))
   expect describe(Standing { ..plain_standing(), status }).lines()[0] == "P1: {word}, nothing due"
@@ -55,6 +72,7 @@ test "no name can add a line, or take one away" (standing: Standing) {
     + Int(not standing.inside.is_empty())
     + Int(standing.failed_attempts > 0)
     + standing.look_at.size
+    + Int(standing.payment is not none)
   expect describe(standing).count("\n") == lines
   expect not describe(standing).contains("\r")
 }

@@ -1,0 +1,107 @@
+import parcels { Limits, RecordEvent, Scan, Standing, standings }
+import ./helpers { bound_for_hull, january, scan_at }
+
+const limits = Limits { search_after: 48h, lost_after: 240h, max_attempts: 2 }
+
+fn record_on(day: Int, clock: Str, event: RecordEvent) -> Record {
+  Record { at: january(day, clock), place: "Claims", parcel: "P1", event }
+}
+
+// P1 is paid for at 10:00 on the 15th.
+fn paid_for(now: Moment, scanned: List<Scan>, recorded: List<Record>) -> Standing {
+  standings(
+    bound_for_hull() + scanned,
+    limits,
+    now,
+    recorded + [record_on(15, "10:00:00", :paid)],
+  )[0]
+}
+
+fn first_payment() -> Payment { Payment { at: january(15, "10:00:00"), is_waived: false } }
+
+fn paid_twice(scanned: List<Scan>) -> Standing {
+  paid_for(january(30, "09:00:00"), scanned, [record_on(16, "10:00:00", :paid)])
+}
+
+test "a payment settles a loss claim, and another changes nothing" {
+  unpaid = standings(bound_for_hull(), limits, january(30, "09:00:00"))[0]
+  expect unpaid.status == :outbound and unpaid.due == :loss_claim
+  expect paid_twice([]) == Standing { ..unpaid, due: none, payment: first_payment() }
+}
+
+test "no recovery is due for a scan of the bag, or one at the very time of the payment" {
+  scan = each(
+    scan_at(january(29, "12:00:00"), "Hull", "bag", :seen),
+    scan_at(january(15, "10:00:00"), "Hull", "P1", :seen),
+  )
+
+  expect paid_twice([scan]).due is none
+}
+
+test "a recovery is due for a parcel that's scanned after its payment, or was handed over" {
+  scan = each(
+    scan_at(january(15, "10:00:01"), "Hull", "P1", :seen),
+    scan_at(january(5, "12:00:00"), "1 High St", "P1", :delivered),
+    scan_at(january(5, "12:00:00"), "shop", "P1", :returned),
+  )
+
+  expect paid_twice([scan]).due == :recovery
+}
+
+fn seen_at_derby(now: Moment, recorded: List<Record>) -> Standing {
+  paid_for(now, [scan_at(january(20, "12:00:00"), "Derby", "P1", :seen)], recorded)
+}
+
+test "a waived payment still stands, with no recovery due" {
+  waiver = each(record_on(21, "12:00:00", :waived), record_on(15, "10:00:00", :waived))
+  recorded: List<Record> = [waiver, record_on(22, "12:00:00", :paid)]
+  standing = seen_at_derby(january(30, "12:00:00"), recorded[..each(1, 2)])
+  expect standing.due is none
+  expect standing.payment == Payment { ..first_payment(), is_waived: true }
+}
+
+test "once its payment is recovered, a parcel is treated as never paid for" {
+  recovery = each(record_on(21, "12:00:00", :recovered), record_on(15, "10:00:00", :recovered))
+  quiet = seen_at_derby(january(22, "09:00:00"), [recovery])
+  expect quiet.payment is none and quiet.due is none
+
+  missing = seen_at_derby(january(22, "12:00:00"), [recovery])
+  expect missing.payment is none and missing.due == :search and missing.look_at == ["Derby"]
+
+  lost = seen_at_derby(january(30, "12:00:00"), [recovery])
+  expect lost.payment is none and lost.due == :loss_claim
+}
+
+test "a waiver or a recovery changes nothing when no payment stands" {
+  early = record_on(14, "12:00:00", each(RecordEvent.waived, :recovered))
+  standing = seen_at_derby(january(30, "12:00:00"), [early])
+  expect standing.due == :recovery and standing.payment == first_payment()
+}
+
+test "a payment after a recovery starts afresh, unless it has the very same time" {
+  settled: List<Record> = [
+    record_on(16, "10:00:00", :waived),
+    record_on(17, "10:00:00", :recovered),
+  ]
+  again = seen_at_derby(january(30, "12:00:00"), settled + [record_on(17, "10:00:01", :paid)])
+  expect again.due == :recovery
+  expect again.payment == Payment { at: january(17, "10:00:01"), is_waived: false }
+
+  tied = seen_at_derby(january(30, "12:00:00"), settled + [record_on(17, "10:00:00", :paid)])
+  expect tied.payment is none
+}
+
+test "no return or search is due while a payment stands, though no claim was due" {
+  uploaded = [4, 5].map(day => scan_at(january(day, "12:00:00"), "1 High St", "P1", :attempted))
+  (day, due) = each((6, parcels.Action.return_to_sender), (8, :search))
+  expect standings(uploaded, limits, january(day, "09:00:00"))[0].due == due
+
+  paid = standings(uploaded, limits, january(day, "09:00:00"), [record_on(5, "13:00:00", :paid)])[0]
+  expect paid.due is none and paid.look_at.is_empty()
+}
+
+test "a record gives no standing to a parcel with no scan, and counts once there is one" {
+  recorded = [record_on(3, "10:00:00", :paid)]
+  expect standings(bound_for_hull(), limits, january(4, "07:59:59"), recorded).is_empty()
+  expect standings(bound_for_hull(), limits, january(4, "08:00:00"), recorded)[0].due == :recovery
+}
