@@ -1,7 +1,9 @@
-// Reads a scan from a line of JSON.
+// Reads a scan or a record from a line of JSON.
 
 import json { Json }
-import parcels { Event, Item, Name, Scan }
+import parcels { Event, Item, Name, Record, RecordEvent, Scan }
+
+pub type Entry = scan(Scan) | record(Record)
 
 pub data BadLine { reason: Text }
 
@@ -15,6 +17,10 @@ type EventName =
   | sent_back
   | delivered
   | returned
+  | searched
+  | paid
+  | waived
+  | recovered
 
 data Line is Json {
   at: Moment,
@@ -27,11 +33,9 @@ data Line is Json {
   to: Name? = none,
 }
 
-pub fn parse_scan(text: [u8]) -> Scan fails BadLine {
+pub fn parse_entry(text: [u8]) -> Entry fails BadLine {
   line = json.decode_strict<Line>(text) catch e { fail BadLine { reason: explain(e) } }
-  Scan(line.at, line.place, line.item(), line.full_event()) catch parcels.Misfit(misfit) {
-    fail BadLine { reason: misfit.message }
-  }
+  line.entry()
 }
 
 // The decoder only sees one line, so it would call every line the first.
@@ -49,23 +53,40 @@ fn Line.item(self) -> Item {
   }
 }
 
-fn Line.full_event(self) -> Event {
+fn Line.entry(self) -> Entry {
+  item = @item()
+
   // A field that doesn't belong suggests that the event is wrong, so it isn't skipped.
   @allow_only_with(:unpacked, "from", @from)
   @allow_only_with(:packed, "into", @into)
   @allow_only_with(:departed, "to", @to)
 
   match @event {
-    :seen => :seen
-    :unpacked => :unpacked(@needed("from", @from))
-    :emptied => :emptied
-    :packed => :packed(@needed("into", @into))
-    :departed => :departed(@needed("to", @to))
-    :attempted => :attempted
-    :sent_back => :sent_back
-    :delivered => :delivered
-    :returned => :returned
+    :seen => @scan(item, :seen)
+    :unpacked => @scan(item, :unpacked(@needed("from", @from)))
+    :emptied => @scan(item, :emptied)
+    :packed => @scan(item, :packed(@needed("into", @into)))
+    :departed => @scan(item, :departed(@needed("to", @to)))
+    :attempted => @scan(item, :attempted)
+    :sent_back => @scan(item, :sent_back)
+    :delivered => @scan(item, :delivered)
+    :returned => @scan(item, :returned)
+    :searched => @record(item, :searched)
+    :paid => @record(item, :paid)
+    :waived => @record(item, :waived)
+    :recovered => @record(item, :recovered)
   }
+}
+
+fn Line.scan(self, take item: Item, take event: Event) -> Entry {
+  :scan(Scan(@at, @place, item, event) catch parcels.Misfit(misfit) {
+    fail BadLine { reason: misfit.message }
+  })
+}
+
+fn Line.record(self, item: Item, event: RecordEvent) -> Entry {
+  :parcel(parcel) = item else fail BadLine { reason: "the event {event.name} is only for a parcel" }
+  :record(Record { at: @at, place: @place, parcel, event })
 }
 
 fn Line.allow_only_with(self, event: EventName, field: Str, value: Name?) {

@@ -1,11 +1,16 @@
-import ../helpers { scan }
+import ../helpers { hour, scan }
 
 fn line_with(fields: Str) -> Text {
   `{"at":"1970-01-01T02:00:00+01:00","place":"York",` + fields + "}"
 }
 
+fn parse_scan(text: Str) -> Scan {
+  :scan(parsed) = parse_entry(text) else panic("it was read as a record")
+  parsed
+}
+
 fn refusal(text: Str) -> Text {
-  _ = parse_scan(text) catch e { return e.reason }
+  _ = parse_entry(text) catch e { return e.reason }
   "accepted"
 }
 
@@ -27,6 +32,24 @@ test "each event is read" {
   for (text, event) in cases {
     expect parse_scan(line_with(`"parcel":"P1","event":` + text)) == scan(1, "York", "P1", event)
   }
+}
+
+test "each record is read, and only for a parcel" {
+  (name, event) = each(
+    ("searched", RecordEvent.searched),
+    ("paid", :paid),
+    ("waived", :waived),
+    ("recovered", :recovered),
+  )
+
+  field = "\"event\":\"{name}\""
+  expect parse_entry(line_with(`"parcel":"P1",` + field))
+    == :record(Record { at: hour(1), place: "York", parcel: "P1", event })
+  expect refusal(line_with(`"container":"bag",` + field)) == "the event {name} is only for a parcel"
+  expect refusal(line_with(`"parcel":"P1","container":"bag",` + field))
+    == `a scan needs either "parcel" or "container"`
+  expect refusal(line_with(`"parcel":"P1","to":"Hull",` + field))
+    == `"to" only goes with the event departed`
 }
 
 // This spells out README.md's format, and doesn't use the reader's own Line.

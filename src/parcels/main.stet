@@ -1,15 +1,15 @@
-// The command that drives the library: it reads scans, and prints each parcel's standing.
+// The command that drives the library: it reads scans and records, and prints the standings.
 
 import cli
 import io
-import parcels { Limits, Scan }
+import parcels { Limits, Name, Record, Scan, Standing }
 import system
 import ./feed
 import ./report
 
-// Says where each parcel stands, from scans with one JSON object on each line.
+// Says where each parcel stands, from scans and records with one JSON object on each line.
 data Options {
-  files: List<cli.File>,   // the scans, in any order (default: standard input)
+  files: List<cli.File>,   // the scans and records, in any order (default: standard input)
   search_after: Duration,  // search for a parcel that has been silent this long, such as 48h
   lost_after: Duration,    // declare it lost when it has been silent this long
   max_attempts: Int,       // send it back when this many deliveries have failed
@@ -18,25 +18,49 @@ data Options {
 
 Options is cli.Cli { files as "FILE" }
 
-data BadScan { source: Text, line_number: Int, reason: Text }
+data Input { scans: List<Scan> = [], records: List<Record> = [] }
+data BadInput { source: Text, line_number: Int, reason: Text }
 
-// One bad line stops the run, since a parcel could be declared lost for want of that scan.
-fn read_scans(take reader: io.Reader, source: Str, edit scans: List<Scan>) {
+// One bad line stops the run, since a parcel could be declared lost for want of it.
+fn Input.read_from(edit self, take reader: io.Reader, source: Str) {
   var line_number = 0
   reader.each_line(line => {
     line_number += 1
     if line.trim().is_empty() { return }
-    scans.push(feed.parse_scan(line) catch e {
-      fail BadScan { source, line_number, reason: e.reason }
-    })
+    entry = feed.parse_entry(line) catch e {
+      fail BadInput { source, line_number, reason: e.reason }
+    }
+
+    match take entry {
+      :scan(scan) => @scans.push(scan)
+      :record(record) => @records.push(record)
+    }
   })
 }
 
-fn read_all_scans(files: [cli.File]) -> List<Scan> {
-  var scans = List<Scan>()
-  if files.is_empty() { read_scans(io.stdin(), "standard input", edit scans) }
-  for file in files { read_scans(io.reader(file.path()), file.text(), edit scans) }
-  scans
+fn read_input(files: [cli.File]) -> Input {
+  var input = Input {}
+  if files.is_empty() { input.read_from(io.stdin(), "standard input") }
+  for file in files { input.read_from(io.reader(file.path()), file.text()) }
+  input
+}
+
+fn Input.warn_of_left_out(self, standings: [Standing], now: Moment) {
+  too_late = @scans.count(scan => scan.at > now) + @records.count(record => record.at > now)
+  if too_late > 0 {
+    Log.line("parcels: scans left out for being after the time of the report: {too_late}")
+  }
+
+  unscanned =
+    @records.count(record => record.at <= now and not has_standing(standings, record.parcel))
+  if unscanned > 0 {
+    Log.line("parcels: records left out for naming a parcel with no scan: {unscanned}")
+  }
+}
+
+// `standings` is in order of name.
+fn has_standing(standings: [Standing], parcel: Name) -> Bool {
+  standings.get(standings.partition_point(each => each.parcel < parcel))?.parcel == parcel
 }
 
 fn report_error(exit_code: u8, message: Str) -> u8 {
@@ -49,20 +73,16 @@ fn main() -> u8 {
     return report_error(2, "{e}")
   }
 
-  scans = read_all_scans(options.files) catch e {
+  input = read_input(options.files) catch e {
     return match e {
-      BadScan(bad) => report_error(1, "{bad.source}, line {bad.line_number}: {bad.reason}")
+      BadInput(bad) => report_error(1, "{bad.source}, line {bad.line_number}: {bad.reason}")
       io.Error(error) => report_error(2, "{error}")
     }
   }
 
   now = options.now else Clock.now()
-  left_out = scans.count(scan => scan.at > now)
-  if left_out > 0 {
-    Log.line("parcels: scans left out for being after the time of the report: {left_out}")
-  }
-
-  standings = parcels.standings(scans, limits, now)
+  standings = parcels.standings(input.scans, limits, now, input.records)
+  input.warn_of_left_out(standings, now)
   io.with_stdout(add => for standing in standings { add(report.describe(standing)) }) catch e {
     return report_error(3, "the output is incomplete: {e}")
   }

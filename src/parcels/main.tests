@@ -87,6 +87,98 @@ test "every line is either reported or counted as left out" (offsets: List<i8>) 
   })
 }
 
+fn record_line(at: Str, item: Str, event: Str) -> Text {
+  "\{\"at\":\"{at}\",\"place\":\"Claims\",{item},\"event\":\"{event}\"}\n"
+}
+
+// P1 is due a search and P6 is due nothing. Two records are for a parcel with no scan, and one has
+// the wrong year.
+fn mixed_input() -> Text {
+  scans = """
+    \{"at":"2027-01-04T08:00:00Z","place":"Leeds","parcel":"P1","event":"packed","into":"bag"}
+    \{"at":"2027-01-04T14:00:00Z","place":"York","container":"bag","event":"seen"}
+    \{"at":"2027-01-04T15:00:00Z","place":"York","container":"bag","event":"departed","to":"Hull"}
+
+    """
+  scans
+    + seen_line("2027-01-07T08:00:00Z", "P6")
+    + record_line("2027-01-06T10:00:00Z", `"parcel":"P9"`, "paid").repeat(2)
+    + record_line("2072-01-06T10:00:00Z", `"parcel":"P1"`, "paid")
+}
+
+const p1_lines = """
+  P1: outbound, search due
+    proven    at Leeds, 2027-01-04T08:00:00Z
+    presumed  left York for Hull, 2027-01-04T15:00:00Z, by a scan of bag
+    inside    bag
+    look at   Hull
+    look at   York
+    look at   Leeds
+
+  """
+
+const p6_lines = """
+  P6: outbound, nothing due
+    proven    at Leeds, 2027-01-07T08:00:00Z
+    presumed  at Leeds, 2027-01-07T08:00:00Z
+
+  """
+
+const mixed_warnings = """
+  parcels: scans left out for being after the time of the report: 1
+  parcels: records left out for naming a parcel with no scan: 2
+
+  """
+
+test "records that are too late, or have no scan, are left out and counted" with scenarios {
+  with_tool(() => {
+    expect run_command(options, input: mixed_input())
+      == CommandResult { stdout: p1_lines + p6_lines, stderr: mixed_warnings }
+  })
+}
+
+test "a record for a container is a bad line" with scenarios {
+  with_tool(() => {
+    input = mixed_input() + record_line("2027-01-06T10:00:00Z", `"container":"bag"`, "paid")
+    expect run_command(options, input: input) == CommandResult {
+      exit_code: 1,
+      stderr: "parcels: standard input, line 8: the event paid is only for a parcel\n",
+    }
+  })
+}
+
+// Each parcel has one payment, and may have one scan. They're that many microseconds after the
+// report.
+test "every record is either reported or counted once as left out" (offsets: List<(i8, i8?)>)
+    with scenarios {
+  with_tool(() => {
+    now = january(7, "09:00:00")
+    var input = "", paid = 0, too_late = 0, unscanned = 0
+    for i, (record, scan) in offsets {
+      input += record_line("{now + Int(record) * 1us}", "\"parcel\":\"P{i}\"", "paid")
+      if scan is some(offset) {
+        input += seen_line("{now + Int(offset) * 1us}", "P{i}")
+        if offset > 0 { too_late += 1 }
+      }
+
+      if record > 0 {
+        too_late += 1
+      } else if scan is some(offset) and offset <= 0 {
+        paid += 1
+      } else {
+        unscanned += 1
+      }
+    }
+
+    result = run_command(options, input: input)
+    expect result.exit_code == 0 and result.stdout.count("\n  paid ") == paid
+
+    late = "parcels: scans left out for being after the time of the report: {too_late}\n"
+    stray = "parcels: records left out for naming a parcel with no scan: {unscanned}\n"
+    expect result.stderr == late.repeat(Int(too_late > 0)) + stray.repeat(Int(unscanned > 0))
+  })
+}
+
 test "a bad line is named, and nothing is reported" with scenarios {
   with_tool(() => {
     write_file("bad", "\n\{}\n")
