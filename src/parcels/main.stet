@@ -14,6 +14,7 @@ data Options {
   lost_after: Duration,    // declare it lost when it has been silent this long
   max_attempts: Int,       // send it back when this many deliveries have failed
   now: Moment?,            // the time to report on (default: the present)
+  due_only: Bool = false,  // print only the parcels that have something due
 }
 
 Options is cli.Cli { files as "FILE" }
@@ -83,7 +84,11 @@ fn main() -> u8 {
   now = options.now else Clock.now()
   standings = parcels.standings(input.scans, limits, now, input.records)
   input.warn_of_left_out(standings, now)
-  io.with_stdout(add => for standing in standings { add(report.describe(standing)) }) catch e {
+  io.with_stdout(
+    add => for standing in standings {
+      if not options.due_only or standing.due is not none { add(report.describe(standing)) }
+    }
+  ) catch e {
     return report_error(3, "the output is incomplete: {e}")
   }
 

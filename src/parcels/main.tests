@@ -137,6 +137,28 @@ test "records that are too late, or have no scan, are left out and counted" with
   })
 }
 
+test "--due-only leaves out the parcels with nothing due, and warns just the same" with scenarios {
+  with_tool(() => {
+    // P6 isn't printed, but it has a scan, so this isn't counted.
+    search = record_line("2027-01-07T08:30:00Z", `"parcel":"P6"`, "searched")
+    expect run_command("{options} --due-only", input: mixed_input() + each(Text(), search))
+      == CommandResult { stdout: p1_lines, stderr: mixed_warnings }
+  })
+}
+
+test "--due-only prints each kind of thing that's due" with scenarios {
+  with_tool(() => {
+    write_file("records", record_line("2027-01-04T07:00:00Z", `"parcel":"P1"`, "paid"))
+    report = run_command("{options} --due-only scans records").stdout
+    expect report.lines().filter(line => line.starts_with("P")) == [
+      "P1: outbound, recovery due",
+      "P2: outbound, search due",
+      "P3: outbound, return due",
+      "P4: outbound, loss claim due",
+    ]
+  })
+}
+
 test "a record for a container is a bad line" with scenarios {
   with_tool(() => {
     input = mixed_input() + record_line("2027-01-06T10:00:00Z", `"container":"bag"`, "paid")
