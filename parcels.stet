@@ -67,6 +67,15 @@ pub fn standings(
   }
 
   claim every standing in result { keeps_limits(standing, limits, now) }
+  claim every standing in result {
+    follows_records(
+      standing,
+      own_records(records.history(recorded, now), standing.parcel),
+      limits,
+      now,
+    )
+  }
+
   claim every standing in result { standing.presumed.is_among(scans.history(uploaded, now)) }
   claim every standing in result {
     follows_containers(standing, World.of(scans.history(uploaded, now)))
@@ -80,7 +89,7 @@ spec fn own_scans(history: [Scan], parcel: Name) -> [Scan] {
 }
 
 // What a standing owes to the parcel's own scans, which are oldest first.
-spec fn is_backed_by(standing: Standing, own: [Scan]) -> Bool {
+internal spec fn is_backed_by(standing: Standing, own: [Scan]) -> Bool {
   opaque
 
   last = own.last() else return false
@@ -95,18 +104,45 @@ spec fn is_backed_by(standing: Standing, own: [Scan]) -> Bool {
 }
 
 // What a standing owes to the scans of containers. They only speak for the time after its own.
-spec fn follows_containers(standing: Standing, world: World) -> Bool {
+internal spec fn follows_containers(standing: Standing, world: World) -> Bool {
   inferred = world.inferred(:parcel(standing.parcel)) else standing.proven
   standing.inside == world.around(:parcel(standing.parcel))
     and standing.presumed
       == if inferred.at > standing.proven.at { inferred } else { standing.proven }
 }
 
-spec fn keeps_limits(standing: Standing, limits: Limits, now: Moment) -> Bool {
+internal spec fn due_by_scans(standing: Standing, limits: Limits, now: Moment) -> Action? {
   silence = now - standing.presumed.at
   own_silence = now - standing.proven.at
-  standing.due
-    == actions.due(standing.status, silence, own_silence, standing.failed_attempts, limits)
+  actions.due(standing.status, silence, own_silence, standing.failed_attempts, limits)
+}
+
+// What's due goes by the scans, unless a payment stands or a search has no place left.
+internal spec fn keeps_limits(standing: Standing, limits: Limits, now: Moment) -> Bool {
+  by_scans = due_by_scans(standing, limits, now)
+  (standing.due == :search or standing.look_at.is_empty())
+    and standing.due
+      == if standing.payment is some(payment) {
+        actions.due_while_paid(payment, standing.status, standing.proven.at)
+      } else if by_scans == :search and standing.look_at.is_empty() {
+        actions.due_after_search(now - standing.proven.at, limits)
+      } else {
+        by_scans
+      }
+}
+
+spec fn own_records(recorded: [Record], parcel: Name) -> [Record] {
+  recorded.filter(record => record.parcel == parcel)
+}
+
+// What a standing owes to the parcel's own records.
+spec fn follows_records(standing: Standing, own: [Record], limits: Limits, now: Moment) -> Bool {
+  opaque
+
+  payments.is_by_rule(standing.payment, own)
+    and (standing.payment is not none
+      or due_by_scans(standing, limits, now) != :search
+      or searches.are_left(standing.look_at, standing.presumed, standing.proven, own, limits))
 }
 
 fn standings_after(
@@ -115,7 +151,7 @@ fn standings_after(
   limits: Limits,
   now: Moment,
 ) -> List<Standing> {
-  proved require scans.is_oldest_first(history)
+  proved require scans.is_oldest_first(history) and records.is_in_order(recorded)
   claim every scan in history {
     if scan.item is :parcel(name) {
       any each in result { each.parcel == name }
@@ -125,6 +161,10 @@ fn standings_after(
   claim result.strictly_sorted((a, b) => a.parcel < b.parcel)
   claim every standing in result { is_backed_by(standing, own_scans(history, standing.parcel)) }
   claim every standing in result { keeps_limits(standing, limits, now) }
+  claim every standing in result {
+    follows_records(standing, own_records(recorded, standing.parcel), limits, now)
+  }
+
   claim every standing in result { standing.presumed.is_among(history) }
   claim every standing in result { follows_containers(standing, World.of(history)) }
 
@@ -136,13 +176,19 @@ fn standings_after(
     invariant all.all_distinct(each => each.parcel)
     invariant every each in all { each.presumed.is_among(history) }
     invariant every each in all { follows_containers(each, tracker.world) }
+    invariant every each in all {
+      follows_records(each, own_records(recorded, each.parcel), limits, now)
+    }
+
     invariant every each in all { not _rest.has(:parcel(each.parcel)) }
 
     :parcel(name) = item else continue
+    its_records = records_by_parcel.get(name) else []
     prove identical(own, own_scans(history, name))
+    prove identical(its_records, own_records(recorded, name))
     proof rules.parcel_sighting_is_last(history, name)
     proof rules.inference_is_real(history, item)
-    all.push(standing_of(name, own, records_by_parcel.get(name) else [], tracker, limits, now))
+    all.push(standing_of(name, own, its_records, tracker, limits, now))
   }
 
   all.sort_with((a, b) => a.parcel < b.parcel)
@@ -161,8 +207,9 @@ fn standing_of(
   require not own.is_empty()
   proved require scans.is_oldest_first(own) and own[own.size - 1].item == :parcel(parcel)
   proved require tracker.world.sightings.has(:parcel(parcel))
+  proved require records.is_in_order(recorded)
   claim result.parcel == parcel and is_backed_by(result, own) and keeps_limits(result, limits, now)
-  claim follows_containers(result, tracker.world)
+  claim follows_containers(result, tracker.world) and follows_records(result, recorded, limits, now)
 
   Progress { status, failed_attempts, proven } = Progress.of(own)
   presumed = best_evidence(proven, tracker.inferred(proven.item))

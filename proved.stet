@@ -1,23 +1,35 @@
 // The rules that the library's users rely on, stated for all that they could upload.
 
-import ./src/actions
-import ./parcels { Limits, Scan, Standing, standings }
+import ./parcels { Limits, Record, Scan, Standing, standings }
+import ./proved_records { is_searched_out, searches_are_heeded }
 import ./src/progress
+import ./src/records
 import ./src/scans
 
-// The same scans give the same standings, in whatever order they were uploaded, and however often.
-pub proof fn uploading_is_ignored(a: [Scan], b: [Scan], limits: Limits, now: Moment) {
+// The same scans and records give the same standings, in whatever order they were uploaded, and
+// however often.
+pub proof fn uploading_is_ignored(
+  a: [Scan],
+  b: [Scan],
+  limits: Limits,
+  now: Moment,
+  a_recorded: [Record],
+  b_recorded: [Record],
+) {
   require every scan in a { b.has(scan) }
   require every scan in b { a.has(scan) }
+  require every record in a_recorded { b_recorded.has(record) }
+  require every record in b_recorded { a_recorded.has(record) }
 
-  claim standings(a, limits, now) == standings(b, limits, now)
+  claim standings(a, limits, now, a_recorded) == standings(b, limits, now, b_recorded)
 
   scans.history_ignores_uploading(a, b, now)
+  records.history_ignores_uploading(a_recorded, b_recorded, now)
 }
 
 // No parcel is searched for or paid out twice.
-pub proof fn one_standing_each(uploaded: [Scan], limits: Limits, now: Moment) {
-  claim standings(uploaded, limits, now).all_distinct(standing => standing.parcel)
+pub proof fn one_standing_each(uploaded: [Scan], limits: Limits, now: Moment, recorded: [Record]) {
+  claim standings(uploaded, limits, now, recorded).all_distinct(standing => standing.parcel)
 }
 
 spec fn is_own(scan: Scan, standing: Standing, now: Moment) -> Bool {
@@ -30,9 +42,10 @@ pub proof fn direct_scan_outranks(
   uploaded: [Scan],
   limits: Limits,
   now: Moment,
+  recorded: [Record],
   standing: Standing,
 ) {
-  require standings(uploaded, limits, now).has(standing)
+  require standings(uploaded, limits, now, recorded).has(standing)
 
   claim any scan in uploaded {
     is_own(scan, standing, now)
@@ -66,26 +79,29 @@ pub proof fn recent_parcel_is_not_lost(
   uploaded: [Scan],
   limits: Limits,
   now: Moment,
+  recorded: [Record],
   standing: Standing,
   scan: Scan,
 ) {
-  require standings(uploaded, limits, now).has(standing)
+  require standings(uploaded, limits, now, recorded).has(standing)
   require uploaded.has(scan) and is_own(scan, standing, now) and now - scan.at < limits.lost_after
 
   claim standing.due != :loss_claim
 
-  direct_scan_outranks(uploaded, limits, now, standing)
+  direct_scan_outranks(uploaded, limits, now, recorded, standing)
 }
 
-// Nothing is due for a parcel that was handed over and hasn't been scanned since.
+// Nothing is due for a parcel that was handed over and hasn't been scanned since, except to get
+// back what was paid for it.
 pub proof fn handover_settles_it(
   uploaded: [Scan],
   limits: Limits,
   now: Moment,
+  recorded: [Record],
   standing: Standing,
   handover: Scan,
 ) {
-  require standings(uploaded, limits, now).has(standing)
+  require standings(uploaded, limits, now, recorded).has(standing)
   require uploaded.has(handover)
     and is_own(handover, standing, now)
     and handover.event is :delivered | :returned
@@ -93,13 +109,13 @@ pub proof fn handover_settles_it(
     if is_own(scan, standing, now) { scan.at <= handover.at }
   }
 
-  claim standing.due is none
+  claim standing.due is none or (standing.due == :recovery and standing.payment is not none)
 
   scans.last_is_latest(uploaded, now, :parcel(standing.parcel), handover)
 
   // These steps keep the search short.
   own = scans.history(uploaded, now).filter(scan => scan.item == :parcel(standing.parcel))
-  standing_is_backed(uploaded, limits, now, standing)
+  standing_is_backed(uploaded, limits, now, recorded, standing)
   prove own.last() is some(last) and uploaded.has(last) and is_own(last, standing, now)
   prove standing.status is :delivered | :returned
 }
@@ -115,10 +131,11 @@ pub proof fn rereads_leave_it_settled(
   uploaded: [Scan],
   limits: Limits,
   now: Moment,
+  recorded: [Record],
   standing: Standing,
   handover: Scan,
 ) {
-  require standings(uploaded, limits, now).has(standing)
+  require standings(uploaded, limits, now, recorded).has(standing)
   require uploaded.has(handover)
     and is_own(handover, standing, now)
     and handover.event is :delivered | :returned
@@ -129,10 +146,10 @@ pub proof fn rereads_leave_it_settled(
   }
 
   claim standing.status == if handover.event is :delivered { :delivered } else { :returned }
-  claim standing.due is none
+  claim standing.due is none or (standing.due == :recovery and standing.payment is not none)
 
   own = scans.history(uploaded, now).filter(scan => scan.item == :parcel(standing.parcel))
-  standing_is_backed(uploaded, limits, now, standing)
+  standing_is_backed(uploaded, limits, now, recorded, standing)
   prove own.has(handover) and scans.is_oldest_first(own)
   if own.find_last_where(scan => scan == handover) is some(at) {
     prove every i in at + 1..own.size { rereads(own[i], handover) }
@@ -169,15 +186,22 @@ spec fn is_attempt(scan: Scan, standing: Standing, now: Moment) -> Bool {
 }
 
 // A recipient gets every attempt that they were promised, however often one was read or uploaded.
-pub proof fn no_early_return(uploaded: [Scan], limits: Limits, now: Moment, standing: Standing) {
-  require standings(uploaded, limits, now).has(standing) and standing.due == :return_to_sender
+pub proof fn no_early_return(
+  uploaded: [Scan],
+  limits: Limits,
+  now: Moment,
+  recorded: [Record],
+  standing: Standing,
+) {
+  require standings(uploaded, limits, now, recorded).has(standing)
+    and standing.due == :return_to_sender
 
   claim any times: [Moment] {
     times.size >= limits.max_attempts and are_separate_attempts(times, uploaded, standing, now)
   }
 
   // The times are those of the attempts that were counted.
-  standing_is_backed(uploaded, limits, now, standing)
+  standing_is_backed(uploaded, limits, now, recorded, standing)
   counted_attempts(uploaded, now, standing)
 }
 
@@ -186,17 +210,19 @@ pub proof fn attempts_are_counted(
   uploaded: [Scan],
   limits: Limits,
   now: Moment,
+  recorded: [Record],
   standing: Standing,
   times: [Moment],
 ) {
-  require standings(uploaded, limits, now).has(standing)
+  require standings(uploaded, limits, now, recorded).has(standing)
 
-  // Separate attempts are all counted, and a return falls due unless the parcel is silent or no
-  // longer outbound.
+  // Separate attempts are all counted, and a return falls due unless the parcel is silent, paid
+  // for or no longer outbound.
   claim if are_separate_attempts(times, uploaded, standing, now) {
     standing.failed_attempts >= times.size
       and if times.size >= limits.max_attempts
           and standing.status is :outbound
+          and standing.payment is none
           and now - standing.presumed.at < limits.search_after
           and now - standing.proven.at < limits.lost_after {
             standing.due == :return_to_sender
@@ -209,7 +235,7 @@ pub proof fn attempts_are_counted(
       and if times.size < limits.max_attempts { standing.due != :return_to_sender }
   }
 
-  standing_is_backed(uploaded, limits, now, standing)
+  standing_is_backed(uploaded, limits, now, recorded, standing)
   own = scans.history(uploaded, now).filter(scan => scan.item == :parcel(standing.parcel))
   counted = progress.attempt_times(own)
   counted_attempts(uploaded, now, standing)
@@ -243,28 +269,43 @@ proof fn one_in_each_span(times: [Moment], starts: [Moment]) {
 }
 
 // A parcel is only ever presumed where something was really scanned, and never in the future.
-pub proof fn nothing_is_made_up(uploaded: [Scan], limits: Limits, now: Moment, standing: Standing) {
-  require standings(uploaded, limits, now).has(standing)
+pub proof fn nothing_is_made_up(
+  uploaded: [Scan],
+  limits: Limits,
+  now: Moment,
+  recorded: [Record],
+  standing: Standing,
+) {
+  require standings(uploaded, limits, now, recorded).has(standing)
 
   claim any scan in uploaded {
     scan.at <= now and scan.at == standing.presumed.at and scan.place == standing.presumed.place
   }
 }
 
-// A parcel that was never handed over can't wait unnoticed past a limit.
-pub proof fn silence_is_noticed(uploaded: [Scan], limits: Limits, now: Moment, standing: Standing) {
-  require standings(uploaded, limits, now).has(standing)
+// A parcel that was never handed over can't wait unnoticed past a limit, unless it's paid for.
+pub proof fn silence_is_noticed(
+  uploaded: [Scan],
+  limits: Limits,
+  now: Moment,
+  recorded: [Record],
+  standing: Standing,
+) {
+  require standings(uploaded, limits, now, recorded).has(standing)
   require every scan in uploaded {
     not (is_own(scan, standing, now) and scan.event is :delivered | :returned)
   }
 
+  require standing.payment is none
+
   claim if now - standing.presumed.at >= limits.search_after {
-    standing.due is some(:search | :loss_claim)
+    standing.due is some(:search | :loss_claim) or is_searched_out(standing, recorded, limits, now)
   }
 
   claim if now - standing.presumed.at >= limits.lost_after { standing.due == :loss_claim }
 
-  standing_is_backed(uploaded, limits, now, standing)
+  standing_is_backed(uploaded, limits, now, recorded, standing)
+  searches_are_heeded(uploaded, limits, now, recorded, standing)
 }
 
 // No container's scans can hide a missing parcel for longer than the limit for a loss.
@@ -272,17 +313,18 @@ pub proof fn own_silence_is_noticed(
   uploaded: [Scan],
   limits: Limits,
   now: Moment,
+  recorded: [Record],
   standing: Standing,
 ) {
-  require standings(uploaded, limits, now).has(standing)
-  require standing.status is :outbound | :returning
+  require standings(uploaded, limits, now, recorded).has(standing)
+  require standing.status is :outbound | :returning and standing.payment is none
   require every scan in uploaded {
     if is_own(scan, standing, now) { now - scan.at >= limits.lost_after }
   }
 
   claim standing.due is some(:search | :loss_claim)
 
-  direct_scan_outranks(uploaded, limits, now, standing)
+  direct_scan_outranks(uploaded, limits, now, recorded, standing)
 }
 
 // True if `scan` shows that the carrier had the parcel after its supposed handover.
@@ -295,8 +337,14 @@ spec fn turns_up_after(scan: Scan, handover: Scan) -> Bool {
 
 // A parcel that has turned up after each of its handovers is the carrier's again, so it can't wait
 // unnoticed either.
-pub proof fn turning_up_reopens(uploaded: [Scan], limits: Limits, now: Moment, standing: Standing) {
-  require standings(uploaded, limits, now).has(standing)
+pub proof fn turning_up_reopens(
+  uploaded: [Scan],
+  limits: Limits,
+  now: Moment,
+  recorded: [Record],
+  standing: Standing,
+) {
+  require standings(uploaded, limits, now, recorded).has(standing)
   require every handover in uploaded {
     if is_own(handover, standing, now) and handover.event is :delivered | :returned {
       any scan in uploaded { scan.at <= now and turns_up_after(scan, handover) }
@@ -304,12 +352,15 @@ pub proof fn turning_up_reopens(uploaded: [Scan], limits: Limits, now: Moment, s
   }
 
   claim standing.status is :outbound | :returning
-  claim if now - standing.presumed.at >= limits.search_after {
-    standing.due is some(:search | :loss_claim)
+  claim if standing.payment is none and now - standing.presumed.at >= limits.search_after {
+    standing.due is some(:search | :loss_claim) or is_searched_out(standing, recorded, limits, now)
   }
 
-  claim if now - standing.presumed.at >= limits.lost_after { standing.due == :loss_claim }
+  claim if standing.payment is none and now - standing.presumed.at >= limits.lost_after {
+    standing.due == :loss_claim
+  }
 
+  searches_are_heeded(uploaded, limits, now, recorded, standing)
   history = scans.history(uploaded, now)
   own = history.filter(scan => scan.item == :parcel(standing.parcel))
   prove standing.status == progress.status_by_rule(own)
@@ -325,8 +376,14 @@ pub proof fn turning_up_reopens(uploaded: [Scan], limits: Limits, now: Moment, s
 }
 
 // A parcel is outbound until one of its own scans says otherwise.
-pub proof fn starts_outbound(uploaded: [Scan], limits: Limits, now: Moment, standing: Standing) {
-  require standings(uploaded, limits, now).has(standing)
+pub proof fn starts_outbound(
+  uploaded: [Scan],
+  limits: Limits,
+  now: Moment,
+  recorded: [Record],
+  standing: Standing,
+) {
+  require standings(uploaded, limits, now, recorded).has(standing)
   require every scan in uploaded {
     not (is_own(scan, standing, now) and scan.event is :sent_back | :delivered | :returned)
   }
@@ -338,18 +395,18 @@ pub proof fn starts_outbound(uploaded: [Scan], limits: Limits, now: Moment, stan
 }
 
 // Picks out what `standings` claims of one standing, so that each proof needn't search for it.
-proof fn standing_is_backed(uploaded: [Scan], limits: Limits, now: Moment, standing: Standing) {
-  require standings(uploaded, limits, now).has(standing)
+proof fn standing_is_backed(
+  uploaded: [Scan],
+  limits: Limits,
+  now: Moment,
+  recorded: [Record],
+  standing: Standing,
+) {
+  require standings(uploaded, limits, now, recorded).has(standing)
 
   spec own = scans.history(uploaded, now).filter(scan => scan.item == :parcel(standing.parcel))
 
   claim standing.status == progress.status_by_rule(own)
   claim standing.failed_attempts == progress.attempt_times(own).size
-  claim standing.due == actions.due(
-    standing.status,
-    now - standing.presumed.at,
-    now - standing.proven.at,
-    standing.failed_attempts,
-    limits,
-  )
+  claim parcels.keeps_limits(standing, limits, now)
 }

@@ -3,7 +3,8 @@
 // `standings` is proved to follow rules.stet. These say what must never go wrong whatever those
 // rules are, so they'd catch a mistake that was made in both.
 
-import ./parcels { Item, Limits, Name, Scan, Standing, standings }
+import ./parcels { Item, Limits, Name, Record, Scan, Standing, standings }
+import ./proved_records { is_searched_out, searches_are_heeded }
 import ./src/rules { World, could_match, disturbs, names, was_left_in, was_tipped_out }
 import ./src/scans
 
@@ -19,9 +20,10 @@ pub proof fn none_is_inside_itself(
   uploaded: [Scan],
   limits: Limits,
   now: Moment,
+  recorded: [Record],
   standing: Standing,
 ) {
-  require standings(uploaded, limits, now).has(standing)
+  require standings(uploaded, limits, now, recorded).has(standing)
 
   claim standing.inside.all_distinct(name => name)
 
@@ -33,13 +35,14 @@ pub proof fn one_container_each(
   uploaded: [Scan],
   limits: Limits,
   now: Moment,
+  recorded: [Record],
   a: Standing,
   a_level: Size,
   b: Standing,
   b_level: Size,
 ) {
-  require standings(uploaded, limits, now).has(a) and a_level <= a.inside.size
-  require standings(uploaded, limits, now).has(b) and b_level <= b.inside.size
+  require standings(uploaded, limits, now, recorded).has(a) and a_level <= a.inside.size
+  require standings(uploaded, limits, now, recorded).has(b) and b_level <= b.inside.size
   require item_at(a, a_level) == item_at(b, b_level)
 
   claim a.inside.get(a_level) == b.inside.get(b_level)
@@ -55,10 +58,11 @@ pub proof fn inside_was_packed(
   uploaded: [Scan],
   limits: Limits,
   now: Moment,
+  recorded: [Record],
   standing: Standing,
   level: Size,
 ) {
-  require standings(uploaded, limits, now).has(standing) and level < standing.inside.size
+  require standings(uploaded, limits, now, recorded).has(standing) and level < standing.inside.size
 
   spec history = scans.history(uploaded, now)
 
@@ -74,12 +78,13 @@ pub proof fn packed_is_inside(
   uploaded: [Scan],
   limits: Limits,
   now: Moment,
+  recorded: [Record],
   standing: Standing,
   level: Size,
   packing: Scan,
   into: Name,
 ) {
-  require standings(uploaded, limits, now).has(standing) and level <= standing.inside.size
+  require standings(uploaded, limits, now, recorded).has(standing) and level <= standing.inside.size
   require uploaded.has(packing) and packing.at <= now
   require packing.item == item_at(standing, level) and packing.event == :packed(into)
   require every scan in uploaded {
@@ -97,25 +102,32 @@ pub proof fn packed_is_inside(
 }
 
 // A parcel that rides in a trailer is as fresh as the trailer's latest scan, however deep it is. So
-// it isn't declared lost while any container around it is being scanned, or searched for until its
-// own silence reaches the limit for a loss.
+// while any container around it is being scanned, it isn't searched for until its own silence
+// reaches the limit for a loss, or declared lost until that search has failed everywhere.
 pub proof fn container_scans_pass_down(
   uploaded: [Scan],
   limits: Limits,
   now: Moment,
+  recorded: [Record],
   standing: Standing,
   container: Name,
   scan: Scan,
 ) {
-  require standings(uploaded, limits, now).has(standing) and standing.inside.has(container)
+  require standings(uploaded, limits, now, recorded).has(standing)
+    and standing.inside.has(container)
   require uploaded.has(scan) and scan.at <= now and names(scan, :container(container))
 
   claim standing.presumed.at >= scan.at
-  claim if now - scan.at < limits.lost_after { standing.due != :loss_claim }
+  claim if now - scan.at < limits.lost_after and standing.due == :loss_claim {
+    now - standing.proven.at >= limits.lost_after
+      and is_searched_out(standing, recorded, limits, now)
+  }
+
   claim if now - scan.at < limits.search_after and now - standing.proven.at < limits.lost_after {
     standing.due != :search
   }
 
+  searches_are_heeded(uploaded, limits, now, recorded, standing)
   history = scans.history(uploaded, now)
   rules.world_is_settled(history, now)
   rules.every_container_is_heard(World.of(history), now, :parcel(standing.parcel), container)
@@ -130,9 +142,11 @@ pub proof fn only_its_containers_pass_down(
   uploaded: [Scan],
   limits: Limits,
   now: Moment,
+  recorded: [Record],
   standing: Standing,
 ) {
-  require standings(uploaded, limits, now).has(standing) and standing.presumed != standing.proven
+  require standings(uploaded, limits, now, recorded).has(standing)
+    and standing.presumed != standing.proven
 
   spec history = scans.history(uploaded, now)
 
@@ -152,18 +166,19 @@ pub proof fn one_container_one_place(
   uploaded: [Scan],
   limits: Limits,
   now: Moment,
+  recorded: [Record],
   a: Standing,
   b: Standing,
   container: Name,
 ) {
-  require standings(uploaded, limits, now).has(a) and a.inside.has(container)
-  require standings(uploaded, limits, now).has(b) and b.inside.has(container)
+  require standings(uploaded, limits, now, recorded).has(a) and a.inside.has(container)
+  require standings(uploaded, limits, now, recorded).has(b) and b.inside.has(container)
 
   claim a.presumed.place == b.presumed.place
 
   world = World.of(scans.history(uploaded, now))
-  standing_in_world(uploaded, limits, now, a)
-  standing_in_world(uploaded, limits, now, b)
+  standing_in_world(uploaded, limits, now, recorded, a)
+  standing_in_world(uploaded, limits, now, recorded, b)
   rules.contents_share_a_place(world, now, :parcel(a.parcel), container)
   rules.contents_share_a_place(world, now, :parcel(b.parcel), container)
 }
@@ -179,10 +194,11 @@ pub proof fn released_parcel_stops_following(
   uploaded: [Scan],
   limits: Limits,
   now: Moment,
+  recorded: [Record],
   standing: Standing,
   release: Scan,
 ) {
-  require standings(uploaded, limits, now).has(standing)
+  require standings(uploaded, limits, now, recorded).has(standing)
   require uploaded.has(release) and release.at <= now and release.item == :parcel(standing.parcel)
   require release.event is :unpacked(_) | :delivered | :returned
   require not is_packed_since(uploaded, standing.parcel, release.at, now)
@@ -195,7 +211,7 @@ pub proof fn released_parcel_stops_following(
     rules.release_lasts(history, at)
   }
 
-  standing_in_world(uploaded, limits, now, standing)
+  standing_in_world(uploaded, limits, now, recorded, standing)
 }
 
 // True if the item has been packed before, and was scanned less than 10 minutes before `then`. That
@@ -226,13 +242,15 @@ pub proof fn stray_parcel_stops_following(
   uploaded: [Scan],
   limits: Limits,
   then: Moment,
+  recorded: [Record],
   earlier: Standing,
   stray: Scan,
   now: Moment,
   standing: Standing,
 ) {
-  require standings(uploaded, limits, then).has(earlier)
-  require standings(uploaded, limits, now).has(standing) and standing.parcel == earlier.parcel
+  require standings(uploaded, limits, then, recorded).has(earlier)
+  require standings(uploaded, limits, now, recorded).has(standing)
+    and standing.parcel == earlier.parcel
   require uploaded.has(stray) and then < stray.at <= now and stray.item == :parcel(earlier.parcel)
   require stray.place != earlier.presumed.place
   require every scan in uploaded {
@@ -258,7 +276,7 @@ pub proof fn stray_parcel_stops_following(
   before = scans.history(uploaded, then)
   until_stray = scans.history(uploaded, stray.at)
   scans.history_grows(uploaded, then, stray.at)
-  standing_in_world(uploaded, limits, then, earlier)
+  standing_in_world(uploaded, limits, then, recorded, earlier)
   prove until_stray.has(stray) and 0 < before.size < until_stray.size
   prove rules.is_never_named(until_stray, before.size, earlier.inside)
   prove rules.is_never_packed(until_stray, before.size, stray.item)
@@ -274,11 +292,17 @@ pub proof fn stray_parcel_stops_following(
   scans.history_grows(uploaded, stray.at, now)
   prove identical(history[..until_stray.size], until_stray)
   rules.stray_stays_out(history, until_stray.size, earlier.inside, then, own)
-  standing_in_world(uploaded, limits, now, standing)
+  standing_in_world(uploaded, limits, now, recorded, standing)
 }
 
-proof fn standing_in_world(uploaded: [Scan], limits: Limits, now: Moment, standing: Standing) {
-  require standings(uploaded, limits, now).has(standing)
+proof fn standing_in_world(
+  uploaded: [Scan],
+  limits: Limits,
+  now: Moment,
+  recorded: [Record],
+  standing: Standing,
+) {
+  require standings(uploaded, limits, now, recorded).has(standing)
 
   spec world = World.of(scans.history(uploaded, now))
   spec parcel = Item.parcel(standing.parcel)

@@ -17,10 +17,32 @@ pub data Record { at: Moment, place: Name, parcel: Name, event: RecordEvent }
 // Every part of a record is in its key, so that the order of uploading never has to break a tie.
 fn Record.key(self) -> (Moment, Int, Str, Str) { (@at, Int(@event), @parcel[..], @place[..]) }
 
+pub spec fn is_in_order(recorded: [Record]) -> Bool {
+  every j in 0..recorded.size {
+    every i in 0..j {
+      (recorded[i].at, Int(recorded[i].event)) <= (recorded[j].at, Int(recorded[j].event))
+    }
+  }
+}
+
 // Returns the records that had been made by `now`, oldest first, and each only once.
 pub fn history(recorded: [Record], now: Moment) -> List<Record> {
+  claim every record in result { recorded.has(record) and record.at <= now }
+  claim every record in recorded { record.at > now or result.has(record) }
+  claim result.strictly_sorted((a, b) => a.key() < b.key())
+  claim is_in_order(result)
+
   var made = recorded.filter(record => record.at <= now)
   made.sort_with((a, b) => a.key() < b.key())
   made.dedup()
   made
+}
+
+pub proof fn history_ignores_uploading(a: [Record], b: [Record], now: Moment) {
+  require every record in a { b.has(record) }
+  require every record in b { a.has(record) }
+
+  claim identical(history(a, now), history(b, now))
+
+  same_members_sorted(history(a, now), history(b, now), (x, y) => x.key() < y.key())
 }

@@ -5,6 +5,42 @@ import ./records { Record }
 import ./scans { Name }
 import ./sightings { Sighting }
 
+pub spec fn is_named(place: Name, presumed: Sighting, proven: Sighting) -> Bool {
+  presumed.bound_for == place
+    or presumed.place == place
+    or proven.bound_for == place
+    or proven.place == place
+}
+
+// True if the record is of a search at this place, at or after the time that one fell due.
+pub spec fn crosses_off(
+  record: Record,
+  place: Name,
+  presumed: Sighting,
+  proven: Sighting,
+  limits: Limits,
+) -> Bool {
+  record.event is :searched
+    and record.place == place
+    and (record.at - presumed.at >= limits.search_after
+      or record.at - proven.at >= limits.lost_after)
+}
+
+// True if `left` has just the places that no record has crossed off, each only once.
+pub spec fn are_left(
+  left: [Name],
+  presumed: Sighting,
+  proven: Sighting,
+  recorded: [Record],
+  limits: Limits,
+) -> Bool {
+  left.all_distinct(place => place) and every place: Name {
+    left.has(place)
+      == (is_named(place, presumed, proven)
+        and not any record in recorded { crosses_off(record, place, presumed, proven, limits) })
+  }
+}
+
 // `recorded` is the parcel's own records.
 pub fn places_left(
   presumed: Sighting,
@@ -12,8 +48,12 @@ pub fn places_left(
   recorded: [Record],
   limits: Limits,
 ) -> List<Name> {
+  claim are_left(result, presumed, proven, recorded, limits)
+
   var left = places(presumed, proven)
-  for record in recorded {
+  for i, record in recorded {
+    invariant are_left(left, presumed, proven, recorded[..i], limits)
+
     // A search only counts if one was already due, going by these sightings.
     was_due = limits.call_for_search(record.at - presumed.at, record.at - proven.at)
     if record.event is :searched and was_due { left.retain(place => place != record.place) }

@@ -1,0 +1,223 @@
+// What users rely on about searches and payments, stated for all that they could upload.
+
+import ./parcels { Limits, Name, Record, Scan, Sighting, Standing, standings }
+import ./src/payments
+import ./src/progress
+import ./src/records
+import ./src/rules { World }
+import ./src/scans
+import ./src/searches
+
+// A record changes nothing about where a parcel is or how it got there, and no parcel gains or
+// loses a standing by one.
+pub proof fn records_are_not_scans(
+  uploaded: [Scan],
+  limits: Limits,
+  now: Moment,
+  recorded: [Record],
+  standing: Standing,
+  other_records: [Record],
+) {
+  require standings(uploaded, limits, now, recorded).has(standing)
+
+  claim any other in standings(uploaded, limits, now, other_records) {
+    other.parcel == standing.parcel
+      and other.status == standing.status
+      and other.proven == standing.proven
+      and other.presumed == standing.presumed
+      and other.inside == standing.inside
+      and other.failed_attempts == standing.failed_attempts
+  }
+
+  // The parcel has a scan, so it has a standing in both reports, and each goes by the scans alone.
+  goes_by_scans(uploaded, limits, now, recorded, standing)
+  others = standings(uploaded, limits, now, other_records)
+  prove others.any(other => other.parcel == standing.parcel)
+  if others.first_where(other => other.parcel == standing.parcel) is some(other) {
+    goes_by_scans(uploaded, limits, now, other_records, other)
+  }
+}
+
+proof fn goes_by_scans(
+  uploaded: [Scan],
+  limits: Limits,
+  now: Moment,
+  recorded: [Record],
+  standing: Standing,
+) {
+  require standings(uploaded, limits, now, recorded).has(standing)
+
+  spec history = scans.history(uploaded, now)
+  spec own = history.filter(scan => scan.item == :parcel(standing.parcel))
+
+  claim own.last() is some(last)
+    and uploaded.has(last)
+    and last.at <= now
+    and last.item == :parcel(standing.parcel)
+    and standing.proven == Sighting.of(last)
+  claim standing.status == progress.status_by_rule(own)
+  claim standing.failed_attempts == progress.attempt_times(own).size
+  claim parcels.follows_containers(standing, World.of(history))
+
+  prove parcels.is_backed_by(standing, own)
+}
+
+spec fn is_own(record: Record, standing: Standing, now: Moment) -> Bool {
+  record.parcel == standing.parcel and record.at <= now
+}
+
+// True if the record is a payment for the parcel, and no money has come back from that time on.
+spec fn is_outstanding(paid: Record, recorded: [Record], standing: Standing, now: Moment) -> Bool {
+  is_own(paid, standing, now) and paid.event is :paid and every record in recorded {
+    not (is_own(record, standing, now) and record.event is :recovered and record.at >= paid.at)
+  }
+}
+
+// Nobody pays twice for a parcel, or goes on looking for one that they've paid for.
+pub proof fn nothing_is_paid_twice(
+  uploaded: [Scan],
+  limits: Limits,
+  now: Moment,
+  recorded: [Record],
+  standing: Standing,
+  paid: Record,
+) {
+  require standings(uploaded, limits, now, recorded).has(standing)
+  require recorded.has(paid) and is_outstanding(paid, recorded, standing, now)
+
+  claim standing.due is none | some(:recovery)
+  claim standing.payment is some(payment) and payment.at <= paid.at
+
+  own_records_are_followed(uploaded, limits, now, recorded, standing)
+}
+
+// A payment is only reported if it was made and is still outstanding, so nothing else can silence a
+// loss claim. It's waived just if a waiver came at that time or later.
+pub proof fn payment_is_real(
+  uploaded: [Scan],
+  limits: Limits,
+  now: Moment,
+  recorded: [Record],
+  standing: Standing,
+) {
+  require standings(uploaded, limits, now, recorded).has(standing)
+
+  claim if standing.payment is some(payment) {
+    (any paid in recorded {
+      is_outstanding(paid, recorded, standing, now) and paid.at == payment.at
+    })
+      and payment.is_waived == any record in recorded {
+        is_own(record, standing, now) and record.event is :waived and record.at >= payment.at
+      }
+  }
+
+  own_records_are_followed(uploaded, limits, now, recorded, standing)
+}
+
+// Money is asked back just when a paid parcel has turned up, unless that was waived.
+pub proof fn recovery_is_due(
+  uploaded: [Scan],
+  limits: Limits,
+  now: Moment,
+  recorded: [Record],
+  standing: Standing,
+) {
+  require standings(uploaded, limits, now, recorded).has(standing)
+
+  claim (standing.due == :recovery)
+    == (standing.payment is some(payment)
+      and not payment.is_waived
+      and (standing.status is :delivered | :returned or standing.proven.at > payment.at))
+}
+
+// True if the parcel was searched for at this place, at or after the time that a search fell due.
+spec fn was_searched(
+  place: Name,
+  standing: Standing,
+  recorded: [Record],
+  limits: Limits,
+  now: Moment,
+) -> Bool {
+  any record in recorded {
+    is_own(record, standing, now)
+      and searches.crosses_off(record, place, standing.presumed, standing.proven, limits)
+  }
+}
+
+// True if that's so of each place that its two sightings name.
+pub spec fn is_searched_out(
+  standing: Standing,
+  recorded: [Record],
+  limits: Limits,
+  now: Moment,
+) -> Bool {
+  every place: Name {
+    not searches.is_named(place, standing.presumed, standing.proven)
+      or was_searched(place, standing, recorded, limits, now)
+  }
+}
+
+// Nobody is sent where they've already looked, and no place is skipped.
+pub proof fn searches_are_heeded(
+  uploaded: [Scan],
+  limits: Limits,
+  now: Moment,
+  recorded: [Record],
+  standing: Standing,
+) {
+  require standings(uploaded, limits, now, recorded).has(standing)
+
+  spec silence = now - standing.presumed.at
+  spec own_silence = now - standing.proven.at
+
+  claim (standing.due == :search) == not standing.look_at.is_empty()
+  claim if standing.due == :search {
+    standing.look_at.all_distinct(place => place) and every place: Name {
+      standing.look_at.has(place)
+        == (searches.is_named(place, standing.presumed, standing.proven)
+          and not was_searched(place, standing, recorded, limits, now))
+    }
+  }
+
+  // A missing parcel is searched for until no place is left, and then waits to be declared lost.
+  claim if standing.status is :outbound | :returning
+      and standing.payment is none
+      and silence < limits.lost_after
+      and (silence >= limits.search_after or own_silence >= limits.lost_after) {
+    if not is_searched_out(standing, recorded, limits, now) {
+      standing.due == :search
+    } else if own_silence >= limits.lost_after {
+      standing.due == :loss_claim
+    } else {
+      standing.due is none
+    }
+  }
+
+  own_records_are_followed(uploaded, limits, now, recorded, standing)
+  if standing.look_at.first() is some(place) {
+    prove standing.look_at.has(place)
+    prove searches.is_named(place, standing.presumed, standing.proven)
+    prove not was_searched(place, standing, recorded, limits, now)
+  }
+}
+
+// Picks out what `standings` claims of one standing's records.
+proof fn own_records_are_followed(
+  uploaded: [Scan],
+  limits: Limits,
+  now: Moment,
+  recorded: [Record],
+  standing: Standing,
+) {
+  require standings(uploaded, limits, now, recorded).has(standing)
+
+  spec own = records.history(recorded, now).filter(record => record.parcel == standing.parcel)
+
+  claim every record in own { recorded.has(record) and is_own(record, standing, now) }
+  claim every record in recorded { own.has(record) or not is_own(record, standing, now) }
+  claim parcels.keeps_limits(standing, limits, now)
+  claim payments.is_by_rule(standing.payment, own)
+  claim if standing.payment is none and parcels.due_by_scans(standing, limits, now) == :search {
+    searches.are_left(standing.look_at, standing.presumed, standing.proven, own, limits)
+  }
+}
