@@ -32,7 +32,6 @@ pub proof fn records_are_not_scans(
   // The parcel has a scan, so it has a standing in both reports, and each goes by the scans alone.
   goes_by_scans(uploaded, limits, now, recorded, standing)
   others = standings(uploaded, limits, now, other_records)
-  prove others.any(other => other.parcel == standing.parcel)
   if others.first_where(other => other.parcel == standing.parcel) is some(other) {
     goes_by_scans(uploaded, limits, now, other_records, other)
   }

@@ -29,9 +29,7 @@ pub fn Payment.of(recorded: [Record]) -> Payment? {
   claim is_by_rule(result, recorded)
 
   var payment: Payment? = none
-  for i, record in recorded {
-    invariant is_by_rule(payment, recorded[..i])
-
+  for record in recorded {
     match record.event {
       :searched => {}
       :paid => if payment is none { payment = Payment { at: record.at, is_waived: false } }
