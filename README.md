@@ -1,6 +1,6 @@
 # Where the Parcel Stands
 
-A library, with a small command, that says where each parcel stands. It passes the scans of bags, cages and trailers down to the parcels inside them, and revises that when a parcel turns up elsewhere. For each parcel it reports the last proven place, the presumed place, and whether a search, a return or a loss claim is due.
+A library, with a small command, that says where each parcel stands. It passes the scans of bags, cages and trailers down to the parcels inside them, and revises that when a parcel turns up elsewhere. For each parcel it reports the last proven place, the presumed place, and whether a search, a return, a loss claim or a recovery is due. It also keeps track of the searches that were made and the claims that were paid.
 
 ## The command
 
@@ -20,9 +20,9 @@ That prints [examples/standings.txt](examples/standings.txt), which begins:
       presumed  at Leeds, 2027-01-04T13:00:00Z
       look at   Leeds
 
-It reads any number of files, or else standard input, and `--now` defaults to the present. It exits with 1 for a bad scan, 2 for a wrong option or a file that can't be read, and 3 if output was lost.
+It reads any number of files, or else standard input, and `--now` defaults to the present. `--due-only` prints only the parcels that have something due. It exits with 1 for a bad line, 2 for a wrong option or a file that can't be read, and 3 if output was lost.
 
-Each line is one scan. It has the time that it was made, a place, either a `parcel` or a `container`, and an event:
+Each line is one scan, or one of the [records](#searches-and-payments) below. A scan has the time that it was made, a place, either a `parcel` or a `container`, and an event:
 
     {"at":"2027-01-04T08:00:00Z","place":"Leeds","parcel":"P1","event":"packed","into":"bag-7"}
 
@@ -38,7 +38,60 @@ Each line is one scan. It has the time that it was made, a place, either a `parc
 | `delivered` | a parcel | The recipient has it. |
 | `returned` | a parcel | The sender has it. |
 
-A parcel's status is `outbound`, `returning`, `delivered` or `returned`. Until it's handed over, it's due a search once neither it nor a container around it has been scanned for `--search-after`, and a loss claim after `--lost-after`. It's also due a search once it has had no scan of its own for `--lost-after`. Otherwise an outbound parcel is due a return once `--max-attempts` deliveries have failed. [NOTES.md](NOTES.md) has the finer rules.
+A parcel's status is `outbound`, `returning`, `delivered` or `returned`. Until it's handed over, it's due a search once neither it nor a container around it has been scanned for `--search-after`, and a loss claim after `--lost-after`. It's also due a search once it has had no scan of its own for `--lost-after`. Otherwise an outbound parcel is due a return once `--max-attempts` deliveries have failed. Records can change what's due, and [NOTES.md](NOTES.md) has the finer rules.
+
+## Searches and payments
+
+A *record* says what was done about a parcel. It's written like a scan, with a time, a place and a `parcel`, but nobody saw the parcel, so it never changes where that's taken to be. Records may come late, in any order and more than once. Those with the same time count in this order:
+
+| Event | Meaning |
+|-|-|
+| `searched` | It was looked for at that place, and not found. |
+| `paid` | Its loss claim was paid. |
+| `waived` | We won't ask for that money back. |
+| `recovered` | We got the money back. |
+
+**Where to look.** While a search is due, the report has a `look at` line for each place that's left: the presumed sighting's destination and place, and then the proven one's. A `searched` crosses off its place if it's at or after the time that the search fell due, going by the sightings in this report, so a new scan can bring a place back. With none left, nothing is due, not even a return, until the parcel has had no scan of its own for `--lost-after`. Then a loss claim is, however recently its containers were scanned.
+
+**Payments.** A payment stands from a `paid` until a `recovered`, and the report has a `paid` line for that long. No search, return or loss claim is due meanwhile. Instead a *recovery* is, if the parcel is delivered or returned or has a scan of its own later than the payment, unless the payment was `waived`. A second `paid` changes nothing, and nor does a `waived` or `recovered` when no payment stands. After a `recovered`, the parcel is treated as never paid for.
+
+A record for a parcel that has no scan by the time of the report gives no standing. The command writes one line on standard error with the number of such input lines, and still exits with 0.
+
+### One parcel's case
+
+This is [examples/case.jsonl](examples/case.jsonl), reported at 09:00 on each day with the limits above. P1's bag leaves York on the 4th and is never scanned again, so on the 7th:
+
+    P1: outbound, search due
+      proven    at Leeds, 2027-01-04T08:00:00Z
+      presumed  left York for Hull, 2027-01-04T15:00:00Z, by a scan of bag
+      inside    bag
+      look at   Hull
+      look at   York
+      look at   Leeds
+
+Hull and York are searched that day, with a line like this for each:
+
+    {"at":"2027-01-07T11:00:00Z","place":"Hull","parcel":"P1","event":"searched"}
+
+On the 8th only Leeds is left, and once that's searched too, nothing is due. On the 14th P1 has been silent for 240 hours:
+
+    P1: outbound, loss claim due
+      proven    at Leeds, 2027-01-04T08:00:00Z
+      presumed  left York for Hull, 2027-01-04T15:00:00Z, by a scan of bag
+      inside    bag
+
+It's `paid` on the 15th, and again nothing is due. Then it's seen at Derby, so on the 21st:
+
+    P1: outbound, recovery due
+      proven    at Derby, 2027-01-20T12:00:00Z
+      presumed  at Derby, 2027-01-20T12:00:00Z
+      paid      2027-01-15T10:00:00Z
+
+The money is `recovered` that day, and on the 22nd P1 is an ordinary parcel again:
+
+    P1: outbound, nothing due
+      proven    at Derby, 2027-01-20T12:00:00Z
+      presumed  at Derby, 2027-01-20T12:00:00Z
 
 ## Where the scans can't settle it
 
@@ -48,15 +101,15 @@ Scanners never agree to the second, labels get read twice, and bags get reused. 
 - **A bag may be scanned just before its trailer.** An item that was taken out because its own scan didn't fit goes back in if, within 10 minutes after that scan, the container is sighted to match: the same place, and the same destination or both with none. It doesn't if by then the container was emptied, or the item has had any scan but a repeat of that one. *The limit:* it's reported as out until the match, and stays out if that comes later. A bag that was really unloaded with no `unpacked` scan goes back in, until it turns up elsewhere.
 - **A double read is one attempt.** Going from the oldest, a failed attempt doesn't count if it's within 10 minutes after the last one that counted. *The limit:* a real second visit within 10 minutes isn't counted, and a reread after more than 10 is.
 - **A reread doesn't undo a handover.** That's a `seen` or `unpacked` within 10 minutes after a `delivered` or `returned`, whatever its place, or at any time in the handover's own place. Every other scan of the parcel undoes it. *The limit:* a parcel that's really taken back, and only read within those 10 minutes, stays handed over. A later reread that spells the place differently still reopens it, and can end in a loss claim.
-- **A reused bag can't hide a parcel.** One that isn't handed over, and has had no scan of its own for `--lost-after`, is due a search, however recently its containers were scanned. *The limit:* a parcel that's safely in its bag for that long is searched for too. One that's really gone isn't due a loss claim until those containers have been silent for as long.
-- **A scan from the future is left out, with a warning.** If any scans are dated after the time of the report, the command writes one line on standard error with the number of such input lines, and still exits with 0. *The limit:* it doesn't say which lines, a wrong date in the past isn't noticed, and the library gives no warning.
+- **A reused bag can't hide a parcel.** One that isn't handed over, and has had no scan of its own for `--lost-after`, is due a search, however recently its containers were scanned. *The limit:* a parcel that's safely in its bag for that long is searched for too. One that's really gone isn't due a loss claim until it has been searched for in every place, or those containers have been silent for as long.
+- **A scan from the future is left out, with a warning.** If any scans or records are dated after the time of the report, the command writes one line on standard error with the number of such input lines, and still exits with 0. *The limit:* it doesn't say which lines, a wrong date in the past isn't noticed, and the library gives no warning.
 
 ## The library
 
-Add this folder to your project with `stet add DIR carrier/parcels`, using any scope in place of `carrier`. [parcels.stet](parcels.stet) has the types and one function, `standings`. It keeps no state, so when late scans arrive, add them to the list and ask again.
+Add this folder to your project with `stet add DIR carrier/parcels`, using any scope in place of `carrier`. [parcels.stet](parcels.stet) has the types and one function, `standings`. It takes the scans, and then any records as its last argument. It keeps no state, so when late ones arrive, add them to their list and ask again. A standing's `look_at` has the places that are left, and its `payment` is the one that stands.
 
 ```stet
-import carrier/parcels { Limits, Scan }
+import carrier/parcels { Limits, Record, Scan }
 
 fn main() {
   now = Clock.now()
@@ -65,10 +118,11 @@ fn main() {
     Scan(now - 60h, "Leeds", :parcel("P1"), :packed("bag-7")),
   ]
 
+  records = [Record { at: now - 1h, place: "York", parcel: "P1", event: :searched }]
   limits = Limits(search_after: 48h, lost_after: 240h, max_attempts: 3)
-  for standing in parcels.standings(scans, limits, now) {
-    if standing.due == :search {
-      Console.print("Look for {standing.parcel} at {standing.presumed.place}")  // P1 at York
+  for standing in parcels.standings(scans, limits, now, records) {
+    for place in standing.look_at {
+      Console.print("Look for {standing.parcel} at {place}")  // P1 at Leeds
     }
   }
 }

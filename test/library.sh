@@ -13,4 +13,4 @@ stet add "$top" carrier/parcels
 # The program is README.md's example, word for word.
 sed -n '/^```stet$/,/^```$/p' "$top/README.md" | grep -v '^```' > src/main.stet
 stet run > printed
-echo 'Look for P1 at York' | diff - printed
+echo 'Look for P1 at Leeds' | diff - printed

@@ -5,6 +5,8 @@ import ../helpers { january }
 
 const example_scans: Str = embed "../../examples/scans.jsonl"
 const example_standings: Str = embed "../../examples/standings.txt"
+const example_case: Str = embed "../../examples/case.jsonl"
+const readme: Str = embed "../../README.md"
 
 const limits = "--search-after 48h --lost-after 240h --max-attempts 2"
 const options = "{limits} --now 2027-01-07T09:00:00Z"
@@ -17,6 +19,35 @@ test "the example is reported, from a file or from standard input" with scenario
   with_tool(() => {
     expect run_command("{options} scans") == CommandResult { stdout: example_standings }
     expect run_command(options, input: example_scans) == CommandResult { stdout: example_standings }
+  })
+}
+
+fn case_report(day: Int) -> Text {
+  run_command("{limits} --now {january(day, "09:00:00")}", input: example_case).stdout
+}
+
+test "a parcel's case goes from search to recovery as README.md shows" with scenarios {
+  with_tool(() => {
+    steps: List<(Int, Str)> = [
+      (7, "search"),
+      (8, "search"),
+      (9, "nothing"),
+      (13, "nothing"),
+      (14, "loss claim"),
+      (16, "nothing"),
+      (21, "recovery"),
+      (22, "nothing"),
+    ]
+
+    for (day, due) in steps {
+      expect case_report(day).starts_with("P1: outbound, {due} due\n")
+    }
+
+    expect case_report(8).ends_with("  inside    bag\n  look at   Leeds\n")
+    for day in [7, 14, 21, 22] {
+      shown = case_report(day).lines().map(line => "    {line}\n").join("")
+      expect readme.contains("\n\n{shown}\n")
+    }
   })
 }
 
