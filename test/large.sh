@@ -1,6 +1,6 @@
 #!/bin/sh
-# Runs the built program, $PROGRAM, on a million scans, on absurdly deep nesting, and on a crowd of
-# parcels that are waiting to go back.
+# Runs the built program, $PROGRAM, on a million scans, on a million records, on absurdly deep
+# nesting, and on a crowd of parcels that are waiting to go back.
 set -eu
 
 scratch=$(mktemp -d)
@@ -38,6 +38,26 @@ awk "$scan"' BEGIN {
 parcels wide > out
 expect_count 'presumed  at York' 499500
 expect_count 'search due' 500
+
+# Every parcel is then searched for at Leeds. Half were paid for before their scans, and as many
+# payments again are for parcels with no scan.
+awk "$scan"' BEGIN {
+  for (i = 0; i < 500000; i++) scan("07T08", "Leeds", "parcel", "P" i, "\"searched\"")
+  for (i = 0; i < 500000; i++) scan("03T12", "Claims", "parcel", (i % 2 ? "P" : "Q") i, "\"paid\"")
+}' > records
+parcels --due-only wide records > out 2> err
+expect_count ' due$' 250000
+expect_count 'recovery due' 250000
+echo 'parcels: records left out for naming a parcel with no scan: 250000' | diff - err
+
+# One parcel is searched for in 200,000 places, which include only one of its own two.
+awk "$scan"' BEGIN {
+  scan("04T08", "depot0", "parcel", "P", "\"departed\",\"to\":\"York\"")
+  for (i = 0; i < 200000; i++) scan("07T08", "depot" i, "parcel", "P", "\"searched\"")
+}' > thorough
+parcels thorough > out
+expect_count 'look at' 1
+expect_count 'look at   York' 1
 
 # A parcel is 2,000 containers deep, and the outermost one is then seen in York.
 awk "$scan"' BEGIN {
