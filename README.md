@@ -128,35 +128,43 @@ fn main() {
 }
 ```
 
-Each call replays all its scans in memory. The command takes about 2 seconds and 850 MB for a million, or nearer 3 seconds if every parcel falls out of its bag and goes back. Nesting has no limit, but a scan's cost grows with its depth, so a chain of 30,000 containers takes half a minute. An item that's waiting to go back also takes memory for each container around it.
+Each call replays all its scans in memory. The command takes about 2 seconds and 850 MB for a million, or nearer 3 seconds if every parcel falls out of its bag and goes back. A million records add about a second and 350 MB. Nesting has no limit, but a scan's cost grows with its depth, so a chain of 30,000 containers takes half a minute. An item that's waiting to go back also takes memory for each container around it.
 
 ## What's proved
 
-These hold of `standings` for any scans and limits, counting the scans that were made by the time of the report. Packing or unpacking anything counts as a scan of that container too. It always answers, unless it runs out of memory.
+These hold of `standings` for any scans, records and limits, counting the scans and records that were made by the time of the report. Packing or unpacking anything counts as a scan of that container too. It always answers, unless it runs out of memory.
 
 **Standings** ([proved.stet](proved.stet))
-- The same scans give the same standings, in whatever order they were uploaded, and however often.
+- The same scans and records give the same standings, in whatever order they were uploaded, and however often.
 - Every parcel that has been scanned has exactly one standing, whose proven place is that of its own latest scan. Only a strictly later scan can replace that as the presumed place, which is always one where something was really scanned at that time.
-- A parcel isn't declared lost if it was itself scanned within the limit, and nothing is due for one whose latest scan is its handover, or that has only been reread from the time of its handover on.
-- A parcel that was never handed over, or has turned up after each handover, is due a search, and then a loss claim, once the sighting that's presumed for it is as old as those limits. To turn up is to be scanned in another place more than 10 minutes later, or later packed, departed, attempted or sent back.
-- A parcel that's outbound or returning, and has had no scan of its own for the limit for a loss, always has a search or a loss claim due.
-- The number of failed attempts is exactly the most that can be picked with each more than 10 minutes after the one before. A return is never due below the limit. From the limit on it's always due, while the parcel is outbound and not silent for long enough to be searched for, and a parcel is outbound if it was never sent back or handed over.
+- A parcel isn't declared lost if it was itself scanned within the limit, and nothing but a recovery is due for one whose latest scan is its handover, or that has only been reread from the time of its handover on.
+- A parcel that was never handed over, or has turned up after each handover, is due a search, and then a loss claim, once the sighting that's presumed for it is as old as those limits. Neither is promised while a payment stands, nor the search once it has no place left. To turn up is to be scanned in another place more than 10 minutes later, or later packed, departed, attempted or sent back.
+- A parcel that's outbound or returning, and has had no scan of its own for the limit for a loss, always has a search or a loss claim due, unless a payment stands.
+- The number of failed attempts is exactly the most that can be picked with each more than 10 minutes after the one before. A return is never due below the limit. From the limit on it's always due, while no payment stands and the parcel is outbound and not silent for long enough to be searched for. A parcel is outbound if it was never sent back or handed over.
 
 **Containers** ([proved_containers.stet](proved_containers.stet))
 - No container is listed twice in a parcel's `inside`. Two standings never put one container directly inside different ones, and never presume parcels that share a container at different places.
 - A parcel, or a container around it, is only listed inside the container that it was last packed into, even if it fell out and went back. It isn't after it was unpacked or handed over, or that container was emptied.
 - It's always listed there if, from the time of that packing on, it has had no other scan and the container hasn't been emptied, and no scan of the same time has the container elsewhere.
-- A parcel's presumed sighting is at least as recent as every scan of every container in `inside`. So it isn't declared lost if one of those was scanned within the limit. Nor is it searched for, until its own silence reaches the limit for a loss.
+- A parcel's presumed sighting is at least as recent as every scan of every container in `inside`. So if one of those was scanned within the limit for a search, it isn't searched for until its own silence reaches the limit for a loss. If one was scanned within the limit for a loss, it isn't declared lost until then either, and only once its search has no place left.
 - No scan counts for it but its own and those containers', except the emptying of a container that it, or the outermost container around it, had been left in.
 - A parcel that's unpacked or handed over is in no container, and goes by its own scans alone, unless it's packed at that time or later. The same goes for one that's scanned away from where an earlier report presumed it, with no other scan of it or of its containers in between or at the same time. That leaves out two cases in which something may go back: one of those containers is scanned at the parcel's new place, or packed, in the next 10 minutes; or the outermost item had been packed before, and was scanned in the 10 minutes up to the earlier report.
+
+**Searches and payments** ([proved_records.stet](proved_records.stet))
+- A record never changes which parcels have a standing, or any parcel's status, proven or presumed sighting, containers or failed attempts.
+- A payment stands just when the parcel has a `paid` that's later than every `recovered`. It has the time of the first of those, and is waived just if there's a `waived` at that time or later.
+- No loss claim, search or return is ever due while a payment stands. A recovery is due just when one stands unwaived, and the parcel is delivered or returned or its proven sighting is later than the payment.
+- `look_at` is empty just when no search is due. Otherwise it has, once each, exactly the places and destinations of the two sightings that haven't been searched since the search fell due.
+- Take a parcel that isn't handed over or paid for, and is silent for long enough to be searched for, but not to be lost by silence alone. It's due a search while any place is left. With none left it's due nothing until its own silence reaches the limit for a loss, and then a loss claim.
 
 **The finer cases,** such as a spot check, a parcel that's left behind, or a bag that stays on its trailer, falls off it or goes back, are proved in another way. `inside` and the presumed place are exactly what [src/rules.stet](src/rules.stet) says, and the status is exactly what `status_by_rule` in [src/progress.stet](src/progress.stet) says. Those restate the rules above and in NOTES.md, so they'd share a mistake that's made there.
 
 ## What's only tested
 
 - Which of two scans with the same time counts first, apart from a handover winning the tie. The proofs take that order as it's written in src/scans.stet, and "after" above goes by it. So a parcel that's packed into a bag and unpacked from it at the same time is listed inside.
+- The order of the places in `look_at`.
 - That the finer cases are the ones that this page and NOTES.md describe. They have examples, and the whole library is compared with a separate, plain model on random histories.
-- The command: reading scans, printing the report, its warning and its exit codes. Time and memory are only measured.
+- The command: reading scans and records, printing the report, `--due-only`, its warnings and its exit codes. Time and memory are only measured.
 - That another project can add the library and run the example above.
 
 `Scan(…)` fails with the reason if its event doesn't fit its item, and `Limits(…)` if its limits make no sense. An empty text isn't a `Name`, and passing one panics, so check text from outside with `Name.of(text)`, which returns none for it.
