@@ -1,5 +1,9 @@
 # Notes
 
+## Open questions
+- **Where should we look for a parcel that's only known at its doorsteps?** If all its own scans are at doorsteps, and its sightings name no other place, leaving them out leaves nowhere to look. It would be declared lost with no search ever due, against rule 5, and even while its van is being scanned, against rule 4. So such a parcel keeps its doorsteps as its places, and they need a `searched`. Should it go without a search instead? Those two rules would then have to change.
+- **Does the depot move to the end if it's listed already?** When a van leaves Hull for York with a parcel that went out from York, the list is York and then Hull. That keeps the order of the places that were there, but York isn't last.
+
 ## Rules that must always hold
 1. A parcel or a container is directly inside at most one container, and no container is inside itself, however deep.
 2. A parcel's own scan always outranks a position that's inferred from a container scan of the same time or earlier.
@@ -36,7 +40,9 @@
 - A failed attempt that doesn't count is still a scan of the parcel.
 - A limit is reached at exactly its length. Only one thing is due at a time: a loss claim comes before a search, and a search before a return. A recovery is only due while a payment stands, when none of those is.
 - What's due stays due until a scan or a record changes it, and a late one can withdraw it, even a loss claim.
-- A search's places are the presumed sighting's destination and place, and then the proven one's. A `searched` crosses one off if it's at or after the time that the search fell due, so a new scan can bring a place back. With none left, nothing is due until the parcel's own silence reaches the limit for a loss, and then a loss claim is.
+- A parcel's doorsteps are the places of its own `attempted` scans up to the time of the report, even those that don't count toward a return.
+- A search's places are the presumed sighting's destination and place, and then the proven one's, leaving out the parcel's doorsteps. If the proven place is a doorstep, the place of the parcel's latest own scan that isn't at one comes last, unless it's listed already. If all that gives no place, the doorsteps aren't left out. They don't come back just because the other places have been searched.
+- A `searched` crosses off a place if it's at or after the time that the search fell due, so a new scan can bring a place back. With none left, nothing is due until the parcel's own silence reaches the limit for a loss, and then a loss claim is.
 - A `searched` counts even if a payment stood when it was made, or the bag only reached that place afterward.
 - A payment stands from a `paid` until a `recovered`. Unless it's `waived`, a recovery is due once the parcel is handed over, or has a scan of its own later than the payment.
 - Records with the same time count in the order `searched`, `paid`, `waived`, `recovered`. So a new payment at the very time that an old one is recovered doesn't stand.
