@@ -51,7 +51,9 @@ A *record* says what was done about a parcel. It's written like a scan, with a t
 | `waived` | We won't ask for that money back. |
 | `recovered` | We got the money back. |
 
-**Where to look.** While a search is due, the report has a `look at` line for each place that's left: the presumed sighting's destination and place, and then the proven one's. A `searched` crosses off its place if it's at or after the time that the search fell due, going by the sightings in this report, so a new scan can bring a place back. With none left, nothing is due, not even a return, until the parcel has had no scan of its own for `--lost-after`. Then a loss claim is, however recently its containers were scanned.
+**Where to look.** While a search is due, the report has a `look at` line for each place that's left: the presumed sighting's destination and place, and then the proven one's, with the changes for doorsteps below. A `searched` crosses off its place if it's at or after the time that the search fell due, going by the sightings in this report, so a new scan can bring a place back. With none left, nothing is due, not even a return, until the parcel has had no scan of its own for `--lost-after`. Then a loss claim is, however recently its containers were scanned.
+
+**Doorsteps.** A parcel's *doorsteps* are the places of its own `attempted` scans, even those that don't count toward a return. They're left out of its search, and need no `searched`. If its proven place is one, the list ends with its *depot*, the place of its latest own scan that isn't at a doorstep, unless that's listed already. So a parcel that's packed into a van at York, attempted at 1 High St and never scanned again is looked for at York alone. Only if all this gives no place at all does a parcel keep its doorsteps, so that it's still searched for before it's declared lost.
 
 **Payments.** A payment stands from a `paid` until a `recovered`, and the report has a `paid` line for that long. No search, return or loss claim is due meanwhile. Instead a *recovery* is, if the parcel is delivered or returned or has a scan of its own later than the payment, unless the payment was `waived`. A second `paid` changes nothing, and nor does a `waived` or `recovered` when no payment stands. After a `recovered`, the parcel is treated as never paid for.
 
@@ -102,6 +104,7 @@ Scanners never agree to the second, labels get read twice, and bags get reused. 
 - **A double read is one attempt.** Going from the oldest, a failed attempt doesn't count if it's within 10 minutes after the last one that counted. *The limit:* a real second visit within 10 minutes isn't counted, and a reread after more than 10 is.
 - **A reread doesn't undo a handover.** That's a `seen` or `unpacked` within 10 minutes after a `delivered` or `returned`, whatever its place, or at any time in the handover's own place. Every other scan of the parcel undoes it. *The limit:* a parcel that's really taken back, and only read within those 10 minutes, stays handed over. A later reread that spells the place differently still reopens it, and can end in a loss claim.
 - **A reused bag can't hide a parcel.** One that isn't handed over, and has had no scan of its own for `--lost-after`, is due a search, however recently its containers were scanned. *The limit:* a parcel that's safely in its bag for that long is searched for too. One that's really gone isn't due a loss claim until it has been searched for in every place, or those containers have been silent for as long.
+- **A failed attempt marks a doorstep.** Scans can't tell a door from a depot, so they go by where the parcel was attempted. *The limit:* an attempt that's scanned at a depot makes that a doorstep too, and it's left out of that parcel's search. A door that's spelled differently in another scan is an ordinary place, and can be taken for the depot.
 - **A scan from the future is left out, with a warning.** If any scans or records are dated after the time of the report, the command writes one line on standard error with the number of such input lines, and still exits with 0. *The limit:* it doesn't say which lines, a wrong date in the past isn't noticed, and the library gives no warning.
 
 ## The library

@@ -219,7 +219,7 @@ fn standing_of(
   if payment is some(paid) {
     due = actions.due_while_paid(paid, status, proven.at)
   } else if due == :search {
-    look_at = searches.places_left(presumed, proven, recorded, limits)
+    look_at = searches.places_left(presumed, proven, own, recorded, limits)
     if look_at.is_empty() { due = actions.due_after_search(now - proven.at, limits) }
   }
 

@@ -24,6 +24,8 @@ data Thing {
   status: Status = :outbound,
   handover: Scan? = none,
   attempt_times: List<Moment> = [],
+  trail: List<Name> = [],  // the place of each of its scans, latest first
+  doorsteps: List<Name> = [],
   searches: List<Record> = [],
   payment: Payment? = none,
 }
@@ -48,6 +50,8 @@ fn World.see(edit self, scan: Scan, item: Item, bound_for: Name?) {
   edit thing =
     @things.get_or_insert(item, Thing { own: sighting, position: sighting, last_scan: scan })
   thing.last_scan = scan
+  thing.trail.insert(0, scan.place)
+  if scan.event is :attempted { thing.doorsteps.push(scan.place) }
   if thing.misfit is some(misfit) and misfit.scan != (Scan { ..scan, at: misfit.scan.at }) {
     thing.misfit = none
   }
@@ -182,7 +186,16 @@ fn Thing.is_missing(self, limits: Limits, time: Moment) -> Bool {
 
 fn Thing.places_left(self, limits: Limits) -> List<Name> {
   named: List<Name?> = [@presumed().bound_for, @presumed().place, @own.bound_for, @own.place]
-  var places = Set.of(named.filter_map(place => copy place)).keys()
+  var places = named.filter_map(place => copy place)
+  if @doorsteps.has(@own.place) {
+    places.extend(@trail.filter(place => not @doorsteps.has(place)).first_items(1))
+  }
+
+  if not places.all(place => @doorsteps.has(place)) {
+    places.retain(place => not @doorsteps.has(place))
+  }
+
+  places = Set.of(places).keys()
   for search in @searches {
     if @is_missing(limits, search.at) { places.retain(place => place != search.place) }
   }
@@ -326,6 +339,30 @@ test "the standings agree with the model's at every tick" (seed: u64) {
       expect standings(scans, limits_for(tick), now, recorded)
         == model_standings(scans, recorded, tick, n)
     }
+  }
+}
+
+// Only a few scans, in many places, leave a parcel with both doorsteps and depots.
+test "the places to look at agree with the model's, after failed deliveries" (seed: u64) {
+  var rng = random.new(seed), scans = List<Scan>()
+  places: List<Name> = ["Leeds", "York", "Hull", "1 High St", "3 High St"]
+  for _ in 0..rng.below(16) {
+    item: Item = if rng.below(4) == 0 {
+      :container("van")
+    } else {
+      :parcel(pick(edit rng, ["P1", "P2"]))
+    }
+
+    events: List<Event> = [:seen, :packed("van"), :departed(pick(edit rng, places)), :attempted]
+    event = events[rng.below(events.size)]
+    scans.push(Scan(hour(rng.below(5)), pick(edit rng, places), item, event) catch _ { continue })
+  }
+
+  recorded = random_records(edit rng, 1h, 5).filter(record => record.event is :searched)
+  for n in 0..11 {
+    expect standings(scans, limits_for(1h), hour(n)) == model_standings(scans, [], 1h, n)
+    expect standings(scans, limits_for(1h), hour(n), recorded)
+      == model_standings(scans, recorded, 1h, n)
   }
 }
 

@@ -2,7 +2,7 @@
 
 import ./actions { Limits }
 import ./records { Record }
-import ./scans { Name }
+import ./scans { Name, Scan }
 import ./sightings { Sighting }
 
 pub spec fn is_named(place: Name, presumed: Sighting, proven: Sighting) -> Bool {
@@ -41,16 +41,18 @@ pub spec fn are_left(
   }
 }
 
-// `recorded` is the parcel's own records.
+// `own` is the parcel's own scans, in the order that `scans.history` gives, and `recorded` is its
+// own records.
 pub fn places_left(
   presumed: Sighting,
   proven: Sighting,
+  own: [Scan],
   recorded: [Record],
   limits: Limits,
 ) -> List<Name> {
   claim are_left(result, presumed, proven, recorded, limits)
 
-  var left = places(presumed, proven)
+  var left = places(presumed, proven, own)
   for i, record in recorded {
     invariant are_left(left, presumed, proven, recorded[..i], limits)
 
@@ -62,8 +64,27 @@ pub fn places_left(
   left
 }
 
+// After a failed attempt the driver takes the parcel away again, so the place to look isn't the
+// door, but the depot that it went out from.
+fn places(presumed: Sighting, proven: Sighting, own: [Scan]) -> List<Name> {
+  var doorsteps = Set<Name>()
+  for scan in own {
+    if scan.event is :attempted { doorsteps.add(scan.place) }
+  }
+
+  var all = named_places(presumed, proven)
+  all.retain(place => not doorsteps.has(place))
+  if doorsteps.has(proven.place)
+      and own.last_where(scan => not doorsteps.has(scan.place)) is some(at_depot) {
+    all.push_unique(at_depot.place)
+  }
+
+  // With no place at all, the parcel would be declared lost without ever being searched for.
+  if all.is_empty() { named_places(presumed, proven) } else { all }
+}
+
 // Returns the likeliest place first, and each only once.
-fn places(presumed: Sighting, proven: Sighting) -> List<Name> {
+fn named_places(presumed: Sighting, proven: Sighting) -> List<Name> {
   var all = List<Name>()
   if presumed.bound_for is some(to) { all.push(to) }
   all.push_unique(presumed.place)

@@ -1,4 +1,4 @@
-import parcels { Action, Scan, Standing, standings }
+import parcels { Action, Event, Standing, standings }
 import ./helpers { bound_for_hull, hour, january, scan_at, searched }
 
 const limits = Limits { search_after: 48h, lost_after: 240h, max_attempts: 2 }
@@ -8,13 +8,14 @@ fn sighting(at_hour: Int, place: Name, bound_for: Name?) -> Sighting {
 }
 
 test "a destination comes before its place, and the presumed sighting before the proven one" {
-  expect places(sighting(2, "York", "Hull"), sighting(1, "Leeds", "Derby"))
+  expect named_places(sighting(2, "York", "Hull"), sighting(1, "Leeds", "Derby"))
     == ["Hull", "York", "Derby", "Leeds"]
 }
 
 test "each place is listed once, where it first comes" {
-  expect places(sighting(1, "York", "York"), sighting(1, "York", "York")) == ["York"]
-  expect places(sighting(2, "York", "Leeds"), sighting(1, "Leeds", "York")) == ["Leeds", "York"]
+  expect named_places(sighting(1, "York", "York"), sighting(1, "York", "York")) == ["York"]
+  expect named_places(sighting(2, "York", "Leeds"), sighting(1, "Leeds", "York"))
+    == ["Leeds", "York"]
 }
 
 test "a search crosses off its place, from the time that the search fell due" {
@@ -104,4 +105,133 @@ test "a parcel that was searched for and not found can't be returned" {
   recorded = [searched(january(7, "13:00:00"), "1 High St", "P2")]
   standing = standings(uploaded, limits, january(7, "14:00:00"), recorded)[0]
   expect standing.due is none and standing.failed_attempts == 2
+}
+
+// On the 4th P1 goes out from York in a van, which comes back after a failed delivery.
+fn failed_delivery() -> List<Scan> {
+  [
+    scan_at(january(3, "20:00:00"), "Leeds", "P1", :seen),
+    scan_at(january(4, "07:00:00"), "York", "P1", :packed("van")),
+    scan_at(january(4, "12:00:00"), "1 High St", "P1", :attempted),
+    scan_at(january(4, "18:00:00"), "York", "van", :seen),
+  ]
+}
+
+// The standing of the last parcel by name, at 09:00 on that day.
+fn after_failed_delivery(day: Int, extra: List<Scan>, recorded: List<Record> = []) -> Standing {
+  all = standings(failed_delivery() + extra, limits, january(day, "09:00:00"), recorded)
+  all[all.size - 1]
+}
+
+test "after a failed delivery, a search falls due as ever, but at the depot" {
+  expect standings(failed_delivery(), limits, january(6, "11:59:59"))[0].due is none
+
+  standing = standings(failed_delivery(), limits, january(6, "12:00:00"))[0]
+  expect standing.due == :search and standing.look_at == ["York"]
+}
+
+test "neither an early search of the depot, nor one of the doorstep, crosses the depot off" {
+  standing = after_failed_delivery(
+    7,
+    [],
+    [
+      searched(january(6, "11:00:00"), "York", "P1"),
+      searched(january(6, "13:00:00"), "1 High St", "P1"),
+    ],
+  )
+
+  expect standing.due == :search and standing.look_at == ["York"]
+}
+
+test "a search of the depot is enough, until a late scan shows another" {
+  recorded: List<Record> = [searched(january(6, "13:00:00"), "York", "P1")]
+  expect after_failed_delivery(7, [], recorded).due is none
+  expect standings(failed_delivery(), limits, january(14, "11:59:59"), recorded)[0].due is none
+  expect standings(failed_delivery(), limits, january(14, "12:00:00"), recorded)[0].due
+    == :loss_claim
+
+  late = scan_at(january(4, "10:00:00"), "Selby", "P1", :seen)
+  standing = after_failed_delivery(7, [late], recorded)
+  expect standing.due == :search and standing.look_at == ["Selby"]
+}
+
+test "an attempt that doesn't count makes a doorstep, and no scan at one is a depot's" {
+  standing = after_failed_delivery(7, [
+    scan_at(january(4, "12:05:00"), "3 High St", "P1", :attempted),
+    scan_at(january(4, "12:20:00"), "1 High St", "P1", :seen),
+  ])
+
+  expect standing.failed_attempts == 1 and standing.due == :search and standing.look_at == ["York"]
+}
+
+test "the depot comes after the van's places, unless it's one of them" {
+  (place, event, look_at) = each<(Name, Event, List<Name>)>(
+    ("Hull", :seen, ["Hull", "York"]),
+    ("York", :seen, ["York"]),
+    ("Hull", :departed("Derby"), ["Derby", "Hull", "York"]),
+    ("Hull", :departed("York"), ["York", "Hull"]),
+    ("Hull", :departed("1 High St"), ["Hull", "York"]),
+  )
+
+  standing = after_failed_delivery(8, [
+    scan_at(january(4, "12:02:00"), "1 High St", "P1", :packed("van")),
+    scan_at(january(5, "19:00:00"), place, "van", event),
+  ])
+
+  expect standing.due == :search and standing.look_at == look_at
+}
+
+test "a doorstep is left out as a destination, which adds no depot" {
+  departure = scan_at(january(5, "08:00:00"), "Selby", "P1", :departed("1 High St"))
+  standing = after_failed_delivery(7, [departure])
+  expect standing.due == :search and standing.look_at == ["Selby"]
+}
+
+test "another parcel's attempt, or one that's still to come, makes no doorstep" {
+  standing = after_failed_delivery(7, [
+    scan_at(january(4, "08:00:00"), "York", "P2", :departed("1 High St")),
+    scan_at(january(9, "12:00:00"), "1 High St", "P2", :attempted),
+  ])
+
+  expect standing.due == :search and standing.look_at == ["1 High St", "York"]
+}
+
+test "the depot is the place of the last scan in a tie, and not its destination" {
+  standing = after_failed_delivery(7, [
+    scan_at(january(4, "08:00:00"), "York", "P3", :departed("Round 5")),
+    scan_at(january(4, "08:00:00"), "Selby", "P3", :seen),
+    scan_at(january(4, "12:00:00"), "9 Mill Lane", "P3", :attempted),
+  ])
+
+  expect standing.due == :search and standing.look_at == ["York"]
+}
+
+test "an attempt that's scanned at a depot makes that a doorstep, even for earlier scans" {
+  standing = after_failed_delivery(7, [scan_at(january(4, "18:00:00"), "York", "P1", :attempted)])
+  expect standing.due == :search and standing.look_at == ["Leeds"]
+}
+
+test "a parcel that's only known at its doorstep is searched for there before it's lost" {
+  attempt = scan_at(january(4, "12:00:00"), "9 Mill Lane", "P3", :attempted)
+  standing = after_failed_delivery(7, [attempt])
+  expect standing.due == :search and standing.look_at == ["9 Mill Lane"]
+
+  search = searched(january(6, "13:00:00"), "9 Mill Lane", "P3")
+  expect after_failed_delivery(7, [attempt], [search]).due is none
+  expect after_failed_delivery(15, [attempt]).due == :loss_claim
+}
+
+test "a parcel whose cage is still scanned at its doorstep isn't lost without a search" {
+  uploaded: List<Scan> = [
+    scan_at(january(4, "12:00:00"), "York", "P3", :attempted),
+    scan_at(january(4, "13:00:00"), "York", "P3", :packed("cage")),
+    scan_at(january(15, "08:00:00"), "York", "cage", :seen),
+  ]
+
+  standing = after_failed_delivery(15, uploaded)
+  expect standing.due == :search and standing.look_at == ["York"]
+
+  // Once there's anywhere else to look, the doorstep is left out.
+  moved = scan_at(january(15, "08:30:00"), "York", "cage", :departed("Hull"))
+  expect after_failed_delivery(15, uploaded + [moved]).look_at == ["Hull"]
 }

@@ -51,6 +51,28 @@ test "a parcel's case goes from search to recovery as README.md shows" with scen
   })
 }
 
+test "a parcel that's missing after a failed delivery is looked for at its depot" with scenarios {
+  with_tool(() => {
+    input = """
+      \{"at":"2027-01-03T20:00:00Z","place":"Leeds","parcel":"P1","event":"seen"}
+      \{"at":"2027-01-04T07:00:00Z","place":"York","parcel":"P1","event":"packed","into":"van"}
+      \{"at":"2027-01-04T12:00:00Z","place":"1 High St","parcel":"P1","event":"attempted"}
+      \{"at":"2027-01-04T18:00:00Z","place":"York","container":"van","event":"seen"}
+
+      """
+    stdout = """
+      P1: outbound, search due
+        proven    at 1 High St, 2027-01-04T12:00:00Z
+        presumed  at 1 High St, 2027-01-04T12:00:00Z
+        attempts  1 failed
+        look at   York
+
+      """
+    expect run_command("{limits} --now 2027-01-06T12:00:00Z", input: input)
+      == CommandResult { stdout }
+  })
+}
+
 test "uploads can be split, reordered and repeated, and can have blank lines" with scenarios {
   with_tool(() => {
     lines = example_scans.lines()
