@@ -70,6 +70,7 @@ pub fn standings(
   claim every standing in result {
     follows_records(
       standing,
+      own_scans(scans.history(uploaded, now), standing.parcel),
       own_records(records.history(recorded, now), standing.parcel),
       limits,
       now,
@@ -84,7 +85,7 @@ pub fn standings(
   standings_after(scans.history(uploaded, now), records.history(recorded, now), limits, now)
 }
 
-spec fn own_scans(history: [Scan], parcel: Name) -> [Scan] {
+internal spec fn own_scans(history: [Scan], parcel: Name) -> [Scan] {
   history.filter(scan => scan.item == :parcel(parcel))
 }
 
@@ -135,14 +136,22 @@ spec fn own_records(recorded: [Record], parcel: Name) -> [Record] {
   recorded.filter(record => record.parcel == parcel)
 }
 
-// What a standing owes to the parcel's own records.
-spec fn follows_records(standing: Standing, own: [Record], limits: Limits, now: Moment) -> Bool {
+// What a standing owes to the parcel's own records. `own` is its scans, which give its doorsteps.
+spec fn follows_records(
+  standing: Standing,
+  own: [Scan],
+  recorded: [Record],
+  limits: Limits,
+  now: Moment,
+) -> Bool {
   opaque
 
-  payments.is_by_rule(standing.payment, own)
+  payments.is_by_rule(standing.payment, recorded)
     and (standing.payment is not none
       or due_by_scans(standing, limits, now) != :search
-      or searches.are_left(standing.look_at, standing.presumed, standing.proven, own, limits))
+      or searches.are_left(
+        standing.look_at, standing.presumed, standing.proven, own, recorded, limits,
+      ))
 }
 
 fn standings_after(
@@ -162,7 +171,13 @@ fn standings_after(
   claim every standing in result { is_backed_by(standing, own_scans(history, standing.parcel)) }
   claim every standing in result { keeps_limits(standing, limits, now) }
   claim every standing in result {
-    follows_records(standing, own_records(recorded, standing.parcel), limits, now)
+    follows_records(
+      standing,
+      own_scans(history, standing.parcel),
+      own_records(recorded, standing.parcel),
+      limits,
+      now,
+    )
   }
 
   claim every standing in result { standing.presumed.is_among(history) }
@@ -177,7 +192,13 @@ fn standings_after(
     invariant every each in all { each.presumed.is_among(history) }
     invariant every each in all { follows_containers(each, tracker.world) }
     invariant every each in all {
-      follows_records(each, own_records(recorded, each.parcel), limits, now)
+      follows_records(
+        each,
+        own_scans(history, each.parcel),
+        own_records(recorded, each.parcel),
+        limits,
+        now,
+      )
     }
 
     invariant every each in all { not _rest.has(:parcel(each.parcel)) }
@@ -209,7 +230,8 @@ fn standing_of(
   proved require tracker.world.sightings.has(:parcel(parcel))
   proved require records.is_in_order(recorded)
   claim result.parcel == parcel and is_backed_by(result, own) and keeps_limits(result, limits, now)
-  claim follows_containers(result, tracker.world) and follows_records(result, recorded, limits, now)
+  claim follows_containers(result, tracker.world)
+    and follows_records(result, own, recorded, limits, now)
 
   Progress { status, failed_attempts, proven } = Progress.of(own)
   presumed = best_evidence(proven, tracker.inferred(proven.item))

@@ -299,7 +299,8 @@ pub proof fn silence_is_noticed(
   require standing.payment is none
 
   claim if now - standing.presumed.at >= limits.search_after {
-    standing.due is some(:search | :loss_claim) or is_searched_out(standing, recorded, limits, now)
+    standing.due is some(:search | :loss_claim)
+      or is_searched_out(standing, uploaded, recorded, limits, now)
   }
 
   claim if now - standing.presumed.at >= limits.lost_after { standing.due == :loss_claim }
@@ -353,7 +354,8 @@ pub proof fn turning_up_reopens(
 
   claim standing.status is :outbound | :returning
   claim if standing.payment is none and now - standing.presumed.at >= limits.search_after {
-    standing.due is some(:search | :loss_claim) or is_searched_out(standing, recorded, limits, now)
+    standing.due is some(:search | :loss_claim)
+      or is_searched_out(standing, uploaded, recorded, limits, now)
   }
 
   claim if standing.payment is none and now - standing.presumed.at >= limits.lost_after {

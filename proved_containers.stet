@@ -120,7 +120,7 @@ pub proof fn container_scans_pass_down(
   claim standing.presumed.at >= scan.at
   claim if now - scan.at < limits.lost_after and standing.due == :loss_claim {
     now - standing.proven.at >= limits.lost_after
-      and is_searched_out(standing, recorded, limits, now)
+      and is_searched_out(standing, uploaded, recorded, limits, now)
   }
 
   claim if now - scan.at < limits.search_after and now - standing.proven.at < limits.lost_after {

@@ -143,15 +143,22 @@ spec fn was_searched(
   }
 }
 
-// True if that's so of each place that its two sightings name.
+// True if this is one of the places of the parcel's search, whether or not it's crossed off.
+spec fn is_listed(place: Name, standing: Standing, uploaded: [Scan], now: Moment) -> Bool {
+  own = parcels.own_scans(scans.history(uploaded, now), standing.parcel)
+  searches.is_listed(place, standing.presumed, standing.proven, own)
+}
+
+// True if each of those places has been searched.
 pub spec fn is_searched_out(
   standing: Standing,
+  uploaded: [Scan],
   recorded: [Record],
   limits: Limits,
   now: Moment,
 ) -> Bool {
   every place: Name {
-    not searches.is_named(place, standing.presumed, standing.proven)
+    not is_listed(place, standing, uploaded, now)
       or was_searched(place, standing, recorded, limits, now)
   }
 }
@@ -173,7 +180,7 @@ pub proof fn searches_are_heeded(
   claim if standing.due == :search {
     standing.look_at.all_distinct(place => place) and every place: Name {
       standing.look_at.has(place)
-        == (searches.is_named(place, standing.presumed, standing.proven)
+        == (is_listed(place, standing, uploaded, now)
           and not was_searched(place, standing, recorded, limits, now))
     }
   }
@@ -183,7 +190,7 @@ pub proof fn searches_are_heeded(
       and standing.payment is none
       and silence < limits.lost_after
       and (silence >= limits.search_after or own_silence >= limits.lost_after) {
-    if not is_searched_out(standing, recorded, limits, now) {
+    if not is_searched_out(standing, uploaded, recorded, limits, now) {
       standing.due == :search
     } else if own_silence >= limits.lost_after {
       standing.due == :loss_claim
@@ -195,7 +202,7 @@ pub proof fn searches_are_heeded(
   own_records_are_followed(uploaded, limits, now, recorded, standing)
   if standing.look_at.first() is some(place) {
     prove standing.look_at.has(place)
-    prove searches.is_named(place, standing.presumed, standing.proven)
+    prove is_listed(place, standing, uploaded, now)
     prove not was_searched(place, standing, recorded, limits, now)
   }
 }
@@ -217,6 +224,13 @@ proof fn own_records_are_followed(
   claim parcels.keeps_limits(standing, limits, now)
   claim payments.is_by_rule(standing.payment, own)
   claim if standing.payment is none and parcels.due_by_scans(standing, limits, now) == :search {
-    searches.are_left(standing.look_at, standing.presumed, standing.proven, own, limits)
+    searches.are_left(
+      standing.look_at,
+      standing.presumed,
+      standing.proven,
+      parcels.own_scans(scans.history(uploaded, now), standing.parcel),
+      own,
+      limits,
+    )
   }
 }
