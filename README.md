@@ -157,8 +157,14 @@ These hold of `standings` for any scans, records and limits, counting the scans 
 - A record never changes which parcels have a standing, or any parcel's status, proven or presumed sighting, containers or failed attempts.
 - A payment stands just when the parcel has a `paid` that's later than every `recovered`. It has the time of the first of those, and is waived just if there's a `waived` at that time or later.
 - No loss claim, search or return is ever due while a payment stands. A recovery is due just when one stands unwaived, and the parcel is delivered or returned or its proven sighting is later than the payment.
-- `look_at` is empty just when no search is due. Otherwise it has, once each, exactly the places and destinations of the two sightings that haven't been searched since the search fell due.
+- `look_at` is empty just when no search is due. Otherwise it has, once each, exactly those of the search's places that haven't been searched since the search fell due. They're the places and destinations of the two sightings, less the parcel's doorsteps, and with its depot if the proven place is a doorstep. If that gives none, they're all those of the two sightings.
 - Take a parcel that isn't handed over or paid for, and is silent for long enough to be searched for, but not to be lost by silence alone. It's due a search while any place is left. With none left it's due nothing until its own silence reaches the limit for a loss, and then a loss claim.
+
+**Doorsteps** ([proved_doorsteps.stet](proved_doorsteps.stet))
+- No doorstep is ever in `look_at`, if the parcel has any scan of its own that isn't at one.
+- While a search is due for a parcel whose proven place is a doorstep, the last other place where it was itself scanned is in `look_at`, unless it has been searched since the search fell due.
+- For a parcel with no `attempted` scan, a search's places are just those of its two sightings.
+- Leaving out doorsteps never skips a search. A missing parcel that isn't handed over or paid for stays due one until it has had a `searched` since that fell due, or it's lost by silence alone.
 
 **The finer cases,** such as a spot check, a parcel that's left behind, or a bag that stays on its trailer, falls off it or goes back, are proved in another way. `inside` and the presumed place are exactly what [src/rules.stet](src/rules.stet) says, and the status is exactly what `status_by_rule` in [src/progress.stet](src/progress.stet) says. Those restate the rules above and in NOTES.md, so they'd share a mistake that's made there.
 

@@ -130,7 +130,7 @@ pub proof fn recovery_is_due(
 }
 
 // True if the parcel was searched for at this place, at or after the time that a search fell due.
-spec fn was_searched(
+pub spec fn was_searched(
   place: Name,
   standing: Standing,
   recorded: [Record],
@@ -144,7 +144,7 @@ spec fn was_searched(
 }
 
 // True if this is one of the places of the parcel's search, whether or not it's crossed off.
-spec fn is_listed(place: Name, standing: Standing, uploaded: [Scan], now: Moment) -> Bool {
+pub spec fn is_listed(place: Name, standing: Standing, uploaded: [Scan], now: Moment) -> Bool {
   own = parcels.own_scans(scans.history(uploaded, now), standing.parcel)
   searches.is_listed(place, standing.presumed, standing.proven, own)
 }
