@@ -1,6 +1,6 @@
 #!/bin/sh
-# Runs the built program, $PROGRAM, on a million scans, on a million records, on absurdly deep
-# nesting, and on a crowd of parcels that are waiting to go back.
+# Runs the built program, $PROGRAM, on a million scans, on a million records, on crowds of failed
+# deliveries, on absurdly deep nesting, and on a crowd of parcels that are waiting to go back.
 set -eu
 
 scratch=$(mktemp -d)
@@ -58,6 +58,17 @@ awk "$scan"' BEGIN {
 parcels thorough > out
 expect_count 'look at' 1
 expect_count 'look at   York' 1
+
+# 400,000 parcels go out from York and are each attempted at a door of their own. One more is
+# attempted at 200,000 doors, so comparing each of its scans with each door would take billions of steps.
+awk "$scan"' BEGIN {
+  for (i = 0; i <= 400000; i++) scan("04T07", "York", "parcel", "P" i, "\"packed\",\"into\":\"van" i % 4000 "\"")
+  for (i = 1; i <= 400000; i++) scan("04T12", i " High St", "parcel", "P" i, "\"attempted\"")
+  for (i = 1; i <= 200000; i++) scan("04T12", i " Mill Lane", "parcel", "P0", "\"attempted\"")
+}' > rounds
+parcels rounds > out
+expect_count 'look at' 400001
+expect_count 'look at   York' 400001
 
 # A parcel is 2,000 containers deep, and the outermost one is then seen in York.
 awk "$scan"' BEGIN {
