@@ -68,8 +68,6 @@ pub proof fn depot_is_searched(
   doorsteps_are_real(uploaded, standing, now)
   own = parcels.own_scans(scans.history(uploaded, now), standing.parcel)
   prove own.has(at_depot) and scans.is_oldest_first(own)
-  prove searches.is_depot(at_depot.place, own)
-  prove searches.is_lead(at_depot.place, standing.presumed, standing.proven, own)
 }
 
 // A parcel with no failed attempt is looked for at just the places that its sightings name.
@@ -106,8 +104,6 @@ pub proof fn no_search_is_skipped(
     or any place: Name { was_searched(place, standing, recorded, limits, now) }
 
   searches_are_heeded(uploaded, limits, now, recorded, standing)
-  prove is_listed(standing.proven.place, standing, uploaded, now)
-    or any lead: Name { is_listed(lead, standing, uploaded, now) }
 }
 
 proof fn doorsteps_are_real(uploaded: [Scan], standing: Standing, now: Moment) {

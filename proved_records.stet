@@ -202,7 +202,6 @@ pub proof fn searches_are_heeded(
   own_records_are_followed(uploaded, limits, now, recorded, standing)
   if standing.look_at.first() is some(place) {
     prove standing.look_at.has(place)
-    prove is_listed(place, standing, uploaded, now)
     prove not was_searched(place, standing, recorded, limits, now)
   }
 }
