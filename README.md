@@ -162,7 +162,7 @@ These hold of `standings` for any scans, records and limits, counting the scans 
 
 **Doorsteps** ([proved_doorsteps.stet](proved_doorsteps.stet))
 - No doorstep is ever in `look_at`, if the parcel has any scan of its own that isn't at one.
-- While a search is due for a parcel whose proven place is a doorstep, the last other place where it was itself scanned is in `look_at`, unless it has been searched since the search fell due.
+- While a search is due for a parcel whose proven place is a doorstep, its depot is in `look_at`, unless it has been searched since the search fell due.
 - For a parcel with no `attempted` scan, a search's places are just those of its two sightings.
 - Leaving out doorsteps never skips a search. A missing parcel that isn't handed over or paid for stays due one until it has had a `searched` since that fell due, or it's lost by silence alone.
 
