@@ -135,36 +135,42 @@ Each call replays all its scans in memory. The command takes about 2 seconds and
 
 ## What's proved
 
-These hold of `standings` for any scans, records and limits, counting the scans and records that were made by the time of the report. Packing or unpacking anything counts as a scan of that container too. It always answers, unless it runs out of memory.
+These hold of `standings` for any scans, records and limits, counting the scans and records that were made by the time of the report. Packing or unpacking anything counts as a scan of that container too. A parcel is *missing* once it has been silent for long enough to be searched for. `standings` always answers, unless it runs out of memory.
 
 **Standings** ([proved.stet](proved.stet))
 - The same scans and records give the same standings, in whatever order they were uploaded, and however often.
 - Every parcel that has been scanned has exactly one standing, whose proven place is that of its own latest scan. Only a strictly later scan can replace that as the presumed place, which is always one where something was really scanned at that time.
-- A parcel isn't declared lost if it was itself scanned within the limit, and nothing but a recovery is due for one whose latest scan is its handover, or that has only been reread from the time of its handover on.
+- A parcel isn't declared lost if it was itself scanned within the limit for a loss.
+- Nothing but a recovery is due for a parcel whose latest scan is its handover, or that has only been reread from the time of its handover on.
 - A parcel that was never handed over, or has turned up after each handover, is due a search, and then a loss claim, once the sighting that's presumed for it is as old as those limits. Neither is promised while a payment stands, nor the search once it has no place left. To turn up is to be scanned in another place more than 10 minutes later, or later packed, departed, attempted or sent back.
 - A parcel that's outbound or returning, and has had no scan of its own for the limit for a loss, always has a search or a loss claim due, unless a payment stands.
-- The number of failed attempts is exactly the most that can be picked with each more than 10 minutes after the one before. A return is never due below the limit. From the limit on it's always due, while no payment stands and the parcel is outbound and not silent for long enough to be searched for. A parcel is outbound if it was never sent back or handed over.
+- The number of failed attempts is exactly the most that can be picked with each more than 10 minutes after the one before. A return is never due below the limit. From the limit on it's always due, while no payment stands and the parcel is outbound and not missing. A parcel is outbound if it was never sent back or handed over.
 
 **Containers** ([proved_containers.stet](proved_containers.stet))
 - No container is listed twice in a parcel's `inside`. Two standings never put one container directly inside different ones, and never presume parcels that share a container at different places.
 - A parcel, or a container around it, is only listed inside the container that it was last packed into, even if it fell out and went back. It isn't after it was unpacked or handed over, or that container was emptied.
 - It's always listed there if, from the time of that packing on, it has had no other scan and the container hasn't been emptied, and no scan of the same time has the container elsewhere.
 - A parcel's presumed sighting is at least as recent as every scan of every container in `inside`. So if one of those was scanned within the limit for a search, it isn't searched for until its own silence reaches the limit for a loss. If one was scanned within the limit for a loss, it isn't declared lost until then either, and only once its search has no place left.
-- No scan counts for it but its own and those containers', except the emptying of a container that it, or the outermost container around it, had been left in.
-- A parcel that's unpacked or handed over is in no container, and goes by its own scans alone, unless it's packed at that time or later. The same goes for one that's scanned away from where an earlier report presumed it, with no other scan of it or of its containers in between or at the same time. That leaves out two cases in which something may go back: one of those containers is scanned at the parcel's new place, or packed, in the next 10 minutes; or the outermost item had been packed before, and was scanned in the 10 minutes up to the earlier report.
+- A parcel follows no scans but its own and its containers'. What's proved is where its presumed sighting comes from: its own scan, a scan of a container in `inside`, or the emptying of a container that it or its outermost container had been left in. It isn't proved that other scans leave `inside` alone, and they don't always. An unrelated departure with the same time can decide whether a parcel goes back into its container, and so change what's due. [REVIEWS.md](REVIEWS.md) has that bug.
+- A parcel that's unpacked or handed over is in no container, and goes by its own scans alone, unless it's packed at that time or later.
+- The same goes for a parcel that turns up away from where an earlier report presumed it, if neither it nor its containers had another scan in between or at the same time. This leaves out two cases, in which something may go back:
+  - In the next 10 minutes, one of those containers is scanned at the parcel's new place, or is packed into another.
+  - Its outermost container, or the parcel itself if it was in none, had once been packed, and was scanned in the 10 minutes up to the earlier report.
 
 **Searches and payments** ([proved_records.stet](proved_records.stet))
 - A record never changes which parcels have a standing, or any parcel's status, proven or presumed sighting, containers or failed attempts.
 - A payment stands just when the parcel has a `paid` that's later than every `recovered`. It has the time of the first of those, and is waived just if there's a `waived` at that time or later.
 - No loss claim, search or return is ever due while a payment stands. A recovery is due just when one stands unwaived, and the parcel is delivered or returned or its proven sighting is later than the payment.
 - `look_at` is empty just when no search is due. Otherwise it has, once each, exactly those of the search's places that haven't been searched since the search fell due. They're the places and destinations of the two sightings, less the parcel's doorsteps, and with its depot if the proven place is a doorstep. If that gives none, they're all those of the two sightings.
-- Take a parcel that isn't handed over or paid for, and is silent for long enough to be searched for, but not to be lost by silence alone. It's due a search while any place is left. With none left it's due nothing until its own silence reaches the limit for a loss, and then a loss claim.
+- A missing parcel that isn't handed over or paid for is due a search while any place is left. With none left it's due nothing until its own silence reaches the limit for a loss, and then a loss claim. Once its presumed sighting is that old too, a loss claim is due whether or not anyone has searched.
 
 **Doorsteps** ([proved_doorsteps.stet](proved_doorsteps.stet))
 - No doorstep is ever in `look_at`, if the parcel has any scan of its own that isn't at one.
 - While a search is due for a parcel whose proven place is a doorstep, its depot is in `look_at`, unless it has been searched since the search fell due.
 - For a parcel with no `attempted` scan, a search's places are just those of its two sightings.
-- Leaving out doorsteps never skips a search. A missing parcel that isn't handed over or paid for stays due one until it has had a `searched` since that fell due, or it's lost by silence alone.
+- Leaving out doorsteps never leaves a search with no place to start. A missing parcel that isn't handed over or paid for stays due a search at least until one place has been searched, or its presumed sighting is as old as the limit for a loss.
+
+The depot in these rules goes by the parcel's own scans. So if only its bag was scanned at the depot that it went out from, the search goes to an earlier place.
 
 **The finer cases,** such as a spot check, a parcel that's left behind, or a bag that stays on its trailer, falls off it or goes back, are proved in another way. `inside` and the presumed place are exactly what [src/rules.stet](src/rules.stet) says, and the status is exactly what `status_by_rule` in [src/progress.stet](src/progress.stet) says. Those restate the rules above and in NOTES.md, so they'd share a mistake that's made there.
 
