@@ -46,3 +46,45 @@ These follow the written rules, so they aren't counted as bugs. I saw each one.
 7. **A delivered parcel can end in a loss claim, with no warning.** It takes a reread 11 minutes later that spells the place differently, or an `attempted` 5 seconds after the `delivered`.
 8. **A search can leave out where the trailer went.** If any bag is scanned into a trailer 5 seconds after its departure from Leeds for York, the parcels on it are looked for at Leeds alone. So is a parcel that's packed at the very time of the departure.
 9. **A parcel can follow a container that it has left,** which puts off its search. That happens if it's packed and unpacked at one time, or if its bag is unloaded with only a `seen`, 5 minutes before the trailer's arrival is scanned.
+
+## 2027-01-07, of b4f3680
+
+One new bug. The code hasn't changed, so the bug above is still there. The limits and dates are as above.
+
+### What I tried
+The last review went by a model of the rules, so this one went by known answers and by comparing runs.
+- 40,000 journeys in which the parcel really stays on board, with scans up to 5 minutes out, double reads and times cut to the minute. Every parcel followed its outermost container. In 10,000 more, other parcels were packed and unpacked seconds from an arrival, and 13% lost it. The three shortest follow NOTES.md's rule that such a bag stays out.
+- 4,851 setups with two scans at one time and place, each against both orders a second apart. That found the bug below. The other differences come from reading a tie as one visit, or from two departures that contradict each other.
+- Links, named pipes, closed and non-blocking streams, 20,000 files, UTF-16, a block of zeros, times with no zone or with nanoseconds, and odd lengths of time. Each was read rightly or refused.
+- The library from another project, with no scans, the earliest and latest times, the smallest and largest limits, and each kind of refusal. All were right.
+- Loads. Five million scans took 11 seconds and 3.4 GB. Two unlikely ones took 13 seconds: 20,000 bags packed into each other at random, and a cage that's packed 5,000 times in 10 minutes while 5,000 parcels wait to go back into it.
+
+### Bug: a parcel that departs as it's sent back stays in the container that it left, which hides its search
+back.jsonl:
+
+    {"at":"2027-01-04T07:00:00Z","place":"York","parcel":"P1","event":"packed","into":"cage"}
+    {"at":"2027-01-04T10:00:00Z","place":"York","parcel":"P1","event":"sent_back"}
+    {"at":"2027-01-04T10:00:00Z","place":"York","parcel":"P1","event":"departed","to":"Leeds"}
+    {"at":"2027-01-06T18:00:00Z","place":"Hull","container":"cage","event":"seen"}
+
+**The right answer** at 2027-01-07T09:00:00Z: P1 is in no container, and a search is due. NOTES.md says "An item that's scanned departing is taken out of its container", unless that departed for the same place, and the cage never departed. The program gives that answer with the `sent_back` a second earlier, a second later, or left out. NOTES.md also says that the last of tied scans wins, which explains the proven sighting. But that order is `departed` and then `sent_back`, and a second apart it takes P1 out too.
+
+**What it did,** with no warning:
+
+    P1: returning, nothing due
+      proven    at York, 2027-01-04T10:00:00Z
+      presumed  at Hull, 2027-01-06T18:00:00Z, by a scan of cage
+      inside    cage
+
+While the cage keeps being scanned, the search comes 8 days late, and lists the cage's place but not Leeds. An `attempted` in place of the `sent_back` does the same. The tie is a likely one, since `sent_back` means that the trip back began.
+
+### For the owner to decide
+These follow the written rules, and aren't in the list above. I saw each one.
+
+1. **A return's search can leave out where it was going.** With just lines 2 and 3 of back.jsonl, P1 is looked for at York alone. With the `sent_back` a second earlier, it's Leeds and then York.
+2. **A double read can take a parcel out of its new bag.** P1 is unpacked from A, packed into B 2 seconds later, and the unpacking is read again a second after that. It ends in a loss claim while B is still being scanned. A reread `emptied` likewise takes out what was just packed.
+3. **A wrong `delivered` at a depot hides a parcel for good.** P1 is scanned `delivered` at York on the 4th, and seen there on each of the next 16 days. On the 31st it's still delivered, with nothing due.
+4. **An emptied bag stays on its trailer.** A trailer reaches York, its bag is emptied with no `unpacked`, and P1 is packed into the bag an hour later. When the trailer goes on to Hull, P1 is presumed there, and no search is due.
+5. **Last year's date makes a loss claim, with no warning.** If P1's `delivered` is dated 2026 by mistake, its departure that morning undoes it, and a loss claim is due on the 14th. If its only scan has that mistake, one is due at once, with no search first.
+6. **One visit can use up both attempts.** P1 is attempted at 12:00, and scanned `attempted` again back at York at 18:00. A return is due.
+7. **A `searched` that spells its place differently does nothing, with no warning.** "york" doesn't cross off York. If a place has a tab or a direction mark, as Hebrew and Arabic addresses can, the report prints � for it. Then even the name that's copied from `look at` doesn't cross it off.
