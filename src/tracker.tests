@@ -220,3 +220,20 @@ test "of two containers that would each go back inside the other, the first scan
     minute(1, "York", "trailer", :packed("pouch")),
   ]) == "bag cage"
 }
+
+// The cage waits for the trailer, which can't take it while it's inside the cage. At minute 3 the
+// first look puts the trailer back in the bag, and only the second can put the cage back in that.
+test "a match is looked for twice, even at a time that has no attempt or departure" {
+  scanned: List<Scan> = [
+    scan(3, "Leeds", "P1", :packed("cage")),
+    minute(0, "York", "cage", :seen),
+    minute(1, "York", "trailer", :packed("bag")),
+    minute(2, "York", "trailer", :seen),
+    minute(2, "Hull", "bag", :seen),
+    minute(3, "York", "bag", :seen),
+  ]
+
+  unrelated = minute(3, "Glasgow", "van", :departed("Perth"))
+  expect inside_after(scanned + [unrelated]) == "cage trailer bag"
+  expect inside_after(scanned) == "cage trailer bag"
+}

@@ -73,6 +73,31 @@ test "a parcel that's missing after a failed delivery is looked for at its depot
   })
 }
 
+test "an attempted parcel goes back in its van, whatever else departs then" with scenarios {
+  with_tool(() => {
+    input = """
+      \{"at":"2027-01-04T07:00:00Z","place":"York","parcel":"P1","event":"packed","into":"van"}
+      \{"at":"2027-01-04T11:58:00Z","place":"1 High St","parcel":"P1","event":"seen"}
+      \{"at":"2027-01-04T12:00:00Z","place":"1 High St","container":"van","event":"seen"}
+      \{"at":"2027-01-04T12:00:00Z","place":"1 High St","parcel":"P1","event":"attempted"}
+      \{"at":"2027-01-06T18:00:00Z","place":"Hull","container":"van","event":"seen"}
+
+      """
+    unrelated = `{"at":"2027-01-04T12:00:00Z","place":"Glasgow","container":"trailer-9",`
+      + `"event":"departed","to":"Perth"}`
+    stdout = """
+      P1: outbound, nothing due
+        proven    at 1 High St, 2027-01-04T12:00:00Z
+        presumed  at Hull, 2027-01-06T18:00:00Z, by a scan of van
+        inside    van
+        attempts  1 failed
+
+      """
+    expect run_command(options, input: input + unrelated) == CommandResult { stdout }
+    expect run_command(options, input: input) == CommandResult { stdout }
+  })
+}
+
 test "uploads can be split, reordered and repeated, and can have blank lines" with scenarios {
   with_tool(() => {
     lines = example_scans.lines()
