@@ -5,7 +5,7 @@
 import parcels { Action, Event, Item, Limits, Name, Payment, Record, RecordEvent, Scan, Sighting }
 import parcels { Standing, Status, standings }
 import random
-import ./helpers { hour }
+import ./helpers { hour, item_named, scan_at }
 
 // Scans are a whole number of ticks apart. A short tick puts many of them within 10 minutes.
 fn limits_for(tick: Duration) -> Limits {
@@ -379,5 +379,50 @@ test "shuffling and repeating the uploads changes nothing" (seed: u64) {
     expect standings(again, limits_for(tick), now) == standings(scans, limits_for(tick), now)
     expect standings(again, limits_for(tick), now, recorded_again)
       == standings(scans, limits_for(tick), now, recorded)
+  }
+}
+
+// A loaded trailer, and then a few scans within minutes of each other. Items often fall out, and
+// are often matched at a time that has other scans. Each item's name ends with `suffix`.
+fn close_calls(edit rng: random.Rng, suffix: Str) -> List<Scan> {
+  names: List<Name> = ["P1{suffix}", "bag{suffix}", "cage{suffix}", "trailer{suffix}"]
+  var scans = List<Scan>()
+  for i in 0..3 {
+    scans.push(scan_at(hour(0), "Leeds", names[i], :packed(names[i + 1])))
+  }
+
+  for _ in 0..rng.below(16) {
+    event: Event = match rng.below(12) {
+      0..=4 => :seen
+      5 => :unpacked(pick(edit rng, names[1..]))
+      6..=7 => :packed(pick(edit rng, names[1..]))
+      8 => :departed("Hull")
+      9 => :attempted
+      10 => :sent_back
+      else => [Event.emptied, :delivered, :returned][rng.below(3)]
+    }
+
+    at = hour(0) + (1 + rng.below(4)) * 5m
+    place = pick(edit rng, ["York", "York", "York", "Leeds"])
+    scans.push(Scan(at, place, item_named(pick(edit rng, names)), event) catch _ { continue })
+  }
+
+  scans
+}
+
+test "feeds with no item in common give the same standings together as apart" (seed: u64) {
+  var rng = random.new(seed)
+  limits = limits_for(5m)
+  for _ in 0..50 {
+    ours = close_calls(edit rng, "")
+    theirs = close_calls(edit rng, "b")
+    our_records = random_records(edit rng, 5m, 4).filter(record => record.parcel == "P1")
+    their_records = random_records(edit rng, 5m, 4)
+      .filter(record => record.parcel == "P2")
+      .map(record => Record { ..record, parcel: "P1b" })
+    for now in [hour(0) + 20m, hour(0) + 40m] {
+      expect standings(ours + theirs, limits, now, our_records + their_records)
+        == standings(ours, limits, now, our_records) + standings(theirs, limits, now, their_records)
+    }
   }
 }
