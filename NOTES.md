@@ -15,6 +15,7 @@
 8. An item only ever goes back into the container that it was last packed into, and never so that a container is inside itself.
 9. No loss claim is ever due while a payment stands.
 10. A record never changes any parcel's status, proven or presumed sighting, containers or failed attempts.
+11. Two feeds that name no parcel or container in common give the same standings together as apart.
 
 ## Other rules
 - A parcel's own scan only takes it out of its bag if it doesn't fit where the bag is presumed to be. A spot check beside the bag leaves it inside.
@@ -32,7 +33,7 @@
 - An item that's scanned after its container has departed, and isn't departing with it, is taken out of it. That's so even at the container's destination, unless the container's arrival there was scanned first or at the same time.
 - An item that's scanned departing is taken out of its container, unless that departed the same place for the same place at that time or within 10 minutes before.
 - A repeat is the same scan but for its time. It doesn't restart the 10 minutes in which an item can go back. Packing or unpacking something else is another scan of a bag, so the bag then stays out.
-- Among scans with the same time, a match is looked for before the departures, and again after the last scan. So a trailer that arrives and leaves at one time matches either way, and an emptying or unpacking at the time of a match prevents it.
+- Among scans with the same time, a match is always looked for after the packings, before any attempt, and again after the last scan. So a trailer that arrives and leaves at one time matches either way, and an emptying or unpacking at the time of a match prevents it.
 - Emptying a trailer sights the containers that were in it, so it can match a bag that came out of one of them.
 - If two items are matched at once, and only one can go back without a container being inside itself, the one that first appeared in a scan does.
 - A parcel that's delivered or returned is in no container.

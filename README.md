@@ -151,7 +151,7 @@ These hold of `standings` for any scans, records and limits, counting the scans 
 - A parcel, or a container around it, is only listed inside the container that it was last packed into, even if it fell out and went back. It isn't after it was unpacked or handed over, or that container was emptied.
 - It's always listed there if, from the time of that packing on, it has had no other scan and the container hasn't been emptied, and no scan of the same time has the container elsewhere.
 - A parcel's presumed sighting is at least as recent as every scan of every container in `inside`. So if one of those was scanned within the limit for a search, it isn't searched for until its own silence reaches the limit for a loss. If one was scanned within the limit for a loss, it isn't declared lost until then either, and only once its search has no place left.
-- A parcel follows no scans but its own and its containers'. What's proved is where its presumed sighting comes from: its own scan, a scan of a container in `inside`, or the emptying of a container that it or its outermost container had been left in. It isn't proved that other scans leave `inside` alone, and they don't always. An unrelated departure with the same time can decide whether a parcel goes back into its container, and so change what's due. [REVIEWS.md](REVIEWS.md) has that bug.
+- A parcel follows no scans but its own and its containers'. What's proved is where its presumed sighting comes from: its own scan, a scan of a container in `inside`, or the emptying of a container that it or its outermost container had been left in.
 - A parcel that's unpacked or handed over is in no container, and goes by its own scans alone, unless it's packed at that time or later.
 - The same goes for a parcel that turns up away from where an earlier report presumed it, if neither it nor its containers had another scan in between or at the same time. This leaves out two cases, in which something may go back:
   - In the next 10 minutes, one of those containers is scanned at the parcel's new place, or is packed into another.
@@ -178,6 +178,7 @@ The depot in these rules goes by the parcel's own scans. So if only its bag was 
 
 - Which of two scans with the same time counts first, apart from a handover winning the tie. The proofs take that order as it's written in src/scans.stet, and "after" above goes by it. So a parcel that's packed into a bag and unpacked from it at the same time is listed inside.
 - The order of the places in `look_at`.
+- That two feeds with no parcel or container in common give the same standings together as apart.
 - That the finer cases are the ones that this page and NOTES.md describe. They have examples, and the whole library is compared with a separate, plain model on random histories.
 - The command: reading scans and records, printing the report, `--due-only`, its warnings and its exit codes. Time and memory are only measured.
 - That another project can add the library and run the example above.

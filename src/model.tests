@@ -240,12 +240,10 @@ fn model_standings(
   for n in 0..=ticks {
     time = hour(0) + n * tick
     tied = scans.filter(each => each.at == time).sorted_by(tie_order)
-    first_departure = tied.find_where(each => each.event is :departed(_))
-    for i, scan in tied {
-      if i == first_departure { world.put_back(time) }
-      world.apply(scan)
-    }
-
+    up_to_packings = tied.count(each => tie_order(each).0 <= 3)
+    for scan in tied[..up_to_packings] { world.apply(scan) }
+    world.put_back(time)
+    for scan in tied[up_to_packings..] { world.apply(scan) }
     world.put_back(time)
     world.settle(time)
   }
@@ -408,6 +406,16 @@ fn close_calls(edit rng: random.Rng, suffix: Str) -> List<Scan> {
   }
 
   scans
+}
+
+test "the standings agree with the model's, after close calls" (seed: u64) {
+  var rng = random.new(seed)
+  for _ in 0..10 {
+    scans = close_calls(edit rng, "")
+    for n in 1..=4 {
+      expect standings(scans, limits_for(5m), hour(0) + n * 5m) == model_standings(scans, [], 5m, n)
+    }
+  }
 }
 
 test "feeds with no item in common give the same standings together as apart" (seed: u64) {

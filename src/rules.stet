@@ -36,7 +36,7 @@ pub spec fn World.new() -> World {
 // `history` is oldest first.
 pub spec fn World.of(history: [Scan]) -> World {
   last = history.last() else return World.new()
-  World.with_strays(history).settled(last.at)
+  World.with_strays(history).sorted_out(last).settled(last.at)
 }
 
 // The world just after the last scan, which others of the same time may follow.
@@ -50,11 +50,19 @@ pub spec fn World.with_strays(history: [Scan]) -> World {
 }
 
 // Strays are only taken out once all the scans of one time are in. Matches are looked for then, and
-// before that time's departures.
+// after that time's packings.
 pub spec fn World.between(self, previous: Scan, next: Scan) -> World {
-  if previous.at != next.at { return @settled(previous.at) }
-  is_first_departure = next.event is :departed(_) and previous.event is not :departed(_)
-  if is_first_departure { @putting_back(previous.at) } else { self }
+  if previous.at != next.at { return @sorted_out(previous).settled(previous.at) }
+  if is_up_to_packing(next) { self } else { @sorted_out(previous) }
+}
+
+pub spec fn is_up_to_packing(scan: Scan) -> Bool {
+  scan.event is not :attempted | :sent_back | :departed(_) | :delivered | :returned
+}
+
+// Makes the first look for matches at the time of `last`, unless that scan came after it.
+pub spec fn World.sorted_out(self, last: Scan) -> World {
+  if is_up_to_packing(last) { @putting_back(last.at) } else { self }
 }
 
 pub spec fn World.settled(self, time: Moment) -> World { @putting_back(time).without_strays() }

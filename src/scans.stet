@@ -85,6 +85,9 @@ table turn(event: Event) -> Int {
   :returned    => 8
 }
 
+// True if the event is a packing, or counts before one in a tie.
+pub fn Event.is_sorting(self) -> Bool { self is :seen | :unpacked(_) | :emptied | :packed(_) }
+
 fn Event.other_name(self) -> Str {
   match self {
     :unpacked(name) | :packed(name) | :departed(name) => name

@@ -78,15 +78,12 @@ pub fn Tracker.replay(history: [Scan]) -> Tracker {
     proof next_world(history, i)
     tracker.apply(scan, edit scanned)
 
+    // A container that arrives and leaves at one time is sighted doing both. This look is made even
+    // if nothing follows, since a second one can find more, and what follows may be of any item.
     next = history.get(i + 1)
-    if next?.at == scan.at {
-      // A container that arrives and leaves at one time is sighted doing both.
-      if next?.event is some(:departed(_)) and scan.event is not :departed(_) {
-        tracker.put_back(scan.at)
-      }
-
-      continue
-    }
+    is_still_sorting = next is some(tied) and tied.at == scan.at and tied.event.is_sorting()
+    if scan.event.is_sorting() and not is_still_sorting { tracker.put_back(scan.at) }
+    if next?.at == scan.at { continue }
 
     // This waits for all the scans of one time. Otherwise a bag that arrives with its trailer would
     // be a stray whenever its scan happened to sort first.
