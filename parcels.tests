@@ -263,3 +263,49 @@ test "a load that's scanned within 10 minutes of its trailer stays whole" (seed:
   expect standing.inside == ["bag", "cage", "trailer"]
   expect standing.presumed.place == "Derby" and standing.due is none
 }
+
+// P1 moves from A to B at York at 10:01 on the 4th, and B is seen at Hull each day up to the 14th.
+fn transfer_with(extra: List<Scan>) -> List<Scan> {
+  var uploaded = extra + [
+    on_the_4th("07:00:00", "Leeds", "P1", :packed("A")),
+    on_the_4th("10:01:00", "York", "P1", :packed("B")),
+  ]
+
+  for day in 5..=14 {
+    uploaded.push(scan_at(january(day, "08:00:00"), "Hull", "B", :seen))
+  }
+
+  uploaded
+}
+
+fn out_of_a(clock: Str) -> Scan { on_the_4th(clock, "York", "P1", :unpacked("A")) }
+
+test "an unpacking from the old bag that's read within 10 minutes leaves a parcel in its new one" {
+  late = out_of_a(each("10:02:00", "10:11:00"))
+  scanned: List<Scan> = [late, out_of_a("10:00:00")]
+  uploaded = transfer_with(scanned[..each(1, 2)])
+  standing = first_on_the_7th(uploaded)
+  expect standing.inside == ["B"] and standing.due is none
+  expect standing.proven == Sighting.of(late) and standing.presumed.place == "Hull"
+
+  later = standings(uploaded, limits, january(14, "11:00:00"))[0]
+  expect later.due == :search and later.look_at == ["Hull", "York"]
+}
+
+test "an unpacking that's later still, from the new bag or elsewhere takes a parcel out" {
+  last = each(
+    out_of_a("10:11:01"),
+    on_the_4th("10:02:00", "York", "P1", :unpacked("B")),
+    on_the_4th("10:02:00", "Selby", "P1", :unpacked("A")),
+  )
+
+  standing = first_on_the_7th(transfer_with([out_of_a("10:00:00"), last]))
+  expect standing.inside.is_empty() and standing.due == :search and standing.look_at == [last.place]
+}
+
+test "a late unpacking still shows that a parcel was left behind by its new bag" {
+  departure = on_the_4th("10:01:30", "York", "B", :departed("Hull"))
+  scanned: List<Scan> = [out_of_a("10:00:00"), departure, out_of_a("10:02:00")]
+  standing = first_on_the_7th(transfer_with(scanned))
+  expect standing.inside.is_empty() and standing.due == :search and standing.look_at == ["York"]
+}
