@@ -309,3 +309,30 @@ test "a late unpacking still shows that a parcel was left behind by its new bag"
   standing = first_on_the_7th(transfer_with(scanned))
   expect standing.inside.is_empty() and standing.due == :search and standing.look_at == ["York"]
 }
+
+// At each stop P1, its bag or its cage moves into a new container, which takes the old one's place.
+// The unpacking is read up to three times, each within 10 minutes before or after the packing.
+test "a load that's repacked stays whole, whenever its unpackings are read" (seed: u64) {
+  var rng = random.new(seed), uploaded = loading()
+  var load: List<Name> = ["P1", "bag", "cage", "trailer"]
+  for stop in 4..9 {
+    place: Name = "depot {stop}"
+    uploaded.push(scan(stop, place, load[3], :seen))
+
+    level = rng.below(3)
+    moved_at = hour(stop) + 30m
+    for _ in 0..rng.below(4) {
+      read_at = moved_at + (rng.below(21) - 10) * 1m
+      uploaded.push(scan_at(read_at, place, load[level], :unpacked(load[level + 1])))
+    }
+
+    load[level + 1] = "container {stop}"
+    for i in level..min(level + 2, 3) {
+      uploaded.push(scan_at(moved_at, place, load[i], :packed(load[i + 1])))
+    }
+  }
+
+  standing = first_at(100, uploaded + [scan(99, "Derby", load[3], :seen)])
+  expect standing.inside == load[1..]
+  expect standing.presumed.place == "Derby" and standing.due is none
+}
