@@ -11,7 +11,7 @@
 4. No parcel is declared lost if its delivery still stands, or if it has had a scan of its own within the limit. Nor is it if a container around it has, unless it has been searched for in every place.
 5. No parcel is forgotten: each one that was scanned by the time of the report has exactly one standing, and one that stays silent is searched for and then declared lost. One that isn't handed over, and has had no scan of its own for the limit for a loss, always has a search or a loss claim due. None of that is due while a payment stands.
 6. No parcel is sent back until it has had all its attempts, each more than 10 minutes after the one before, and a return does fall due once it has, unless it's missing or a payment stands.
-7. A parcel follows the scans of the containers that it's in, and of no others. It stops when it's unpacked or handed over, or turns up elsewhere and isn't put back by README.md's rule.
+7. A parcel follows the scans of the containers that it's in, and of no others. It stops when it's handed over, or unpacked other than by a late unpacking, or turns up elsewhere and isn't put back by README.md's rule.
 8. An item only ever goes back into the container that it was last packed into, and never so that a container is inside itself.
 9. No loss claim is ever due while a payment stands.
 10. A record never changes any parcel's status, proven or presumed sighting, containers or failed attempts.
@@ -27,7 +27,8 @@
 - A parcel that's scanned just as its container departs stays inside, and is reported by its own scan until a later one.
 - Names are compared byte for byte, and a parcel and a container may have the same one.
 - Packing and unpacking are direct scans of both the item and the container.
-- Packing an item takes it out of the container that it was in. Unpacking leaves it loose, even if it was thought to be in a different container from the one named.
+- Packing an item takes it out of the container that it was in. Unpacking leaves it loose, even if it was thought to be in a different container from the one named, unless it's a late unpacking as README.md defines that.
+- A late unpacking that doesn't fit the new container takes the item out as a `seen` would, so it can go back. Going back isn't a packing, and doesn't make an unpacking late.
 - If a container is packed into something that was thought to be inside it, that inner one is taken to have come out first.
 - Emptying a container leaves what was directly inside it presumed at that place, with its own contents still packed.
 - An item that's scanned after its container has departed, and isn't departing with it, is taken out of it. That's so even at the container's destination, unless the container's arrival there was scanned first or at the same time.

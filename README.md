@@ -101,6 +101,7 @@ Scanners never agree to the second, labels get read twice, and bags get reused. 
 
 - **A bag may depart just after its trailer.** A container is *sighted* by its own scans and by those of the containers around it. An item stays in its container if the container's latest sighting is a departure, and the item departs the same place for the same place within 10 minutes after it. An item that's merely `seen` after its container left is left behind. *The limit:* a bag that really left on the next trailer, within those 10 minutes, is taken to be on the first.
 - **A bag may be scanned just before its trailer.** An item that was taken out because its own scan didn't fit goes back in if, within 10 minutes after that scan, the container is sighted to match: the same place, and the same destination or both with none. It doesn't if by then the container was emptied, or the item has had any scan but a repeat of that one. *The limit:* it's reported as out until the match, and stays out if that comes later. A bag that was really unloaded with no `unpacked` scan goes back in, until it turns up elsewhere.
+- **An unpacking may be read after the next packing.** An `unpacked` is *late* if the item's latest packing was into a container other than the one named, at the same place and within the 10 minutes before. It's still a scan of the item and of the named container, but only takes the item out as a `seen` would. *The limit:* an item that's really taken out again in those 10 minutes, by a scan that names the wrong container, stays in its new one. A reread after more than 10 minutes, or one that spells the place differently, still takes it out, and a reread `emptied` takes out what was just packed. Each of those can end in a loss claim.
 - **A double read is one attempt.** Going from the oldest, a failed attempt doesn't count if it's within 10 minutes after the last one that counted. *The limit:* a real second visit within 10 minutes isn't counted, and a reread after more than 10 is.
 - **A reread doesn't undo a handover.** That's a `seen` or `unpacked` within 10 minutes after a `delivered` or `returned`, whatever its place, or at any time in the handover's own place. Every other scan of the parcel undoes it. *The limit:* a parcel that's really taken back, and only read within those 10 minutes, stays handed over. A later reread that spells the place differently still reopens it, and can end in a loss claim.
 - **A reused bag can't hide a parcel.** One that isn't handed over, and has had no scan of its own for `--lost-after`, is due a search, however recently its containers were scanned. *The limit:* a parcel that's safely in its bag for that long is searched for too. One that's really gone isn't due a loss claim until it has been searched for in every place, or those containers have been silent for as long.
@@ -148,11 +149,11 @@ These hold of `standings` for any scans, records and limits, counting the scans 
 
 **Containers** ([proved_containers.stet](proved_containers.stet))
 - No container is listed twice in a parcel's `inside`. Two standings never put one container directly inside different ones, and never presume parcels that share a container at different places.
-- A parcel, or a container around it, is only listed inside the container that it was last packed into, even if it fell out and went back. It isn't after it was unpacked or handed over, or that container was emptied.
+- A parcel, or a container around it, is only listed inside the container that it was last packed into, even if it fell out and went back. It isn't after it was handed over, or that container was emptied, or it had an unpacking that wasn't late.
 - It's always listed there if, from the time of that packing on, it has had no other scan and the container hasn't been emptied, and no scan of the same time has the container elsewhere.
 - A parcel's presumed sighting is at least as recent as every scan of every container in `inside`. So if one of those was scanned within the limit for a search, it isn't searched for until its own silence reaches the limit for a loss. If one was scanned within the limit for a loss, it isn't declared lost until then either, and only once its search has no place left.
 - A parcel follows no scans but its own and its containers'. What's proved is where its presumed sighting comes from: its own scan, a scan of a container in `inside`, or the emptying of a container that it or its outermost container had been left in.
-- A parcel that's unpacked or handed over is in no container, and goes by its own scans alone, unless it's packed at that time or later.
+- A parcel that's unpacked or handed over is in no container, and goes by its own scans alone, unless the unpacking was late or it's packed at that time or later.
 - The same goes for a parcel that turns up away from where an earlier report presumed it, if neither it nor its containers had another scan in between or at the same time. This leaves out two cases, in which something may go back:
   - In the next 10 minutes, one of those containers is scanned at the parcel's new place, or is packed into another.
   - Its outermost container, or the parcel itself if it was in none, had once been packed, and was scanned in the 10 minutes up to the earlier report.
@@ -172,7 +173,7 @@ These hold of `standings` for any scans, records and limits, counting the scans 
 
 The depot in these rules goes by the parcel's own scans. So if only its bag was scanned at the depot that it went out from, the search goes to an earlier place.
 
-**The finer cases,** such as a spot check, a parcel that's left behind, or a bag that stays on its trailer, falls off it or goes back, are proved in another way. `inside` and the presumed place are exactly what [src/rules.stet](src/rules.stet) says, and the status is exactly what `status_by_rule` in [src/progress.stet](src/progress.stet) says. Those restate the rules above and in NOTES.md, so they'd share a mistake that's made there.
+**The finer cases,** such as a spot check, a late unpacking, a parcel that's left behind, or a bag that stays on its trailer, falls off it or goes back, are proved in another way. `inside` and the presumed place are exactly what [src/rules.stet](src/rules.stet) says, and the status is exactly what `status_by_rule` in [src/progress.stet](src/progress.stet) says. Those restate the rules above and in NOTES.md, so they'd share a mistake that's made there.
 
 ## What's only tested
 

@@ -5,7 +5,8 @@
 
 import ./parcels { Item, Limits, Name, Record, Scan, Standing, standings }
 import ./proved_records { is_searched_out, searches_are_heeded }
-import ./src/rules { World, could_match, disturbs, names, was_left_in, was_tipped_out }
+import ./src/rules { World, could_match, disturbs, is_late_unpacking, latest_packing, names }
+import ./src/rules { was_left_in, was_tipped_out }
 import ./src/scans
 
 // The item that a standing puts directly inside `inside[level]`: first the parcel, then its bag,
@@ -53,7 +54,7 @@ pub proof fn one_container_each(
 }
 
 // An item is only said to be in the container that it was last packed into, even if it fell out and
-// went back, and not after it has been unpacked, handed over or tipped out.
+// went back, and not after it has been handed over, tipped out or unpacked, unless that was late.
 pub proof fn inside_was_packed(
   uploaded: [Scan],
   limits: Limits,
@@ -189,7 +190,8 @@ spec fn is_packed_since(uploaded: [Scan], parcel: Name, since: Moment, now: Mome
   }
 }
 
-// A parcel that's unpacked or handed over goes by its own scans alone, until it's packed again.
+// A parcel that's unpacked or handed over goes by its own scans alone, until it's packed again. A
+// late unpacking from its old container is the one exception.
 pub proof fn released_parcel_stops_following(
   uploaded: [Scan],
   limits: Limits,
@@ -202,6 +204,7 @@ pub proof fn released_parcel_stops_following(
   require uploaded.has(release) and release.at <= now and release.item == :parcel(standing.parcel)
   require release.event is :unpacked(_) | :delivered | :returned
   require not is_packed_since(uploaded, standing.parcel, release.at, now)
+  require not is_late_unpacking(release, latest_packing(scans.history(uploaded, now), release.item))
 
   claim standing.inside.is_empty() and standing.presumed == standing.proven
 

@@ -20,6 +20,7 @@ data Thing {
   position: Sighting,
   last_scan: Scan,
   container: Name? = none,
+  packing: Scan? = none,
   misfit: Misfit? = none,
   status: Status = :outbound,
   handover: Scan? = none,
@@ -70,11 +71,22 @@ fn World.note_status(edit self, scan: Scan) {
   if not is_reread and thing.status is :returned { thing.status = :returning }
 }
 
+// True if the scan is an unpacking, and the thing has just been packed there into something else.
+fn Thing.was_just_moved(self, scan: Scan) -> Bool {
+  :unpacked(from) = scan.event else return false
+  packing = @packing else return false
+  packing.event != :packed(from) and packing.place == scan.place and scan.at <= packing.at + 10m
+}
+
 fn World.apply(edit self, scan: Scan) {
   @see(scan, scan.item, if scan.event is :departed(to) { to } else { none })
   @note_status(scan)
   if scan.event is :packed(name) | :unpacked(name) { @see(scan, :container(name), none) }
-  if scan.event is :unpacked(_) | :delivered | :returned { @thing(scan.item).container = none }
+  if scan.event is :unpacked(_) | :delivered | :returned
+      and not @thing(scan.item).was_just_moved(scan) {
+    @thing(scan.item).container = none
+    @thing(scan.item).misfit = none
+  }
 
   for _, edit thing in @things {
     if scan.event is :emptied and thing.misfit?.container == scan.item.name() {
@@ -85,6 +97,7 @@ fn World.apply(edit self, scan: Scan) {
   match scan.event {
     :packed(into) => {
       @thing(scan.item).misfit = none
+      @thing(scan.item).packing = scan
       if scan.item is :container(name) and @around(:container(into)).has(name) {
         @thing(:container(into)).container = none
       }

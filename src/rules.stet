@@ -16,6 +16,7 @@ pub spec type World {
   pub readonly containers: SpecMap<Item, Name>,      // what each item is directly inside
   pub readonly tipped_out: SpecMap<Item, Sighting>,  // the last emptying that left it loose
   pub readonly last_scans: SpecMap<Item, Scan>,      // where each of `sightings` comes from
+  pub readonly packings: SpecMap<Item, Scan>,        // each item's latest packing
   pub readonly absences: SpecMap<Item, Absence>,     // the strays that may still go back
 }
   claim has_no_cycle(@containers)
@@ -29,6 +30,7 @@ pub spec fn World.new() -> World {
     containers: SpecMap(),
     tipped_out: SpecMap(),
     last_scans: SpecMap(),
+    packings: SpecMap(),
     absences: SpecMap(),
   }
 }
@@ -217,17 +219,42 @@ pub spec fn World.has_same_scans(self, other: World) -> Bool {
   identical(@sightings, other.sightings)
     and identical(@tipped_out, other.tipped_out)
     and identical(@last_scans, other.last_scans)
+    and identical(@packings, other.packings)
 }
 
 pub spec fn World.after(self, scan: Scan) -> World {
   world = @seeing(scan, scan.item)
   match scan.event {
-    :packed(into) => world.seeing(scan, :container(into)).packing(scan.item, into)
-    :unpacked(from) => world.seeing(scan, :container(from)).taking_out(scan.item)
+    :packed(into) => {
+      world.seeing(scan, :container(into)).packing(scan.item, into).noting_packing(scan)
+    }
+    :unpacked(from) => {
+      seen = world.seeing(scan, :container(from))
+      if is_late_unpacking(scan, @packings.get(scan.item)) {
+        seen
+      } else {
+        seen.taking_out(scan.item)
+      }
+    }
     :emptied => world.emptying(sighting_of(scan, scan.item))
     :delivered | :returned => world.taking_out(scan.item)
     :seen | :departed(_) | :attempted | :sent_back => world
   }
+}
+
+// True if the scan unpacks an item from another container than its latest packing put it in, at the
+// same place and within 10 minutes.
+pub spec fn is_late_unpacking(scan: Scan, latest: Scan?) -> Bool {
+  latest is some(packing)
+    and scan.event is :unpacked(from)
+    and packing.event is :packed(into)
+    and into != from
+    and packing.place == scan.place
+    and scan.at - packing.at <= 10m
+}
+
+pub spec fn World.noting_packing(self, scan: Scan) -> World {
+  World { ..self, packings: @packings.with_entry(scan.item, scan) }
 }
 
 // What a scan shows of an item that it names.
@@ -269,6 +296,7 @@ pub spec fn World.packing(self, item: Item, into: Name) -> World {
 // absent from it can no longer go back.
 pub spec fn World.emptying(self, sighting: Sighting) -> World {
   claim identical(result.sightings, @sightings) and identical(result.last_scans, @last_scans)
+  claim identical(result.packings, @packings)
   claim every item: Item {
     if @absences.get(item) is some(absence) and sighting.item == :container(absence.from) {
       not result.absences.has(item)

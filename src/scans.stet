@@ -71,6 +71,16 @@ pub fn Scan.repeats(self, other: Scan) -> Bool {
   @place == other.place and @item == other.item and @event == other.event
 }
 
+// True if this unpacks an item from its old container, but was read just after `packing` put it in
+// a new one. `packing` is the item's latest.
+pub fn Scan.is_late_unpacking(self, packing: Scan) -> Bool {
+  @event is :unpacked(from)
+    and packing.event is :packed(into)
+    and from != into
+    and @place == packing.place
+    and @at - packing.at <= leeway
+}
+
 // Scanners' clocks are coarse, so a whole visit to a depot can have one time. Events that tie count
 // in the order in which they'd happen on such a visit.
 table turn(event: Event) -> Int {

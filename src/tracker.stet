@@ -44,6 +44,7 @@ pub type Tracker {
 type Record {
   direct: Sighting,              // the item's own last scan
   last_scan: read Scan,          // the same, in full
+  packing: read Scan? = none,    // the last time that it was packed into something
   absence: Absence? = none,      // the container that it may still go back into
   tipped_out: Sighting? = none,  // the last time that the container it was in was emptied
   packed: List<Size> = [],       // what went in since it was last emptied, even if that has left
@@ -165,10 +166,12 @@ fn Tracker.apply(edit self, scan: Scan, edit scanned: List<Size>) {
     :packed(into) => {
       container = @sight(scan, :container(into), edit scanned)
       @put_in(number, container)
+      @note_packing(number, scan)
     }
     :unpacked(from) => {
       _ = @sight(scan, :container(from), edit scanned)
-      @take_out(number)
+      is_late = @records[number].packing is some(packing) and scan.is_late_unpacking(packing)
+      if not is_late { @take_out(number) }
     }
     :emptied => @tip_out(number, Sighting.of(scan))
     :delivered | :returned => @take_out(number)
@@ -224,6 +227,17 @@ fn Tracker.put_in(edit self, number: Size, container: Size) {
   @records[container].packed.push(number)
 }
 
+fn Tracker.note_packing(edit self, number: Size, scan: Scan) {
+  from scan
+
+  proved require @numbers.get(scan.item) == number
+  claim identical(@world, (old self).world.noting_packing(scan))
+  claim identical(@numbers, old @numbers)
+
+  @world = proof_only(@world.noting_packing(scan))
+  @records[number].packing = scan
+}
+
 fn Tracker.take_out(edit self, number: Size) {
   proved require number < @records.size
   claim identical(@world, (old self).world.taking_out((old self).item(number)))
@@ -247,6 +261,7 @@ fn Tracker.tip_out(edit self, container: Size, sighting: Sighting) {
     invariant every each, record in @records {
       record.direct == before.records[each].direct
         and record.last_scan == before.records[each].last_scan
+        and record.packing == before.records[each].packing
         and record.absence
           == (if before.records[each].absence?.from == container and packed[..i].has(each) {
             none

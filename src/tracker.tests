@@ -237,3 +237,42 @@ test "a match is looked for twice, even at a time that has no attempt or departu
   expect inside_after(scanned + [unrelated]) == "cage trailer bag"
   expect inside_after(scanned) == "cage trailer bag"
 }
+
+test "only the latest packing decides whether an unpacking is late" {
+  moves: List<Scan> = [
+    minute(0, "Leeds", "P1", :packed("sack")),
+    minute(1, "Leeds", "P1", :packed("pouch")),
+  ]
+
+  expect inside_after(moves + [minute(11, "Leeds", "P1", :unpacked("sack"))]) == "pouch"
+  expect inside_after(moves + [minute(2, "Leeds", "P1", :unpacked("pouch"))]) == ""
+}
+
+test "a late unpacking is still a scan of the container that it names" {
+  expect inside_after([
+    minute(0, "York", "P2", :packed("sack")),
+    minute(1, "York", "P2", :unpacked("bag")),
+  ]) == "bag"
+}
+
+test "a parcel that a late unpacking takes out can go back, as after any scan that doesn't fit" {
+  left_behind: List<Scan> = [
+    minute(0, "Leeds", "P1", :packed("van")),
+    minute(1, "Leeds", "van", :departed("York")),
+    minute(2, "Leeds", "P1", :unpacked("bag")),
+    minute(3, "Leeds", "P1", :unpacked("bag")),
+  ]
+
+  van_seen = minute(12, "Leeds", "van", :seen)
+  expect inside_after(left_behind) == ""
+  expect inside_after(left_behind + [van_seen]) == "van"
+  expect inside_after(left_behind + [minute(11, "Leeds", "P1", :unpacked("bag")), van_seen]) == ""
+}
+
+test "going back isn't a packing, so an unpacking just after it isn't late" {
+  expect inside_after([
+    minute(0, "York", "P1", :seen),
+    minute(1, "York", "trailer", :seen),
+    minute(2, "York", "P1", :unpacked("sack")),
+  ]) == ""
+}

@@ -37,21 +37,25 @@ pub spec fn packs(scan: Scan, item: Item, into: Name) -> Bool {
   scan.item == item and scan.event == :packed(into)
 }
 
-// True if the scan shows that the item is no longer directly in that container.
-pub spec fn releases(scan: Scan, item: Item, from: Name) -> Bool {
+// True if the scan shows that an item is no longer where its latest packing put it.
+pub spec fn releases(scan: Scan, packing: Scan) -> Bool {
   match scan.event {
-    :packed(into) => scan.item == item and into != from
-    :unpacked(_) | :delivered | :returned => scan.item == item
-    :emptied => scan.item == :container(from)
-    :seen | :departed(_) | :attempted | :sent_back => false
+    :unpacked(_) => scan.item == packing.item and not is_late_unpacking(scan, packing)
+    :delivered | :returned => scan.item == packing.item
+    :emptied => packing.event == :packed(scan.item.name())
+    :seen | :packed(_) | :departed(_) | :attempted | :sent_back => false
   }
 }
 
-// True if the item was packed into that container, and no scan since has released it.
+pub spec fn latest_packing(history: [Scan], item: Item) -> Scan? {
+  history.last_where(scan => scan.item == item and scan.event is :packed(_))
+}
+
+// True if the item was last packed into that container, and no scan since has released it.
 pub spec fn was_left_in(history: [Scan], item: Item, name: Name) -> Bool {
-  history.find_last_where(scan => packs(scan, item, name) or releases(scan, item, name))
-      is some(last)
+  history.find_last_where(scan => scan.item == item and scan.event is :packed(_)) is some(last)
     and packs(history[last], item, name)
+    and every i in last + 1..history.size { not releases(history[i], history[last]) }
 }
 
 // True if the item is directly inside that container, or is absent from it.
@@ -62,7 +66,14 @@ pub spec fn World.is_tied(self, item: Item, name: Name) -> Bool {
 proof fn scan_links(world: World, scan: Scan, item: Item) {
   claim every name: Name {
     if world.after(scan).is_tied(item, name) {
-      packs(scan, item, name) or (world.is_tied(item, name) and not releases(scan, item, name))
+      if scan.item == item and scan.event is :packed(into) {
+        into == name
+      } else {
+        world.is_tied(item, name)
+          and if world.packings.get(item) is some(packing) and packs(packing, item, name) {
+            not releases(scan, packing)
+          }
+      }
     }
   }
 }
@@ -105,7 +116,7 @@ proof fn scan_keeps_link(world: World, scan: Scan, item: Item, into: Name) {
   claim if packs(scan, item, into) { world.after(scan).containers.get(item) == into }
   claim if world.containers.get(item) == into
       and not names(scan, item)
-      and not releases(scan, item, into) {
+      and not (scan.item == :container(into) and scan.event is :emptied) {
     world.after(scan).containers.get(item) == into
   }
 }

@@ -38,12 +38,14 @@ spec fn mirrors(
         or world.containers.has(item)
         or world.tipped_out.has(item)
         or world.last_scans.has(item)
+        or world.packings.has(item)
         or world.absences.has(item))
   })
     and every number, record in records {
       world.sightings.get(record.direct.item) == record.direct
         and world.tipped_out.get(record.direct.item) == record.tipped_out
         and world.last_scans.get(record.direct.item) == record.last_scan
+        and world.packings.get(record.direct.item) == record.packing
         and (if record.absence is some(absence) {
           absence.from < records.size
             and not world.containers.has(record.direct.item)
