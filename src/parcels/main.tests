@@ -98,6 +98,27 @@ test "an attempted parcel goes back in its van, whatever else departs then" with
   })
 }
 
+test "a parcel that departs as it's sent back is looked for where it was going" with scenarios {
+  with_tool(() => {
+    input = """
+      \{"at":"2027-01-04T07:00:00Z","place":"York","parcel":"P1","event":"packed","into":"cage"}
+      \{"at":"2027-01-04T10:00:00Z","place":"York","parcel":"P1","event":"sent_back"}
+      \{"at":"2027-01-04T10:00:00Z","place":"York","parcel":"P1","event":"departed","to":"Leeds"}
+      \{"at":"2027-01-06T18:00:00Z","place":"Hull","container":"cage","event":"seen"}
+
+      """
+    stdout = """
+      P1: returning, search due
+        proven    left York for Leeds, 2027-01-04T10:00:00Z
+        presumed  left York for Leeds, 2027-01-04T10:00:00Z
+        look at   Leeds
+        look at   York
+
+      """
+    expect run_command(options, input: input) == CommandResult { stdout }
+  })
+}
+
 test "uploads can be split, reordered and repeated, and can have blank lines" with scenarios {
   with_tool(() => {
     lines = example_scans.lines()
