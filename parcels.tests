@@ -362,3 +362,24 @@ test "a parcel that departs as it's sent back stays in a cage that departs too" 
   expect standing.proven == Sighting.of(leaving_york("P1")) and standing.inside == ["cage"]
   expect standing.presumed.place == "Hull" and standing.due is none
 }
+
+test "whatever else a parcel is scanned doing as it departs, it doesn't follow a cage that stays" {
+  events: List<Event> = [
+    :seen,
+    :unpacked("bag"),
+    :packed("cage"),
+    :attempted,
+    :sent_back,
+    :delivered,
+    :returned,
+  ]
+
+  var tied = List<Scan>()
+  for event in events {
+    if each(false, true) { tied.push(on_the_4th("10:00:00", "York", "P1", event)) }
+  }
+
+  standing = departing_with(tied)
+  expect standing.inside.is_empty()
+  expect standing.look_at.has("Leeds") != tied.any(each => each.event is :delivered | :returned)
+}

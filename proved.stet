@@ -74,6 +74,24 @@ pub proof fn direct_scan_outranks(
   }
 }
 
+// No other scan of the same time can hide that a parcel has left, unless it hands the parcel over.
+pub proof fn departure_is_not_hidden(
+  uploaded: [Scan],
+  limits: Limits,
+  now: Moment,
+  recorded: [Record],
+  standing: Standing,
+  departure: Scan,
+) {
+  require standings(uploaded, limits, now, recorded).has(standing)
+  require uploaded.has(departure) and is_own(departure, standing, now)
+  require departure.event is :departed(_) and departure.at == standing.proven.at
+
+  claim standing.proven.bound_for is not none or standing.status is :delivered | :returned
+
+  scans.last_is_latest(uploaded, now, :parcel(standing.parcel), departure)
+}
+
 // Nobody pays out for a parcel that was in their hands within the limit.
 pub proof fn recent_parcel_is_not_lost(
   uploaded: [Scan],

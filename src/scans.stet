@@ -138,7 +138,8 @@ pub proof fn history_ignores_uploading(a: [Scan], b: [Scan], now: Moment) {
   same_members_sorted(history(a, now), history(b, now), (x, y) => x.key() < y.key())
 }
 
-// The last of an item's scans in a history is its latest, and a handover wins a tie.
+// The last of an item's scans in a history is its latest. A handover wins a tie, and nothing else
+// wins one with a departure.
 pub proof fn last_is_latest(scans: [Scan], now: Moment, item: Item, scan: Scan) {
   require scans.has(scan) and scan.item == item and scan.at <= now
 
@@ -147,6 +148,9 @@ pub proof fn last_is_latest(scans: [Scan], now: Moment, item: Item, scan: Scan) 
     and (scan.at < last.at
       or scan.event is not :delivered | :returned
       or last.event is :delivered | :returned)
+    and (scan.at < last.at
+      or scan.event is not :departed(_)
+      or last.event is :departed(_) | :delivered | :returned)
 
   own = history(scans, now).filter(each => each.item == item)
   prove own.has(scan)
