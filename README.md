@@ -32,9 +32,9 @@ Each line is one scan, or one of the [records](#searches-and-payments) below. A 
 | `unpacked`, with `from` | either | It came out of that container. |
 | `emptied` | a container | It was tipped out, with no scan of its contents. |
 | `packed`, with `into` | either | It went into that container. |
-| `departed`, with `to` | either | It left for that place. |
 | `attempted` | a parcel | A delivery failed. |
 | `sent_back` | a parcel | Its trip back to the sender began. |
+| `departed`, with `to` | either | It left for that place. |
 | `delivered` | a parcel | The recipient has it. |
 | `returned` | a parcel | The sender has it. |
 
@@ -141,6 +141,7 @@ These hold of `standings` for any scans, records and limits, counting the scans 
 **Standings** ([proved.stet](proved.stet))
 - The same scans and records give the same standings, in whatever order they were uploaded, and however often.
 - Every parcel that has been scanned has exactly one standing, whose proven place is that of its own latest scan. Only a strictly later scan can replace that as the presumed place, which is always one where something was really scanned at that time.
+- If a parcel departs at the time of its latest scan, its proven sighting is a departure, unless it's handed over.
 - A parcel isn't declared lost if it was itself scanned within the limit for a loss.
 - Nothing but a recovery is due for a parcel whose latest scan is its handover, or that has only been reread from the time of its handover on.
 - A parcel that was never handed over, or has turned up after each handover, is due a search, and then a loss claim, once the sighting that's presumed for it is as old as those limits. Neither is promised while a payment stands, nor the search once it has no place left. To turn up is to be scanned in another place more than 10 minutes later, or later packed, departed, attempted or sent back.
@@ -177,7 +178,7 @@ The depot in these rules goes by the parcel's own scans. So if only its bag was 
 
 ## What's only tested
 
-- Which of two scans with the same time counts first, apart from a handover winning the tie. The proofs take that order as it's written in src/scans.stet, and "after" above goes by it. So a parcel that's packed into a bag and unpacked from it at the same time is listed inside.
+- Which of two scans with the same time counts first, apart from a handover winning the tie, and otherwise a departure. The proofs take that order as it's written in src/scans.stet, and "after" above goes by it. So a parcel that's packed into a bag and unpacked from it at the same time is listed inside.
 - The order of the places in `look_at`.
 - That two feeds with no parcel or container in common give the same standings together as apart.
 - That the finer cases are the ones that this page and NOTES.md describe. They have examples, and the whole library is compared with a separate, plain model on random histories.

@@ -176,9 +176,9 @@ fn tie_order(scan: Scan) -> (Int, Int, Text, Text, Text) {
     :unpacked(from) => (1, from)
     :emptied => (2, "")
     :packed(into) => (3, into)
-    :departed(to) => (4, to)
-    :attempted => (5, "")
-    :sent_back => (6, "")
+    :attempted => (4, "")
+    :sent_back => (5, "")
+    :departed(to) => (6, to)
     :delivered => (7, "")
     :returned => (8, "")
   }

@@ -88,9 +88,9 @@ table turn(event: Event) -> Int {
   :unpacked(_) => 1
   :emptied     => 2
   :packed(_)   => 3
-  :departed(_) => 4
-  :attempted   => 5
-  :sent_back   => 6
+  :attempted   => 4
+  :sent_back   => 5
+  :departed(_) => 6
   :delivered   => 7
   :returned    => 8
 }

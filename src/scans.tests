@@ -38,10 +38,10 @@ test "every tie is broken as NOTES.md says" {
     Scan(hour(0), "Hull", :container("B"), :packed("D")),
     Scan(hour(0), "York", :container("B"), :packed("C")),
     Scan(hour(0), "York", :container("B"), :packed("D")),
-    Scan(hour(0), "York", :container("B"), :departed("Derby")),
-    Scan(hour(0), "York", :container("B"), :departed("Hull")),
     Scan(hour(0), "York", :parcel("D"), :attempted),
     Scan(hour(0), "York", :parcel("C"), :sent_back),
+    Scan(hour(0), "York", :container("B"), :departed("Derby")),
+    Scan(hour(0), "York", :container("B"), :departed("Hull")),
     Scan(hour(0), "York", :parcel("B"), :delivered),
     Scan(hour(0), "York", :parcel("A"), :returned),
   ]
