@@ -1,5 +1,5 @@
 import parcels { Limits, RecordEvent, Scan, Standing, standings }
-import ./helpers { bound_for_hull, january, scan_at }
+import ./helpers { bound_for_hull, january, scan_at, searched }
 
 const limits = Limits { search_after: 48h, lost_after: 240h, max_attempts: 2 }
 
@@ -104,4 +104,38 @@ test "a record gives no standing to a parcel with no scan, and counts once there
   recorded = [record_on(3, "10:00:00", :paid)]
   expect standings(bound_for_hull(), limits, january(4, "07:59:59"), recorded).is_empty()
   expect standings(bound_for_hull(), limits, january(4, "08:00:00"), recorded)[0].due == :recovery
+}
+
+// P1 is paid for on the 12th, turns up at York on the 15th, and then has two failed deliveries.
+fn found_again(now: Moment, recorded: List<Record>) -> Standing {
+  uploaded = [
+    scan_at(january(1, "08:00:00"), "Leeds", "P1", :seen),
+    scan_at(january(15, "07:00:00"), "York", "P1", :seen),
+    scan_at(january(15, "12:00:00"), "1 High St", "P1", :attempted),
+    scan_at(january(16, "12:00:00"), "1 High St", "P1", :attempted),
+  ]
+
+  standings(uploaded, limits, now, recorded + [record_on(12, "08:00:00", :paid)])[0]
+}
+
+fn waiver_on_the_13th() -> Record { record_on(13, "08:00:00", :waived) }
+
+test "a parcel that's found is sent back as usual, if its payment was waived" {
+  expect found_again(january(14, "09:00:00"), [waiver_on_the_13th()]).due is none
+  expect found_again(january(16, "13:00:00"), []).due == :recovery
+
+  standing = found_again(january(16, "13:00:00"), [waiver_on_the_13th()])
+  expect standing.due == :return_to_sender
+  expect standing.payment == Payment { at: january(12, "08:00:00"), is_waived: true }
+}
+
+test "a waived parcel that goes missing again is searched for, but never declared lost" {
+  now = each(january(18, "12:00:00"), january(20, "09:00:00"), january(31, "09:00:00"))
+  standing = found_again(now, [waiver_on_the_13th()])
+  expect standing.due == :search and standing.look_at == ["York"]
+
+  search = searched(january(19, "09:00:00"), "York", "P1")
+  if search.at <= now {
+    expect found_again(now, [waiver_on_the_13th(), search]).due is none
+  }
 }

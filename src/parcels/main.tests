@@ -258,6 +258,32 @@ test "--due-only prints each kind of thing that's due" with scenarios {
   })
 }
 
+test "a waived parcel's search is reported along with its payment" with scenarios {
+  with_tool(() => {
+    input = """
+      \{"at":"2027-01-01T08:00:00Z","place":"Leeds","parcel":"P1","event":"seen"}
+      \{"at":"2027-01-12T08:00:00Z","place":"Claims","parcel":"P1","event":"paid"}
+      \{"at":"2027-01-13T08:00:00Z","place":"Claims","parcel":"P1","event":"waived"}
+      \{"at":"2027-01-15T07:00:00Z","place":"York","parcel":"P1","event":"seen"}
+      \{"at":"2027-01-15T12:00:00Z","place":"1 High St","parcel":"P1","event":"attempted"}
+      \{"at":"2027-01-16T12:00:00Z","place":"1 High St","parcel":"P1","event":"attempted"}
+
+      """
+    stdout = """
+      P1: outbound, search due
+        proven    at 1 High St, 2027-01-16T12:00:00Z
+        presumed  at 1 High St, 2027-01-16T12:00:00Z
+        attempts  2 failed
+        look at   York
+        paid      2027-01-12T08:00:00Z, waived
+
+      """
+    for now in [january(18, "12:00:00"), january(31, "09:00:00")] {
+      expect run_command("{limits} --now {now}", input: input) == CommandResult { stdout }
+    }
+  })
+}
+
 test "a record for a container is a bad line" with scenarios {
   with_tool(() => {
     input = mixed_input() + record_line("2027-01-06T10:00:00Z", `"container":"bag"`, "paid")
