@@ -206,6 +206,38 @@ pub proof fn searches_are_heeded(
   }
 }
 
+// True if the parcel has turned up since it was paid for, and the money won't be asked back.
+pub spec fn is_back_in_play(standing: Standing) -> Bool {
+  standing.payment is some(payment) and payment.is_waived and standing.proven.at > payment.at
+}
+
+// A waiver doesn't let a parcel that has turned up be forgotten. It's searched for while it's
+// missing and any place is left, and otherwise sent back after its last attempt.
+pub proof fn waived_parcel_is_not_forgotten(
+  uploaded: [Scan],
+  limits: Limits,
+  now: Moment,
+  recorded: [Record],
+  standing: Standing,
+) {
+  require standings(uploaded, limits, now, recorded).has(standing) and is_back_in_play(standing)
+
+  spec is_missing = now - standing.presumed.at >= limits.search_after
+    or now - standing.proven.at >= limits.lost_after
+
+  claim (standing.due == :search)
+    == (standing.status is :outbound | :returning
+      and is_missing
+      and not is_searched_out(standing, uploaded, recorded, limits, now))
+  claim (standing.due == :return_to_sender)
+    == (standing.status is :outbound
+      and not is_missing
+      and standing.failed_attempts >= limits.max_attempts)
+
+  own_records_are_followed(uploaded, limits, now, recorded, standing)
+  searches_are_heeded(uploaded, limits, now, recorded, standing)
+}
+
 // Picks out what `standings` claims of one standing's records.
 proof fn own_records_are_followed(
   uploaded: [Scan],
