@@ -9,8 +9,8 @@
 2. A parcel's own scan always outranks a position that's inferred from a container scan of the same time or earlier.
 3. The same scans and records give the same standings, in whatever order they were uploaded, and however often.
 4. No parcel is declared lost if its delivery still stands, or if it has had a scan of its own within the limit. Nor is it if a container around it has, unless it has been searched for in every place.
-5. No parcel is forgotten: each one that was scanned by the time of the report has exactly one standing, and one that stays silent is searched for and then declared lost. One that isn't handed over, and has had no scan of its own for the limit for a loss, always has a search or a loss claim due. None of that is due while a payment stands.
-6. No parcel is sent back until it has had all its attempts, each more than 10 minutes after the one before, and a return does fall due once it has, unless it's missing or a payment stands.
+5. No parcel is forgotten: each one that was scanned by the time of the report has exactly one standing, and one that stays silent is searched for and then declared lost. One that isn't handed over, and has had no scan of its own for the limit for a loss, always has a search or a loss claim due. None of that is due while a payment stands, unless it's waived and the parcel has a scan of its own later than the payment. Such a parcel, once it's missing, is due a search while any place is left, and after that nothing.
+6. No parcel is sent back until it has had all its attempts, each more than 10 minutes after the one before, and a return does fall due once it has, unless it's missing or a payment stands. A waived payment doesn't hold back the return of a parcel that has a later scan of its own.
 7. A parcel follows the scans of the containers that it's in, and of no others. It stops when it's handed over, or unpacked other than by a late unpacking, or turns up elsewhere and isn't put back by README.md's rule.
 8. An item only ever goes back into the container that it was last packed into, and never so that a container is inside itself.
 9. No loss claim is ever due while a payment stands.
@@ -40,11 +40,11 @@
 - A parcel that's delivered or returned is in no container.
 - A handover that README.md's rule undoes leaves the parcel the carrier's again: outbound if it was delivered, and returning if it was returned. Earlier failed attempts still count, so a parcel that was sent back and then delivered can be due a second return.
 - A failed attempt that doesn't count is still a scan of the parcel.
-- A limit is reached at exactly its length. Only one thing is due at a time: a loss claim comes before a search, and a search before a return. A recovery is only due while a payment stands, when none of those is.
+- A limit is reached at exactly its length. Only one thing is due at a time: a loss claim comes before a search, and a search before a return. A recovery is only due while a payment stands unwaived, when none of those is.
 - What's due stays due until a scan or a record changes it, and a late one can withdraw it, even a loss claim.
 - A parcel's doorsteps are the places of its own `attempted` scans up to the time of the report, even those that don't count toward a return.
 - A search's places are the presumed sighting's destination and place, and then the proven one's, leaving out the parcel's doorsteps. If the proven place is a doorstep, the place of the parcel's latest own scan that isn't at one comes last, unless it's listed already. If all that gives no place, the doorsteps aren't left out. They don't come back just because the other places have been searched.
-- A `searched` crosses off a place if it's at or after the time that the search fell due, so a new scan can bring a place back. With none left, nothing is due until the parcel's own silence reaches the limit for a loss, and then a loss claim is.
+- A `searched` crosses off a place if it's at or after the time that the search fell due, so a new scan can bring a place back. With none left, nothing is due until the parcel's own silence reaches the limit for a loss, and then a loss claim is, unless a payment stands.
 - A `searched` counts even if a payment stood when it was made, or the bag only reached that place afterward.
 - A payment stands from a `paid` until a `recovered`. Unless it's `waived`, a recovery is due once the parcel is handed over, or has a scan of its own later than the payment.
 - Records with the same time count in the order `searched`, `paid`, `waived`, `recovered`. So a new payment at the very time that an old one is recovered doesn't stand.

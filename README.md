@@ -55,7 +55,7 @@ A *record* says what was done about a parcel. It's written like a scan, with a t
 
 **Doorsteps.** A parcel's *doorsteps* are the places of its own `attempted` scans, even those that don't count toward a return. They're left out of its search, and need no `searched`. If its proven place is one, the list ends with its *depot*, the place of its latest own scan that isn't at a doorstep, unless that's listed already. So a parcel that's packed into a van at York, attempted at 1 High St and never scanned again is looked for at York alone. Only if all this gives no place at all does a parcel keep its doorsteps, so that it's still searched for before it's declared lost.
 
-**Payments.** A payment stands from a `paid` until a `recovered`, and the report has a `paid` line for that long. No search, return or loss claim is due meanwhile. Instead a *recovery* is, if the parcel is delivered or returned or has a scan of its own later than the payment, unless the payment was `waived`. A second `paid` changes nothing, and nor does a `waived` or `recovered` when no payment stands. After a `recovered`, the parcel is treated as never paid for.
+**Payments.** A payment stands from a `paid` until a `recovered`, and the report has a `paid` line for that long. No loss claim is due meanwhile. Unless the payment was `waived`, no search or return is either, but a *recovery* is, if the parcel is delivered or returned or has a scan of its own later than the payment. If it was waived, nothing is due until the parcel has such a scan. It's then *back in play*: a search and a return fall due at their usual times. If it goes missing, it's due a search while any place is left, however long it's silent, and after that nothing. A second `paid` changes nothing, and nor does a `waived` or `recovered` when no payment stands. After a `recovered`, the parcel is treated as never paid for.
 
 A record for a parcel that has no scan by the time of the report gives no standing. The command writes one line on standard error with the number of such input lines, and still exits with 0.
 
@@ -162,7 +162,8 @@ These hold of `standings` for any scans, records and limits, counting the scans 
 **Searches and payments** ([proved_records.stet](proved_records.stet))
 - A record never changes which parcels have a standing, or any parcel's status, proven or presumed sighting, containers or failed attempts.
 - A payment stands just when the parcel has a `paid` that's later than every `recovered`. It has the time of the first of those, and is waived just if there's a `waived` at that time or later.
-- No loss claim, search or return is ever due while a payment stands. A recovery is due just when one stands unwaived, and the parcel is delivered or returned or its proven sighting is later than the payment.
+- No loss claim is ever due while a payment stands. Nor is a search or a return, unless the parcel is back in play. A recovery is due just when one stands unwaived, and the parcel is delivered or returned or its proven sighting is later than the payment.
+- A parcel that's back in play is due a search just when it's missing, isn't handed over and has a place left. It's due a return just when it's outbound, isn't missing and has had all its attempts.
 - `look_at` is empty just when no search is due. Otherwise it has, once each, exactly those of the search's places that haven't been searched since the search fell due. They're the places and destinations of the two sightings, less the parcel's doorsteps, and with its depot if the proven place is a doorstep. If that gives none, they're all those of the two sightings.
 - A missing parcel that isn't handed over or paid for is due a search while any place is left. With none left it's due nothing until its own silence reaches the limit for a loss, and then a loss claim. Once its presumed sighting is that old too, a loss claim is due whether or not anyone has searched.
 

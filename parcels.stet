@@ -112,23 +112,24 @@ internal spec fn follows_containers(standing: Standing, world: World) -> Bool {
       == if inferred.at > standing.proven.at { inferred } else { standing.proven }
 }
 
-internal spec fn due_by_scans(standing: Standing, limits: Limits, now: Moment) -> Action? {
+// What's due by the scans and any payment, if nobody has searched.
+internal spec fn due_before_search(standing: Standing, limits: Limits, now: Moment) -> Action? {
   silence = now - standing.presumed.at
   own_silence = now - standing.proven.at
-  actions.due(standing.status, silence, own_silence, standing.failed_attempts, limits)
+  by_scans = actions.due(standing.status, silence, own_silence, standing.failed_attempts, limits)
+  payment = standing.payment else return by_scans
+  actions.due_while_paid(payment, standing.status, standing.proven.at, by_scans)
 }
 
-// What's due goes by the scans, unless a payment stands or a search has no place left.
+// That's what's due, unless it's a search with no place left.
 internal spec fn keeps_limits(standing: Standing, limits: Limits, now: Moment) -> Bool {
-  by_scans = due_by_scans(standing, limits, now)
+  due = due_before_search(standing, limits, now)
   (standing.due == :search or standing.look_at.is_empty())
     and standing.due
-      == if standing.payment is some(payment) {
-        actions.due_while_paid(payment, standing.status, standing.proven.at)
-      } else if by_scans == :search and standing.look_at.is_empty() {
-        actions.due_after_search(now - standing.proven.at, limits)
+      == if due == :search and standing.look_at.is_empty() {
+        actions.due_after_search(standing.payment, now - standing.proven.at, limits)
       } else {
-        by_scans
+        due
       }
 }
 
@@ -147,8 +148,7 @@ spec fn follows_records(
   opaque
 
   payments.is_by_rule(standing.payment, recorded)
-    and (standing.payment is not none
-      or due_by_scans(standing, limits, now) != :search
+    and (due_before_search(standing, limits, now) != :search
       or searches.are_left(
         standing.look_at, standing.presumed, standing.proven, own, recorded, limits,
       ))
@@ -238,11 +238,12 @@ fn standing_of(
   var due = actions.due(status, now - presumed.at, now - proven.at, failed_attempts, limits)
   var look_at = List<Name>()
   payment = Payment.of(recorded)
-  if payment is some(paid) {
-    due = actions.due_while_paid(paid, status, proven.at)
-  } else if due == :search {
+  if payment is some(paid) { due = actions.due_while_paid(paid, status, proven.at, due) }
+  if due == :search {
     look_at = searches.places_left(presumed, proven, own, recorded, limits)
-    if look_at.is_empty() { due = actions.due_after_search(now - proven.at, limits) }
+    if look_at.is_empty() {
+      due = actions.due_after_search(payment, now - proven.at, limits)
+    }
   }
 
   Standing {

@@ -72,7 +72,13 @@ spec fn is_outstanding(paid: Record, recorded: [Record], standing: Standing, now
   }
 }
 
-// Nobody pays twice for a parcel, or goes on looking for one that they've paid for.
+// True if the parcel has turned up since it was paid for, and the money won't be asked back.
+spec fn is_back_in_play(standing: Standing) -> Bool {
+  standing.payment is some(payment) and payment.is_waived and standing.proven.at > payment.at
+}
+
+// Nobody pays twice for a parcel, or goes on looking for one that they've paid for, unless it's
+// back in play.
 pub proof fn nothing_is_paid_twice(
   uploaded: [Scan],
   limits: Limits,
@@ -84,7 +90,8 @@ pub proof fn nothing_is_paid_twice(
   require standings(uploaded, limits, now, recorded).has(standing)
   require recorded.has(paid) and is_outstanding(paid, recorded, standing, now)
 
-  claim standing.due is none | some(:recovery)
+  claim standing.due != :loss_claim
+  claim standing.due is none | some(:recovery) or is_back_in_play(standing)
   claim standing.payment is some(payment) and payment.at <= paid.at
 
   own_records_are_followed(uploaded, limits, now, recorded, standing)
@@ -206,11 +213,6 @@ pub proof fn searches_are_heeded(
   }
 }
 
-// True if the parcel has turned up since it was paid for, and the money won't be asked back.
-pub spec fn is_back_in_play(standing: Standing) -> Bool {
-  standing.payment is some(payment) and payment.is_waived and standing.proven.at > payment.at
-}
-
 // A waiver doesn't let a parcel that has turned up be forgotten. It's searched for while it's
 // missing and any place is left, and otherwise sent back after its last attempt.
 pub proof fn waived_parcel_is_not_forgotten(
@@ -254,7 +256,7 @@ proof fn own_records_are_followed(
   claim every record in recorded { own.has(record) or not is_own(record, standing, now) }
   claim parcels.keeps_limits(standing, limits, now)
   claim payments.is_by_rule(standing.payment, own)
-  claim if standing.payment is none and parcels.due_by_scans(standing, limits, now) == :search {
+  claim if parcels.due_before_search(standing, limits, now) == :search {
     searches.are_left(
       standing.look_at,
       standing.presumed,

@@ -62,13 +62,22 @@ pub fn due(
 
 // What's due in place of a search, once it has no place left. Its containers no longer vouch for
 // the parcel, so only its own silence counts.
-pub fn due_after_search(own_silence: Duration, limits: Limits) -> Action? {
-  if own_silence >= limits.lost_after { :loss_claim } else { none }
+pub fn due_after_search(payment: Payment?, own_silence: Duration, limits: Limits) -> Action? {
+  if payment is none and own_silence >= limits.lost_after { :loss_claim } else { none }
 }
 
-// What's due in place of anything else, while a payment stands. `last_scanned` is the time of the
+// What's due in place of `by_scans`, while a payment stands. `last_scanned` is the time of the
 // parcel's own last scan, since a scan of its bag doesn't show that it has turned up.
-pub fn due_while_paid(payment: Payment, status: Status, last_scanned: Moment) -> Action? {
+pub fn due_while_paid(
+  payment: Payment,
+  status: Status,
+  last_scanned: Moment,
+  by_scans: Action?,
+) -> Action? {
   has_turned_up = status.is_closed or last_scanned > payment.at
-  if has_turned_up and not payment.is_waived { :recovery } else { none }
+  if not has_turned_up { return none }
+  if not payment.is_waived { return :recovery }
+
+  // It's handled as usual again, but it can't be paid for twice, so its search just goes on.
+  if by_scans == :loss_claim { :search } else { by_scans }
 }

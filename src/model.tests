@@ -226,9 +226,18 @@ fn model_payment(own: [Record]) -> Payment? {
   Payment { at, is_waived: own.any(each => each.event is :waived and each.at >= at) }
 }
 
+fn Thing.due_return(self) -> Action? {
+  if @status is :outbound and @attempt_times.size >= 2 { :return_to_sender } else { none }
+}
+
 fn model_due(thing: Thing, limits: Limits, now: Moment) -> Action? {
   if thing.payment is some(payment) {
-    if payment.is_waived { return none }
+    if payment.is_waived {
+      if thing.own.at <= payment.at or thing.status is :delivered | :returned { return none }
+      if not thing.is_missing(limits, now) { return thing.due_return() }
+      return if thing.places_left(limits).size > 0 { :search } else { none }
+    }
+
     if thing.status is :delivered | :returned { return :recovery }
     return if thing.own.at > payment.at { :recovery } else { none }
   }
@@ -240,7 +249,7 @@ fn model_due(thing: Thing, limits: Limits, now: Moment) -> Action? {
     return if thing.own.at + limits.lost_after <= now { :loss_claim } else { none }
   }
 
-  if thing.status is :outbound and thing.attempt_times.size >= 2 { :return_to_sender } else { none }
+  thing.due_return()
 }
 
 fn model_standings(

@@ -56,7 +56,7 @@ test "a waived payment still stands, with no recovery due" {
   waiver = each(record_on(21, "12:00:00", :waived), record_on(15, "10:00:00", :waived))
   recorded: List<Record> = [waiver, record_on(22, "12:00:00", :paid)]
   standing = seen_at_derby(january(30, "12:00:00"), recorded[..each(1, 2)])
-  expect standing.due is none
+  expect standing.due == :search and standing.look_at == ["Derby"]
   expect standing.payment == Payment { ..first_payment(), is_waived: true }
 }
 
@@ -138,4 +138,14 @@ test "a waived parcel that goes missing again is searched for, but never declare
   if search.at <= now {
     expect found_again(now, [waiver_on_the_13th(), search]).due is none
   }
+}
+
+test "nothing is due for a waived parcel that has no later scan of its own, or was handed over" {
+  scan = each(
+    scan_at(january(20, "12:00:00"), "Hull", "bag", :seen),
+    scan_at(january(15, "10:00:00"), "Hull", "P1", :seen),
+    scan_at(january(20, "12:00:00"), "1 High St", "P1", :delivered),
+  )
+
+  expect paid_for(january(30, "09:00:00"), [scan], [record_on(16, "10:00:00", :waived)]).due is none
 }
