@@ -342,6 +342,33 @@ test "a name can't add a line to the report" with scenarios {
   })
 }
 
+test "a place that's copied from the report can be crossed off" with scenarios {
+  with_tool(() => {
+    input = `{"at":"2027-01-04T07:00:00Z","place":"Bay\t\"5\"\u200f","parcel":"P1","event":"seen"}`
+    lines = run_command(options, input: input).stdout.lines().map(line => copy line)
+    expect lines == [
+      `P1: outbound, search due`,
+      `  proven    at Bay\u0009\"5\"\u200f, 2027-01-04T07:00:00Z`,
+      `  presumed  at Bay\u0009\"5\"\u200f, 2027-01-04T07:00:00Z`,
+      `  look at   Bay\u0009\"5\"\u200f`,
+    ]
+
+    place = lines[3].trim_prefix("  look at   ")
+    search =
+      `{"at":"2027-01-06T09:00:00Z","place":"` + place + `","parcel":"P1","event":"searched"}`
+    expect run_command(options, input: "{input}\n{search}").stdout.lines()[0]
+      == "P1: outbound, nothing due"
+  })
+}
+
+test "a backslash in a name is doubled, and other letters are printed as they are" with scenarios {
+  with_tool(() => {
+    input = `{"at":"2027-01-07T08:00:00Z","place":"Łódź","parcel":"P\\2","event":"seen"}`
+    expect run_command(options, input: input).stdout.lines()[..2]
+      == [`P\\2: outbound, nothing due`, `  proven    at Łódź, 2027-01-07T08:00:00Z`]
+  })
+}
+
 test "a wrong command line exits with 2" with scenarios {
   with_tool(() => {
     expect run_command("{options} x")
