@@ -1,5 +1,6 @@
 import json
-import parcels { Payment, Status }
+import parcels { Name, Payment, Record, Status }
+import ./feed
 import ../helpers { hour }
 
 const own = Sighting { at: hour(1), place: "Leeds", bound_for: none, item: :parcel("P1") }
@@ -75,6 +76,50 @@ test "no name can add a line, or take one away" (standing: Standing) {
     + Int(standing.payment is not none)
   expect describe(standing).count("\n") == lines
   expect not describe(standing).contains("\r")
+}
+
+// Prints a standing that has this name wherever one can be, and copies it into a line of input.
+fn expect_to_read_back(name: Name) {
+  proven = Sighting { at: hour(1), place: name, bound_for: none, item: :parcel(name) }
+  presumed = Sighting { at: hour(2), place: name, bound_for: name, item: :container(name) }
+  report = describe(Standing {
+    ..plain_standing(),
+    parcel: name,
+    proven,
+    presumed,
+    inside: [name, name],
+    look_at: [name],
+  })
+
+  printed = report.lines()[4].trim_prefix("  look at   ")
+  expect report == """
+    {printed}: outbound, nothing due
+      proven    at {printed}, 1970-01-01T01:00:00Z
+      presumed  left {printed} for {printed}, 1970-01-01T02:00:00Z, by a scan of {printed}
+      inside    {printed} in {printed}
+      look at   {printed}
+
+    """
+  expect not printed.char_list().any(c => c.is_unsafe_to_print())
+
+  line = "\{\"at\":\"{hour(3)}\",\"place\":\"{printed}\",\"parcel\":\"{printed}\",\"event\":\"searched\"}"
+  expect feed.parse_entry(line)
+    == :record(Record { at: hour(3), place: name, parcel: name, event: :searched })
+}
+
+test "any name that's copied from the report is the same name" (name: Name) {
+  expect_to_read_back(name)
+}
+
+test "every character of a name is safe to show, and reads back" {
+  for first in 0..0x110000 by 0x1000 {
+    var name = ""
+    for code in first..first + 0x1000 {
+      if Char.of(u32(code)) is some(c) { name.push_char(c) }
+    }
+
+    expect_to_read_back(name)
+  }
 }
 
 // A scan's zone can put it there, as in 0000-01-01T00:00:00+01:00.
