@@ -16,6 +16,7 @@
 9. No loss claim is ever due while a payment stands.
 10. A record never changes any parcel's status, proven or presumed sighting, containers or failed attempts.
 11. Two feeds that name no parcel or container in common give the same standings together as apart.
+12. A name that's copied from the report into a line of input is the same name.
 
 ## Other rules
 - A parcel's own scan only takes it out of its bag if it doesn't fit where the bag is presumed to be. A spot check beside the bag leaves it inside.
@@ -26,6 +27,7 @@
 - Scans with the same time count in the order of README.md's table of events. After that, containers come before parcels, and then they go by the names of the item, the place and any container or destination. The last one wins. So a parcel that's packed into bag B, unpacked and packed into bag A, all at one time, follows B, and a trailer that leaves and arrives at one time is still on its way.
 - A parcel that's scanned just as its container departs stays inside, and is reported by its own scan until a later one.
 - Names are compared byte for byte, and a parcel and a container may have the same one.
+- The report escapes U+10FE80 to U+10FEFF too, since they stand for invalid bytes. Four digits can't hold one, so each takes two `\u` escapes, as in any JSON.
 - Packing and unpacking are direct scans of both the item and the container.
 - Packing an item takes it out of the container that it was in. Unpacking leaves it loose, even if it was thought to be in a different container from the one named, unless it's a late unpacking as README.md defines that.
 - A late unpacking that doesn't fit the new container takes the item out as a `seen` would, so it can go back. Going back isn't a packing, and doesn't make an unpacking late.

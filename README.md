@@ -22,7 +22,9 @@ That prints [examples/standings.txt](examples/standings.txt), which begins:
 
 It reads any number of files, or else standard input, and `--now` defaults to the present. `--due-only` prints only the parcels that have something due. It exits with 1 for a bad line, 2 for a wrong option or a file that can't be read, and 3 if output was lost.
 
-Each line is one scan, or one of the [records](#searches-and-payments) below. A scan has the time that it was made, a place, either a `parcel` or a `container`, and an event:
+The report writes each name as it would be between the quotes of a line of input, so that it can be copied there: `\"` for a quote, `\\` for a backslash, and `\u` with four hex digits for a control character, a line or paragraph separator or a direction mark.
+
+Each line of input is one scan, or one of the [records](#searches-and-payments) below. A scan has the time that it was made, a place, either a `parcel` or a `container`, and an event:
 
     {"at":"2027-01-04T08:00:00Z","place":"Leeds","parcel":"P1","event":"packed","into":"bag-7"}
 
@@ -183,7 +185,7 @@ The depot in these rules goes by the parcel's own scans. So if only its bag was 
 - The order of the places in `look_at`.
 - That two feeds with no parcel or container in common give the same standings together as apart.
 - That the finer cases are the ones that this page and NOTES.md describe. They have examples, and the whole library is compared with a separate, plain model on random histories.
-- The command: reading scans and records, printing the report, `--due-only`, its warnings and its exit codes. Time and memory are only measured.
+- The command: reading scans and records, printing the report so that its names read back, `--due-only`, its warnings and its exit codes. Time and memory are only measured.
 - That another project can add the library and run the example above.
 
 `Scan(…)` fails with the reason if its event doesn't fit its item, and `Limits(…)` if its limits make no sense. An empty text isn't a `Name`, and passing one panics, so check text from outside with `Name.of(text)`, which returns none for it.

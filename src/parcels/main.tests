@@ -338,7 +338,7 @@ test "a name can't add a line to the report" with scenarios {
   with_tool(() => {
     input = `{"at":"2027-01-07T08:00:00Z","place":"York","parcel":"P1\nP2","event":"seen"}`
     expect run_command(options, input: input).stdout.lines()[0]
-      == "P1\u{fffd}P2: outbound, nothing due"
+      == `P1\u000aP2: outbound, nothing due`
   })
 }
 

@@ -1,7 +1,6 @@
 // Writes a standing for people to read.
 
 import parcels { Action, Sighting, Standing }
-import printf
 import time
 
 // Returns whole lines, each ending with a newline.
@@ -20,8 +19,38 @@ pub fn describe(standing: Standing) -> Text {
     lines.push("  paid      {time_text(payment.at)}{waiver}")
   }
 
-  // Names come from the feed, and one with a line break in it could pass for another standing.
-  lines.map(line => "{printf.replace_control_chars(line)}\n").join("")
+  // Only the names in a line can have anything to escape.
+  var text = ""
+  for line in lines {
+    add_escaped(edit text, line)
+    text.push('\n')
+  }
+
+  text
+}
+
+const special_bytes = ascii_set_where(c => c is '"' | '\\' or Char(c).is_unsafe_to_print())
+
+// Writes text as it would be between the quotes of a line of input, so that a name can be copied
+// there. Names come from the feed, and a bare line break in one could pass for another standing.
+fn add_escaped(edit out: Text, text: Str) {
+  // Most lines are plain, and are quicker to add whole.
+  if text.is_ascii() and text.find_in(special_bytes) is none {
+    out.add(text)
+    return
+  }
+
+  for c in text.chars {
+    if c.is_unsafe_to_print() {
+      // Four digits only reach U+FFFF, so JSON writes a later character as two halves.
+      var units = List<u16>()
+      units.extend_utf16("{c}")
+      for unit in units { out.add("\\u{Int(unit).hex(4)}") }
+    } else {
+      if c is '"' | '\\' { out.push('\\') }
+      out.push_char(c)
+    }
+  }
 }
 
 table due_text(due: Action?) -> Str {

@@ -78,6 +78,12 @@ test "no name can add a line, or take one away" (standing: Standing) {
   expect not describe(standing).contains("\r")
 }
 
+test "only a character that's unsafe to show is written as a number, in two halves if it's large" {
+  plain = "/ \u{a0}\u{fffd}\u{1f4e6}"
+  expect describe(Standing { ..plain_standing(), parcel: "{plain}\u{7f}\u{2028}\u{10fe80}" })
+    .starts_with(plain + `\u007f\u2028\udbff\ude80: `)
+}
+
 // Prints a standing that has this name wherever one can be, and copies it into a line of input.
 fn expect_to_read_back(name: Name) {
   proven = Sighting { at: hour(1), place: name, bound_for: none, item: :parcel(name) }
@@ -120,6 +126,9 @@ test "every character of a name is safe to show, and reads back" {
 
     expect_to_read_back(name)
   }
+
+  // A line that's all ASCII is written another way.
+  for byte in 0..128 { expect_to_read_back("{Char(u8(byte))}") }
 }
 
 // A scan's zone can put it there, as in 0000-01-01T00:00:00+01:00.
