@@ -83,12 +83,13 @@ pub fn Tracker.replay(history: [Scan]) -> Tracker {
     // if nothing follows, since a second one can find more, and what follows may be of any item.
     next = history.get(i + 1)
     is_still_sorting = next is some(tied) and tied.at == scan.at and tied.event.is_sorting()
-    if scan.event.is_sorting() and not is_still_sorting { tracker.put_back(scan.at) }
+    var may_match = true
+    if scan.event.is_sorting() and not is_still_sorting { may_match = tracker.put_back(scan.at) }
     if next?.at == scan.at { continue }
 
     // This waits for all the scans of one time. Otherwise a bag that arrives with its trailer would
     // be a stray whenever its scan happened to sort first.
-    tracker.put_back(scan.at)
+    if may_match { _ = tracker.put_back(scan.at) }
     tracker.take_out_strays(scanned)
     scanned.clear()
     if next is some(later) { tracker.wait_for_matches(later.at) }
@@ -353,10 +354,12 @@ fn Tracker.position(self, container: Size) -> Sighting {
   passed_down(@records[container].direct, @inferred_for(container))
 }
 
-// Puts back each absent item whose container has been sighted at `time` to match it.
-fn Tracker.put_back(edit self, time: Moment) {
+// Puts back each absent item whose container has been sighted at `time` to match it. Returns false
+// if there's none, in which case looking again before another scan would find none either.
+fn Tracker.put_back(edit self, time: Moment) -> Bool {
   proved require time == @time
   claim identical(@world, (old self).world.putting_back(time))
+  claim result or identical(@world, (old self).world)
   claim identical(@numbers, old @numbers)
 
   spec before = self
@@ -367,6 +370,8 @@ fn Tracker.put_back(edit self, time: Moment) {
 
     @go_back(number)
   }
+
+  not matched.is_empty()
 }
 
 fn Tracker.go_back(edit self, number: Size) {
