@@ -90,6 +90,9 @@ pub proof fn departure_is_not_hidden(
   claim standing.proven.bound_for is not none or standing.status is :delivered | :returned
 
   scans.last_is_latest(uploaded, now, :parcel(standing.parcel), departure)
+  own = scans.history(uploaded, now).filter(scan => scan.item == :parcel(standing.parcel))
+  prove parcels.is_backed_by(standing, own)
+  prove own.last() is some(last) and last.event is :departed(_) | :delivered | :returned
 }
 
 // Nobody pays out for a parcel that was in their hands within the limit.

@@ -238,6 +238,10 @@ pub proof fn waived_parcel_is_not_forgotten(
 
   own_records_are_followed(uploaded, limits, now, recorded, standing)
   searches_are_heeded(uploaded, limits, now, recorded, standing)
+  if standing.look_at.first() is some(place) {
+    prove standing.look_at.has(place)
+    prove not was_searched(place, standing, recorded, limits, now)
+  }
 }
 
 // Picks out what `standings` claims of one standing's records.

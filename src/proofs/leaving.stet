@@ -18,7 +18,9 @@ pub spec fn is_never_packed(history: [Scan], from: Int, item: Item) -> Bool {
 proof fn scan_leaves_alone(world: World, scan: Scan, item: Item) {
   require world.is_as_of(scan.at), scan.item != item or scan.event is not :packed(_)
 
-  spec is_release = scan.item == item and scan.event is :unpacked(_) | :delivered | :returned
+  spec is_release = scan.item == item
+    and scan.event is :unpacked(_) | :delivered | :returned
+    and not is_late_unpacking(scan, world.packings.get(item))
   spec after = world.after(scan)
 
   require world.is_alone(item) or is_release
@@ -35,6 +37,7 @@ pub proof fn release_lasts(history: [Scan], at: Int) {
   require is_oldest_first(history), 0 <= at < history.size
   require history[at].event is :unpacked(_) | :delivered | :returned
   require is_never_packed(history, at, history[at].item)
+  require not is_late_unpacking(history[at], latest_packing(history, history[at].item))
   decreases history.size
 
   spec item = history[at].item
@@ -45,6 +48,7 @@ pub proof fn release_lasts(history: [Scan], at: Int) {
 
   if at < history.size - 1 { release_lasts(history[..history.size - 1], at) }
   history_is_sound(history)
+  packings_are_real(history, item)
   scan_leaves_alone(before_last(history), history[history.size - 1], item)
 }
 
@@ -112,22 +116,21 @@ proof fn scan_keeps_chain(start: World, world: World, scan: Scan, chain: [Name],
   claim world.after(scan).keeps(start, chain, then)
 }
 
-proof fn settling_keeps_chain(
-  start: World,
-  world: World,
-  chain: [Name],
-  then: Moment,
-  time: Moment,
-) {
+proof fn settling_keeps_chain(start: World, world: World, chain: [Name], then: Moment, last: Scan) {
   require start.encloses(chain, then),
     world.keeps(start, chain, then),
     start.has_no_strays(),
-    then < time
+    then < last.at
 
-  claim world.putting_back(time).keeps(start, chain, then)
-  claim world.settled(time).keeps(start, chain, then)
+  spec sorted = world.sorted_out(last)
 
-  after = world.putting_back(time)
+  claim sorted.keeps(start, chain, then)
+  claim sorted.putting_back(last.at).keeps(start, chain, then)
+  claim sorted.settled(last.at).keeps(start, chain, then)
+
+  prove sorted.keeps(start, chain, then)
+  after = sorted.putting_back(last.at)
+  prove after.keeps(start, chain, then)
   prove every name in chain { not after.is_stray(:container(name)) } by {
     kept_chain_infers_the_same(start, after, chain, then, name)
   }
@@ -172,13 +175,7 @@ proof fn unscanned_chain_lasts(history: [Scan], from: Int, then: Moment, start: 
   before = before_last(history)
   if from < earlier.size {
     unscanned_chain_lasts(earlier, from, then, start, item)
-    settling_keeps_chain(
-      start,
-      World.with_strays(earlier),
-      chain,
-      then,
-      earlier[earlier.size - 1].at,
-    )
+    settling_keeps_chain(start, World.with_strays(earlier), chain, then, earlier[earlier.size - 1])
   } else {
     prove identical(earlier, history[..from])
     prove identical(before, start)
@@ -212,13 +209,14 @@ pub proof fn stray_is_left_alone(
   claim World.of(history).encloses(chain, then)
 
   unsettled = World.with_strays(history)
-  world = unsettled.putting_back(own.at)
+  last = history[history.size - 1]
+  world = unsettled.sorted_out(last).putting_back(own.at)
   world_is_settled(history[..from], then)
   history_is_sound(history)
-  putting_back_is_sound(unsettled, own.at)
+  settling_is_sound(unsettled, last)
   around_encloses(start, item, then)
   unscanned_chain_lasts(history, from, then, start, item)
-  settling_keeps_chain(start, unsettled, chain, then, own.at)
+  settling_keeps_chain(start, unsettled, chain, then, last)
   prove world.holds_to(start, item, then)
   if world.containers.get(item) is some(name) {
     kept_chain_infers_the_same(start, world, chain, then, name)

@@ -51,6 +51,17 @@ pub spec fn latest_packing(history: [Scan], item: Item) -> Scan? {
   history.last_where(scan => scan.item == item and scan.event is :packed(_))
 }
 
+proof fn packings_are_real(history: [Scan], item: Item) {
+  decreases history.size
+
+  claim World.with_strays(history).packings.get(item) == latest_packing(history, item)
+  claim if history.size > 0 {
+    before_last(history).packings.get(item) == latest_packing(history[..history.size - 1], item)
+  }
+
+  if history.size > 0 { packings_are_real(history[..history.size - 1], item) }
+}
+
 // True if the item was last packed into that container, and no scan since has released it.
 pub spec fn was_left_in(history: [Scan], item: Item, name: Name) -> Bool {
   history.find_last_where(scan => scan.item == item and scan.event is :packed(_)) is some(last)
@@ -99,6 +110,10 @@ pub proof fn links_are_real(history: [Scan], item: Item) {
   if history.last() is some(scan) {
     earlier = history[..history.size - 1]
     links_are_real(earlier, item)
+    packings_are_real(history, item)
+    if earlier.last() is some(previous) {
+      between_keeps_ties(World.with_strays(earlier), previous, scan, item)
+    }
 
     scan_links(before_last(history), scan, item)
   }
@@ -150,6 +165,33 @@ pub proof fn packing_lasts(history: [Scan], at: Int, into: Name) {
   scan_sights(before, scan, packing.item)
   scan_sights(before, scan, :container(into))
   prove world.containers.get(packing.item) == into
-  putting_back_is_sound(world, scan.at)
-  prove not world.putting_back(scan.at).is_stray(packing.item)
+  prove before.sightings.get(:container(into))
+    == World.with_strays(earlier).sightings.get(:container(into))
+  prove if scan.at == packing.at {
+    world.sightings.get(:container(into)) is some(sighting)
+      and sighting.at == packing.at
+      and sighting.place == packing.place
+  }
+
+  settling_keeps_link(world, scan, packing, into)
+}
+
+proof fn settling_keeps_link(world: World, last: Scan, packing: Scan, into: Name) {
+  require world.is_as_of(last.at), world.has_only_strays_at(last.at)
+  require packing.event == :packed(into), world.containers.get(packing.item) == into
+  require world.sightings.get(packing.item) == sighting_of(packing, packing.item)
+  require if last.at == packing.at {
+    world.sightings.get(:container(into)) is some(sighting)
+      and sighting.at == packing.at
+      and sighting.place == packing.place
+  }
+
+  spec sorted = world.sorted_out(last)
+
+  claim sorted.containers.get(packing.item) == into
+  claim sorted.settled(last.at).containers.get(packing.item) == into
+
+  settling_is_sound(world, last)
+  prove sorted.containers.get(packing.item) == into
+  prove not sorted.putting_back(last.at).is_stray(packing.item)
 }

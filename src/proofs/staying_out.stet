@@ -111,7 +111,15 @@ pub proof fn stray_stays_out(
   before = before_last(history)
   if from < earlier.size {
     stray_stays_out(earlier, from, chain, then, stray)
-    settling_keeps_out(World.with_strays(earlier), earlier[earlier.size - 1].at, chain, then, stray)
+    previous = earlier[earlier.size - 1]
+    settling_keeps_out(World.with_strays(earlier), previous.at, chain, then, stray)
+    settling_keeps_out(
+      World.with_strays(earlier).sorted_out(previous),
+      previous.at,
+      chain,
+      then,
+      stray,
+    )
   } else {
     prove identical(earlier, history[..from])
     prove identical(before, start)
@@ -123,4 +131,5 @@ pub proof fn stray_stays_out(
   scan_leaves_alone(before, scan, stray.item)
   if scan.at - stray.at <= 10m { scan_stays_away(before, scan, chain, then, stray) }
   settling_keeps_out(world, scan.at, chain, then, stray)
+  settling_keeps_out(world.sorted_out(scan), scan.at, chain, then, stray)
 }

@@ -137,6 +137,22 @@ pub proof fn putting_back_is_sound(world: World, time: Moment) {
   only_the_scanned_stray(world, after, time)
 }
 
+// The same goes for both of the looks that may follow a time's last scan.
+pub proof fn settling_is_sound(world: World, last: Scan) {
+  require world.is_as_of(last.at), world.has_only_strays_at(last.at)
+
+  spec sorted = world.sorted_out(last)
+
+  claim sorted.is_as_of(last.at) and sorted.has_only_strays_at(last.at)
+  claim sorted.putting_back(last.at).is_as_of(last.at)
+  claim sorted.putting_back(last.at).has_only_strays_at(last.at)
+  claim sorted.settled(last.at).is_as_of(last.at) and sorted.settled(last.at).has_no_strays()
+
+  putting_back_is_sound(world, last.at)
+  putting_back_is_sound(sorted, last.at)
+  no_strays_are_left(sorted.putting_back(last.at), last.at)
+}
+
 // `World.with_strays(history)` is this world after the last scan.
 pub spec fn before_last(history: [Scan]) -> World {
   require history.size > 0
@@ -174,8 +190,7 @@ proof fn between_is_sound(world: World, previous: Scan, next: Scan) {
   claim world.between(previous, next).is_as_of(next.at)
   claim world.between(previous, next).has_only_strays_at(next.at)
 
-  putting_back_is_sound(world, previous.at)
-  no_strays_are_left(world.putting_back(previous.at), previous.at)
+  settling_is_sound(world, previous)
 }
 
 pub proof fn world_is_settled(history: [Scan], now: Moment) {
@@ -186,7 +201,6 @@ pub proof fn world_is_settled(history: [Scan], now: Moment) {
 
   if history.last() is some(last) {
     history_is_sound(history)
-    putting_back_is_sound(World.with_strays(history), last.at)
-    no_strays_are_left(World.with_strays(history).putting_back(last.at), last.at)
+    settling_is_sound(World.with_strays(history), last)
   }
 }

@@ -223,18 +223,18 @@ proof fn next_world(history: [Scan], i: Int) {
   require is_oldest_first(history), 0 <= i < history.size
 
   spec next = World.with_strays(history[..i + 1])
+  spec sorted = next.sorted_out(history[i])
 
   claim identical(next, world_before(history, i).after(history[i]))
   claim next.is_as_of(history[i].at) and next.has_only_strays_at(history[i].at)
-  claim next.putting_back(history[i].at).is_as_of(history[i].at)
-  claim next.putting_back(history[i].at).has_only_strays_at(history[i].at)
-  claim next.settled(history[i].at).is_as_of(history[i].at)
+  claim sorted.putting_back(history[i].at).is_as_of(history[i].at)
+  claim sorted.putting_back(history[i].at).has_only_strays_at(history[i].at)
+  claim sorted.settled(history[i].at).is_as_of(history[i].at)
   claim is_amid_moment(history, i)
     or every _, sighting in world_before(history, i).sightings { sighting.at < history[i].at }
 
   prove identical(history[..i + 1][..i], history[..i])
   rules.history_is_sound(history[..i + 1])
-  rules.putting_back_is_sound(next, history[i].at)
-  rules.no_strays_are_left(next.putting_back(history[i].at), history[i].at)
+  rules.settling_is_sound(next, history[i])
   if i > 0 { rules.history_is_sound(history[..i]) }
 }
