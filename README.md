@@ -161,6 +161,9 @@ These hold of `standings` for any scans, records and limits, counting the scans 
   - In the next 10 minutes, one of those containers is scanned at the parcel's new place, or is packed into another.
   - Its outermost container, or the parcel itself if it was in none, had once been packed, and was scanned in the 10 minutes up to the earlier report.
 
+**Separate feeds** ([proved_feeds.stet](proved_feeds.stet))
+- Two feeds that name no parcel or container in common give the same standings together as apart, with the same places in `look_at`. They may share places and times.
+
 **Searches and payments** ([proved_records.stet](proved_records.stet))
 - A record never changes which parcels have a standing, or any parcel's status, proven or presumed sighting, containers or failed attempts.
 - A payment stands just when the parcel has a `paid` that's later than every `recovered`. It has the time of the first of those, and is waived just if there's a `waived` at that time or later.
@@ -182,8 +185,7 @@ The depot in these rules goes by the parcel's own scans. So if only its bag was 
 ## What's only tested
 
 - Which of two scans with the same time counts first, apart from a handover winning the tie, and otherwise a departure. The proofs take that order as it's written in src/scans.stet, and "after" above goes by it. So a parcel that's packed into a bag and unpacked from it at the same time is listed inside.
-- The order of the places in `look_at`.
-- That two feeds with no parcel or container in common give the same standings together as apart.
+- The order of the places in `look_at`, and that other feeds leave it alone.
 - That the finer cases are the ones that this page and NOTES.md describe. They have examples, and the whole library is compared with a separate, plain model on random histories.
 - The command: reading scans and records, printing the report so that its names read back, `--due-only`, its warnings and its exit codes. Time and memory are only measured.
 - That another project can add the library and run the example above.

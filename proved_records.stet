@@ -37,7 +37,7 @@ pub proof fn records_are_not_scans(
   }
 }
 
-proof fn goes_by_scans(
+pub proof fn goes_by_scans(
   uploaded: [Scan],
   limits: Limits,
   now: Moment,
@@ -245,7 +245,7 @@ pub proof fn waived_parcel_is_not_forgotten(
 }
 
 // Picks out what `standings` claims of one standing's records.
-proof fn own_records_are_followed(
+pub proof fn own_records_are_followed(
   uploaded: [Scan],
   limits: Limits,
   now: Moment,

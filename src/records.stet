@@ -46,3 +46,15 @@ pub proof fn history_ignores_uploading(a: [Record], b: [Record], now: Moment) {
 
   same_members_sorted(history(a, now), history(b, now), (x, y) => x.key() < y.key())
 }
+
+pub proof fn own_ignores_others(a: [Record], b: [Record], now: Moment, parcel: Name) {
+  require every record in a { b.has(record) or record.parcel != parcel }
+  require every record in b { a.has(record) or record.parcel != parcel }
+
+  spec own_a = history(a, now).filter(record => record.parcel == parcel)
+  spec own_b = history(b, now).filter(record => record.parcel == parcel)
+
+  claim identical(own_a, own_b)
+
+  same_members_sorted(own_a, own_b, (x, y) => x.key() < y.key())
+}

@@ -4,7 +4,7 @@
 // The tracker is proved to give the same answers. So don't share any logic with it, or one slip
 // would change both.
 
-part proofs/depth, proofs/leaving, proofs/links, proofs/passing, proofs/sources
+part proofs/apart, proofs/depth, proofs/leaving, proofs/links, proofs/passing, proofs/sources
 part proofs/staying_out, proofs/strays
 
 import ./scans { Item, Name, Scan, is_oldest_first }

@@ -138,6 +138,30 @@ pub proof fn history_ignores_uploading(a: [Scan], b: [Scan], now: Moment) {
   same_members_sorted(history(a, now), history(b, now), (x, y) => x.key() < y.key())
 }
 
+// The history of some of the scans is the whole one with the others left out.
+pub proof fn history_of_some(all: [Scan], kept: [Scan], now: Moment, is_kept: fn(Scan) -> Bool) {
+  require every scan in kept { all.has(scan) }
+  require every scan in all { kept.has(scan) == is_kept(scan) }
+
+  claim identical(history(all, now).filter(is_kept), history(kept, now))
+
+  same_members_sorted(
+    history(all, now).filter(is_kept),
+    history(kept, now),
+    (a, b) => a.key() < b.key(),
+  )
+}
+
+pub proof fn sorting_comes_first(scans: [Scan], now: Moment) {
+  spec all = history(scans, now)
+
+  claim every j in 0..all.size {
+    every i in 0..j {
+      all[i].at < all[j].at or all[i].event.is_sorting() or not all[j].event.is_sorting()
+    }
+  }
+}
+
 // The last of an item's scans in a history is its latest. A handover wins a tie, and nothing else
 // wins one with a departure.
 pub proof fn last_is_latest(scans: [Scan], now: Moment, item: Item, scan: Scan) {

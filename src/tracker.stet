@@ -191,7 +191,7 @@ fn Tracker.sight(edit self, scan: Scan, item: Item, edit scanned: List<Size>) ->
   claim @numbers.get(item) == result
   claim every other, number in old @numbers { @numbers.get(other) == number }
 
-  proof order_is_kept(@world, scan, item)
+  proof rules.order_is_kept(@world, scan, item)
   @world = proof_only(@world.seeing(scan, item))
   direct = Sighting { ..Sighting.of(scan), item }
   if @numbers.get(item) is some(number) {

@@ -12,6 +12,16 @@ pub proof fn scan_sights(world: World, scan: Scan, item: Item) {
     == if names(scan, item) { sighting_of(scan, item) } else { world.sightings.get(item) }
 }
 
+// An item keeps its place among a World's sightings, and a new one comes last.
+pub proof fn order_is_kept(world: World, scan: Scan, item: Item) {
+  claim world.seeing(scan, item).sightings.keys()
+    == if world.sightings.has(item) {
+      world.sightings.keys()
+    } else {
+      world.sightings.keys() + [item]
+    }
+}
+
 pub proof fn sightings_are_real(history: [Scan], item: Item) {
   decreases history.size
 

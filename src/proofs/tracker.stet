@@ -165,16 +165,6 @@ spec fn Tracker.lists_scanned_at(self, time: Moment, scanned: [Size]) -> Bool {
   }
 }
 
-// An item keeps its place among a World's sightings, and a new one comes last.
-proof fn order_is_kept(world: World, scan: Scan, item: Item) {
-  claim world.seeing(scan, item).sightings.keys()
-    == if world.sightings.has(item) {
-      world.sightings.keys()
-    } else {
-      world.sightings.keys() + [item]
-    }
-}
-
 proof fn same_within(tracker: Tracker, number: Size, outer: Size) {
   require number < tracker.records.size, outer < tracker.records.size
   decreases rules.depth(tracker.world.containers, tracker.item(number))
