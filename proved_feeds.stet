@@ -44,7 +44,6 @@ pub proof fn other_feeds_change_nothing(
   // It has the same scans and the same containers.
   goes_by_scans(feed, limits, now, feed_records, alone)
   goes_by_scans(uploaded, limits, now, recorded, together)
-  prove is_in_feed(:parcel(alone.parcel), feed)
   same_scans(uploaded, feed, now, alone.parcel)
   prove together.proven == alone.proven and together.presumed == alone.presumed
   prove together.inside == alone.inside and together.status == alone.status
@@ -55,12 +54,9 @@ pub proof fn other_feeds_change_nothing(
   own_records_are_followed(uploaded, limits, now, recorded, together)
   records.own_ignores_others(recorded, feed_records, now, alone.parcel)
   prove together.payment == alone.payment
-  prove parcels.due_before_search(together, limits, now)
-    == parcels.due_before_search(alone, limits, now)
   prove every place: Name { together.look_at.has(place) == alone.look_at.has(place) }
   prove together.look_at.is_empty() or alone.look_at.has(together.look_at[0])
   prove alone.look_at.is_empty() or together.look_at.has(alone.look_at[0])
-  prove together.due == alone.due
 }
 
 proof fn same_scans(uploaded: [Scan], feed: [Scan], now: Moment, parcel: Name) {
@@ -73,23 +69,7 @@ proof fn same_scans(uploaded: [Scan], feed: [Scan], now: Moment, parcel: Name) {
   claim World.of(all).inferred(:parcel(parcel)) == World.of(ours).inferred(:parcel(parcel))
   claim World.of(all).around(:parcel(parcel)) == World.of(ours).around(:parcel(parcel))
 
-  prove every scan in uploaded { feed.has(scan) == is_in_feed(scan.item, feed) } by {
-    prove names(scan, scan.item)
-  }
-
-  prove every scan in uploaded { rules.keeps_apart(scan, feed) } by {
-    prove names(scan, scan.item)
-    if scan.event is :packed(name) | :unpacked(name) { prove names(scan, :container(name)) }
-  }
-
   scans.history_of_some(uploaded, feed, now, scan => is_in_feed(scan.item, feed))
-  prove identical(rules.scans_of(all, feed), ours)
-  scans.sorting_comes_first(uploaded, now)
   rules.feed_fares_the_same(all, feed, :parcel(parcel))
   rules.filter_twice(all, scan => is_in_feed(scan.item, feed), scan => scan.item == :parcel(parcel))
-  filter_same(
-    all,
-    scan => is_in_feed(scan.item, feed) and scan.item == :parcel(parcel),
-    scan => scan.item == :parcel(parcel),
-  )
 }

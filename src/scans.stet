@@ -152,16 +152,6 @@ pub proof fn history_of_some(all: [Scan], kept: [Scan], now: Moment, is_kept: fn
   )
 }
 
-pub proof fn sorting_comes_first(scans: [Scan], now: Moment) {
-  spec all = history(scans, now)
-
-  claim every j in 0..all.size {
-    every i in 0..j {
-      all[i].at < all[j].at or all[i].event.is_sorting() or not all[j].event.is_sorting()
-    }
-  }
-}
-
 // The last of an item's scans in a history is its latest. A handover wins a tie, and nothing else
 // wins one with a departure.
 pub proof fn last_is_latest(scans: [Scan], now: Moment, item: Item, scan: Scan) {

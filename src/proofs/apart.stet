@@ -165,13 +165,6 @@ proof fn returning_apart(world: World, alone: World, feed: [Scan], items: [Item]
     our_earlier = earlier.filter(item => is_in_feed(item, feed))
     returning_apart(world, alone, feed, earlier)
     going_back_apart(world.returning(earlier), alone.returning(our_earlier), feed, last)
-    if is_in_feed(last, feed) {
-      prove identical(ours, our_earlier + [last])
-      prove identical(ours[..ours.size - 1], our_earlier)
-      prove identical(alone.returning(ours), alone.returning(our_earlier).going_back(last))
-    } else {
-      prove identical(ours, our_earlier)
-    }
   }
 }
 
@@ -205,8 +198,6 @@ proof fn looking_apart(world: World, alone: World, feed: [Scan], time: Moment) {
     item => world.is_matched(item, time) and is_in_feed(item, feed),
   )
 
-  prove identical(alone.matched(time), world.matched(time).filter(item => is_in_feed(item, feed)))
-
   returning_apart(world, alone, feed, world.matched(time))
 }
 
@@ -234,9 +225,6 @@ proof fn looking_later_is_idle(world: World, then: Moment, time: Moment) {
       nothing_is_inferred_later(world, then, :container(absence.from))
     }
   }
-
-  prove world.matched(time).is_empty() or world.matched(time).has(world.matched(time)[0])
-  prove world.matched(time).is_empty()
 }
 
 // The world of `history`, once it's ready for a scan that comes no earlier than its last.
@@ -268,21 +256,19 @@ proof fn settling_apart(world: World, ours: [Scan], feed: [Scan], last: Scan) {
   claim sorted.settled(last.at).includes(World.of(ours), feed)
 
   alone = ready_for(ours, last)
+
+  // Both worlds get both looks, and then lose their strays.
   looking_apart(world, alone, feed, last.at)
   looking_apart(sorted, alone.sorted_out(last), feed, last.at)
   straying_apart(sorted.putting_back(last.at), alone.sorted_out(last).putting_back(last.at), feed)
+
+  // If the feed has no scan at this time, that does nothing to its own world.
   if ours.last() is some(own) {
     if own.at < last.at {
       world_is_settled(ours, own.at)
       prove identical(alone, World.of(ours))
       looking_later_is_idle(alone, own.at, last.at)
-    } else {
-      prove identical(alone.sorted_out(last), World.with_strays(ours).sorted_out(own))
     }
-  } else {
-    prove alone.matched(last.at).is_empty()
-    prove identical(alone.putting_back(last.at), alone)
-    prove alone.has_no_strays()
   }
 }
 
@@ -294,9 +280,6 @@ proof fn between_apart(world: World, ours: [Scan], feed: [Scan], last: Scan, nex
   claim world.between(last, next).includes(ready_for(ours, next), feed)
 
   settling_apart(world, ours, feed, last)
-  if last.at != next.at or ours.last()?.at != last.at {
-    prove identical(ready_for(ours, next), World.of(ours))
-  }
 }
 
 proof fn replay_apart(history: [Scan], feed: [Scan]) {
@@ -316,14 +299,9 @@ proof fn replay_apart(history: [Scan], feed: [Scan]) {
     between_apart(World.with_strays(earlier), our_earlier, feed, previous, scan)
   }
 
-  prove before_last(history).includes(ready_for(our_earlier, scan), feed)
   scan_apart(before_last(history), ready_for(our_earlier, scan), feed, scan)
-  prove identical(World.with_strays(history), before_last(history).after(scan))
   if is_in_feed(scan.item, feed) {
-    prove identical(ours, our_earlier + [scan])
-    prove identical(ours[..ours.size - 1], our_earlier)
     prove identical(World.with_strays(ours), ready_for(our_earlier, scan).after(scan))
-    prove identical(ready_for(ours, scan), World.with_strays(ours))
   } else {
     prove identical(ours, our_earlier)
   }

@@ -128,9 +128,7 @@ proof fn settling_keeps_chain(start: World, world: World, chain: [Name], then: M
   claim sorted.putting_back(last.at).keeps(start, chain, then)
   claim sorted.settled(last.at).keeps(start, chain, then)
 
-  prove sorted.keeps(start, chain, then)
   after = sorted.putting_back(last.at)
-  prove after.keeps(start, chain, then)
   prove every name in chain { not after.is_stray(:container(name)) } by {
     kept_chain_infers_the_same(start, after, chain, then, name)
   }
@@ -177,11 +175,9 @@ proof fn unscanned_chain_lasts(history: [Scan], from: Int, then: Moment, start: 
     unscanned_chain_lasts(earlier, from, then, start, item)
     settling_keeps_chain(start, World.with_strays(earlier), chain, then, earlier[earlier.size - 1])
   } else {
-    prove identical(earlier, history[..from])
     prove identical(before, start)
   }
 
-  prove before.keeps(start, chain, then)
   prove before.holds_to(start, item, then)
   scan_keeps_chain(start, before, scan, chain, then)
   prove before.after(scan).holds_to(start, item, then)
@@ -213,7 +209,6 @@ pub proof fn stray_is_left_alone(
   world = unsettled.sorted_out(last).putting_back(own.at)
   world_is_settled(history[..from], then)
   history_is_sound(history)
-  settling_is_sound(unsettled, last)
   around_encloses(start, item, then)
   unscanned_chain_lasts(history, from, then, start, item)
   settling_keeps_chain(start, unsettled, chain, then, last)

@@ -111,9 +111,6 @@ pub proof fn links_are_real(history: [Scan], item: Item) {
     earlier = history[..history.size - 1]
     links_are_real(earlier, item)
     packings_are_real(history, item)
-    if earlier.last() is some(previous) {
-      between_keeps_ties(World.with_strays(earlier), previous, scan, item)
-    }
 
     scan_links(before_last(history), scan, item)
   }
@@ -157,13 +154,11 @@ pub proof fn packing_lasts(history: [Scan], at: Int, into: Name) {
   earlier = history[..history.size - 1]
   if at < earlier.size { packing_lasts(earlier, at, into) }
   history_is_sound(history)
-  if earlier.size > 0 { history_is_sound(earlier) }
   before = before_last(history)
   prove identical(world, before.after(scan))
   prove at == earlier.size or before.containers.get(packing.item) == into
   scan_keeps_link(before, scan, packing.item, into)
   scan_sights(before, scan, packing.item)
-  scan_sights(before, scan, :container(into))
   prove world.containers.get(packing.item) == into
   prove before.sightings.get(:container(into))
     == World.with_strays(earlier).sightings.get(:container(into))

@@ -223,7 +223,6 @@ proof fn next_world(history: [Scan], i: Int) {
   claim is_amid_moment(history, i)
     or every _, sighting in world_before(history, i).sightings { sighting.at < history[i].at }
 
-  prove identical(history[..i + 1][..i], history[..i])
   rules.history_is_sound(history[..i + 1])
   rules.settling_is_sound(next, history[i])
   if i > 0 { rules.history_is_sound(history[..i]) }
