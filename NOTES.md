@@ -1,8 +1,7 @@
 # Notes
 
 ## Open questions
-- **Where should we look for a parcel that's only known at its doorsteps?** If all its own scans are at doorsteps, and its sightings name no other place, leaving them out leaves nowhere to look. It would be declared lost with no search ever due, against rule 5, and even while its van is being scanned, against rule 4. So such a parcel keeps its doorsteps as its places, and they need a `searched`. Should it go without a search instead? Those two rules would then have to change.
-- **Does the depot move to the end if it's listed already?** When a van leaves Hull for York with a parcel that went out from York, the list is York and then Hull. That keeps the order of the places that were there, but York isn't last.
+None.
 
 ## Rules that must always hold
 1. A parcel or a container is directly inside at most one container, and no container is inside itself, however deep.
@@ -45,7 +44,9 @@
 - A limit is reached at exactly its length. Only one thing is due at a time: a loss claim comes before a search, and a search before a return. A recovery is only due while a payment stands unwaived, when none of those is.
 - What's due stays due until a scan or a record changes it, and a late one can withdraw it, even a loss claim.
 - A parcel's doorsteps are the places of its own `attempted` scans up to the time of the report, even those that don't count toward a return.
-- A search's places are the presumed sighting's destination and place, and then the proven one's, leaving out the parcel's doorsteps. If the proven place is a doorstep, the place of the parcel's latest own scan that isn't at one comes last, unless it's listed already. If all that gives no place, the doorsteps aren't left out. They don't come back just because the other places have been searched.
+- A search's places are the presumed sighting's destination and place, and then the proven one's, leaving out the parcel's doorsteps. If the proven place is a doorstep, the place of the parcel's latest own scan that isn't at one comes last. That's its depot.
+- A depot that's listed already keeps its position. So when a van leaves Hull for York with a parcel that went out from York, the list is York and then Hull.
+- A parcel that's known only at doorsteps keeps them as its places, and they need a `searched`. Doorsteps don't come back just because the other places have been searched.
 - A `searched` crosses off a place if it's at or after the time that the search fell due, so a new scan can bring a place back. With none left, nothing is due until the parcel's own silence reaches the limit for a loss, and then a loss claim is, unless a payment stands.
 - A `searched` counts even if a payment stood when it was made, or the bag only reached that place afterward.
 - A payment stands from a `paid` until a `recovered`. Unless it's `waived`, a recovery is due once the parcel is handed over, or has a scan of its own later than the payment.
