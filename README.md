@@ -102,13 +102,16 @@ The money is `recovered` that day, and on the 22nd P1 is an ordinary parcel agai
 Scanners never agree to the second, labels get read twice, and bags get reused. These rules are simple, so each has a limit. The 10 minutes are fixed, and "within" includes exactly 10.
 
 - **A bag may depart just after its trailer.** A container is *sighted* by its own scans and by those of the containers around it. An item stays in its container if the container's latest sighting is a departure, and the item departs the same place for the same place within 10 minutes after it. An item that's merely `seen` after its container left is left behind. *The limit:* a bag that really left on the next trailer, within those 10 minutes, is taken to be on the first.
-- **A bag may be scanned just before its trailer.** An item that was taken out because its own scan didn't fit goes back in if, within 10 minutes after that scan, the container is sighted to match: the same place, and the same destination or both with none. It doesn't if by then the container was emptied, or the item has had any scan but a repeat of that one. *The limit:* it's reported as out until the match, and stays out if that comes later. A bag that was really unloaded with no `unpacked` scan goes back in, until it turns up elsewhere.
+- **A bag may be scanned just before its trailer.** An item that was taken out because its own scan didn't fit goes back in if, within 10 minutes after that scan, the container is sighted to match: the same place, and the same destination or both with none. It doesn't if by then the container was emptied, or the item has had any scan but a repeat of that one. *The limit:* it's reported as out until the match, and stays out if that comes later, or if something is packed into it or unpacked from it meanwhile. A bag that was really unloaded with no `unpacked` scan goes back in, until it turns up elsewhere.
 - **An unpacking may be read after the next packing.** An `unpacked` is *late* if the item's latest packing was into a container other than the one named, at the same place and within the 10 minutes before. It's still a scan of the item and of the named container, but only takes the item out as a `seen` would. *The limit:* an item that's really taken out again in those 10 minutes, by a scan that names the wrong container, stays in its new one. A reread after more than 10 minutes, or one that spells the place differently, still takes it out, and a reread `emptied` takes out what was just packed. Each of those can end in a loss claim.
-- **A double read is one attempt.** Going from the oldest, a failed attempt doesn't count if it's within 10 minutes after the last one that counted. *The limit:* a real second visit within 10 minutes isn't counted, and a reread after more than 10 is.
-- **A reread doesn't undo a handover.** That's a `seen` or `unpacked` within 10 minutes after a `delivered` or `returned`, whatever its place, or at any time in the handover's own place. Every other scan of the parcel undoes it. *The limit:* a parcel that's really taken back, and only read within those 10 minutes, stays handed over. A later reread that spells the place differently still reopens it, and can end in a loss claim.
+- **A double read is one attempt.** Going from the oldest, a failed attempt doesn't count if it's within 10 minutes after the last one that counted. *The limit:* a real second visit within 10 minutes isn't counted, and a reread after more than 10 is, even back at the depot. So one visit can use up two attempts.
+- **A reread doesn't undo a handover.** That's a `seen` or `unpacked` within 10 minutes after a `delivered` or `returned`, whatever its place, or at any time in the handover's own place. Every other scan of the parcel undoes it. *The limit:* a parcel that's really taken back, and only read within those 10 minutes, stays handed over. So does one that's wrongly scanned `delivered` at a depot, however long it's seen there. A later reread that spells the place differently still reopens a handover, as does an `attempted` just seconds after it, and either can end in a loss claim.
 - **A reused bag can't hide a parcel.** One that isn't handed over, and has had no scan of its own for `--lost-after`, is due a search, however recently its containers were scanned. *The limit:* a parcel that's safely in its bag for that long is searched for too. One that's really gone isn't due a loss claim until it has been searched for in every place, or those containers have been silent for as long.
-- **A failed attempt marks a doorstep.** Scans can't tell a door from a depot, so they go by where the parcel was attempted. *The limit:* an attempt that's scanned at a depot makes that a doorstep too, and it's left out of that parcel's search. A door that's spelled differently in another scan is an ordinary place, and can be taken for the depot.
-- **A scan from the future is left out, with a warning.** If any scans or records are dated after the time of the report, the command writes one line on standard error with the number of such input lines, and still exits with 0. *The limit:* it doesn't say which lines, a wrong date in the past isn't noticed, and the library gives no warning.
+- **A failed attempt marks a doorstep.** Scans can't tell a door from a depot, so they go by where the parcel was attempted. *The limit:* an attempt that's scanned at a depot makes that a doorstep too, and it's left out of that parcel's search. A door that's spelled differently in another scan is an ordinary place, and can be taken for the depot. So can a door where the parcel was only scanned `delivered`, before an attempt at the next.
+- **A search goes by the latest sightings.** *The limit:* it leaves out where a trailer was going if anything is scanned into that just after it departs, or if the parcel is packed at the very time of the departure. A place stays crossed off even if the parcel's bag only gets there afterward, so a loss claim can be due for a parcel whose bag has just arrived. A `searched` that spells its place differently, such as york for York, crosses nothing off, with no warning.
+- **An item stays packed until a scan shows otherwise.** *The limit:* a bag that's emptied with no `unpacked` stays on its trailer, and whatever is packed into it next follows that trailer. A parcel that's packed and unpacked at one time stays inside. Either can put off a search.
+- **Only one payment stands at a time.** *The limit:* a second one isn't shown, and one `recovered` clears both. A scan from just before the payment that's uploaded after it makes no recovery or search due, though the parcel wasn't lost.
+- **A scan from the future is left out, with a warning.** If any scans or records are dated after the time of the report, the command writes one line on standard error with the number of such input lines, and still exits with 0. *The limit:* it doesn't say which lines, and the library gives no warning. A wrong date in the past, such as last year's, isn't noticed, and can make a loss claim due with no search first.
 
 ## The library
 
