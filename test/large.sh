@@ -1,6 +1,7 @@
 #!/bin/sh
 # Runs the built program, $PROGRAM, on a million scans, on a million records, on crowds of failed
-# deliveries, on absurdly deep nesting, and on a crowd of parcels that are waiting to go back.
+# deliveries and late unpackings, on absurdly deep nesting, and on a crowd of parcels that are
+# waiting to go back.
 set -eu
 
 scratch=$(mktemp -d)
@@ -69,6 +70,21 @@ awk "$scan"' BEGIN {
 parcels rounds > out
 expect_count 'look at' 400001
 expect_count 'look at   York' 400001
+
+# 250,000 parcels were paid for and waived. Each then goes into a new bag just before its unpacking
+# is read, and the bags are last seen at a place whose name has to be escaped.
+awk "$scan"' BEGIN {
+  for (i = 0; i < 250000; i++) {
+    scan("02T12", "Claims", "parcel", "P" i, "\"paid\"")
+    scan("03T12", "Claims", "parcel", "P" i, "\"waived\"")
+    pack("04T08", "parcel", "P" i, "bag" i % 5000)
+    scan("04T08", "Leeds", "parcel", "P" i, "\"unpacked\",\"from\":\"sack" i % 4000 "\"")
+  }
+  for (i = 0; i < 5000; i++) scan("04T12", "Bay\\t5", "container", "bag" i, "\"seen\"")
+}' | sed '/unpacked/s/08:00:00Z/08:05:00Z/' > moved
+parcels moved > out
+expect_count 'inside    bag' 250000
+expect_count 'look at   Bay\\u00095' 250000
 
 # A parcel is 2,000 containers deep, and the outermost one is then seen in York.
 awk "$scan"' BEGIN {
