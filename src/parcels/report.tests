@@ -108,7 +108,8 @@ fn expect_to_read_back(name: Name) {
     """
   expect not printed.char_list().any(c => c.is_unsafe_to_print())
 
-  line = "\{\"at\":\"{hour(3)}\",\"place\":\"{printed}\",\"parcel\":\"{printed}\",\"event\":\"searched\"}"
+  names = "\"place\":\"{printed}\",\"parcel\":\"{printed}\""
+  line = "\{\"at\":\"{hour(3)}\",{names},\"event\":\"searched\"}"
   expect feed.parse_entry(line)
     == :record(Record { at: hour(3), place: name, parcel: name, event: :searched })
 }
