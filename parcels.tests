@@ -1,11 +1,6 @@
 import random
-import ./src/helpers { hour, january, loading, scan, scan_at }
-
-const limits = Limits { search_after: 48h, lost_after: 240h, max_attempts: 2 }
-
-fn first_at(at_hour: Int, uploaded: [Scan]) -> Standing {
-  standings(uploaded, limits, hour(at_hour))[0]
-}
+import ./src/helpers { hour, january, limits, loading, on_the_4th, reused_sack, scan, scan_at }
+import ./src/helpers { standing_at, standing_on }
 
 test "a standing has the proven place and the presumed one" {
   uploaded = loading() + [scan(5, "York", "trailer", :seen)]
@@ -40,42 +35,38 @@ test "each parcel has one standing, in order of name, and a container has none" 
 }
 
 test "a late trailer scan withdraws a loss claim" {
-  expect first_at(250, loading()).due == :loss_claim
-  expect first_at(250, loading() + [scan(100, "York", "trailer", :seen)]).due == :search
+  expect standing_at(hour(250), loading()).due == :loss_claim
+  expect standing_at(hour(250), loading() + [scan(100, "York", "trailer", :seen)]).due == :search
 
   // With a fresh scan of the trailer, only the parcel's own silence since hour 1 counts.
-  expect first_at(240, loading() + [scan(240, "York", "trailer", :seen)]).due is none
-  expect first_at(250, loading() + [scan(240, "York", "trailer", :seen)]).due == :search
+  expect standing_at(hour(240), loading() + [scan(240, "York", "trailer", :seen)]).due is none
+  expect standing_at(hour(250), loading() + [scan(240, "York", "trailer", :seen)]).due == :search
 }
 
 test "a late scan of the parcel withdraws what was inferred since" {
   uploaded = loading() + [scan(60, "York", "trailer", :seen)]
-  expect first_at(61, uploaded).presumed.place == "York"
+  expect standing_at(hour(61), uploaded).presumed.place == "York"
 
-  revised = first_at(61, uploaded + [scan(4, "Hull", "P1", :seen)])
+  revised = standing_at(hour(61), uploaded + [scan(4, "Hull", "P1", :seen)])
   expect revised.presumed.place == "Hull" and revised.inside.is_empty() and revised.due == :search
 }
 
 test "a bag that's used again doesn't hide a parcel that never came out of it" {
   uploaded = loading() + [scan(5, "York", "bag", :emptied), scan(245, "Hull", "bag", :seen)]
-  expect first_at(245, uploaded).due == :loss_claim
+  expect standing_at(hour(245), uploaded).due == :loss_claim
 }
 
 test "a scan from the future counts only once its time has come" {
   uploaded = loading() + [scan(900_000, "door", "P1", :delivered)]
-  expect first_at(250, uploaded).due == :loss_claim
-  expect first_at(900_000, uploaded).status == :delivered
+  expect standing_at(hour(250), uploaded).due == :loss_claim
+  expect standing_at(hour(900_000), uploaded).status == :delivered
   expect standings(uploaded, limits, hour(0)).is_empty()
 }
 
 test "an attempt that's uploaded twice doesn't send a parcel back" {
   attempt = scan(1, "door", "P1", :attempted)
-  expect first_at(3, [attempt, attempt]).due is none
-  expect first_at(3, [attempt, scan(2, "door", "P1", :attempted)]).due == :return_to_sender
-}
-
-fn first_on_the_7th(uploaded: [Scan]) -> Standing {
-  standings(uploaded, limits, january(7, "09:00:00"))[0]
+  expect standing_at(hour(3), [attempt, attempt]).due is none
+  expect standing_at(hour(3), [attempt, scan(2, "door", "P1", :attempted)]).due == :return_to_sender
 }
 
 fn attempts_at(clocks: List<Str>) -> List<Scan> {
@@ -83,13 +74,13 @@ fn attempts_at(clocks: List<Str>) -> List<Scan> {
 }
 
 test "a label that's read again within 10 minutes doesn't use up an attempt" {
-  standing = first_on_the_7th(attempts_at(["12:00:00", "12:00:01", "12:10:00"]))
+  standing = standing_on(7, attempts_at(["12:00:00", "12:00:01", "12:10:00"]))
   expect standing.failed_attempts == 1 and standing.due is none
   expect standing.proven.place == "1 High St" and standing.proven.at == january(6, "12:10:00")
 }
 
 test "the 10 minutes run from the last attempt that counted" {
-  standing = first_on_the_7th(attempts_at(["12:00:00", "12:00:01", "12:10:00", "12:11:00"]))
+  standing = standing_on(7, attempts_at(["12:00:00", "12:00:01", "12:10:00", "12:11:00"]))
   expect standing.failed_attempts == 2 and standing.due == :return_to_sender
 }
 
@@ -100,7 +91,7 @@ fn after_delivery(clock: Str, event: Event) -> Standing {
     scan_at(january(4, clock), "1 High Street", "P3", event),
   ]
 
-  standings(uploaded, limits, january(20, "09:00:00"))[0]
+  standing_on(20, uploaded)
 }
 
 test "a read within 10 minutes doesn't undo a delivery, however it spells the place" {
@@ -116,33 +107,21 @@ test "a later read elsewhere, or any other event, undoes a delivery" {
   }
 }
 
-// P4 is packed on the 4th, and its sack is seen at Hull each day from the 5th to the 30th.
-fn in_reused_sack(now: Moment) -> Standing {
-  var uploaded: List<Scan> = [scan_at(january(4, "08:00:00"), "Leeds", "P4", :packed("sack"))]
-  for day in 5..=30 {
-    uploaded.push(scan_at(january(day, "07:00:00"), "Hull", "sack", :seen))
-  }
-
-  standings(uploaded, limits, now)[0]
-}
-
 test "a parcel that's silent for the limit for a loss is searched for, though its bag isn't" {
-  expect in_reused_sack(january(14, "07:59:59")).due is none
+  uploaded = reused_sack("Leeds", 30)
+  expect standing_at(january(14, "07:59:59"), uploaded).due is none
 
   (day, clock) = each((14, "08:00:00"), (30, "09:00:00"))
-  standing = in_reused_sack(january(day, clock))
+  standing = standing_at(january(day, clock), uploaded)
   expect standing.due == :search and standing.inside == ["sack"]
   expect standing.presumed.place == "Hull" and standing.presumed.at == january(day, "07:00:00")
 }
 
 test "a loss claim still waits until the bag is silent too" {
+  uploaded = reused_sack("Leeds", 30)
   ninth_of_february = january(31, "07:00:00") + 9 * 24h
-  expect in_reused_sack(ninth_of_february - 1s).due == :search
-  expect in_reused_sack(ninth_of_february).due == :loss_claim
-}
-
-fn on_the_4th(clock: Str, place: Name, name: Name, event: Event) -> Scan {
-  scan_at(january(4, clock), place, name, event)
+  expect standing_at(ninth_of_february - 1s, uploaded).due == :search
+  expect standing_at(ninth_of_february, uploaded).due == :loss_claim
 }
 
 // P1's trailer leaves Leeds for York at 11:00 on the 4th, and is seen at Hull on the 6th.
@@ -184,7 +163,7 @@ fn off_the_trailer(last_bag_scan: Scan) -> Standing {
 
 test "a bag that departs within 10 minutes after its trailer stays on it" {
   departure = on_the_4th(each("11:00:01", "11:10:00"), "Leeds", "bag", :departed("York"))
-  expect first_on_the_7th(trip_with([departure])) == following_the_trailer()
+  expect standing_on(7, trip_with([departure])) == following_the_trailer()
 
   // Until the trailer is scanned again, the bag's scan is the latest news.
   expect standings(trip_with([departure]), limits, january(4, "12:00:00"))
@@ -201,11 +180,11 @@ test "a bag whose scan doesn't fit its trailer's departure is off it" {
     on_the_4th("11:00:01", "Leeds", "bag", :seen),
   )
 
-  expect first_on_the_7th(trip_with([bag_scan])) == off_the_trailer(bag_scan)
+  expect standing_on(7, trip_with([bag_scan])) == off_the_trailer(bag_scan)
 }
 
 test "a bag's 10 minutes run from the latest departure of any container around it" {
-  expect first_on_the_7th(trip_with([
+  expect standing_on(7, trip_with([
     on_the_4th("11:08:00", "Leeds", "cage", :departed("York")),
     on_the_4th("11:16:00", "Leeds", "bag", :departed("York")),
   ])) == following_the_trailer()
@@ -213,7 +192,7 @@ test "a bag's 10 minutes run from the latest departure of any container around i
 
 test "a bag that departs within 10 minutes before its trailer goes back on it" {
   departure = on_the_4th(each("10:50:00", "10:59:59"), "Leeds", "bag", :departed("York"))
-  expect first_on_the_7th(trip_with([departure])) == following_the_trailer()
+  expect standing_on(7, trip_with([departure])) == following_the_trailer()
 }
 
 // The bag is read twice at York, just before its trailer is.
@@ -228,16 +207,16 @@ fn arrival() -> List<Scan> {
 test "a bag that's seen just before its trailer is off it until the trailer is seen too" {
   expect standings(trip_with(arrival()), limits, january(4, "13:59:30"))
     == [standing_in(["bag"], arrival()[1], none)]
-  expect first_on_the_7th(trip_with(arrival())) == following_the_trailer()
+  expect standing_on(7, trip_with(arrival())) == following_the_trailer()
 }
 
 test "a bag doesn't go back if by then its cage was emptied, or it had another scan" {
   clock = each("13:59:30", "14:00:00")
   emptying = on_the_4th(clock, "York", "cage", :emptied)
-  expect first_on_the_7th(trip_with(arrival() + [emptying])) == off_the_trailer(arrival()[1])
+  expect standing_on(7, trip_with(arrival() + [emptying])) == off_the_trailer(arrival()[1])
 
   other = on_the_4th(clock, "York", "bag", :unpacked("cage"))
-  expect first_on_the_7th(trip_with(arrival() + [other])) == off_the_trailer(other)
+  expect standing_on(7, trip_with(arrival() + [other])) == off_the_trailer(other)
 }
 
 // The trailer makes two trips. Each time that it arrives or leaves, some of its load is read up to
@@ -259,7 +238,7 @@ test "a load that's scanned within 10 minutes of its trailer stays whole" (seed:
     }
   }
 
-  standing = first_at(100, uploaded + [scan(99, "Derby", "trailer", :seen)])
+  standing = standing_at(hour(100), uploaded + [scan(99, "Derby", "trailer", :seen)])
   expect standing.inside == ["bag", "cage", "trailer"]
   expect standing.presumed.place == "Derby" and standing.due is none
 }
@@ -284,11 +263,11 @@ test "an unpacking from the old bag that's read within 10 minutes leaves a parce
   late = out_of_a(each("10:02:00", "10:11:00"))
   scanned: List<Scan> = [late, out_of_a("10:00:00")]
   uploaded = transfer_with(scanned[..each(1, 2)])
-  standing = first_on_the_7th(uploaded)
+  standing = standing_on(7, uploaded)
   expect standing.inside == ["B"] and standing.due is none
   expect standing.proven == Sighting.of(late) and standing.presumed.place == "Hull"
 
-  later = standings(uploaded, limits, january(14, "11:00:00"))[0]
+  later = standing_at(january(14, "11:00:00"), uploaded)
   expect later.due == :search and later.look_at == ["Hull", "York"]
 }
 
@@ -299,14 +278,14 @@ test "an unpacking that's later still, from the new bag or elsewhere takes a par
     on_the_4th("10:02:00", "Selby", "P1", :unpacked("A")),
   )
 
-  standing = first_on_the_7th(transfer_with([out_of_a("10:00:00"), last]))
+  standing = standing_on(7, transfer_with([out_of_a("10:00:00"), last]))
   expect standing.inside.is_empty() and standing.due == :search and standing.look_at == [last.place]
 }
 
 test "a late unpacking still shows that a parcel was left behind by its new bag" {
   departure = on_the_4th("10:01:30", "York", "B", :departed("Hull"))
   scanned: List<Scan> = [out_of_a("10:00:00"), departure, out_of_a("10:02:00")]
-  standing = first_on_the_7th(transfer_with(scanned))
+  standing = standing_on(7, transfer_with(scanned))
   expect standing.inside.is_empty() and standing.due == :search and standing.look_at == ["York"]
 }
 
@@ -332,7 +311,7 @@ test "a load that's repacked stays whole, whenever its unpackings are read" (see
     }
   }
 
-  standing = first_at(100, uploaded + [scan(99, "Derby", load[3], :seen)])
+  standing = standing_at(hour(100), uploaded + [scan(99, "Derby", load[3], :seen)])
   expect standing.inside == load[1..]
   expect standing.presumed.place == "Derby" and standing.due is none
 }
@@ -341,12 +320,13 @@ fn leaving_york(name: Name) -> Scan { on_the_4th("10:00:00", "York", name, :depa
 
 // P1 is in a cage at York, and departs for Leeds at the same time as these scans.
 fn departing_with(tied: List<Scan>) -> Standing {
-  first_on_the_7th(
+  standing_on(
+    7,
     tied + [
       on_the_4th("07:00:00", "York", "P1", :packed("cage")),
       leaving_york("P1"),
       scan_at(january(6, "18:00:00"), "Hull", "cage", :seen),
-    ]
+    ],
   )
 }
 

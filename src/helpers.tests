@@ -1,8 +1,20 @@
-// Short ways to write scans in tests. A name that begins with P is a parcel's.
+// Short ways to write scans and records in tests, and the stories that several files share. A name
+// that begins with P is a parcel's.
 
+import parcels { Event, Item, Limits, Name, Record, RecordEvent, Scan, Standing, standings }
 import time
-import ./records { Record }
-import ./scans { Event, Item, Name, Scan }
+
+pub const limits = Limits { search_after: 48h, lost_after: 240h, max_attempts: 2 }
+
+// The standing of the first parcel by name, which in most tests is the only one.
+pub fn standing_at(now: Moment, uploaded: [Scan], recorded: [Record] = []) -> Standing {
+  standings(uploaded, limits, now, recorded)[0]
+}
+
+// The same, at 09:00 on that day of January.
+pub fn standing_on(day: Int, uploaded: [Scan], recorded: [Record] = []) -> Standing {
+  standing_at(january(day, "09:00:00"), uploaded, recorded)
+}
 
 pub fn hour(n: Int) -> Moment { Moment.epoch() + n * 1h }
 
@@ -23,6 +35,19 @@ pub fn scan_at(at: Moment, place: Name, name: Name, event: Event) -> Scan {
   Scan { at, place, item: item_named(name), event }
 }
 
+pub fn on_the_4th(clock: Str, place: Name, name: Name, event: Event) -> Scan {
+  scan_at(january(4, clock), place, name, event)
+}
+
+pub fn searched(at: Moment, place: Name, parcel: Name) -> Record {
+  Record { at, place, parcel, event: :searched }
+}
+
+// One of P1's records about money.
+pub fn record_on(day: Int, clock: Str, event: RecordEvent) -> Record {
+  Record { at: january(day, clock), place: "Claims", parcel: "P1", event }
+}
+
 // P1 is in a bag, in a cage, in a trailer at Leeds by hour 3.
 pub fn loading() -> List<Scan> {
   [
@@ -41,6 +66,12 @@ pub fn bound_for_hull() -> List<Scan> {
   ]
 }
 
-pub fn searched(at: Moment, place: Name, parcel: Name) -> Record {
-  Record { at, place, parcel, event: :searched }
+// P1 is packed into a sack on the 4th, which is seen at Hull each day from the 5th to `last_day`.
+pub fn reused_sack(packed_at: Name, last_day: Int) -> List<Scan> {
+  var uploaded: List<Scan> = [on_the_4th("08:00:00", packed_at, "P1", :packed("sack"))]
+  for day in 5..=last_day {
+    uploaded.push(scan_at(january(day, "07:00:00"), "Hull", "sack", :seen))
+  }
+
+  uploaded
 }

@@ -1,20 +1,10 @@
-import parcels { Limits, RecordEvent, Scan, Standing, standings }
-import ./helpers { bound_for_hull, january, scan_at, searched }
-
-const limits = Limits { search_after: 48h, lost_after: 240h, max_attempts: 2 }
-
-fn record_on(day: Int, clock: Str, event: RecordEvent) -> Record {
-  Record { at: january(day, clock), place: "Claims", parcel: "P1", event }
-}
+import parcels { RecordEvent, Scan, Standing, standings }
+import ./helpers { bound_for_hull, january, limits, record_on, scan_at, searched }
+import ./helpers { standing_at, standing_on }
 
 // P1 is paid for at 10:00 on the 15th.
 fn paid_for(now: Moment, scanned: List<Scan>, recorded: List<Record>) -> Standing {
-  standings(
-    bound_for_hull() + scanned,
-    limits,
-    now,
-    recorded + [record_on(15, "10:00:00", :paid)],
-  )[0]
+  standing_at(now, bound_for_hull() + scanned, recorded + [record_on(15, "10:00:00", :paid)])
 }
 
 fn first_payment() -> Payment { Payment { at: january(15, "10:00:00"), is_waived: false } }
@@ -24,7 +14,7 @@ fn paid_twice(scanned: List<Scan>) -> Standing {
 }
 
 test "a payment settles a loss claim, and another changes nothing" {
-  unpaid = standings(bound_for_hull(), limits, january(30, "09:00:00"))[0]
+  unpaid = standing_on(30, bound_for_hull())
   expect unpaid.status == :outbound and unpaid.due == :loss_claim
   expect paid_twice([]) == Standing { ..unpaid, due: none, payment: first_payment() }
 }
@@ -94,16 +84,16 @@ test "a payment after a recovery starts afresh, unless it has the very same time
 test "no return or search is due while a payment stands, though no claim was due" {
   uploaded = [4, 5].map(day => scan_at(january(day, "12:00:00"), "1 High St", "P1", :attempted))
   (day, due) = each((6, parcels.Action.return_to_sender), (8, :search))
-  expect standings(uploaded, limits, january(day, "09:00:00"))[0].due == due
+  expect standing_on(day, uploaded).due == due
 
-  paid = standings(uploaded, limits, january(day, "09:00:00"), [record_on(5, "13:00:00", :paid)])[0]
+  paid = standing_on(day, uploaded, [record_on(5, "13:00:00", :paid)])
   expect paid.due is none and paid.look_at.is_empty()
 }
 
 test "a record gives no standing to a parcel with no scan, and counts once there is one" {
   recorded = [record_on(3, "10:00:00", :paid)]
   expect standings(bound_for_hull(), limits, january(4, "07:59:59"), recorded).is_empty()
-  expect standings(bound_for_hull(), limits, january(4, "08:00:00"), recorded)[0].due == :recovery
+  expect standing_at(january(4, "08:00:00"), bound_for_hull(), recorded).due == :recovery
 }
 
 // P1 is paid for on the 12th, turns up at York on the 15th, and then has two failed deliveries.
@@ -115,7 +105,7 @@ fn found_again(now: Moment, recorded: List<Record>) -> Standing {
     scan_at(january(16, "12:00:00"), "1 High St", "P1", :attempted),
   ]
 
-  standings(uploaded, limits, now, recorded + [record_on(12, "08:00:00", :paid)])[0]
+  standing_at(now, uploaded, recorded + [record_on(12, "08:00:00", :paid)])
 }
 
 fn waiver_on_the_13th() -> Record { record_on(13, "08:00:00", :waived) }

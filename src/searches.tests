@@ -1,7 +1,6 @@
 import parcels { Action, Event, Standing, standings }
-import ./helpers { bound_for_hull, hour, january, scan_at, searched }
-
-const limits = Limits { search_after: 48h, lost_after: 240h, max_attempts: 2 }
+import ./helpers { bound_for_hull, hour, january, limits, reused_sack, scan_at, searched }
+import ./helpers { standing_at, standing_on }
 
 fn sighting(at_hour: Int, place: Name, bound_for: Name?) -> Sighting {
   Sighting { at: hour(at_hour), place, bound_for, item: :parcel("P1") }
@@ -20,7 +19,7 @@ test "each place is listed once, where it first comes" {
 
 test "a search crosses off its place, from the time that the search fell due" {
   now = january(7, "09:00:00")
-  before = standings(bound_for_hull(), limits, now)[0]
+  before = standing_at(now, bound_for_hull())
   expect before.due == :search and before.look_at == ["Hull", "York", "Leeds"]
 
   recorded = [
@@ -51,32 +50,28 @@ test "with no place left, nothing is due until the parcel's own silence makes it
     (january(14, "08:00:00"), :loss_claim),
   )
 
-  standing = standings(bound_for_hull(), limits, now, searched_everywhere())[0]
+  standing = standing_at(now, bound_for_hull(), searched_everywhere())
   expect standing.due == due and standing.look_at.is_empty()
 }
 
 test "a late scan brings places back" {
   uploaded = bound_for_hull() + [scan_at(january(4, "20:00:00"), "Hull", "bag", :seen)]
-  standing = standings(uploaded, limits, january(7, "09:00:00"), searched_everywhere())[0]
+  standing = standing_on(7, uploaded, searched_everywhere())
   expect standing.due == :search and standing.look_at == ["Hull", "Leeds"]
 }
 
 test "a parcel that's missing from a reused sack is lost once it's been searched for everywhere" {
-  var uploaded: List<Scan> = [scan_at(january(4, "08:00:00"), "Leeds", "P4", :packed("sack"))]
-  for day in 5..=30 {
-    uploaded.push(scan_at(january(day, "07:00:00"), "Hull", "sack", :seen))
-  }
-
+  uploaded = reused_sack("Leeds", 30)
   var recorded: List<Record> = [
-    searched(january(13, "12:00:00"), "Hull", "P4"),
-    searched(january(15, "12:00:00"), "Leeds", "P4"),
+    searched(january(13, "12:00:00"), "Hull", "P1"),
+    searched(january(15, "12:00:00"), "Leeds", "P1"),
   ]
 
-  missing = standings(uploaded, limits, january(30, "09:00:00"), recorded)[0]
+  missing = standing_on(30, uploaded, recorded)
   expect missing.due == :search and missing.look_at == ["Hull"]
 
-  recorded.push(searched(january(16, "12:00:00"), "Hull", "P4"))
-  lost = standings(uploaded, limits, january(30, "09:00:00"), recorded)[0]
+  recorded.push(searched(january(16, "12:00:00"), "Hull", "P1"))
+  lost = standing_on(30, uploaded, recorded)
   expect lost.due == :loss_claim and lost.look_at.is_empty() and lost.inside == ["sack"]
 }
 
@@ -103,7 +98,7 @@ test "a search doesn't undo a delivery, or stop a parcel from going back in its 
 test "a parcel that was searched for and not found can't be returned" {
   uploaded = [4, 5].map(day => scan_at(january(day, "12:00:00"), "1 High St", "P2", :attempted))
   recorded = [searched(january(7, "13:00:00"), "1 High St", "P2")]
-  standing = standings(uploaded, limits, january(7, "14:00:00"), recorded)[0]
+  standing = standing_at(january(7, "14:00:00"), uploaded, recorded)
   expect standing.due is none and standing.failed_attempts == 2
 }
 
@@ -124,9 +119,9 @@ fn after_failed_delivery(day: Int, extra: List<Scan>, recorded: List<Record> = [
 }
 
 test "after a failed delivery, a search falls due as ever, but at the depot" {
-  expect standings(failed_delivery(), limits, january(6, "11:59:59"))[0].due is none
+  expect standing_at(january(6, "11:59:59"), failed_delivery()).due is none
 
-  standing = standings(failed_delivery(), limits, january(6, "12:00:00"))[0]
+  standing = standing_at(january(6, "12:00:00"), failed_delivery())
   expect standing.due == :search and standing.look_at == ["York"]
 }
 
@@ -146,9 +141,8 @@ test "neither an early search of the depot, nor one of the doorstep, crosses the
 test "a search of the depot is enough, until a late scan shows another" {
   recorded: List<Record> = [searched(january(6, "13:00:00"), "York", "P1")]
   expect after_failed_delivery(7, [], recorded).due is none
-  expect standings(failed_delivery(), limits, january(14, "11:59:59"), recorded)[0].due is none
-  expect standings(failed_delivery(), limits, january(14, "12:00:00"), recorded)[0].due
-    == :loss_claim
+  expect standing_at(january(14, "11:59:59"), failed_delivery(), recorded).due is none
+  expect standing_at(january(14, "12:00:00"), failed_delivery(), recorded).due == :loss_claim
 
   late = scan_at(january(4, "10:00:00"), "Selby", "P1", :seen)
   standing = after_failed_delivery(7, [late], recorded)
