@@ -57,6 +57,9 @@ pub fn loading() -> List<Scan> {
   ]
 }
 
+// P1's standing, once it has been loaded and these scans have followed.
+pub fn after_loading(later: List<Scan>) -> Standing { standing_at(hour(99), loading() + later) }
+
 // On the 4th, P1 is packed at Leeds, and its bag is seen at York and then leaves for Hull.
 pub fn bound_for_hull() -> List<Scan> {
   [

@@ -1,62 +1,60 @@
-import ./helpers { hour, item_named, loading, scan, scan_at }
+import ./helpers { after_loading, hour, scan, scan_at }
 
-// Says where P1 is presumed to be, once it has been loaded and these scans have followed.
-fn after_loading(later: List<Scan>) -> Text {
-  tracker = Tracker.replay(scans.history(loading() + later, hour(99)))
-  parcel = item_named("P1")
-  direct = tracker.records[tracker.number_of(parcel)].direct
-  best = sightings.best_evidence(direct, tracker.inferred(parcel))
+// Says where P1 is presumed to be after loading, by whose scan at which hour, and what it's inside.
+fn placed_after(later: List<Scan>) -> Text {
+  standing = after_loading(later)
+  best = standing.presumed
   place = if best.bound_for is some(to) { "{best.place} to {to}" } else { "{best.place}" }
-  inside = tracker.containers_around(parcel).join(" ")
+  inside = standing.inside.join(" ")
   "{place} by {best.item.name()} at {(best.at - hour(0)) / 1h} in [{inside}]"
 }
 
 test "a trailer's scans pass down to a parcel three levels in" {
   departure = scan(4, "Leeds", "trailer", :departed("York"))
-  expect after_loading([departure]) == "Leeds to York by trailer at 4 in [bag cage trailer]"
-  expect after_loading([departure, scan(5, "York", "trailer", :seen)])
+  expect placed_after([departure]) == "Leeds to York by trailer at 4 in [bag cage trailer]"
+  expect placed_after([departure, scan(5, "York", "trailer", :seen)])
     == "York by trailer at 5 in [bag cage trailer]"
 }
 
 test "a container's scans from before the packing don't pass down" {
-  expect after_loading([scan(4, "Hull", "van", :seen), scan(5, "York", "P1", :packed("van"))])
+  expect placed_after([scan(4, "Hull", "van", :seen), scan(5, "York", "P1", :packed("van"))])
     == "York by P1 at 5 in [van]"
 }
 
 test "an unpacked bag takes its parcels with it" {
-  expect after_loading([
+  expect placed_after([
     scan(4, "York", "bag", :unpacked("cage")),
     scan(5, "Hull", "trailer", :seen),
   ]) == "York by bag at 4 in [bag]"
 }
 
 test "packing a parcel takes it out of the bag that it was in" {
-  expect after_loading([scan(4, "Leeds", "P1", :packed("sack")), scan(5, "York", "bag", :seen)])
+  expect placed_after([scan(4, "Leeds", "P1", :packed("sack")), scan(5, "York", "bag", :seen)])
     == "Leeds by P1 at 4 in [sack]"
 }
 
 test "an emptied bag leaves its parcels where it was emptied" {
-  expect after_loading([scan(4, "York", "bag", :emptied), scan(5, "Hull", "bag", :seen)])
+  expect placed_after([scan(4, "York", "bag", :emptied), scan(5, "Hull", "bag", :seen)])
     == "York by bag at 4 in []"
 }
 
 test "an emptied trailer leaves its cages packed" {
-  expect after_loading([scan(4, "York", "trailer", :emptied), scan(5, "Hull", "trailer", :seen)])
+  expect placed_after([scan(4, "York", "trailer", :emptied), scan(5, "Hull", "trailer", :seen)])
     == "York by trailer at 4 in [bag cage]"
 }
 
 test "emptying a bag doesn't touch a parcel that has moved to another" {
-  expect after_loading([scan(4, "Leeds", "P1", :packed("sack")), scan(5, "York", "bag", :emptied)])
+  expect placed_after([scan(4, "Leeds", "P1", :packed("sack")), scan(5, "York", "bag", :emptied)])
     == "Leeds by P1 at 4 in [sack]"
 }
 
 test "a parcel that's handed over no longer travels with its bag" {
   handover = scan(4, "Leeds", "P1", each(scans.Event.delivered, :returned))
-  expect after_loading([handover, scan(5, "York", "bag", :seen)]) == "Leeds by P1 at 4 in []"
+  expect placed_after([handover, scan(5, "York", "bag", :seen)]) == "Leeds by P1 at 4 in []"
 }
 
 test "a parcel that turns up elsewhere stops following its bag" {
-  expect after_loading([
+  expect placed_after([
     scan(4, "York", "trailer", :seen),
     scan(5, "Hull", "P1", :seen),
     scan(6, "Derby", "trailer", :seen),
@@ -64,18 +62,18 @@ test "a parcel that turns up elsewhere stops following its bag" {
 }
 
 test "a bag that turns up elsewhere brings its parcels" {
-  expect after_loading([scan(4, "Hull", "bag", :seen), scan(5, "York", "trailer", :seen)])
+  expect placed_after([scan(4, "Hull", "bag", :seen), scan(5, "York", "trailer", :seen)])
     == "Hull by bag at 4 in [bag]"
 }
 
 test "a bag turns up elsewhere when something is packed into it or taken out of it there" {
   event = each(scans.Event.packed("bag"), :unpacked("bag"))
-  expect after_loading([scan(4, "Hull", "P2", event), scan(5, "York", "trailer", :seen)])
+  expect placed_after([scan(4, "Hull", "P2", event), scan(5, "York", "trailer", :seen)])
     == "Hull by bag at 4 in [bag]"
 }
 
 test "a parcel that's checked where its trailer is stays inside" {
-  expect after_loading([
+  expect placed_after([
     scan(4, "York", "trailer", :seen),
     scan(5, "York", "P1", :seen),
     scan(6, "Hull", "trailer", :seen),
@@ -83,7 +81,7 @@ test "a parcel that's checked where its trailer is stays inside" {
 }
 
 test "a parcel that's scanned after its trailer has gone was left behind" {
-  expect after_loading([
+  expect placed_after([
     scan(4, "Leeds", "trailer", :departed("York")),
     scan(5, "Leeds", "P1", :seen),
     scan(6, "York", "trailer", :seen),
@@ -91,19 +89,19 @@ test "a parcel that's scanned after its trailer has gone was left behind" {
 }
 
 test "a parcel that leaves without its bag is no longer in it" {
-  expect after_loading([scan(4, "Leeds", "P1", :departed("York")), scan(5, "Leeds", "bag", :seen)])
+  expect placed_after([scan(4, "Leeds", "P1", :departed("York")), scan(5, "Leeds", "bag", :seen)])
     == "Leeds to York by P1 at 4 in []"
 }
 
 test "a parcel's own scan wins a tie with its trailer's" {
   event = each(scans.Event.seen, :departed("Derby"))
-  expect after_loading([scan(4, "York", "trailer", event), scan(4, "Hull", "P1", :seen)])
+  expect placed_after([scan(4, "York", "trailer", event), scan(4, "Hull", "P1", :seen)])
     == "Hull by P1 at 4 in []"
 }
 
 test "a bag that's scanned at the same time as its trailer stays on it" {
   event = each(scans.Event.seen, :departed("Hull"))
-  expect after_loading([
+  expect placed_after([
     scan(4, "York", "bag", event),
     scan(4, "York", "trailer", event),
     scan(5, "Hull", "trailer", :seen),
@@ -111,7 +109,7 @@ test "a bag that's scanned at the same time as its trailer stays on it" {
 }
 
 test "a cage that's loaded as its trailer leaves goes with it" {
-  expect after_loading([
+  expect placed_after([
     scan(3, "Leeds", "trailer", :departed("York")),
     scan(4, "York", "trailer", :seen),
   ]) == "York by trailer at 4 in [bag cage trailer]"
@@ -119,8 +117,8 @@ test "a cage that's loaded as its trailer leaves goes with it" {
 
 test "a parcel is left behind even if its cage was loaded as the trailer left" {
   departure = scan(3, "Leeds", "trailer", :departed("York"))
-  expect after_loading([departure]) == "Leeds to York by trailer at 3 in [bag cage trailer]"
-  expect after_loading([departure, scan(4, "Leeds", "P1", :seen)]) == "Leeds by P1 at 4 in []"
+  expect placed_after([departure]) == "Leeds to York by trailer at 3 in [bag cage trailer]"
+  expect placed_after([departure, scan(4, "Leeds", "P1", :seen)]) == "Leeds by P1 at 4 in []"
 }
 
 // A scan that's made some minutes after hour 4.
@@ -128,25 +126,21 @@ fn minute(n: Int, place: Name, name: Name, event: scans.Event) -> Scan {
   scan_at(hour(4) + n * 1m, place, name, event)
 }
 
-fn inside_after(later: List<Scan>) -> Text {
-  history = scans.history(loading() + later, hour(99))
-  Tracker.replay(history).containers_around(item_named("P1")).join(" ")
-}
-
 test "a repeat doesn't restart the 10 minutes in which a bag can go back" {
   reads: List<Scan> = [minute(0, "York", "bag", :seen), minute(9, "York", "bag", :seen)]
-  expect inside_after(reads + [minute(10, "York", "trailer", :seen)]) == "bag cage trailer"
-  expect inside_after(reads + [minute(11, "York", "trailer", :seen)]) == "bag"
+  expect after_loading(reads + [minute(10, "York", "trailer", :seen)]).inside
+    == ["bag", "cage", "trailer"]
+  expect after_loading(reads + [minute(11, "York", "trailer", :seen)]).inside == ["bag"]
 }
 
 test "a repeat has to be the same in all but its time" {
   first = minute(0, "York", "P2", :unpacked("bag"))
   arrival = minute(2, "York", "trailer", :seen)
-  expect inside_after([first, minute(1, "York", "P2", :unpacked("bag")), arrival])
-    == "bag cage trailer"
+  expect after_loading([first, minute(1, "York", "P2", :unpacked("bag")), arrival]).inside
+    == ["bag", "cage", "trailer"]
 
   other = each(minute(1, "York", "P3", :unpacked("bag")), minute(1, "York", "bag", :seen))
-  expect inside_after([first, other, arrival]) == "bag"
+  expect after_loading([first, other, arrival]).inside == ["bag"]
 }
 
 test "a bag waits through its trailer's other scans for one that matches" {
@@ -158,9 +152,9 @@ test "a bag waits through its trailer's other scans for one that matches" {
     minute(4, "Leeds", "van", :departed("York")),
   ]
 
-  expect inside_after(waiting) == "bag"
-  expect inside_after(waiting + [minute(5, "Leeds", "trailer", :departed("York"))])
-    == "bag cage trailer"
+  expect after_loading(waiting).inside == ["bag"]
+  expect after_loading(waiting + [minute(5, "Leeds", "trailer", :departed("York"))]).inside
+    == ["bag", "cage", "trailer"]
 }
 
 test "a bag is matched by the containers that are around its cage by then" {
@@ -169,56 +163,59 @@ test "a bag is matched by the containers that are around its cage by then" {
     minute(1, "Leeds", "cage", :packed("van")),
   ]
 
-  expect inside_after(moved + [minute(2, "Leeds", "van", :departed("York"))]) == "bag cage van"
-  expect inside_after(moved + [minute(2, "Leeds", "trailer", :departed("York"))]) == "bag"
+  expect after_loading(moved + [minute(2, "Leeds", "van", :departed("York"))]).inside
+    == ["bag", "cage", "van"]
+  expect after_loading(moved + [minute(2, "Leeds", "trailer", :departed("York"))]).inside == ["bag"]
 }
 
 test "a parcel is matched through a bag that has itself gone back" {
-  expect inside_after([
+  expect after_loading([
     minute(0, "York", "bag", :seen),
     minute(1, "York", "P1", :departed("Hull")),
     minute(2, "York", "trailer", :seen),
     minute(each(2, 3), "York", "trailer", :departed("Hull")),
-  ]) == "bag cage trailer"
+  ]).inside == ["bag", "cage", "trailer"]
 }
 
 test "a trailer's scan doesn't match through a cage that's elsewhere at that time" {
-  expect inside_after([
+  expect after_loading([
     minute(0, "York", "bag", :seen),
     minute(1, "York", "trailer", :seen),
     minute(1, "Hull", "cage", :seen),
-  ]) == "bag"
+  ]).inside == ["bag"]
 }
 
 test "emptying a trailer matches a bag that came out of one of its cages" {
-  expect inside_after([minute(0, "York", "bag", :seen), minute(1, "York", "trailer", :emptied)])
-    == "bag cage"
+  expect after_loading([
+    minute(0, "York", "bag", :seen),
+    minute(1, "York", "trailer", :emptied),
+  ]).inside == ["bag", "cage"]
 }
 
 test "a bag that's been packed into something else doesn't go back" {
-  expect inside_after([
+  expect after_loading([
     minute(0, "York", "bag", :seen),
     minute(1, "York", "bag", :packed("van")),
     minute(2, "York", "trailer", :seen),
-  ]) == "bag van"
+  ]).inside == ["bag", "van"]
 }
 
 test "a cage doesn't go back into a trailer that's now inside it" {
-  expect inside_after([
+  expect after_loading([
     minute(0, "York", "cage", :seen),
     minute(1, "York", "trailer", :packed("bag")),
-  ]) == "bag cage"
+  ]).inside == ["bag", "cage"]
 }
 
 test "of two containers that would each go back inside the other, the first scanned does" {
-  expect inside_after([
+  expect after_loading([
     scan(1, "Leeds", "pouch", :packed("sack")),
     scan(2, "Leeds", "sack", :packed("van")),
     minute(0, "York", "sack", :seen),
     minute(0, "York", "cage", :seen),
     minute(1, "York", "van", :packed("bag")),
     minute(1, "York", "trailer", :packed("pouch")),
-  ]) == "bag cage"
+  ]).inside == ["bag", "cage"]
 }
 
 // The cage waits for the trailer, which can't take it while it's inside the cage. At minute 3 the
@@ -234,8 +231,8 @@ test "a match is looked for twice, even at a time that has no attempt or departu
   ]
 
   unrelated = minute(3, "Glasgow", "van", :departed("Perth"))
-  expect inside_after(scanned + [unrelated]) == "cage trailer bag"
-  expect inside_after(scanned) == "cage trailer bag"
+  expect after_loading(scanned + [unrelated]).inside == ["cage", "trailer", "bag"]
+  expect after_loading(scanned).inside == ["cage", "trailer", "bag"]
 }
 
 test "only the latest packing decides whether an unpacking is late" {
@@ -244,15 +241,15 @@ test "only the latest packing decides whether an unpacking is late" {
     minute(1, "Leeds", "P1", :packed("pouch")),
   ]
 
-  expect inside_after(moves + [minute(11, "Leeds", "P1", :unpacked("sack"))]) == "pouch"
-  expect inside_after(moves + [minute(2, "Leeds", "P1", :unpacked("pouch"))]) == ""
+  expect after_loading(moves + [minute(11, "Leeds", "P1", :unpacked("sack"))]).inside == ["pouch"]
+  expect after_loading(moves + [minute(2, "Leeds", "P1", :unpacked("pouch"))]).inside.is_empty()
 }
 
 test "a late unpacking is still a scan of the container that it names" {
-  expect inside_after([
+  expect after_loading([
     minute(0, "York", "P2", :packed("sack")),
     minute(1, "York", "P2", :unpacked("bag")),
-  ]) == "bag"
+  ]).inside == ["bag"]
 }
 
 test "a parcel that a late unpacking takes out can go back, as after any scan that doesn't fit" {
@@ -264,15 +261,16 @@ test "a parcel that a late unpacking takes out can go back, as after any scan th
   ]
 
   van_seen = minute(12, "Leeds", "van", :seen)
-  expect inside_after(left_behind) == ""
-  expect inside_after(left_behind + [van_seen]) == "van"
-  expect inside_after(left_behind + [minute(11, "Leeds", "P1", :unpacked("bag")), van_seen]) == ""
+  expect after_loading(left_behind).inside.is_empty()
+  expect after_loading(left_behind + [van_seen]).inside == ["van"]
+  expect after_loading(left_behind + [minute(11, "Leeds", "P1", :unpacked("bag")), van_seen]).inside
+    .is_empty()
 }
 
 test "going back isn't a packing, so an unpacking just after it isn't late" {
-  expect inside_after([
+  expect after_loading([
     minute(0, "York", "P1", :seen),
     minute(1, "York", "trailer", :seen),
     minute(2, "York", "P1", :unpacked("sack")),
-  ]) == ""
+  ]).inside.is_empty()
 }
