@@ -1,3 +1,7 @@
+// What falls due, and when. searches.tests and payments.tests have what the records change.
+
+import ./helpers { hour, january, loading, reused_sack, scan, standing_at }
+
 const limits = Limits { search_after: 48h, lost_after: 240h, max_attempts: 3 }
 
 test "silence makes a search due, and then a loss claim, as each limit is reached" {
@@ -21,6 +25,28 @@ test "a silent parcel has to be found before it's returned" {
 test "a parcel's own silence makes a search due at the limit for a loss, even ahead of a return" {
   expect due(:outbound, 0s, 240h - 1us, 3, limits) == :return_to_sender
   expect due(each(Status.outbound, :returning), 0s, each(240h, 9999h), 3, limits) == :search
+}
+
+test "a bag that's used again doesn't hide a parcel that never came out of it" {
+  uploaded = loading() + [scan(5, "York", "bag", :emptied), scan(245, "Hull", "bag", :seen)]
+  expect standing_at(hour(245), uploaded).due == :loss_claim
+}
+
+test "a parcel that's silent for the limit for a loss is searched for, though its bag isn't" {
+  uploaded = reused_sack("Leeds", 30)
+  expect standing_at(january(14, "07:59:59"), uploaded).due is none
+
+  (day, clock) = each((14, "08:00:00"), (30, "09:00:00"))
+  standing = standing_at(january(day, clock), uploaded)
+  expect standing.due == :search and standing.inside == ["sack"]
+  expect standing.presumed.place == "Hull" and standing.presumed.at == january(day, "07:00:00")
+}
+
+test "a loss claim still waits until the bag is silent too" {
+  uploaded = reused_sack("Leeds", 30)
+  ninth_of_february = january(31, "07:00:00") + 9 * 24h
+  expect standing_at(ninth_of_february - 1s, uploaded).due == :search
+  expect standing_at(ninth_of_february, uploaded).due == :loss_claim
 }
 
 test "nothing is due once a parcel has been handed over" {

@@ -35,6 +35,11 @@ pub fn scan_at(at: Moment, place: Name, name: Name, event: Event) -> Scan {
   Scan { at, place, item: item_named(name), event }
 }
 
+// A scan that's made some minutes after hour 4, which is just after `loading`.
+pub fn minute(n: Int, place: Name, name: Name, event: Event) -> Scan {
+  scan_at(hour(4) + n * 1m, place, name, event)
+}
+
 pub fn on_the_4th(clock: Str, place: Name, name: Name, event: Event) -> Scan {
   scan_at(january(4, clock), place, name, event)
 }

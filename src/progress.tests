@@ -1,4 +1,7 @@
-import ./helpers { hour, scan, scan_at }
+// A parcel's status, the rereads that leave its handover alone, and its failed attempts.
+
+import parcels { Standing }
+import ./helpers { hour, january, scan, scan_at, standing_at, standing_on }
 import ./scans { Event }
 
 // Each step is an hour after the last.
@@ -29,16 +32,6 @@ test "another read at the door doesn't undo a delivery" {
   expect progress_after([("door", :delivered), ("door", event)]).status == :delivered
 }
 
-test "attempts at the same time count once" {
-  own = [
-    scan(1, "1 High St", "P1", :attempted),
-    scan(1, "1 High Street", "P1", :attempted),
-    scan(2, "1 High St", "P1", :attempted),
-  ]
-
-  expect Progress.of(own).failed_attempts == 2
-}
-
 test "a later read is judged by the handover's own place and time, and not by the read before" {
   (event, closed, open) = each(
     (Event.delivered, Status.delivered, Status.outbound),
@@ -52,4 +45,58 @@ test "a later read is judged by the handover's own place and time, and not by th
 
   expect Progress.of(own + [scan(2, "1 High St", "P1", :seen)]).status == closed
   expect Progress.of(own + [scan_at(hour(1) + 11m, "1 High Street", "P1", :seen)]).status == open
+}
+
+// P3 is delivered at noon on the 4th, is scanned once more that day, and is reported on the 20th.
+fn after_delivery(clock: Str, event: Event) -> Standing {
+  uploaded = [
+    scan_at(january(4, "12:00:00"), "1 High St", "P3", :delivered),
+    scan_at(january(4, clock), "1 High Street", "P3", event),
+  ]
+
+  standing_on(20, uploaded)
+}
+
+test "a read within 10 minutes doesn't undo a delivery, however it spells the place" {
+  clock = each("12:00:01", "12:10:00")
+  standing = after_delivery(clock, each(Event.seen, :unpacked("van")))
+  expect standing.status == :delivered and standing.due is none
+  expect standing.proven.place == "1 High Street" and standing.proven.at == january(4, clock)
+}
+
+test "a later read elsewhere, or any other event, undoes a delivery" {
+  for standing in [after_delivery("12:10:01", :seen), after_delivery("12:00:01", :attempted)] {
+    expect standing.status == :outbound and standing.due == :loss_claim
+  }
+}
+
+test "attempts at the same time count once" {
+  own = [
+    scan(1, "1 High St", "P1", :attempted),
+    scan(1, "1 High Street", "P1", :attempted),
+    scan(2, "1 High St", "P1", :attempted),
+  ]
+
+  expect Progress.of(own).failed_attempts == 2
+}
+
+test "an attempt that's uploaded twice doesn't send a parcel back" {
+  attempt = scan(1, "door", "P1", :attempted)
+  expect standing_at(hour(3), [attempt, attempt]).due is none
+  expect standing_at(hour(3), [attempt, scan(2, "door", "P1", :attempted)]).due == :return_to_sender
+}
+
+fn attempts_at(clocks: List<Str>) -> List<Scan> {
+  clocks.map(clock => scan_at(january(6, clock), "1 High St", "P2", :attempted))
+}
+
+test "a label that's read again within 10 minutes doesn't use up an attempt" {
+  standing = standing_on(7, attempts_at(["12:00:00", "12:00:01", "12:10:00"]))
+  expect standing.failed_attempts == 1 and standing.due is none
+  expect standing.proven.place == "1 High St" and standing.proven.at == january(6, "12:10:00")
+}
+
+test "the 10 minutes run from the last attempt that counted" {
+  standing = standing_on(7, attempts_at(["12:00:00", "12:00:01", "12:10:00", "12:11:00"]))
+  expect standing.failed_attempts == 2 and standing.due == :return_to_sender
 }
