@@ -15,6 +15,21 @@ fn with_tool(scene: fn()) {
   scenarios.run(main, autostart: false, files: [("scans", example_scans)], scene)
 }
 
+// One line of input, from an item such as "container bag" and an event such as "packed into cage".
+// Names go between the quotes just as they're given, so a test writes its own escapes.
+fn line_of(at: Str, place: Str, item: Str, event: Str) -> Text {
+  (event_name, event_field) = event.cut(' ')
+  var fields: List<Text> = ["at {at}", "place {place}", item, "event {event_name}"]
+  if event_field is some(field) { fields.push(field) }
+
+  members = fields.map(field => {
+    (key, some(value)) = field.cut(' ') else panic("a field is a key and then its value")
+    "\"{key}\":\"{value}\""
+  })
+
+  "\{{members.join(",")}}\n"
+}
+
 test "the example is reported, from a file or from standard input" with scenarios {
   with_tool(() => {
     expect run_command("{options} scans") == CommandResult { stdout: example_standings }
@@ -53,13 +68,10 @@ test "a parcel's case goes from search to recovery as README.md shows" with scen
 
 test "a parcel that's missing after a failed delivery is looked for at its depot" with scenarios {
   with_tool(() => {
-    input = """
-      \{"at":"2027-01-03T20:00:00Z","place":"Leeds","parcel":"P1","event":"seen"}
-      \{"at":"2027-01-04T07:00:00Z","place":"York","parcel":"P1","event":"packed","into":"van"}
-      \{"at":"2027-01-04T12:00:00Z","place":"1 High St","parcel":"P1","event":"attempted"}
-      \{"at":"2027-01-04T18:00:00Z","place":"York","container":"van","event":"seen"}
-
-      """
+    input = line_of("2027-01-03T20:00:00Z", "Leeds", "parcel P1", "seen")
+      + line_of("2027-01-04T07:00:00Z", "York", "parcel P1", "packed into van")
+      + line_of("2027-01-04T12:00:00Z", "1 High St", "parcel P1", "attempted")
+      + line_of("2027-01-04T18:00:00Z", "York", "container van", "seen")
     stdout = """
       P1: outbound, search due
         proven    at 1 High St, 2027-01-04T12:00:00Z
@@ -75,16 +87,13 @@ test "a parcel that's missing after a failed delivery is looked for at its depot
 
 test "an attempted parcel goes back in its van, whatever else departs then" with scenarios {
   with_tool(() => {
-    input = """
-      \{"at":"2027-01-04T07:00:00Z","place":"York","parcel":"P1","event":"packed","into":"van"}
-      \{"at":"2027-01-04T11:58:00Z","place":"1 High St","parcel":"P1","event":"seen"}
-      \{"at":"2027-01-04T12:00:00Z","place":"1 High St","container":"van","event":"seen"}
-      \{"at":"2027-01-04T12:00:00Z","place":"1 High St","parcel":"P1","event":"attempted"}
-      \{"at":"2027-01-06T18:00:00Z","place":"Hull","container":"van","event":"seen"}
-
-      """
-    unrelated = `{"at":"2027-01-04T12:00:00Z","place":"Glasgow","container":"trailer-9",`
-      + `"event":"departed","to":"Perth"}`
+    input = line_of("2027-01-04T07:00:00Z", "York", "parcel P1", "packed into van")
+      + line_of("2027-01-04T11:58:00Z", "1 High St", "parcel P1", "seen")
+      + line_of("2027-01-04T12:00:00Z", "1 High St", "container van", "seen")
+      + line_of("2027-01-04T12:00:00Z", "1 High St", "parcel P1", "attempted")
+      + line_of("2027-01-06T18:00:00Z", "Hull", "container van", "seen")
+    unrelated =
+      line_of("2027-01-04T12:00:00Z", "Glasgow", "container trailer-9", "departed to Perth")
     stdout = """
       P1: outbound, nothing due
         proven    at 1 High St, 2027-01-04T12:00:00Z
@@ -100,13 +109,10 @@ test "an attempted parcel goes back in its van, whatever else departs then" with
 
 test "a parcel that departs as it's sent back is looked for where it was going" with scenarios {
   with_tool(() => {
-    input = """
-      \{"at":"2027-01-04T07:00:00Z","place":"York","parcel":"P1","event":"packed","into":"cage"}
-      \{"at":"2027-01-04T10:00:00Z","place":"York","parcel":"P1","event":"sent_back"}
-      \{"at":"2027-01-04T10:00:00Z","place":"York","parcel":"P1","event":"departed","to":"Leeds"}
-      \{"at":"2027-01-06T18:00:00Z","place":"Hull","container":"cage","event":"seen"}
-
-      """
+    input = line_of("2027-01-04T07:00:00Z", "York", "parcel P1", "packed into cage")
+      + line_of("2027-01-04T10:00:00Z", "York", "parcel P1", "sent_back")
+      + line_of("2027-01-04T10:00:00Z", "York", "parcel P1", "departed to Leeds")
+      + line_of("2027-01-06T18:00:00Z", "Hull", "container cage", "seen")
     stdout = """
       P1: returning, search due
         proven    left York for Leeds, 2027-01-04T10:00:00Z
@@ -128,6 +134,13 @@ test "uploads can be split, reordered and repeated, and can have blank lines" wi
   })
 }
 
+test "the last line needs no line break" with scenarios {
+  with_tool(() => {
+    expect run_command(options, input: example_scans.trim())
+      == CommandResult { stdout: example_standings }
+  })
+}
+
 test "with no --now, the report is for the present" with scenarios {
   with_tool(() => {
     // The simulated clock starts in March 2027.
@@ -139,18 +152,11 @@ test "no scans make an empty report" with scenarios {
   with_tool(() => { expect run_command(options, input: "") == CommandResult {} })
 }
 
-fn seen_line(at: Str, parcel: Str) -> Text {
-  "\{\"at\":\"{at}\",\"place\":\"Leeds\",\"parcel\":\"{parcel}\",\"event\":\"seen\"}\n"
-}
-
 test "scans with the wrong year are left out, and one line says how many" with scenarios {
   with_tool(() => {
-    attempts = """
-      \{"at":"2027-01-06T12:00:00Z","place":"1 High St","parcel":"P2","event":"attempted"}
-      \{"at":"2027-01-06T12:00:01Z","place":"1 High St","parcel":"P2","event":"attempted"}
-      \{"at":"2027-01-06T12:10:00Z","place":"1 High St","parcel":"P2","event":"attempted"}
-
-      """
+    attempts = line_of("2027-01-06T12:00:00Z", "1 High St", "parcel P2", "attempted")
+      + line_of("2027-01-06T12:00:01Z", "1 High St", "parcel P2", "attempted")
+      + line_of("2027-01-06T12:10:00Z", "1 High St", "parcel P2", "attempted")
     stdout = """
       P2: outbound, nothing due
         proven    at 1 High St, 2027-01-06T12:10:00Z
@@ -158,7 +164,7 @@ test "scans with the wrong year are left out, and one line says how many" with s
         attempts  1 failed
 
       """
-    wrong_year = seen_line("2072-01-06T12:00:00Z", "P5")
+    wrong_year = line_of("2072-01-06T12:00:00Z", "Leeds", "parcel P5", "seen")
     expect run_command(options, input: attempts + wrong_year + wrong_year) == CommandResult {
       stdout,
       stderr: "parcels: scans left out for being after the time of the report: 2\n",
@@ -171,7 +177,8 @@ test "every line is either reported or counted as left out" (offsets: List<i8>) 
   with_tool(() => {
     var lines = List<Text>()
     for i, offset in offsets {
-      lines.push(seen_line("{january(7, "09:00:00") + Int(offset) * 1us}", "P{i}"))
+      at = january(7, "09:00:00") + Int(offset) * 1us
+      lines.push(line_of("{at}", "Leeds", "parcel P{i}", "seen"))
     }
 
     write_file("first", lines[..lines.size / 2].join("\n"))
@@ -186,23 +193,15 @@ test "every line is either reported or counted as left out" (offsets: List<i8>) 
   })
 }
 
-fn record_line(at: Str, item: Str, event: Str) -> Text {
-  "\{\"at\":\"{at}\",\"place\":\"Claims\",{item},\"event\":\"{event}\"}\n"
-}
-
 // P1 is due a search and P6 is due nothing. Two records are for a parcel with no scan, and one has
 // the wrong year.
 fn mixed_input() -> Text {
-  scans = """
-    \{"at":"2027-01-04T08:00:00Z","place":"Leeds","parcel":"P1","event":"packed","into":"bag"}
-    \{"at":"2027-01-04T14:00:00Z","place":"York","container":"bag","event":"seen"}
-    \{"at":"2027-01-04T15:00:00Z","place":"York","container":"bag","event":"departed","to":"Hull"}
-
-    """
-  scans
-    + seen_line("2027-01-07T08:00:00Z", "P6")
-    + record_line("2027-01-06T10:00:00Z", `"parcel":"P9"`, "paid").repeat(2)
-    + record_line("2072-01-06T10:00:00Z", `"parcel":"P1"`, "paid")
+  line_of("2027-01-04T08:00:00Z", "Leeds", "parcel P1", "packed into bag")
+    + line_of("2027-01-04T14:00:00Z", "York", "container bag", "seen")
+    + line_of("2027-01-04T15:00:00Z", "York", "container bag", "departed to Hull")
+    + line_of("2027-01-07T08:00:00Z", "Leeds", "parcel P6", "seen")
+    + line_of("2027-01-06T10:00:00Z", "Claims", "parcel P9", "paid").repeat(2)
+    + line_of("2072-01-06T10:00:00Z", "Claims", "parcel P1", "paid")
 }
 
 const p1_lines = """
@@ -239,7 +238,7 @@ test "records that are too late, or have no scan, are left out and counted" with
 test "--due-only leaves out the parcels with nothing due, and warns just the same" with scenarios {
   with_tool(() => {
     // P6 isn't printed, but it has a scan, so this isn't counted.
-    search = record_line("2027-01-07T08:30:00Z", `"parcel":"P6"`, "searched")
+    search = line_of("2027-01-07T08:30:00Z", "Claims", "parcel P6", "searched")
     expect run_command("{options} --due-only", input: mixed_input() + each(Text(), search))
       == CommandResult { stdout: p1_lines, stderr: mixed_warnings }
   })
@@ -247,7 +246,7 @@ test "--due-only leaves out the parcels with nothing due, and warns just the sam
 
 test "--due-only prints each kind of thing that's due" with scenarios {
   with_tool(() => {
-    write_file("records", record_line("2027-01-04T07:00:00Z", `"parcel":"P1"`, "paid"))
+    write_file("records", line_of("2027-01-04T07:00:00Z", "Claims", "parcel P1", "paid"))
     report = run_command("{options} --due-only scans records").stdout
     expect report.lines().filter(line => line.starts_with("P")) == [
       "P1: outbound, recovery due",
@@ -260,15 +259,12 @@ test "--due-only prints each kind of thing that's due" with scenarios {
 
 test "a waived parcel's search is reported along with its payment" with scenarios {
   with_tool(() => {
-    input = """
-      \{"at":"2027-01-01T08:00:00Z","place":"Leeds","parcel":"P1","event":"seen"}
-      \{"at":"2027-01-12T08:00:00Z","place":"Claims","parcel":"P1","event":"paid"}
-      \{"at":"2027-01-13T08:00:00Z","place":"Claims","parcel":"P1","event":"waived"}
-      \{"at":"2027-01-15T07:00:00Z","place":"York","parcel":"P1","event":"seen"}
-      \{"at":"2027-01-15T12:00:00Z","place":"1 High St","parcel":"P1","event":"attempted"}
-      \{"at":"2027-01-16T12:00:00Z","place":"1 High St","parcel":"P1","event":"attempted"}
-
-      """
+    input = line_of("2027-01-01T08:00:00Z", "Leeds", "parcel P1", "seen")
+      + line_of("2027-01-12T08:00:00Z", "Claims", "parcel P1", "paid")
+      + line_of("2027-01-13T08:00:00Z", "Claims", "parcel P1", "waived")
+      + line_of("2027-01-15T07:00:00Z", "York", "parcel P1", "seen")
+      + line_of("2027-01-15T12:00:00Z", "1 High St", "parcel P1", "attempted")
+      + line_of("2027-01-16T12:00:00Z", "1 High St", "parcel P1", "attempted")
     stdout = """
       P1: outbound, search due
         proven    at 1 High St, 2027-01-16T12:00:00Z
@@ -286,7 +282,7 @@ test "a waived parcel's search is reported along with its payment" with scenario
 
 test "a record for a container is a bad line" with scenarios {
   with_tool(() => {
-    input = mixed_input() + record_line("2027-01-06T10:00:00Z", `"container":"bag"`, "paid")
+    input = mixed_input() + line_of("2027-01-06T10:00:00Z", "Claims", "container bag", "paid")
     expect run_command(options, input: input) == CommandResult {
       exit_code: 1,
       stderr: "parcels: standard input, line 8: the event paid is only for a parcel\n",
@@ -302,9 +298,9 @@ test "every record is either reported or counted once as left out" (offsets: Lis
     now = january(7, "09:00:00")
     var input = "", paid = 0, too_late = 0, unscanned = 0
     for i, (record, scan) in offsets {
-      input += record_line("{now + Int(record) * 1us}", "\"parcel\":\"P{i}\"", "paid")
+      input += line_of("{now + Int(record) * 1us}", "Claims", "parcel P{i}", "paid")
       if scan is some(offset) {
-        input += seen_line("{now + Int(offset) * 1us}", "P{i}")
+        input += line_of("{now + Int(offset) * 1us}", "Leeds", "parcel P{i}", "seen")
         if offset > 0 { too_late += 1 }
       }
 
@@ -336,7 +332,7 @@ test "a bad line is named, and nothing is reported" with scenarios {
 
 test "a name can't add a line to the report" with scenarios {
   with_tool(() => {
-    input = `{"at":"2027-01-07T08:00:00Z","place":"York","parcel":"P1\nP2","event":"seen"}`
+    input = line_of("2027-01-07T08:00:00Z", "York", `parcel P1\nP2`, "seen")
     expect run_command(options, input: input).stdout.lines()[0]
       == `P1\u000aP2: outbound, nothing due`
   })
@@ -344,7 +340,7 @@ test "a name can't add a line to the report" with scenarios {
 
 test "a place that's copied from the report can be crossed off" with scenarios {
   with_tool(() => {
-    input = `{"at":"2027-01-04T07:00:00Z","place":"Bay\t\"5\"\u200f","parcel":"P1","event":"seen"}`
+    input = line_of("2027-01-04T07:00:00Z", `Bay\t\"5\"\u200f`, "parcel P1", "seen")
     lines = run_command(options, input: input).stdout.lines().map(line => copy line)
     expect lines == [
       `P1: outbound, search due`,
@@ -354,16 +350,15 @@ test "a place that's copied from the report can be crossed off" with scenarios {
     ]
 
     place = lines[3].trim_prefix("  look at   ")
-    search =
-      `{"at":"2027-01-06T09:00:00Z","place":"` + place + `","parcel":"P1","event":"searched"}`
-    expect run_command(options, input: "{input}\n{search}").stdout.lines()[0]
+    search = line_of("2027-01-06T09:00:00Z", place, "parcel P1", "searched")
+    expect run_command(options, input: input + search).stdout.lines()[0]
       == "P1: outbound, nothing due"
   })
 }
 
 test "a backslash in a name is doubled, and other letters are printed as they are" with scenarios {
   with_tool(() => {
-    input = `{"at":"2027-01-07T08:00:00Z","place":"Łódź","parcel":"P\\2","event":"seen"}`
+    input = line_of("2027-01-07T08:00:00Z", "Łódź", `parcel P\\2`, "seen")
     expect run_command(options, input: input).stdout.lines()[..2]
       == [`P\\2: outbound, nothing due`, `  proven    at Łódź, 2027-01-07T08:00:00Z`]
   })
