@@ -1,5 +1,5 @@
 import parcels { RecordEvent, Scan, Standing, standings }
-import ./helpers { bound_for_hull, january, limits, record_on, scan_at, searched }
+import ./helpers { bound_for_hull, january, limits, record_on, reused_sack, scan_at, searched }
 import ./helpers { standing_at, standing_on }
 
 // P1 is paid for at 10:00 on the 15th.
@@ -60,6 +60,20 @@ test "once its payment is recovered, a parcel is treated as never paid for" {
 
   lost = seen_at_derby(january(30, "12:00:00"), [recovery])
   expect lost.payment is none and lost.due == :loss_claim
+}
+
+test "a search that's made while a payment stands still counts once that's recovered" {
+  uploaded = [scan_at(january(1, "08:00:00"), "Leeds", "P1", :departed("York"))]
+  recorded = [
+    record_on(2, "08:00:00", :paid),
+    searched(january(4, "12:00:00"), "York", "P1"),
+    record_on(6, "12:00:00", :recovered),
+  ]
+
+  expect standing_on(5, uploaded, recorded).due is none
+
+  standing = standing_on(7, uploaded, recorded)
+  expect standing.due == :search and standing.look_at == ["Leeds"]
 }
 
 test "a waiver or a recovery changes nothing when no payment stands" {
@@ -128,6 +142,25 @@ test "a waived parcel that goes missing again is searched for, but never declare
   if search.at <= now {
     expect found_again(now, [waiver_on_the_13th(), search]).due is none
   }
+}
+
+test "a waived parcel that's missing from a reused sack is only lost once the money is back" {
+  uploaded = reused_sack("York", 20) + [scan_at(january(1, "08:00:00"), "Leeds", "P1", :seen)]
+  var recorded: List<Record> = [record_on(2, "08:00:00", :paid), record_on(3, "08:00:00", :waived)]
+  expect standing_at(january(14, "07:59:59"), uploaded, recorded).due is none
+
+  missing = standing_at(january(14, "08:00:00"), uploaded, recorded)
+  expect missing.due == :search and missing.look_at == ["Hull", "York"]
+
+  for place in missing.look_at {
+    recorded.push(searched(january(15, "12:00:00"), place, "P1"))
+  }
+
+  expect standing_on(16, uploaded, recorded).due is none
+
+  recorded.push(record_on(15, "13:00:00", :recovered))
+  lost = standing_on(16, uploaded, recorded)
+  expect lost.due == :loss_claim and lost.inside == ["sack"]
 }
 
 test "nothing is due for a waived parcel that has no later scan of its own, or was handed over" {

@@ -100,3 +100,21 @@ test "the 10 minutes run from the last attempt that counted" {
   standing = standing_on(7, attempts_at(["12:00:00", "12:00:01", "12:10:00", "12:11:00"]))
   expect standing.failed_attempts == 2 and standing.due == :return_to_sender
 }
+
+test "a parcel that's sent back, delivered and then seen again is due a second return" {
+  uploaded = [
+    scan_at(january(2, "12:00:00"), "1 High St", "P1", :attempted),
+    scan_at(january(3, "12:00:00"), "1 High St", "P1", :attempted),
+    scan_at(january(4, "08:00:00"), "York", "P1", :sent_back),
+    scan_at(january(5, "12:00:00"), "1 High St", "P1", :delivered),
+    scan_at(january(6, "12:00:00"), "York", "P1", :seen),
+  ]
+
+  for (day, status) in [(5, Status.returning), (6, :delivered)] {
+    standing = standing_on(day, uploaded)
+    expect standing.status == status and standing.due is none
+  }
+
+  again = standing_on(7, uploaded)
+  expect again.status == :outbound and again.failed_attempts == 2 and again.due == :return_to_sender
+}

@@ -125,6 +125,35 @@ test "a parcel that departs as it's sent back is looked for where it was going" 
   })
 }
 
+test "scans with one time go by event and then by name, and the last one wins" with scenarios {
+  with_tool(() => {
+    input = line_of("2027-01-04T08:00:00Z", "York", "parcel P1", "packed into B")
+      + line_of("2027-01-04T08:00:00Z", "York", "parcel P1", "unpacked from B")
+      + line_of("2027-01-04T08:00:00Z", "York", "parcel P1", "packed into A")
+      + line_of("2027-01-06T18:00:00Z", "Hull", "container B", "departed to Derby")
+      + line_of("2027-01-06T18:00:00Z", "Derby", "container B", "seen")
+    stdout = """
+      P1: outbound, nothing due
+        proven    at York, 2027-01-04T08:00:00Z
+        presumed  left Hull for Derby, 2027-01-06T18:00:00Z, by a scan of B
+        inside    B
+
+      """
+    expect run_command(options, input: input) == CommandResult { stdout }
+  })
+}
+
+test "parcels are reported in the order of their names' bytes" with scenarios {
+  with_tool(() => {
+    input = line_of("2027-01-07T08:00:00Z", "York", "parcel p1", "seen")
+      + line_of("2027-01-07T08:00:00Z", "York", "parcel P2", "seen")
+      + line_of("2027-01-07T08:00:00Z", "York", "parcel P10", "seen")
+    report = run_command(options, input: input).stdout
+    expect report.lines().filter(line => not line.starts_with(" "))
+      == ["P10: outbound, nothing due", "P2: outbound, nothing due", "p1: outbound, nothing due"]
+  })
+}
+
 test "uploads can be split, reordered and repeated, and can have blank lines" with scenarios {
   with_tool(() => {
     lines = example_scans.lines()
@@ -235,6 +264,15 @@ test "records that are too late, or have no scan, are left out and counted" with
   })
 }
 
+test "a scan of a container isn't one of a parcel with the same name" with scenarios {
+  with_tool(() => {
+    input = line_of("2027-01-04T08:00:00Z", "York", "container P1", "seen")
+      + line_of("2027-01-05T08:00:00Z", "Claims", "parcel P1", "paid")
+    expect run_command(options, input: input)
+      == CommandResult { stderr: "parcels: records left out for naming a parcel with no scan: 1\n" }
+  })
+}
+
 test "--due-only leaves out the parcels with nothing due, and warns just the same" with scenarios {
   with_tool(() => {
     // P6 isn't printed, but it has a scan, so this isn't counted.
@@ -327,6 +365,15 @@ test "a bad line is named, and nothing is reported" with scenarios {
     write_file("bad", "\n\{}\n")
     expect run_command("{options} scans bad")
       == CommandResult { exit_code: 1, stderr: "parcels: bad, line 2: \"at\": is needed\n" }
+  })
+}
+
+test "an unknown event is refused, with a list of the known ones" with scenarios {
+  with_tool(() => {
+    input = line_of("2027-01-04T08:00:00Z", "York", "parcel P1", "lost")
+    stderr = `parcels: standard input, line 1: "event": must be seen, unpacked, emptied, packed, `
+      + "departed, attempted, sent_back, delivered, returned, searched, paid or one of 2 others\n"
+    expect run_command(options, input: input) == CommandResult { exit_code: 1, stderr }
   })
 }
 
