@@ -3,7 +3,7 @@
 
 pub module
 
-import ./src/actions
+import ./src/actions { Due, Facts }
 import ./src/payments
 import ./src/progress { Progress }
 import ./src/records
@@ -112,25 +112,19 @@ internal spec fn follows_containers(standing: Standing, world: World) -> Bool {
       == if inferred.at > standing.proven.at { inferred } else { standing.proven }
 }
 
-// What's due by the scans and any payment, if nobody has searched.
-internal spec fn due_before_search(standing: Standing, limits: Limits, now: Moment) -> Action? {
-  silence = now - standing.presumed.at
-  own_silence = now - standing.proven.at
-  by_scans = actions.due(standing.status, silence, own_silence, standing.failed_attempts, limits)
-  payment = standing.payment else return by_scans
-  actions.due_while_paid(payment, standing.status, standing.proven.at, by_scans)
+internal spec fn facts_of(standing: Standing) -> Facts {
+  Facts {
+    status: standing.status,
+    failed_attempts: standing.failed_attempts,
+    proven_at: standing.proven.at,
+    presumed_at: standing.presumed.at,
+    payment: standing.payment,
+  }
 }
 
-// That's what's due, unless it's a search with no place left.
+// What's due follows from the rest of the standing.
 internal spec fn keeps_limits(standing: Standing, limits: Limits, now: Moment) -> Bool {
-  due = due_before_search(standing, limits, now)
-  (standing.due == :search or standing.look_at.is_empty())
-    and standing.due
-      == if due == :search and standing.look_at.is_empty() {
-        actions.due_after_search(standing.payment, now - standing.proven.at, limits)
-      } else {
-        due
-      }
+  actions.is_by_rule(standing.due, standing.look_at, facts_of(standing), limits, now)
 }
 
 spec fn own_records(recorded: [Record], parcel: Name) -> [Record] {
@@ -148,7 +142,7 @@ spec fn follows_records(
   opaque
 
   payments.is_by_rule(standing.payment, recorded)
-    and (due_before_search(standing, limits, now) != :search
+    and (not actions.is_sought(facts_of(standing), limits, now)
       or searches.are_left(
         standing.look_at, standing.presumed, standing.proven, own, recorded, limits,
       ))
@@ -235,16 +229,14 @@ fn standing_of(
 
   Progress { status, failed_attempts, proven } = Progress.of(own)
   presumed = best_evidence(proven, tracker.inferred(proven.item))
-  var due = actions.due(status, now - presumed.at, now - proven.at, failed_attempts, limits)
-  var look_at = List<Name>()
   payment = Payment.of(recorded)
-  if payment is some(paid) { due = actions.due_while_paid(paid, status, proven.at, due) }
-  if due == :search {
-    look_at = searches.places_left(presumed, proven, own, recorded, limits)
-    if look_at.is_empty() {
-      due = actions.due_after_search(payment, now - proven.at, limits)
-    }
-  }
+  facts = Facts { status, failed_attempts, proven_at: proven.at, presumed_at: presumed.at, payment }
+  Due { action, look_at } = actions.due(
+    facts,
+    limits,
+    now,
+    () => searches.places_left(presumed, proven, own, recorded, limits),
+  )
 
   Standing {
     parcel,
@@ -253,7 +245,7 @@ fn standing_of(
     presumed,
     inside: tracker.containers_around(proven.item),
     failed_attempts,
-    due,
+    due: action,
     look_at,
     payment,
   }

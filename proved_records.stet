@@ -1,6 +1,7 @@
 // What users rely on about searches and payments, stated for all that they could upload.
 
 import ./parcels { Limits, Name, Record, Scan, Sighting, Standing, standings }
+import ./src/actions
 import ./src/payments
 import ./src/progress
 import ./src/records
@@ -260,7 +261,7 @@ pub proof fn own_records_are_followed(
   claim every record in recorded { own.has(record) or not is_own(record, standing, now) }
   claim parcels.keeps_limits(standing, limits, now)
   claim payments.is_by_rule(standing.payment, own)
-  claim if parcels.due_before_search(standing, limits, now) == :search {
+  claim if actions.is_sought(parcels.facts_of(standing), limits, now) {
     searches.are_left(
       standing.look_at,
       standing.presumed,

@@ -2,6 +2,7 @@
 
 import ./payments { Payment }
 import ./progress { Status }
+import ./scans { Name }
 
 pub data Limits {
   search_after: Duration,  // how long a parcel may be silent before it's searched for
@@ -27,57 +28,101 @@ pub fn Limits.new(search_after: Duration, lost_after: Duration, max_attempts: In
   Limits { search_after, lost_after, max_attempts }
 }
 
-// True if a parcel with these silences, as `due` takes them, has to be searched for.
+// True if a parcel has to be searched for. `silence` is the time since it or a container around it
+// was scanned, and `own_silence` since the parcel itself was.
 pub fn Limits.call_for_search(self, silence: Duration, own_silence: Duration) -> Bool {
   silence >= @search_after or own_silence >= @lost_after
 }
 
 pub type Action = search | return_to_sender | loss_claim | recovery
 
-// What the scans alone make due.
-//
-// `silence` is the time since the parcel or a container around it was scanned, and `own_silence`
-// since the parcel itself was. It has to be found before it can be sent back, so those come first.
-pub fn due(
+// All that decides what's due for a parcel, apart from the places that are left to search.
+pub data Facts {
   status: Status,
-  silence: Duration,
-  own_silence: Duration,
   failed_attempts: Int,
+  proven_at: Moment,    // its own last scan
+  presumed_at: Moment,  // that, or a later scan of a container around it
+  payment: Payment?,
+}
+
+pub data Due { action: Action? = none, look_at: List<Name> = [] }
+
+// `places_left` goes through all of the parcel's scans, so it's only called for a search.
+pub fn due(facts: Facts, limits: Limits, now: Moment, places_left: pure fn() -> List<Name>) -> Due {
+  claim is_by_rule(result.action, result.look_at, facts, limits, now)
+  claim if is_sought(facts, limits, now) { result.look_at == places_left() }
+
+  if facts.payment is some(payment) {
+    // A scan of its bag doesn't show that the parcel has turned up.
+    has_turned_up = facts.status.is_closed or facts.proven_at > payment.at
+    if not has_turned_up { return Due {} }
+    if not payment.is_waived { return Due { action: :recovery } }
+  }
+
+  if facts.status.is_closed { return Due {} }
+
+  // From here on a waived parcel is like any other, except that it can't be paid for twice.
+  can_be_claimed = facts.payment is none
+  silence = now - facts.presumed_at
+  own_silence = now - facts.proven_at
+  if can_be_claimed and silence >= limits.lost_after { return Due { action: :loss_claim } }
+
+  // It has to be found before it can be sent back.
+  if limits.call_for_search(silence, own_silence) {
+    look_at = places_left()
+    if not look_at.is_empty() { return Due { action: :search, look_at } }
+
+    // With no place left its containers no longer vouch for it, so only its own silence counts.
+    if can_be_claimed and own_silence >= limits.lost_after { return Due { action: :loss_claim } }
+    return Due {}
+  }
+
+  if facts.status is :outbound and facts.failed_attempts >= limits.max_attempts {
+    return Due { action: :return_to_sender }
+  }
+
+  Due {}
+}
+
+// Says just when each action is due. Don't share any logic with `due`, or one slip would change
+// both.
+pub spec fn is_by_rule(
+  action: Action?,
+  look_at: [Name],
+  facts: Facts,
   limits: Limits,
-) -> Action? {
-  spec is_open = status is :outbound | :returning
-  spec is_missing = silence >= limits.search_after or own_silence >= limits.lost_after
+  now: Moment,
+) -> Bool {
+  is_open = facts.status is :outbound | :returning
+  is_lost = now - facts.presumed_at >= limits.lost_after
+    or (now - facts.proven_at >= limits.lost_after and look_at.is_empty())
 
-  claim (result == :loss_claim) == (is_open and silence >= limits.lost_after)
-  claim (result == :search) == (is_open and is_missing and silence < limits.lost_after)
-  claim (result == :return_to_sender)
-    == (status is :outbound and not is_missing and failed_attempts >= limits.max_attempts)
-
-  if status.is_closed { return none }
-  if silence >= limits.lost_after { return :loss_claim }
-  if limits.call_for_search(silence, own_silence) { return :search }
-  if status is :outbound and failed_attempts >= limits.max_attempts { return :return_to_sender }
-  none
+  (is_sought(facts, limits, now) or look_at.is_empty())
+    and (action == :search) == (not look_at.is_empty())
+    and (action == :loss_claim) == (is_open and facts.payment is none and is_lost)
+    and (action == :return_to_sender)
+      == (facts.status is :outbound
+        and (facts.payment is none or is_back_in_play(facts))
+        and not is_missing(facts, limits, now)
+        and facts.failed_attempts >= limits.max_attempts)
+    and (action == :recovery)
+      == (facts.payment is some(payment)
+        and not payment.is_waived
+        and (not is_open or facts.proven_at > payment.at))
 }
 
-// What's due in place of a search, once it has no place left. Its containers no longer vouch for
-// the parcel, so only its own silence counts.
-pub fn due_after_search(payment: Payment?, own_silence: Duration, limits: Limits) -> Action? {
-  if payment is none and own_silence >= limits.lost_after { :loss_claim } else { none }
+// True if a search is due for as long as it has a place left.
+pub spec fn is_sought(facts: Facts, limits: Limits, now: Moment) -> Bool {
+  facts.status is :outbound | :returning
+    and is_missing(facts, limits, now)
+    and (is_back_in_play(facts)
+      or (facts.payment is none and now - facts.presumed_at < limits.lost_after))
 }
 
-// What's due in place of `by_scans`, while a payment stands. `last_scanned` is the time of the
-// parcel's own last scan, since a scan of its bag doesn't show that it has turned up.
-pub fn due_while_paid(
-  payment: Payment,
-  status: Status,
-  last_scanned: Moment,
-  by_scans: Action?,
-) -> Action? {
-  has_turned_up = status.is_closed or last_scanned > payment.at
-  if not has_turned_up { return none }
-  if not payment.is_waived { return :recovery }
+spec fn is_missing(facts: Facts, limits: Limits, now: Moment) -> Bool {
+  now - facts.presumed_at >= limits.search_after or now - facts.proven_at >= limits.lost_after
+}
 
-  // It's handled as usual again, but it can't be paid for twice, so its search just goes on.
-  if by_scans == :loss_claim { :search } else { by_scans }
+spec fn is_back_in_play(facts: Facts) -> Bool {
+  facts.payment is some(payment) and payment.is_waived and facts.proven_at > payment.at
 }

@@ -4,27 +4,41 @@ import ./helpers { hour, january, loading, reused_sack, scan, standing_at }
 
 const limits = Limits { search_after: 48h, lost_after: 240h, max_attempts: 3 }
 
+// What's due after these silences, for a parcel that has no payment and a place left to search.
+fn due_after(status: Status, silence: Duration, own_silence: Duration, attempts: Int) -> Action? {
+  now = hour(0)
+  facts = Facts {
+    status,
+    failed_attempts: attempts,
+    proven_at: now - own_silence,
+    presumed_at: now - silence,
+    payment: none,
+  }
+
+  due(facts, limits, now, () => ["York"]).action
+}
+
 test "silence makes a search due, and then a loss claim, as each limit is reached" {
   status = each(Status.outbound, :returning)
-  expect due(status, 48h - 1us, 48h - 1us, 0, limits) is none
-  expect due(status, 48h, 48h, 0, limits) == :search
-  expect due(status, 240h - 1us, 240h - 1us, 0, limits) == :search
-  expect due(status, 240h, 240h, 0, limits) == :loss_claim
+  expect due_after(status, 48h - 1us, 48h - 1us, 0) is none
+  expect due_after(status, 48h, 48h, 0) == :search
+  expect due_after(status, 240h - 1us, 240h - 1us, 0) == :search
+  expect due_after(status, 240h, 240h, 0) == :loss_claim
 }
 
 test "a return is due after the last attempt, until the parcel is sent back" {
-  expect due(:outbound, 0s, 0s, 2, limits) is none
-  expect due(:outbound, 0s, 0s, 3, limits) == :return_to_sender
-  expect due(:returning, 0s, 0s, 3, limits) is none
+  expect due_after(:outbound, 0s, 0s, 2) is none
+  expect due_after(:outbound, 0s, 0s, 3) == :return_to_sender
+  expect due_after(:returning, 0s, 0s, 3) is none
 }
 
 test "a silent parcel has to be found before it's returned" {
-  expect due(:outbound, 48h, 48h, 3, limits) == :search
+  expect due_after(:outbound, 48h, 48h, 3) == :search
 }
 
 test "a parcel's own silence makes a search due at the limit for a loss, even ahead of a return" {
-  expect due(:outbound, 0s, 240h - 1us, 3, limits) == :return_to_sender
-  expect due(each(Status.outbound, :returning), 0s, each(240h, 9999h), 3, limits) == :search
+  expect due_after(:outbound, 0s, 240h - 1us, 3) == :return_to_sender
+  expect due_after(each(Status.outbound, :returning), 0s, each(240h, 9999h), 3) == :search
 }
 
 test "a bag that's used again doesn't hide a parcel that never came out of it" {
@@ -50,7 +64,7 @@ test "a loss claim still waits until the bag is silent too" {
 }
 
 test "nothing is due once a parcel has been handed over" {
-  expect due(each(Status.delivered, :returned), 9999h, 9999h, 9, limits) is none
+  expect due_after(each(Status.delivered, :returned), 9999h, 9999h, 9) is none
 }
 
 test "limits that make no sense are refused" {
