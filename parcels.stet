@@ -154,7 +154,8 @@ fn standings_after(
   limits: Limits,
   now: Moment,
 ) -> List<Standing> {
-  proved require scans.is_oldest_first(history) and records.is_in_order(recorded)
+  proved require scans.is_oldest_first(history) and rules.is_in_turn(history)
+  proved require records.is_in_order(recorded)
   claim every scan in history {
     if scan.item is :parcel(name) {
       any each in result { each.parcel == name }

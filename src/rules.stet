@@ -4,8 +4,8 @@
 // The tracker is proved to give the same answers. So don't share any logic with it, or one slip
 // would change both.
 
-part proofs/apart, proofs/depth, proofs/leaving, proofs/links, proofs/passing, proofs/sources
-part proofs/staying_out, proofs/strays
+part proofs/apart, proofs/depth, proofs/leaving, proofs/links, proofs/moments, proofs/passing
+part proofs/sources, proofs/staying_out, proofs/strays
 
 import ./scans { Item, Name, Scan, is_oldest_first }
 import ./sightings { Sighting }

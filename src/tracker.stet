@@ -56,7 +56,7 @@ data Absence { from: Size, since: Moment }
 
 // `history` has to be in the order that `scans.history` gives.
 pub fn Tracker.replay(history: [Scan]) -> Tracker {
-  proved require is_oldest_first(history)
+  proved require is_oldest_first(history) and rules.is_in_turn(history)
   claim identical(result.world, World.of(history))
 
   var tracker = Tracker {
@@ -64,38 +64,64 @@ pub fn Tracker.replay(history: [Scan]) -> Tracker {
     time: proof_only(history.first()?.at else Moment.epoch()),
   }
 
-  var scanned = List<Size>()
-  for i, scan in history {
-    invariant identical(tracker.world, world_before(history, i))
+  var start = 0, scanned = List<Size>()
+  while start < history.size {
+    invariant 0 <= start <= history.size and rules.is_between_moments(history, start)
+    invariant identical(tracker.world, World.of(history[..start]))
+    invariant scanned.is_empty() and (start == history.size or tracker.time == history[start].at)
+    decreases history.size - start
 
-    // The waitlist is ready for this scan's time.
-    invariant i == history.size or tracker.time == history[i].at
-    invariant if is_amid_moment(history, i) {
-      tracker.lists_scanned_at(history[i].at, scanned)
-    } else {
-      scanned.is_empty()
-    }
-
-    proof next_world(history, i)
-    tracker.apply(scan, edit scanned)
-
-    // A container that arrives and leaves at one time is sighted doing both. This look is made even
-    // if nothing follows, since a second one can find more, and what follows may be of any item.
-    next = history.get(i + 1)
-    is_still_sorting = next is some(tied) and tied.at == scan.at and tied.event.is_sorting()
-    var may_match = true
-    if scan.event.is_sorting() and not is_still_sorting { may_match = tracker.put_back(scan.at) }
-    if next?.at == scan.at { continue }
-
-    // This waits for all the scans of one time. Otherwise a bag that arrives with its trailer would
-    // be a stray whenever its scan happened to sort first.
-    if may_match { _ = tracker.put_back(scan.at) }
-    tracker.take_out_strays(scanned)
-    scanned.clear()
-    if next is some(later) { tracker.wait_for_matches(later.at) }
+    (early, late) = first_moment(history[start..])
+    end = start + early.size + late.size
+    proof rules.one_moment(history, start, start + early.size, end)
+    tracker.replay_moment(history[start].at, early, late, edit scanned)
+    if history.get(end) is some(next) { tracker.wait_for_matches(next.at) }
+    start = end
   }
 
   tracker
+}
+
+// Returns the scans that have the same time as the first: those up to the packings, and the others.
+fn first_moment(history: [Scan]) -> ([Scan], [Scan]) {
+  require not history.is_empty()
+
+  tied = history[..history.find_where(scan => scan.at != history[0].at) else history.size]
+  split = tied.find_where(scan => not scan.event.is_sorting()) else tied.size
+  (tied[..split], tied[split..])
+}
+
+// `early` are this time's scans up to the packings, and `late` are the others. `scanned` is empty
+// before and after, and is only passed in so that its memory is reused.
+fn Tracker.replay_moment(
+  edit self,
+  time: Moment,
+  early: [Scan],
+  late: [Scan],
+  edit scanned: List<Size>,
+) {
+  from early, late
+
+  proved require time == @time and scanned.is_empty() and @world.is_settled_before(time)
+  proved require @is_ready_for(early) and @is_ready_for(late)
+  claim identical(@world, (old self).world.after_moment(time, early, late))
+  claim scanned.is_empty() and @world.is_as_of(time)
+
+  proof rules.moment_is_sound(@world, time, early, late)
+
+  // A container that arrives and leaves at one time is sighted doing both, so there are two looks.
+  @apply_each(early, edit scanned)
+  first_matches = @matched(time)
+  @put_back(first_matches)
+  @apply_each(late, edit scanned)
+
+  // The second look can find more, unless nothing at all has changed since the first.
+  if not (first_matches.is_empty() and late.is_empty()) { @put_back(@matched(time)) }
+
+  // This waits for all the scans of one time. Otherwise a bag that arrives with its trailer would
+  // be a stray whenever its scan happened to sort first.
+  @take_out_strays(scanned)
+  scanned.clear()
 }
 
 fn last_visits(history: [Scan]) -> Map<Name, Moment> {
@@ -151,6 +177,21 @@ fn Tracker.inferred_for(self, number: Size) -> Sighting? {
   }
 
   inferred
+}
+
+fn Tracker.apply_each(edit self, tied: [Scan], edit scanned: List<Size>) {
+  from tied
+
+  proved require @lists_scanned_at(@time, scanned) and @is_ready_for(tied)
+  claim identical(@world, (old self).world.after_each(tied))
+  claim @lists_scanned_at(@time, scanned)
+
+  for i, scan in tied {
+    invariant identical(@world, (old self).world.after_each(tied[..i]))
+    invariant @lists_scanned_at(@time, scanned)
+
+    @apply(scan, edit scanned)
+  }
 }
 
 // Adds the items that the scan names to `scanned`.
@@ -354,24 +395,19 @@ fn Tracker.position(self, container: Size) -> Sighting {
   passed_down(@records[container].direct, @inferred_for(container))
 }
 
-// Puts back each absent item whose container has been sighted at `time` to match it. Returns false
-// if there's none, in which case looking again before another scan would find none either.
-fn Tracker.put_back(edit self, time: Moment) -> Bool {
-  proved require time == @time
-  claim identical(@world, (old self).world.putting_back(time))
-  claim result or identical(@world, (old self).world)
+// Puts each item that has just been matched back in its container.
+fn Tracker.put_back(edit self, matched: [Size]) {
+  proved require @are_numbers_of(@world.matched(@time), matched)
+  claim identical(@world, (old self).world.putting_back(@time))
   claim identical(@numbers, old @numbers)
 
   spec before = self
-  matched = @matched(time)
-  spec items = @world.matched(time)
+  spec items = @world.matched(@time)
   for i, number in matched {
     invariant identical(@world, before.world.returning(items[..i]))
 
     @go_back(number)
   }
-
-  not matched.is_empty()
 }
 
 fn Tracker.go_back(edit self, number: Size) {
@@ -387,8 +423,7 @@ fn Tracker.go_back(edit self, number: Size) {
 // Returns the items that are matched at `time`, in the order in which they go back.
 fn Tracker.matched(self, time: Moment) -> List<Size> {
   proved require time == @time
-  claim result.size == @world.matched(time).size
-  claim every i, number in result { @numbers.get(@world.matched(time)[i]) == number }
+  claim @are_numbers_of(@world.matched(time), result)
 
   var matched = List<Size>()
   for number in @waitlist.woken {

@@ -214,34 +214,10 @@ proof fn straying_apart(world: World, alone: World, feed: [Scan]) {
   }
 }
 
-// Nothing is matched at a time that has none of a world's scans.
-proof fn looking_later_is_idle(world: World, then: Moment, time: Moment) {
-  require world.is_as_of(then), then < time
-
-  claim identical(world.putting_back(time), world)
-
-  prove every item: Item { not world.is_matched(item, time) } by {
-    if world.absences.get(item) is some(absence) {
-      nothing_is_inferred_later(world, then, :container(absence.from))
-    }
-  }
-}
-
 // The world of `history`, once it's ready for a scan that comes no earlier than its last.
 spec fn ready_for(history: [Scan], next: Scan) -> World {
   last = history.last() else return World.new()
   World.with_strays(history).between(last, next)
-}
-
-// True if `b` doesn't come before `a`, going by their times and the first look for matches.
-spec fn may_follow(a: Scan, b: Scan) -> Bool {
-  a.at < b.at or (a.at == b.at and (is_up_to_packing(a) or not is_up_to_packing(b)))
-}
-
-pub spec fn is_in_turn(history: [Scan]) -> Bool {
-  every j in 0..history.size {
-    every i in 0..j { may_follow(history[i], history[j]) }
-  }
 }
 
 // `world` has just had the scan `last`, and `ours` are the feed's scans up to there.

@@ -192,38 +192,11 @@ proof fn same_chain(tracker: Tracker, number: Size, around: [Size]) {
   if around.first() is some(next) { same_chain(tracker, next, around[1..]) }
 }
 
-// True if the scan at `i` has the same time as the one before it.
-spec fn is_amid_moment(history: [Scan], i: Int) -> Bool {
-  0 < i < history.size and history[i - 1].at == history[i].at
+// True if these scans are all of the tracker's time, and `last_visits` has taken them into account.
+spec fn Tracker.is_ready_for(self, tied: [Scan]) -> Bool {
+  every scan in tied { scan.at == @time and is_foreseen(scan, @last_visits) }
 }
 
-spec fn world_before(history: [Scan], i: Int) -> World {
-  require 0 <= i <= history.size
-
-  if is_amid_moment(history, i) {
-    World.with_strays(history[..i]).between(history[i - 1], history[i])
-  } else if i == 0 {
-    World.new()
-  } else {
-    World.of(history[..i])
-  }
-}
-
-proof fn next_world(history: [Scan], i: Int) {
-  require is_oldest_first(history), 0 <= i < history.size
-
-  spec next = World.with_strays(history[..i + 1])
-  spec sorted = next.sorted_out(history[i])
-
-  claim identical(next, world_before(history, i).after(history[i]))
-  claim next.is_as_of(history[i].at) and next.has_only_strays_at(history[i].at)
-  claim sorted.putting_back(history[i].at).is_as_of(history[i].at)
-  claim sorted.putting_back(history[i].at).has_only_strays_at(history[i].at)
-  claim sorted.settled(history[i].at).is_as_of(history[i].at)
-  claim is_amid_moment(history, i)
-    or every _, sighting in world_before(history, i).sightings { sighting.at < history[i].at }
-
-  rules.history_is_sound(history[..i + 1])
-  rules.settling_is_sound(next, history[i])
-  if i > 0 { rules.history_is_sound(history[..i]) }
+spec fn Tracker.are_numbers_of(self, items: [Item], numbers: [Size]) -> Bool {
+  numbers.size == items.size and every i, number in numbers { @numbers.get(items[i]) == number }
 }
