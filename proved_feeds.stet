@@ -52,7 +52,7 @@ pub proof fn other_feeds_change_nothing(
   // It has the same records too.
   own_records_are_followed(feed, limits, now, feed_records, alone)
   own_records_are_followed(uploaded, limits, now, recorded, together)
-  records.own_ignores_others(recorded, feed_records, now, alone.parcel)
+  records.other_parcels_are_ignored(recorded, feed_records, now, alone.parcel)
   prove together.payment == alone.payment
   prove every place: Name { together.look_at.has(place) == alone.look_at.has(place) }
   prove together.look_at.is_empty() or alone.look_at.has(together.look_at[0])

@@ -255,19 +255,20 @@ pub proof fn own_records_are_followed(
 ) {
   require standings(uploaded, limits, now, recorded).has(standing)
 
-  spec own = records.history(recorded, now).filter(record => record.parcel == standing.parcel)
+  spec its_records =
+    records.history(recorded, now).filter(record => record.parcel == standing.parcel)
 
-  claim every record in own { recorded.has(record) and is_own(record, standing, now) }
-  claim every record in recorded { own.has(record) or not is_own(record, standing, now) }
+  claim every record in its_records { recorded.has(record) and is_own(record, standing, now) }
+  claim every record in recorded { its_records.has(record) or not is_own(record, standing, now) }
   claim parcels.keeps_limits(standing, limits, now)
-  claim payments.is_by_rule(standing.payment, own)
+  claim payments.is_by_rule(standing.payment, its_records)
   claim if actions.is_sought(parcels.facts_of(standing), limits, now) {
     searches.are_left(
       standing.look_at,
       standing.presumed,
       standing.proven,
       parcels.own_scans(scans.history(uploaded, now), standing.parcel),
-      own,
+      its_records,
       limits,
     )
   }

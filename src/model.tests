@@ -13,7 +13,7 @@ fn limits_for(tick: Duration) -> Limits {
 }
 
 // The scan that took a thing out of this container, while it may still go back.
-data Misfit { scan: Scan, container: Name }
+data Fall { scan: Scan, container: Name }
 
 data Thing {
   own: Sighting,
@@ -21,7 +21,7 @@ data Thing {
   last_scan: Scan,
   container: Name? = none,
   packing: Scan? = none,
-  misfit: Misfit? = none,
+  fall: Fall? = none,
   status: Status = :outbound,
   handover: Scan? = none,
   attempt_times: List<Moment> = [],
@@ -53,8 +53,8 @@ fn World.see(edit self, scan: Scan, item: Item, bound_for: Name?) {
   thing.last_scan = scan
   thing.trail.insert(0, scan.place)
   if scan.event is :attempted { thing.doorsteps.push(scan.place) }
-  if thing.misfit is some(misfit) and misfit.scan != (Scan { ..scan, at: misfit.scan.at }) {
-    thing.misfit = none
+  if thing.fall is some(fall) and fall.scan != (Scan { ..scan, at: fall.scan.at }) {
+    thing.fall = none
   }
 
   thing.own = sighting
@@ -85,18 +85,16 @@ fn World.apply(edit self, scan: Scan) {
   if scan.event is :unpacked(_) | :delivered | :returned
       and not @thing(scan.item).was_just_moved(scan) {
     @thing(scan.item).container = none
-    @thing(scan.item).misfit = none
+    @thing(scan.item).fall = none
   }
 
   for _, edit thing in @things {
-    if scan.event is :emptied and thing.misfit?.container == scan.item.name() {
-      thing.misfit = none
-    }
+    if scan.event is :emptied and thing.fall?.container == scan.item.name() { thing.fall = none }
   }
 
   match scan.event {
     :packed(into) => {
-      @thing(scan.item).misfit = none
+      @thing(scan.item).fall = none
       @thing(scan.item).packing = scan
       if scan.item is :container(name) and @around(:container(into)).has(name) {
         @thing(:container(into)).container = none
@@ -121,7 +119,7 @@ fn World.apply(edit self, scan: Scan) {
 
 fn Thing.fall_out(edit self) {
   container = @container.take() else panic("it was inside one")
-  @misfit = Misfit { scan: @last_scan, container }
+  @fall = Fall { scan: @last_scan, container }
 }
 
 // Works inward from a container, once all the scans made at `time` are in.
@@ -158,15 +156,15 @@ fn World.put_back(edit self, time: Moment) {
   var settled = copy self
   settled.settle(time)
   for item in @things.keys() {
-    misfit = @thing(item).misfit else continue
-    container = Item.container(misfit.container)
+    fall = @thing(item).fall else continue
+    container = Item.container(fall.container)
     sighting = settled.thing(container).position
-    to: Name? = if misfit.scan.event is :departed(place) { place } else { none }
-    if sighting.at != time or time > misfit.scan.at + 10m { continue }
-    if sighting.place != misfit.scan.place or sighting.bound_for != to { continue }
+    to: Name? = if fall.scan.event is :departed(place) { place } else { none }
+    if sighting.at != time or time > fall.scan.at + 10m { continue }
+    if sighting.place != fall.scan.place or sighting.bound_for != to { continue }
     if item is :container(name) and @around(container).has(name) { continue }
-    @thing(item).container = misfit.container
-    @thing(item).misfit = none
+    @thing(item).container = fall.container
+    @thing(item).fall = none
   }
 }
 
@@ -217,13 +215,14 @@ fn Thing.places_left(self, limits: Limits) -> List<Name> {
 }
 
 // The payment that stands is the first one that's later than every recovery.
-fn model_payment(own: [Record]) -> Payment? {
-  unrecovered = own.filter(paid => {
-    paid.event is :paid and not own.any(each => each.event is :recovered and each.at >= paid.at)
+fn model_payment(recorded: [Record]) -> Payment? {
+  unrecovered = recorded.filter(paid => {
+    paid.event is :paid
+      and not recorded.any(each => each.event is :recovered and each.at >= paid.at)
   })
 
   at = try unrecovered.map(paid => paid.at).min()
-  Payment { at, is_waived: own.any(each => each.event is :waived and each.at >= at) }
+  Payment { at, is_waived: recorded.any(each => each.event is :waived and each.at >= at) }
 }
 
 fn Thing.due_return(self) -> Action? {
@@ -275,9 +274,9 @@ fn model_standings(
   var all = List<Standing>()
   for name in parcel_names {
     var thing = copy world.things.get(:parcel(name)) else continue
-    own = recorded.filter(each => each.parcel == name and each.at <= now)
-    thing.searches = own.filter(each => each.event is :searched)
-    thing.payment = model_payment(own)
+    its_records = recorded.filter(each => each.parcel == name and each.at <= now)
+    thing.searches = its_records.filter(each => each.event is :searched)
+    thing.payment = model_payment(its_records)
     due = model_due(thing, limits, now)
     all.push(Standing {
       parcel: name,

@@ -47,14 +47,14 @@ pub proof fn history_ignores_uploading(a: [Record], b: [Record], now: Moment) {
   same_members_sorted(history(a, now), history(b, now), (x, y) => x.key() < y.key())
 }
 
-pub proof fn own_ignores_others(a: [Record], b: [Record], now: Moment, parcel: Name) {
+pub proof fn other_parcels_are_ignored(a: [Record], b: [Record], now: Moment, parcel: Name) {
   require every record in a { b.has(record) or record.parcel != parcel }
   require every record in b { a.has(record) or record.parcel != parcel }
 
-  spec own_a = history(a, now).filter(record => record.parcel == parcel)
-  spec own_b = history(b, now).filter(record => record.parcel == parcel)
+  spec a_records = history(a, now).filter(record => record.parcel == parcel)
+  spec b_records = history(b, now).filter(record => record.parcel == parcel)
 
-  claim identical(own_a, own_b)
+  claim identical(a_records, b_records)
 
-  same_members_sorted(own_a, own_b, (x, y) => x.key() < y.key())
+  same_members_sorted(a_records, b_records, (x, y) => x.key() < y.key())
 }

@@ -38,7 +38,7 @@ pub spec fn World.new() -> World {
 // `history` is oldest first.
 pub spec fn World.of(history: [Scan]) -> World {
   last = history.last() else return World.new()
-  World.with_strays(history).sorted_out(last).settled(last.at)
+  World.with_strays(history).after_first_look(last).settled(last.at)
 }
 
 // The world just after the last scan, which others of the same time may follow.
@@ -54,8 +54,8 @@ pub spec fn World.with_strays(history: [Scan]) -> World {
 // Strays are only taken out once all the scans of one time are in. Matches are looked for then, and
 // after that time's packings.
 pub spec fn World.between(self, previous: Scan, next: Scan) -> World {
-  if previous.at != next.at { return @sorted_out(previous).settled(previous.at) }
-  if is_up_to_packing(next) { self } else { @sorted_out(previous) }
+  if previous.at != next.at { return @after_first_look(previous).settled(previous.at) }
+  if is_up_to_packing(next) { self } else { @after_first_look(previous) }
 }
 
 pub spec fn is_up_to_packing(scan: Scan) -> Bool {
@@ -63,7 +63,7 @@ pub spec fn is_up_to_packing(scan: Scan) -> Bool {
 }
 
 // Makes the first look for matches at the time of `last`, unless that scan came after it.
-pub spec fn World.sorted_out(self, last: Scan) -> World {
+pub spec fn World.after_first_look(self, last: Scan) -> World {
   if is_up_to_packing(last) { @putting_back(last.at) } else { self }
 }
 
@@ -189,10 +189,10 @@ pub spec fn World.matched(self, time: Moment) -> [Item] {
   @sightings.keys().filter(item => @is_matched(item, time))
 }
 
-pub spec fn World.putting_back(self, time: Moment) -> World { @returning(@matched(time)) }
+pub spec fn World.putting_back(self, time: Moment) -> World { @going_back_in_turn(@matched(time)) }
 
 // Each of the items goes back in turn.
-pub spec fn World.returning(self, items: [Item]) -> World {
+pub spec fn World.going_back_in_turn(self, items: [Item]) -> World {
   decreases items.size
   claim result.has_same_scans(self)
   claim every item: Item {
@@ -205,7 +205,7 @@ pub spec fn World.returning(self, items: [Item]) -> World {
   }
 
   item = items.last() else return self
-  @returning(items[..items.size - 1]).going_back(item)
+  @going_back_in_turn(items[..items.size - 1]).going_back(item)
 }
 
 // An item stays absent if going back would put it inside itself.

@@ -18,6 +18,10 @@ pub type Event =
   | delivered             // handed to the recipient
   | returned              // handed back to the sender
 
+// True for the events of a depot's work on an item. The library doesn't use this, but its callers
+// can, so it stays.
+pub fn Event.is_sorting(self) -> Bool { self is :seen | :unpacked(_) | :emptied | :packed(_) }
+
 // `at` is when the scan was made, which may be long before it's uploaded.
 pub data Scan { at: Moment, place: Name, item: Item, event: Event }
   where misfit(item, event) is none
@@ -94,9 +98,6 @@ table turn(event: Event) -> Int {
   :delivered   => 7
   :returned    => 8
 }
-
-// True if the event is a packing, or counts before one in a tie.
-pub fn Event.is_sorting(self) -> Bool { self is :seen | :unpacked(_) | :emptied | :packed(_) }
 
 fn Event.other_name(self) -> Str {
   match self {

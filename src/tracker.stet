@@ -10,38 +10,39 @@ part proofs/tracker
 
 import ./nesting { Nesting }
 import ./rules { World }
-import ./scans { Item, Name, Scan, is_oldest_first, leeway }
+import ./scans { Event, Item, Name, Scan, is_oldest_first, leeway }
 import ./sightings { Sighting, is_together, passed_down }
 import ./waitlist { Course, Waitlist }
 
-// An item's number is its position in both `records` and `nesting`.
+// An item's number is its position in both `states` and `nesting`.
 pub type Tracker {
   numbers: Map<Item, Size> = Map(),
-  records: List<Record> = [],
+  states: List<ItemState> = [],
   nesting: Nesting = Nesting(),
   waitlist: Waitlist = Waitlist(),
   last_visits: Map<Name, Moment>,  // when each place last scans a container, in the whole history
   time: ProofOnly<Moment>,  // the time whose scans are being applied
   pub readonly world: ProofOnly<World> = proof_only(World.new()),  // the same, as the rules put it
 }
-  claim are_numbered(@numbers, @records) and @nesting.containers.size == @records.size
+  claim are_numbered(@numbers, @states) and @nesting.containers.size == @states.size
   // Items are numbered in the order that the rules go through them.
-  claim @world.sightings.keys().size == @records.size
-    and every number, record in @records { @world.sightings.keys()[number] == record.direct.item }
-  claim lists_contents(@records, @nesting.containers)
-  claim every record in @records {
-    every number in record.packed { number < @records.size }
+  claim @world.sightings.keys().size == @states.size
+    and every number, state in @states { @world.sightings.keys()[number] == state.direct.item }
+  claim lists_contents(@states, @nesting.containers)
+  claim every state in @states {
+    every number in state.packed { number < @states.size }
   }
-  claim mirrors(@world, @numbers, @records, @nesting.containers)
-  claim @waitlist.is_below(@records.size) and @waitlist.leads_outward(@nesting.containers)
-  claim every record in @records { record.is_sound(@last_visits) }
+  claim mirrors(@world, @numbers, @states, @nesting.containers)
+  claim @waitlist.is_below(@states.size) and @waitlist.leads_outward(@nesting.containers)
+  claim every state in @states { state.is_sound(@last_visits) }
   // No match is missed: an absent item stays listed until a sighting that could match wakes it.
-  claim every number, record in @records {
-    @waitlist.woken.has(number) or record.is_listed(number, @waitlist, @last_visits, @time)
+  claim every number, state in @states {
+    @waitlist.woken.has(number) or state.is_listed(number, @waitlist, @last_visits, @time)
   }
-  claim every number, record in @records { record.has_woken(number, @waitlist, @time) }
+  claim every number, state in @states { state.has_woken(number, @waitlist, @time) }
 
-type Record {
+// All that the tracker keeps of one parcel or container.
+type ItemState {
   direct: Sighting,              // the item's own last scan
   last_scan: read Scan,          // the same, in full
   packing: read Scan? = none,    // the last time that it was packed into something
@@ -71,10 +72,10 @@ pub fn Tracker.replay(history: [Scan]) -> Tracker {
     invariant scanned.is_empty() and (start == history.size or tracker.time == history[start].at)
     decreases history.size - start
 
-    (early, late) = first_moment(history[start..])
-    end = start + early.size + late.size
-    proof rules.one_moment(history, start, start + early.size, end)
-    tracker.replay_moment(history[start].at, early, late, edit scanned)
+    (up_to_packings, others) = first_moment(history[start..])
+    end = start + up_to_packings.size + others.size
+    proof rules.one_moment(history, start, end - others.size, end)
+    tracker.replay_moment(history[start].at, up_to_packings, others, edit scanned)
     if history.get(end) is some(next) { tracker.wait_for_matches(next.at) }
     start = end
   }
@@ -87,36 +88,41 @@ fn first_moment(history: [Scan]) -> ([Scan], [Scan]) {
   require not history.is_empty()
 
   tied = history[..history.find_where(scan => scan.at != history[0].at) else history.size]
-  split = tied.find_where(scan => not scan.event.is_sorting()) else tied.size
+  split = tied.find_where(scan => not is_before_first_look(scan.event)) else tied.size
   (tied[..split], tied[split..])
 }
 
-// `early` are this time's scans up to the packings, and `late` are the others. `scanned` is empty
-// before and after, and is only passed in so that its memory is reused.
+// True if the event is a packing, or counts before one in a tie.
+fn is_before_first_look(event: Event) -> Bool {
+  event is :seen | :unpacked(_) | :emptied | :packed(_)
+}
+
+// Takes all the scans of one time. `scanned` is empty before and after, and is only passed in so
+// that its memory is reused.
 fn Tracker.replay_moment(
   edit self,
   time: Moment,
-  early: [Scan],
-  late: [Scan],
+  up_to_packings: [Scan],
+  others: [Scan],
   edit scanned: List<Size>,
 ) {
-  from early, late
+  from up_to_packings, others
 
   proved require time == @time and scanned.is_empty() and @world.is_settled_before(time)
-  proved require @is_ready_for(early) and @is_ready_for(late)
-  claim identical(@world, (old self).world.after_moment(time, early, late))
+  proved require @is_ready_for(up_to_packings) and @is_ready_for(others)
+  claim identical(@world, (old self).world.after_moment(time, up_to_packings, others))
   claim scanned.is_empty() and @world.is_as_of(time)
 
-  proof rules.moment_is_sound(@world, time, early, late)
+  proof rules.moment_is_sound(@world, time, up_to_packings, others)
 
   // A container that arrives and leaves at one time is sighted doing both, so there are two looks.
-  @apply_each(early, edit scanned)
+  @apply_each(up_to_packings, edit scanned)
   first_matches = @matched(time)
   @put_back(first_matches)
-  @apply_each(late, edit scanned)
+  @apply_each(others, edit scanned)
 
   // The second look can find more, unless nothing at all has changed since the first.
-  if not (first_matches.is_empty() and late.is_empty()) { @put_back(@matched(time)) }
+  if not (first_matches.is_empty() and others.is_empty()) { @put_back(@matched(time)) }
 
   // This waits for all the scans of one time. Otherwise a bag that arrives with its trailer would
   // be a stray whenever its scan happened to sort first.
@@ -155,7 +161,7 @@ pub fn Tracker.containers_around(self, item: Item) -> List<Name> {
 
   around = @nesting.around(@number_of(item))
   proof same_chain(self, @number_of(item), around)
-  around.map(outer => copy @records[outer].direct.item.name())
+  around.map(outer => copy @states[outer].direct.item.name())
 }
 
 fn Tracker.number_of(self, item: Item) -> Size {
@@ -165,15 +171,15 @@ fn Tracker.number_of(self, item: Item) -> Size {
 }
 
 fn Tracker.inferred_for(self, number: Size) -> Sighting? {
-  require number < @records.size
+  require number < @states.size
   claim result == @world.inferred(@item(number))
 
   around = @nesting.around(number)
-  var inferred = @records[around.last() else number].tipped_out
+  var inferred = @states[around.last() else number].tipped_out
   for i, outer in reverse around {
     invariant inferred == @world.inferred(@item(if i == 0 { number } else { around[i - 1] }))
 
-    inferred = passed_down(@records[outer].direct, inferred)
+    inferred = passed_down(@states[outer].direct, inferred)
   }
 
   inferred
@@ -212,7 +218,7 @@ fn Tracker.apply(edit self, scan: Scan, edit scanned: List<Size>) {
     }
     :unpacked(from) => {
       _ = @sight(scan, :container(from), edit scanned)
-      is_late = @records[number].packing is some(packing) and scan.is_late_unpacking(packing)
+      is_late = @states[number].packing is some(packing) and scan.is_late_unpacking(packing)
       if not is_late { @take_out(number) }
     }
     :emptied => @tip_out(number, Sighting.of(scan))
@@ -236,23 +242,23 @@ fn Tracker.sight(edit self, scan: Scan, item: Item, edit scanned: List<Size>) ->
   @world = proof_only(@world.seeing(scan, item))
   direct = Sighting { ..Sighting.of(scan), item }
   if @numbers.get(item) is some(number) {
-    @waitlist.wake(number, Course.of(direct), proof_only(@records.size))
-    if not scan.repeats(@records[number].last_scan) { @records[number].absence = none }
-    @records[number].direct = direct
-    @records[number].last_scan = scan
+    @waitlist.wake(number, Course.of(direct), proof_only(@states.size))
+    if not scan.repeats(@states[number].last_scan) { @states[number].absence = none }
+    @states[number].direct = direct
+    @states[number].last_scan = scan
     scanned.push(number)
     return number
   }
 
   number = @nesting.add()
   @numbers[item] = number
-  @records.push(Record { direct, last_scan: scan })
+  @states.push(ItemState { direct, last_scan: scan })
   scanned.push(number)
   number
 }
 
 fn Tracker.put_in(edit self, number: Size, container: Size) {
-  proved require number < @records.size and container < @records.size and number != container
+  proved require number < @states.size and container < @states.size and number != container
   proved require @item(container) is :container(_)
   spec into = (old self).item(container).name()
 
@@ -263,10 +269,10 @@ fn Tracker.put_in(edit self, number: Size, container: Size) {
   @world = proof_only(@world.packing(@item(number), into))
 
   // What's waiting for it now has other containers to wait for too.
-  @waitlist.wake_all(number, proof_only(@records.size))
+  @waitlist.wake_all(number, proof_only(@states.size))
   @nesting.put_in(number, container)
-  @records[number].absence = none
-  @records[container].packed.push(number)
+  @states[number].absence = none
+  @states[container].packed.push(number)
 }
 
 fn Tracker.note_packing(edit self, number: Size, scan: Scan) {
@@ -277,52 +283,52 @@ fn Tracker.note_packing(edit self, number: Size, scan: Scan) {
   claim identical(@numbers, old @numbers)
 
   @world = proof_only(@world.noting_packing(scan))
-  @records[number].packing = scan
+  @states[number].packing = scan
 }
 
 fn Tracker.take_out(edit self, number: Size) {
-  proved require number < @records.size
+  proved require number < @states.size
   claim identical(@world, (old self).world.taking_out((old self).item(number)))
   claim identical(@numbers, old @numbers)
 
   @world = proof_only(@world.taking_out(@item(number)))
   @nesting.take_out(number)
-  @records[number].absence = none
+  @states[number].absence = none
 }
 
 fn Tracker.tip_out(edit self, container: Size, sighting: Sighting) {
   proved require @numbers.get(sighting.item) == container
-  proved require @records[container].direct == sighting and sighting.item is :container(_)
+  proved require @states[container].direct == sighting and sighting.item is :container(_)
   claim identical(@world, (old self).world.emptying(sighting))
   claim identical(@numbers, old @numbers)
 
   spec before = self
-  packed = replace(edit @records[container].packed, [])
+  packed = replace(edit @states[container].packed, [])
   for i, number in packed {
-    invariant @records.size == before.records.size and @nesting.containers.size == @records.size
-    invariant every each, record in @records {
-      record.direct == before.records[each].direct
-        and record.last_scan == before.records[each].last_scan
-        and record.packing == before.records[each].packing
-        and record.absence
-          == (if before.records[each].absence?.from == container and packed[..i].has(each) {
+    invariant @states.size == before.states.size and @nesting.containers.size == @states.size
+    invariant every each, state in @states {
+      state.direct == before.states[each].direct
+        and state.last_scan == before.states[each].last_scan
+        and state.packing == before.states[each].packing
+        and state.absence
+          == (if before.states[each].absence?.from == container and packed[..i].has(each) {
             none
           } else {
-            before.records[each].absence
+            before.states[each].absence
           })
-        and record.packed == (if each == container { [] } else { before.records[each].packed })
+        and state.packed == (if each == container { [] } else { before.states[each].packed })
         and if before.nesting.containers[each] == container and packed[..i].has(each) {
-          @nesting.containers[each] is none and record.tipped_out == sighting
+          @nesting.containers[each] is none and state.tipped_out == sighting
         } else {
           @nesting.containers[each] == before.nesting.containers[each]
-            and record.tipped_out == before.records[each].tipped_out
+            and state.tipped_out == before.states[each].tipped_out
         }
     }
 
-    if @records[number].absence?.from == container { @records[number].absence = none }
+    if @states[number].absence?.from == container { @states[number].absence = none }
     if @nesting.containers[number] != container { continue }
     @nesting.take_out(number)
-    @records[number].tipped_out = sighting
+    @states[number].tipped_out = sighting
   }
 
   @world = proof_only(@world.emptying(sighting))
@@ -364,35 +370,35 @@ fn Tracker.take_out_strays(edit self, scanned: [Size]) {
 }
 
 fn Tracker.take_out_stray(edit self, number: Size) {
-  proved require number < @records.size and @world.containers.has(@item(number))
+  proved require number < @states.size and @world.containers.has(@item(number))
   claim identical(@world, (old self).world.without_stray((old self).item(number)))
   claim identical(@numbers, old @numbers)
 
   from = @nesting.containers[number] else panic("a stray is in a container")
   @world = proof_only(@world.without_stray(@item(number)))
   @nesting.take_out(number)
-  @records[number].absence = Absence { from, since: @records[number].direct.at }
+  @states[number].absence = Absence { from, since: @states[number].direct.at }
   @waitlist.wake_item(number)
 }
 
 // True if an item is in a container, but its last scan disagrees with where that's presumed to be.
 fn Tracker.is_away(self, number: Size) -> Bool {
-  proved require number < @records.size
+  proved require number < @states.size
   claim result
     == (@world.containers.has(@item(number))
       and @world.inferred(@item(number)) is some(outer)
-      and not rules.agrees(@records[number].direct, outer))
+      and not rules.agrees(@states[number].direct, outer))
 
   container = @nesting.containers[number] else return false
-  not is_together(@records[number].direct, @position(container))
+  not is_together(@states[number].direct, @position(container))
 }
 
 // Returns the latest sighting of a container, by its own scans and by those of the ones around it.
 fn Tracker.position(self, container: Size) -> Sighting {
-  proved require container < @records.size
+  proved require container < @states.size
   claim result == @world.position(@item(container))
 
-  passed_down(@records[container].direct, @inferred_for(container))
+  passed_down(@states[container].direct, @inferred_for(container))
 }
 
 // Puts each item that has just been matched back in its container.
@@ -404,18 +410,18 @@ fn Tracker.put_back(edit self, matched: [Size]) {
   spec before = self
   spec items = @world.matched(@time)
   for i, number in matched {
-    invariant identical(@world, before.world.returning(items[..i]))
+    invariant identical(@world, before.world.going_back_in_turn(items[..i]))
 
     @go_back(number)
   }
 }
 
 fn Tracker.go_back(edit self, number: Size) {
-  proved require number < @records.size
+  proved require number < @states.size
   claim identical(@world, (old self).world.going_back((old self).item(number)))
   claim identical(@numbers, old @numbers)
 
-  absence = @records[number].absence else return
+  absence = @states[number].absence else return
   proof same_within(self, absence.from, number)
   if not @nesting.holds(number, absence.from) { @put_in(number, absence.from) }
 }
@@ -429,7 +435,7 @@ fn Tracker.matched(self, time: Moment) -> List<Size> {
   for number in @waitlist.woken {
     invariant matched.all_distinct(each => each)
     invariant every each in matched {
-      not _rest.has(each) and each < @records.size and @world.is_matched(@item(each), time)
+      not _rest.has(each) and each < @states.size and @world.is_matched(@item(each), time)
     }
 
     invariant every each in @waitlist.woken {
@@ -442,7 +448,7 @@ fn Tracker.matched(self, time: Moment) -> List<Size> {
   matched.sort()
   prove matched.all_distinct(number => number)
   prove every number in matched {
-    number < @records.size and @world.is_matched(@item(number), time)
+    number < @states.size and @world.is_matched(@item(number), time)
   }
 
   prove every number in @waitlist.woken {
@@ -454,16 +460,16 @@ fn Tracker.matched(self, time: Moment) -> List<Size> {
 }
 
 fn Tracker.is_matched(self, number: Size, time: Moment) -> Bool {
-  proved require number < @records.size
+  proved require number < @states.size
   claim result == @world.is_matched(@item(number), time)
 
-  container = @records[number].awaited(time) else return false
+  container = @states[number].awaited(time) else return false
   sighting = @position(container)
-  sighting.at == time and Course.of(sighting) == Course.of(@records[number].direct)
+  sighting.at == time and Course.of(sighting) == Course.of(@states[number].direct)
 }
 
 // Returns the container that an item is absent from, unless `time` is too late to go back.
-fn Record.awaited(self, time: Moment) -> Size? {
+fn ItemState.awaited(self, time: Moment) -> Size? {
   absence = try @absence
   if time - absence.since <= leeway { absence.from } else { none }
 }
@@ -476,18 +482,18 @@ fn Tracker.wait_for_matches(edit self, time: Moment) {
   spec before = self
   woken = @waitlist.take_woken()
   for number in woken {
-    invariant @waitlist.is_below(@records.size) and @waitlist.leads_outward(@nesting.containers)
+    invariant @waitlist.is_below(@states.size) and @waitlist.leads_outward(@nesting.containers)
     invariant @waitlist.has_lists_of(before.waitlist)
     invariant every each in woken {
-      _rest.has(each) or @records[each].is_listed(each, @waitlist, @last_visits, time)
+      _rest.has(each) or @states[each].is_listed(each, @waitlist, @last_visits, time)
     }
 
-    record = @records[number]
-    container = record.awaited(time) else continue
+    state = @states[number]
+    container = state.awaited(time) else continue
 
     // Most strays are at a door, where no container will come. Listing those would be a waste.
-    if is_visited(@last_visits, record.direct.place, time) {
-      @waitlist.add(number, container, Course.of(record.direct), @nesting)
+    if is_visited(@last_visits, state.direct.place, time) {
+      @waitlist.add(number, container, Course.of(state.direct), @nesting)
     }
   }
 

@@ -152,19 +152,24 @@ proof fn going_back_apart(world: World, alone: World, feed: [Scan], item: Item) 
   }
 }
 
-proof fn returning_apart(world: World, alone: World, feed: [Scan], items: [Item]) {
+proof fn going_back_in_turn_apart(world: World, alone: World, feed: [Scan], items: [Item]) {
   require world.includes(alone, feed)
   decreases items.size
 
   spec ours = items.filter(item => is_in_feed(item, feed))
 
-  claim world.returning(items).includes(alone.returning(ours), feed)
+  claim world.going_back_in_turn(items).includes(alone.going_back_in_turn(ours), feed)
 
   if items.last() is some(last) {
     earlier = items[..items.size - 1]
     our_earlier = earlier.filter(item => is_in_feed(item, feed))
-    returning_apart(world, alone, feed, earlier)
-    going_back_apart(world.returning(earlier), alone.returning(our_earlier), feed, last)
+    going_back_in_turn_apart(world, alone, feed, earlier)
+    going_back_apart(
+      world.going_back_in_turn(earlier),
+      alone.going_back_in_turn(our_earlier),
+      feed,
+      last,
+    )
   }
 }
 
@@ -198,7 +203,7 @@ proof fn looking_apart(world: World, alone: World, feed: [Scan], time: Moment) {
     item => world.is_matched(item, time) and is_in_feed(item, feed),
   )
 
-  returning_apart(world, alone, feed, world.matched(time))
+  going_back_in_turn_apart(world, alone, feed, world.matched(time))
 }
 
 proof fn straying_apart(world: World, alone: World, feed: [Scan]) {
@@ -225,18 +230,19 @@ proof fn settling_apart(world: World, ours: [Scan], feed: [Scan], last: Scan) {
   require is_oldest_first(ours), world.includes(ready_for(ours, last), feed)
   require if ours.last() is some(own) { may_follow(own, last) }
 
-  spec sorted = world.sorted_out(last)
+  spec looked = world.after_first_look(last)
 
-  claim sorted.includes(ready_for(ours, last).sorted_out(last), feed)
-  claim if ours.last()?.at != last.at { sorted.includes(World.of(ours), feed) }
-  claim sorted.settled(last.at).includes(World.of(ours), feed)
+  claim looked.includes(ready_for(ours, last).after_first_look(last), feed)
+  claim if ours.last()?.at != last.at { looked.includes(World.of(ours), feed) }
+  claim looked.settled(last.at).includes(World.of(ours), feed)
 
   alone = ready_for(ours, last)
+  looked_alone = alone.after_first_look(last)
 
   // Both worlds get both looks, and then lose their strays.
   looking_apart(world, alone, feed, last.at)
-  looking_apart(sorted, alone.sorted_out(last), feed, last.at)
-  straying_apart(sorted.putting_back(last.at), alone.sorted_out(last).putting_back(last.at), feed)
+  looking_apart(looked, looked_alone, feed, last.at)
+  straying_apart(looked.putting_back(last.at), looked_alone.putting_back(last.at), feed)
 
   // If the feed has no scan at this time, that does nothing to its own world.
   if ours.last() is some(own) {

@@ -122,13 +122,13 @@ proof fn settling_keeps_chain(start: World, world: World, chain: [Name], then: M
     start.has_no_strays(),
     then < last.at
 
-  spec sorted = world.sorted_out(last)
+  spec looked = world.after_first_look(last)
 
-  claim sorted.keeps(start, chain, then)
-  claim sorted.putting_back(last.at).keeps(start, chain, then)
-  claim sorted.settled(last.at).keeps(start, chain, then)
+  claim looked.keeps(start, chain, then)
+  claim looked.putting_back(last.at).keeps(start, chain, then)
+  claim looked.settled(last.at).keeps(start, chain, then)
 
-  after = sorted.putting_back(last.at)
+  after = looked.putting_back(last.at)
   prove every name in chain { not after.is_stray(:container(name)) } by {
     kept_chain_infers_the_same(start, after, chain, then, name)
   }
@@ -206,7 +206,7 @@ pub proof fn stray_is_left_alone(
 
   unsettled = World.with_strays(history)
   last = history[history.size - 1]
-  world = unsettled.sorted_out(last).putting_back(own.at)
+  world = unsettled.after_first_look(last).putting_back(own.at)
   world_is_settled(history[..from], then)
   history_is_sound(history)
   around_encloses(start, item, then)

@@ -181,12 +181,12 @@ proof fn settling_keeps_link(world: World, last: Scan, packing: Scan, into: Name
       and sighting.place == packing.place
   }
 
-  spec sorted = world.sorted_out(last)
+  spec looked = world.after_first_look(last)
 
-  claim sorted.containers.get(packing.item) == into
-  claim sorted.settled(last.at).containers.get(packing.item) == into
+  claim looked.containers.get(packing.item) == into
+  claim looked.settled(last.at).containers.get(packing.item) == into
 
   settling_is_sound(world, last)
-  prove sorted.containers.get(packing.item) == into
-  prove not sorted.putting_back(last.at).is_stray(packing.item)
+  prove looked.containers.get(packing.item) == into
+  prove not looked.putting_back(last.at).is_stray(packing.item)
 }

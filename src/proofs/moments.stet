@@ -30,9 +30,13 @@ pub spec fn World.after_each(self, tied: [Scan]) -> World {
   @after_each(tied[..tied.size - 1]).after(last)
 }
 
-// `early` are the moment's scans up to the packings, and `late` are the others.
-pub spec fn World.after_moment(self, time: Moment, early: [Scan], late: [Scan]) -> World {
-  @after_each(early).putting_back(time).after_each(late).settled(time)
+pub spec fn World.after_moment(
+  self,
+  time: Moment,
+  up_to_packings: [Scan],
+  others: [Scan],
+) -> World {
+  @after_each(up_to_packings).putting_back(time).after_each(others).settled(time)
 }
 
 // Nothing is matched at a time that has none of a world's scans.
@@ -64,21 +68,21 @@ proof fn each_is_sound(world: World, time: Moment, tied: [Scan]) {
 }
 
 // By the end of a moment, only the items that were scanned in it can be strays.
-pub proof fn moment_is_sound(world: World, time: Moment, early: [Scan], late: [Scan]) {
+pub proof fn moment_is_sound(world: World, time: Moment, up_to_packings: [Scan], others: [Scan]) {
   require world.is_settled_before(time)
-  require every scan in early { scan.at == time }
-  require every scan in late { scan.at == time }
+  require every scan in up_to_packings { scan.at == time }
+  require every scan in others { scan.at == time }
 
-  spec looked = world.after_each(early).putting_back(time)
-  spec looked_again = looked.after_each(late).putting_back(time)
+  spec looked = world.after_each(up_to_packings).putting_back(time)
+  spec looked_again = looked.after_each(others).putting_back(time)
 
   claim looked_again.is_as_of(time) and looked_again.has_only_strays_at(time)
   claim looked_again.without_strays().is_as_of(time)
 
-  each_is_sound(world, time, early)
-  putting_back_is_sound(world.after_each(early), time)
-  each_is_sound(looked, time, late)
-  putting_back_is_sound(looked.after_each(late), time)
+  each_is_sound(world, time, up_to_packings)
+  putting_back_is_sound(world.after_each(up_to_packings), time)
+  each_is_sound(looked, time, others)
+  putting_back_is_sound(looked.after_each(others), time)
   no_strays_are_left(looked_again, time)
 }
 

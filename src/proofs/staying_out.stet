@@ -114,7 +114,7 @@ pub proof fn stray_stays_out(
     previous = earlier[earlier.size - 1]
     settling_keeps_out(World.with_strays(earlier), previous.at, chain, then, stray)
     settling_keeps_out(
-      World.with_strays(earlier).sorted_out(previous),
+      World.with_strays(earlier).after_first_look(previous),
       previous.at,
       chain,
       then,
@@ -131,5 +131,5 @@ pub proof fn stray_stays_out(
   scan_leaves_alone(before, scan, stray.item)
   if scan.at - stray.at <= 10m { scan_stays_away(before, scan, chain, then, stray) }
   settling_keeps_out(world, scan.at, chain, then, stray)
-  settling_keeps_out(world.sorted_out(scan), scan.at, chain, then, stray)
+  settling_keeps_out(world.after_first_look(scan), scan.at, chain, then, stray)
 }

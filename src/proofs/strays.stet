@@ -141,16 +141,16 @@ pub proof fn putting_back_is_sound(world: World, time: Moment) {
 pub proof fn settling_is_sound(world: World, last: Scan) {
   require world.is_as_of(last.at), world.has_only_strays_at(last.at)
 
-  spec sorted = world.sorted_out(last)
+  spec looked = world.after_first_look(last)
 
-  claim sorted.is_as_of(last.at) and sorted.has_only_strays_at(last.at)
-  claim sorted.putting_back(last.at).is_as_of(last.at)
-  claim sorted.putting_back(last.at).has_only_strays_at(last.at)
-  claim sorted.settled(last.at).is_as_of(last.at) and sorted.settled(last.at).has_no_strays()
+  claim looked.is_as_of(last.at) and looked.has_only_strays_at(last.at)
+  claim looked.putting_back(last.at).is_as_of(last.at)
+  claim looked.putting_back(last.at).has_only_strays_at(last.at)
+  claim looked.settled(last.at).is_as_of(last.at) and looked.settled(last.at).has_no_strays()
 
   putting_back_is_sound(world, last.at)
-  putting_back_is_sound(sorted, last.at)
-  no_strays_are_left(sorted.putting_back(last.at), last.at)
+  putting_back_is_sound(looked, last.at)
+  no_strays_are_left(looked.putting_back(last.at), last.at)
 }
 
 // `World.with_strays(history)` is this world after the last scan.

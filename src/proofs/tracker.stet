@@ -3,25 +3,25 @@
 part of tracker
 
 spec fn Tracker.item(self, number: Int) -> Item {
-  require 0 <= number < @records.size
+  require 0 <= number < @states.size
 
-  @records[number].direct.item
+  @states[number].direct.item
 }
 
-spec fn are_numbered(numbers: Map<Item, Size>, records: [Record]) -> Bool {
-  (every number, record in records { numbers.get(record.direct.item) == number })
+spec fn are_numbered(numbers: Map<Item, Size>, states: [ItemState]) -> Bool {
+  (every number, state in states { numbers.get(state.direct.item) == number })
     and every item, number in numbers {
-      number < records.size and records[number].direct.item == item
+      number < states.size and states[number].direct.item == item
     }
 }
 
 // True if emptying any container would find all that's directly inside it.
-spec fn lists_contents(records: [Record], containers: [Size?]) -> Bool {
+spec fn lists_contents(states: [ItemState], containers: [Size?]) -> Bool {
   every number, container in containers {
     if container is some(outer) {
-      outer < records.size
-        and records[outer].direct.item is :container(_)
-        and records[outer].packed.has(number)
+      outer < states.size
+        and states[outer].direct.item is :container(_)
+        and states[outer].packed.has(number)
     }
   }
 }
@@ -29,7 +29,7 @@ spec fn lists_contents(records: [Record], containers: [Size?]) -> Bool {
 spec fn mirrors(
   world: World,
   numbers: Map<Item, Size>,
-  records: [Record],
+  states: [ItemState],
   containers: [Size?],
 ) -> Bool {
   (every item: Item {
@@ -41,26 +41,26 @@ spec fn mirrors(
         or world.packings.has(item)
         or world.absences.has(item))
   })
-    and every number, record in records {
-      world.sightings.get(record.direct.item) == record.direct
-        and world.tipped_out.get(record.direct.item) == record.tipped_out
-        and world.last_scans.get(record.direct.item) == record.last_scan
-        and world.packings.get(record.direct.item) == record.packing
-        and (if record.absence is some(absence) {
-          absence.from < records.size
-            and not world.containers.has(record.direct.item)
-            and records[absence.from].packed.has(number)
-            and world.absences.get(record.direct.item) is some(ruled)
+    and every number, state in states {
+      world.sightings.get(state.direct.item) == state.direct
+        and world.tipped_out.get(state.direct.item) == state.tipped_out
+        and world.last_scans.get(state.direct.item) == state.last_scan
+        and world.packings.get(state.direct.item) == state.packing
+        and (if state.absence is some(absence) {
+          absence.from < states.size
+            and not world.containers.has(state.direct.item)
+            and states[absence.from].packed.has(number)
+            and world.absences.get(state.direct.item) is some(ruled)
             and ruled.since == absence.since
-            and records[absence.from].direct.item == :container(ruled.from)
+            and states[absence.from].direct.item == :container(ruled.from)
         } else {
-          not world.absences.has(record.direct.item)
+          not world.absences.has(state.direct.item)
         })
-        and if containers.get(number) is some(some(outer)) and outer < records.size {
-          world.containers.get(record.direct.item) is some(name)
-            and records[outer].direct.item == :container(name)
+        and if containers.get(number) is some(some(outer)) and outer < states.size {
+          world.containers.get(state.direct.item) is some(name)
+            and states[outer].direct.item == :container(name)
         } else {
-          not world.containers.has(record.direct.item)
+          not world.containers.has(state.direct.item)
         }
     }
 }
@@ -72,15 +72,15 @@ spec fn is_foreseen(scan: Scan, last_visits: Map<Name, Moment>) -> Bool {
   }
 }
 
-// True if the record's sightings come from scans that `last_visits` has taken into account.
-spec fn Record.is_sound(self, last_visits: Map<Name, Moment>) -> Bool {
+// True if the state's sightings come from scans that `last_visits` has taken into account.
+spec fn ItemState.is_sound(self, last_visits: Map<Name, Moment>) -> Bool {
   @direct == rules.sighting_of(@last_scan, @direct.item)
     and (@direct.item is :parcel(_) or is_visited(last_visits, @direct.place, @direct.at))
     and if @tipped_out is some(emptying) { is_visited(last_visits, emptying.place, emptying.at) }
 }
 
 // True if the item is on the waitlist, or can't go back at `time` or later.
-spec fn Record.is_listed(
+spec fn ItemState.is_listed(
   self,
   number: Size,
   waitlist: Waitlist,
@@ -93,7 +93,7 @@ spec fn Record.is_listed(
 }
 
 // True unless something still waits for a sighting that the item has had at `time`.
-spec fn Record.has_woken(self, number: Size, waitlist: Waitlist, time: Moment) -> Bool {
+spec fn ItemState.has_woken(self, number: Size, waitlist: Waitlist, time: Moment) -> Bool {
   (@direct.at != time or not waitlist.awaits(number, Course.of(@direct)))
     and if @tipped_out is some(emptying) and emptying.at == time {
       not waitlist.awaits(number, Course.of(emptying))
@@ -102,7 +102,7 @@ spec fn Record.has_woken(self, number: Size, waitlist: Waitlist, time: Moment) -
 
 // A container hasn't just been sighted on a course that's still awaited, or where none is scanned.
 proof fn sighting_is_noticed(tracker: Tracker, number: Size) {
-  require number < tracker.records.size, tracker.item(number) is :container(_)
+  require number < tracker.states.size, tracker.item(number) is :container(_)
   decreases rules.depth(tracker.world.containers, tracker.item(number))
 
   claim if tracker.world.position(tracker.item(number)) is some(sighting)
@@ -119,8 +119,7 @@ proof fn match_is_woken(tracker: Tracker, item: Item) {
 
   claim tracker.numbers.get(item) is some(number) and tracker.waitlist.woken.has(number)
 
-  if tracker.numbers.get(item) is some(number)
-      and tracker.records[number].absence is some(absence) {
+  if tracker.numbers.get(item) is some(number) and tracker.states[number].absence is some(absence) {
     sighting_is_noticed(tracker, absence.from)
   }
 }
@@ -134,7 +133,7 @@ proof fn same_matches(tracker: Tracker, found: [Size]) {
   spec world = tracker.world
 
   require every number in found {
-    number < tracker.records.size and world.is_matched(tracker.item(number), tracker.time)
+    number < tracker.states.size and world.is_matched(tracker.item(number), tracker.time)
   }
 
   require every number in tracker.waitlist.woken {
@@ -160,13 +159,13 @@ proof fn same_matches(tracker: Tracker, found: [Size]) {
 
 // True if `scanned` has the numbers of just those items whose last scan was made at `time`.
 spec fn Tracker.lists_scanned_at(self, time: Moment, scanned: [Size]) -> Bool {
-  (every number in scanned { number < @records.size }) and every item, number in @numbers {
+  (every number in scanned { number < @states.size }) and every item, number in @numbers {
     scanned.has(number) == (@world.sightings.get(item)?.at == time)
   }
 }
 
 proof fn same_within(tracker: Tracker, number: Size, outer: Size) {
-  require number < tracker.records.size, outer < tracker.records.size
+  require number < tracker.states.size, outer < tracker.states.size
   decreases rules.depth(tracker.world.containers, tracker.item(number))
 
   claim tracker.nesting.is_within(number, outer)
@@ -176,10 +175,10 @@ proof fn same_within(tracker: Tracker, number: Size, outer: Size) {
 }
 
 proof fn same_chain(tracker: Tracker, number: Size, around: [Size]) {
-  require number < tracker.records.size
+  require number < tracker.states.size
   require around.first() == tracker.nesting.containers[number]
   require every i, outer in around {
-    outer < tracker.records.size and tracker.nesting.containers[outer] == around.get(i + 1)
+    outer < tracker.states.size and tracker.nesting.containers[outer] == around.get(i + 1)
   }
 
   decreases around.size
