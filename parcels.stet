@@ -6,9 +6,9 @@ pub module
 import ./src/actions { Due, Facts }
 import ./src/payments
 import ./src/progress { Progress }
-import ./src/records
+import ./src/records { own_records }
 import ./src/rules { World }
-import ./src/scans
+import ./src/scans { own_scans }
 import ./src/searches
 import ./src/sightings { best_evidence }
 import ./src/tracker { Tracker }
@@ -85,10 +85,6 @@ pub fn standings(
   standings_after(scans.history(uploaded, now), records.history(recorded, now), limits, now)
 }
 
-internal spec fn own_scans(history: [Scan], parcel: Name) -> [Scan] {
-  history.filter(scan => scan.item == :parcel(parcel))
-}
-
 // What a standing owes to the parcel's own scans, which are oldest first.
 internal spec fn is_backed_by(standing: Standing, own: [Scan]) -> Bool {
   opaque
@@ -125,10 +121,6 @@ internal spec fn facts_of(standing: Standing) -> Facts {
 // What's due follows from the rest of the standing.
 internal spec fn keeps_limits(standing: Standing, limits: Limits, now: Moment) -> Bool {
   actions.is_by_rule(standing.due, standing.look_at, facts_of(standing), limits, now)
-}
-
-spec fn own_records(recorded: [Record], parcel: Name) -> [Record] {
-  recorded.filter(record => record.parcel == parcel)
 }
 
 // What a standing owes to the parcel's own records. `own` is its scans, which give its doorsteps.

@@ -4,7 +4,7 @@ import ./parcels { Limits, Record, Scan, Standing, standings }
 import ./proved_records { is_searched_out, searches_are_heeded }
 import ./src/progress
 import ./src/records
-import ./src/scans
+import ./src/scans { own_scans }
 
 // The same scans and records give the same standings, in whatever order they were uploaded, and
 // however often.
@@ -32,7 +32,8 @@ pub proof fn one_standing_each(uploaded: [Scan], limits: Limits, now: Moment, re
   claim standings(uploaded, limits, now, recorded).all_distinct(standing => standing.parcel)
 }
 
-spec fn is_own(scan: Scan, standing: Standing, now: Moment) -> Bool {
+// True if this is one of the parcel's own scans, and had been made by `now`.
+pub spec fn is_own(scan: Scan, standing: Standing, now: Moment) -> Bool {
   scan.item == :parcel(standing.parcel) and scan.at <= now
 }
 
@@ -61,7 +62,7 @@ pub proof fn direct_scan_outranks(
   }
 
   // The standing rests on the last of the parcel's scans in the history, which is its latest.
-  own = scans.history(uploaded, now).filter(scan => scan.item == :parcel(standing.parcel))
+  own = own_scans(scans.history(uploaded, now), standing.parcel)
   last = own[own.size - 1]
   prove standing.proven.at == last.at and standing.proven.place == last.place
   prove uploaded.has(last) and is_own(last, standing, now)
@@ -90,7 +91,7 @@ pub proof fn departure_is_not_hidden(
   claim standing.proven.bound_for is not none or standing.status is :delivered | :returned
 
   scans.last_is_latest(uploaded, now, :parcel(standing.parcel), departure)
-  own = scans.history(uploaded, now).filter(scan => scan.item == :parcel(standing.parcel))
+  own = own_scans(scans.history(uploaded, now), standing.parcel)
   prove parcels.is_backed_by(standing, own)
   prove own.last() is some(last) and last.event is :departed(_) | :delivered | :returned
 }
@@ -135,7 +136,7 @@ pub proof fn handover_settles_it(
   scans.last_is_latest(uploaded, now, :parcel(standing.parcel), handover)
 
   // These steps keep the search short.
-  own = scans.history(uploaded, now).filter(scan => scan.item == :parcel(standing.parcel))
+  own = own_scans(scans.history(uploaded, now), standing.parcel)
   standing_is_backed(uploaded, limits, now, recorded, standing)
   prove own.last() is some(last) and uploaded.has(last) and is_own(last, standing, now)
   prove standing.status is :delivered | :returned
@@ -169,7 +170,7 @@ pub proof fn rereads_leave_it_settled(
   claim standing.status == if handover.event is :delivered { :delivered } else { :returned }
   claim standing.due is none or (standing.due == :recovery and standing.payment is not none)
 
-  own = scans.history(uploaded, now).filter(scan => scan.item == :parcel(standing.parcel))
+  own = own_scans(scans.history(uploaded, now), standing.parcel)
   standing_is_backed(uploaded, limits, now, recorded, standing)
   prove own.has(handover) and scans.is_oldest_first(own)
   if own.find_last_where(scan => scan == handover) is some(at) {
@@ -257,7 +258,7 @@ pub proof fn attempts_are_counted(
   }
 
   standing_is_backed(uploaded, limits, now, recorded, standing)
-  own = scans.history(uploaded, now).filter(scan => scan.item == :parcel(standing.parcel))
+  own = own_scans(scans.history(uploaded, now), standing.parcel)
   counted = progress.attempt_times(own)
   counted_attempts(uploaded, now, standing)
   if are_separate_attempts(times, uploaded, standing, now) { one_in_each_span(times, counted) }
@@ -265,7 +266,7 @@ pub proof fn attempts_are_counted(
 }
 
 proof fn counted_attempts(uploaded: [Scan], now: Moment, standing: Standing) {
-  spec own = scans.history(uploaded, now).filter(scan => scan.item == :parcel(standing.parcel))
+  spec own = own_scans(scans.history(uploaded, now), standing.parcel)
 
   claim are_separate_attempts(progress.attempt_times(own), uploaded, standing, now)
   claim covers_attempts(progress.attempt_times(own), uploaded, standing, now)
@@ -385,7 +386,7 @@ pub proof fn turning_up_reopens(
 
   searches_are_heeded(uploaded, limits, now, recorded, standing)
   history = scans.history(uploaded, now)
-  own = history.filter(scan => scan.item == :parcel(standing.parcel))
+  own = own_scans(history, standing.parcel)
   prove standing.status == progress.status_by_rule(own)
   prove scans.is_oldest_first(own)
   if own.find_last_where(scan => scan.event is :sent_back | :delivered | :returned) is some(last)
@@ -413,7 +414,7 @@ pub proof fn starts_outbound(
 
   claim standing.status is :outbound
 
-  own = scans.history(uploaded, now).filter(scan => scan.item == :parcel(standing.parcel))
+  own = own_scans(scans.history(uploaded, now), standing.parcel)
   prove standing.status == progress.status_by_rule(own)
 }
 
@@ -427,7 +428,7 @@ proof fn standing_is_backed(
 ) {
   require standings(uploaded, limits, now, recorded).has(standing)
 
-  spec own = scans.history(uploaded, now).filter(scan => scan.item == :parcel(standing.parcel))
+  spec own = own_scans(scans.history(uploaded, now), standing.parcel)
 
   claim standing.status == progress.status_by_rule(own)
   claim standing.failed_attempts == progress.attempt_times(own).size

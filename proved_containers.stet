@@ -7,7 +7,7 @@ import ./parcels { Item, Limits, Name, Record, Scan, Standing, standings }
 import ./proved_records { is_searched_out, searches_are_heeded }
 import ./src/rules { World, could_match, disturbs, is_late_unpacking, latest_packing, names }
 import ./src/rules { was_left_in, was_tipped_out }
-import ./src/scans
+import ./src/scans { own_scans }
 
 // The item that a standing puts directly inside `inside[level]`: first the parcel, then its bag,
 // and so on. The last level is the outermost item, which is inside nothing.
@@ -320,6 +320,6 @@ proof fn standing_in_world(
   history = scans.history(uploaded, now)
   rules.world_is_settled(history, now)
   rules.parcel_sighting_is_last(history, standing.parcel)
-  own = history.filter(scan => scan.item == :parcel(standing.parcel))
+  own = own_scans(history, standing.parcel)
   prove own.last() is some(last) and standing.proven == rules.sighting_of(last, parcel)
 }

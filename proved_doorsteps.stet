@@ -4,13 +4,10 @@
 // they'd catch a mistake that was made in both that rule and the code.
 
 import ./parcels { Limits, Name, Record, Scan, Standing, standings }
+import ./proved { is_own }
 import ./proved_records { is_listed, searches_are_heeded, was_searched }
-import ./src/scans
+import ./src/scans { own_scans }
 import ./src/searches
-
-spec fn is_own(scan: Scan, standing: Standing, now: Moment) -> Bool {
-  scan.item == :parcel(standing.parcel) and scan.at <= now
-}
 
 spec fn was_attempted_at(place: Name, uploaded: [Scan], standing: Standing, now: Moment) -> Bool {
   any scan in uploaded {
@@ -35,7 +32,7 @@ pub proof fn doorsteps_are_left_out(
 
   searches_are_heeded(uploaded, limits, now, recorded, standing)
   doorsteps_are_real(uploaded, standing, now)
-  own = parcels.own_scans(scans.history(uploaded, now), standing.parcel)
+  own = own_scans(scans.history(uploaded, now), standing.parcel)
   prove own.has(elsewhere)
   prove searches.is_lead(standing.proven.place, standing.presumed, standing.proven, own)
     or (own.last_where(scan => not searches.is_doorstep(scan.place, own)) is some(last)
@@ -66,7 +63,7 @@ pub proof fn depot_is_searched(
 
   searches_are_heeded(uploaded, limits, now, recorded, standing)
   doorsteps_are_real(uploaded, standing, now)
-  own = parcels.own_scans(scans.history(uploaded, now), standing.parcel)
+  own = own_scans(scans.history(uploaded, now), standing.parcel)
   prove own.has(at_depot) and scans.is_oldest_first(own)
 }
 
@@ -107,7 +104,7 @@ pub proof fn no_search_is_skipped(
 }
 
 proof fn doorsteps_are_real(uploaded: [Scan], standing: Standing, now: Moment) {
-  spec own = parcels.own_scans(scans.history(uploaded, now), standing.parcel)
+  spec own = own_scans(scans.history(uploaded, now), standing.parcel)
 
   claim every scan in own { uploaded.has(scan) and is_own(scan, standing, now) }
   claim every scan in uploaded { own.has(scan) or not is_own(scan, standing, now) }

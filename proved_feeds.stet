@@ -2,9 +2,10 @@
 
 import ./parcels { Limits, Name, Record, Scan, Standing, standings }
 import ./proved_records { goes_by_scans, own_records_are_followed }
+import ./src/proofs/lists { filter_twice }
 import ./src/records
 import ./src/rules { World, is_in_feed, names }
-import ./src/scans { Item }
+import ./src/scans { Item, own_scans }
 
 // True if `uploaded` is the feed's scans, and others that name none of the same items.
 spec fn adds_unrelated_scans(uploaded: [Scan], feed: [Scan]) -> Bool {
@@ -65,11 +66,11 @@ proof fn same_scans(uploaded: [Scan], feed: [Scan], now: Moment, parcel: Name) {
   spec all = scans.history(uploaded, now)
   spec ours = scans.history(feed, now)
 
-  claim identical(parcels.own_scans(all, parcel), parcels.own_scans(ours, parcel))
+  claim identical(own_scans(all, parcel), own_scans(ours, parcel))
   claim World.of(all).inferred(:parcel(parcel)) == World.of(ours).inferred(:parcel(parcel))
   claim World.of(all).around(:parcel(parcel)) == World.of(ours).around(:parcel(parcel))
 
   scans.history_of_some(uploaded, feed, now, scan => is_in_feed(scan.item, feed))
   rules.feed_fares_the_same(all, feed, :parcel(parcel))
-  rules.filter_twice(all, scan => is_in_feed(scan.item, feed), scan => scan.item == :parcel(parcel))
+  filter_twice(all, scan => is_in_feed(scan.item, feed), scan => scan.item == :parcel(parcel))
 }

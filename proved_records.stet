@@ -6,7 +6,7 @@ import ./src/payments
 import ./src/progress
 import ./src/records
 import ./src/rules { World }
-import ./src/scans
+import ./src/scans { own_scans }
 import ./src/searches
 
 // A record changes nothing about where a parcel is or how it got there, and no parcel gains or
@@ -48,7 +48,7 @@ pub proof fn goes_by_scans(
   require standings(uploaded, limits, now, recorded).has(standing)
 
   spec history = scans.history(uploaded, now)
-  spec own = history.filter(scan => scan.item == :parcel(standing.parcel))
+  spec own = own_scans(history, standing.parcel)
 
   claim own.last() is some(last)
     and uploaded.has(last)
@@ -62,14 +62,15 @@ pub proof fn goes_by_scans(
   prove parcels.is_backed_by(standing, own)
 }
 
-spec fn is_own(record: Record, standing: Standing, now: Moment) -> Bool {
+// True if the record is for this parcel, and had been made by `now`.
+spec fn is_for(record: Record, standing: Standing, now: Moment) -> Bool {
   record.parcel == standing.parcel and record.at <= now
 }
 
 // True if the record is a payment for the parcel, and no money has come back from that time on.
 spec fn is_outstanding(paid: Record, recorded: [Record], standing: Standing, now: Moment) -> Bool {
-  is_own(paid, standing, now) and paid.event is :paid and every record in recorded {
-    not (is_own(record, standing, now) and record.event is :recovered and record.at >= paid.at)
+  is_for(paid, standing, now) and paid.event is :paid and every record in recorded {
+    not (is_for(record, standing, now) and record.event is :recovered and record.at >= paid.at)
   }
 }
 
@@ -114,7 +115,7 @@ pub proof fn payment_is_real(
       is_outstanding(paid, recorded, standing, now) and paid.at == payment.at
     })
       and payment.is_waived == any record in recorded {
-        is_own(record, standing, now) and record.event is :waived and record.at >= payment.at
+        is_for(record, standing, now) and record.event is :waived and record.at >= payment.at
       }
   }
 
@@ -146,14 +147,14 @@ pub spec fn was_searched(
   now: Moment,
 ) -> Bool {
   any record in recorded {
-    is_own(record, standing, now)
+    is_for(record, standing, now)
       and searches.crosses_off(record, place, standing.presumed, standing.proven, limits)
   }
 }
 
 // True if this is one of the places of the parcel's search, whether or not it's crossed off.
 pub spec fn is_listed(place: Name, standing: Standing, uploaded: [Scan], now: Moment) -> Bool {
-  own = parcels.own_scans(scans.history(uploaded, now), standing.parcel)
+  own = own_scans(scans.history(uploaded, now), standing.parcel)
   searches.is_listed(place, standing.presumed, standing.proven, own)
 }
 
@@ -255,11 +256,10 @@ pub proof fn own_records_are_followed(
 ) {
   require standings(uploaded, limits, now, recorded).has(standing)
 
-  spec its_records =
-    records.history(recorded, now).filter(record => record.parcel == standing.parcel)
+  spec its_records = records.own_records(records.history(recorded, now), standing.parcel)
 
-  claim every record in its_records { recorded.has(record) and is_own(record, standing, now) }
-  claim every record in recorded { its_records.has(record) or not is_own(record, standing, now) }
+  claim every record in its_records { recorded.has(record) and is_for(record, standing, now) }
+  claim every record in recorded { its_records.has(record) or not is_for(record, standing, now) }
   claim parcels.keeps_limits(standing, limits, now)
   claim payments.is_by_rule(standing.payment, its_records)
   claim if actions.is_sought(parcels.facts_of(standing), limits, now) {
@@ -267,7 +267,7 @@ pub proof fn own_records_are_followed(
       standing.look_at,
       standing.presumed,
       standing.proven,
-      parcels.own_scans(scans.history(uploaded, now), standing.parcel),
+      own_scans(scans.history(uploaded, now), standing.parcel),
       its_records,
       limits,
     )

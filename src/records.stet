@@ -38,6 +38,10 @@ pub fn history(recorded: [Record], now: Moment) -> List<Record> {
   made
 }
 
+pub spec fn own_records(recorded: [Record], parcel: Name) -> [Record] {
+  recorded.filter(record => record.parcel == parcel)
+}
+
 pub proof fn history_ignores_uploading(a: [Record], b: [Record], now: Moment) {
   require every record in a { b.has(record) }
   require every record in b { a.has(record) }
@@ -51,8 +55,8 @@ pub proof fn other_parcels_are_ignored(a: [Record], b: [Record], now: Moment, pa
   require every record in a { b.has(record) or record.parcel != parcel }
   require every record in b { a.has(record) or record.parcel != parcel }
 
-  spec a_records = history(a, now).filter(record => record.parcel == parcel)
-  spec b_records = history(b, now).filter(record => record.parcel == parcel)
+  spec a_records = own_records(history(a, now), parcel)
+  spec b_records = own_records(history(b, now), parcel)
 
   claim identical(a_records, b_records)
 

@@ -7,6 +7,7 @@
 part proofs/apart, proofs/depth, proofs/leaving, proofs/links, proofs/moments, proofs/passing
 part proofs/sources, proofs/staying_out, proofs/strays
 
+import ./proofs/lists { filter_twice }
 import ./scans { Item, Name, Scan, is_oldest_first }
 import ./sightings { Sighting }
 

@@ -130,6 +130,10 @@ pub fn history(scans: [Scan], now: Moment) -> List<Scan> {
   made
 }
 
+pub spec fn own_scans(history: [Scan], parcel: Name) -> [Scan] {
+  history.filter(scan => scan.item == :parcel(parcel))
+}
+
 pub proof fn history_ignores_uploading(a: [Scan], b: [Scan], now: Moment) {
   require every scan in a { b.has(scan) }
   require every scan in b { a.has(scan) }

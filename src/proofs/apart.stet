@@ -173,14 +173,6 @@ proof fn going_back_in_turn_apart(world: World, alone: World, feed: [Scan], item
   }
 }
 
-pub proof fn filter_twice<T: Exact>(xs: [T], first: fn(T) -> Bool, second: fn(T) -> Bool) {
-  decreases xs.size
-
-  claim identical(xs.filter(first).filter(second), xs.filter(x => first(x) and second(x)))
-
-  if xs.size > 0 { filter_twice(xs[..xs.size - 1], first, second) }
-}
-
 proof fn looking_apart(world: World, alone: World, feed: [Scan], time: Moment) {
   require world.includes(alone, feed)
 

@@ -63,7 +63,7 @@ pub proof fn inference_is_real(history: [Scan], item: Item) {
 pub proof fn parcel_sighting_is_last(history: [Scan], parcel: Name) {
   decreases history.size
 
-  claim if history.filter(scan => scan.item == :parcel(parcel)).last() is some(last) {
+  claim if scans.own_scans(history, parcel).last() is some(last) {
     World.with_strays(history).sightings.get(:parcel(parcel)) == sighting_of(last, :parcel(parcel))
   }
 
