@@ -92,7 +92,6 @@ internal spec fn is_backed_by(standing: Standing, own: [Scan]) -> Bool {
   last = own.last() else return false
   standing.proven == Sighting.of(last)
     and (standing.presumed == standing.proven or standing.presumed.at > last.at)
-    and standing.failed_attempts <= own.count(scan => scan.event is :attempted)
     and standing.failed_attempts == progress.attempt_times(own).size
     and standing.status == progress.status_by_rule(own)
     and (not standing.status.is_closed or own.any(scan => scan.event is :delivered | :returned))

@@ -3,6 +3,7 @@
 import ./parcels { Limits, Record, Scan, Standing, standings }
 import ./proved_records { is_searched_out, searches_are_heeded }
 import ./src/progress
+import ./src/proofs/backing { goes_by_own_scans }
 import ./src/records
 import ./src/scans { own_scans }
 
@@ -27,7 +28,7 @@ pub proof fn uploading_is_ignored(
   records.history_ignores_uploading(a_recorded, b_recorded, now)
 }
 
-// No parcel is searched for or paid out twice.
+// No parcel is reported twice.
 pub proof fn one_standing_each(uploaded: [Scan], limits: Limits, now: Moment, recorded: [Record]) {
   claim standings(uploaded, limits, now, recorded).all_distinct(standing => standing.parcel)
 }
@@ -62,10 +63,9 @@ pub proof fn direct_scan_outranks(
   }
 
   // The standing rests on the last of the parcel's scans in the history, which is its latest.
+  goes_by_own_scans(uploaded, limits, now, recorded, standing)
   own = own_scans(scans.history(uploaded, now), standing.parcel)
   last = own[own.size - 1]
-  prove standing.proven.at == last.at and standing.proven.place == last.place
-  prove uploaded.has(last) and is_own(last, standing, now)
 
   // None of its other scans is later.
   prove every scan in uploaded {
@@ -137,7 +137,7 @@ pub proof fn handover_settles_it(
 
   // These steps keep the search short.
   own = own_scans(scans.history(uploaded, now), standing.parcel)
-  standing_is_backed(uploaded, limits, now, recorded, standing)
+  goes_by_own_scans(uploaded, limits, now, recorded, standing)
   prove own.last() is some(last) and uploaded.has(last) and is_own(last, standing, now)
   prove standing.status is :delivered | :returned
 }
@@ -171,7 +171,7 @@ pub proof fn rereads_leave_it_settled(
   claim standing.due is none or (standing.due == :recovery and standing.payment is not none)
 
   own = own_scans(scans.history(uploaded, now), standing.parcel)
-  standing_is_backed(uploaded, limits, now, recorded, standing)
+  goes_by_own_scans(uploaded, limits, now, recorded, standing)
   prove own.has(handover) and scans.is_oldest_first(own)
   if own.find_last_where(scan => scan == handover) is some(at) {
     prove every i in at + 1..own.size { rereads(own[i], handover) }
@@ -223,7 +223,7 @@ pub proof fn no_early_return(
   }
 
   // The times are those of the attempts that were counted.
-  standing_is_backed(uploaded, limits, now, recorded, standing)
+  goes_by_own_scans(uploaded, limits, now, recorded, standing)
   counted_attempts(uploaded, now, standing)
 }
 
@@ -257,7 +257,7 @@ pub proof fn attempts_are_counted(
       and if times.size < limits.max_attempts { standing.due != :return_to_sender }
   }
 
-  standing_is_backed(uploaded, limits, now, recorded, standing)
+  goes_by_own_scans(uploaded, limits, now, recorded, standing)
   own = own_scans(scans.history(uploaded, now), standing.parcel)
   counted = progress.attempt_times(own)
   counted_attempts(uploaded, now, standing)
@@ -327,7 +327,7 @@ pub proof fn silence_is_noticed(
 
   claim if now - standing.presumed.at >= limits.lost_after { standing.due == :loss_claim }
 
-  standing_is_backed(uploaded, limits, now, recorded, standing)
+  goes_by_own_scans(uploaded, limits, now, recorded, standing)
   searches_are_heeded(uploaded, limits, now, recorded, standing)
 }
 
@@ -385,9 +385,8 @@ pub proof fn turning_up_reopens(
   }
 
   searches_are_heeded(uploaded, limits, now, recorded, standing)
-  history = scans.history(uploaded, now)
-  own = own_scans(history, standing.parcel)
-  prove standing.status == progress.status_by_rule(own)
+  own = own_scans(scans.history(uploaded, now), standing.parcel)
+  goes_by_own_scans(uploaded, limits, now, recorded, standing)
   prove scans.is_oldest_first(own)
   if own.find_last_where(scan => scan.event is :sent_back | :delivered | :returned) is some(last)
       and own[last].event is :delivered | :returned {
@@ -414,23 +413,5 @@ pub proof fn starts_outbound(
 
   claim standing.status is :outbound
 
-  own = own_scans(scans.history(uploaded, now), standing.parcel)
-  prove standing.status == progress.status_by_rule(own)
-}
-
-// Picks out what `standings` claims of one standing, so that each proof needn't search for it.
-proof fn standing_is_backed(
-  uploaded: [Scan],
-  limits: Limits,
-  now: Moment,
-  recorded: [Record],
-  standing: Standing,
-) {
-  require standings(uploaded, limits, now, recorded).has(standing)
-
-  spec own = own_scans(scans.history(uploaded, now), standing.parcel)
-
-  claim standing.status == progress.status_by_rule(own)
-  claim standing.failed_attempts == progress.attempt_times(own).size
-  claim parcels.keeps_limits(standing, limits, now)
+  goes_by_own_scans(uploaded, limits, now, recorded, standing)
 }

@@ -5,9 +5,10 @@
 
 import ./parcels { Item, Limits, Name, Record, Scan, Standing, standings }
 import ./proved_records { is_searched_out, searches_are_heeded }
+import ./src/proofs/backing { goes_by_containers }
 import ./src/rules { World, could_match, disturbs, is_late_unpacking, latest_packing, names }
 import ./src/rules { was_left_in, was_tipped_out }
-import ./src/scans { own_scans }
+import ./src/scans
 
 // The item that a standing puts directly inside `inside[level]`: first the parcel, then its bag,
 // and so on. The last level is the outermost item, which is inside nothing.
@@ -178,8 +179,8 @@ pub proof fn one_container_one_place(
   claim a.presumed.place == b.presumed.place
 
   world = World.of(scans.history(uploaded, now))
-  standing_in_world(uploaded, limits, now, recorded, a)
-  standing_in_world(uploaded, limits, now, recorded, b)
+  goes_by_containers(uploaded, limits, now, recorded, a)
+  goes_by_containers(uploaded, limits, now, recorded, b)
   rules.contents_share_a_place(world, now, :parcel(a.parcel), container)
   rules.contents_share_a_place(world, now, :parcel(b.parcel), container)
 }
@@ -214,7 +215,7 @@ pub proof fn released_parcel_stops_following(
     rules.release_lasts(history, at)
   }
 
-  standing_in_world(uploaded, limits, now, recorded, standing)
+  goes_by_containers(uploaded, limits, now, recorded, standing)
 }
 
 // True if the item has been packed before, and was scanned less than 10 minutes before `then`. That
@@ -279,7 +280,7 @@ pub proof fn stray_parcel_stops_following(
   before = scans.history(uploaded, then)
   until_stray = scans.history(uploaded, stray.at)
   scans.history_grows(uploaded, then, stray.at)
-  standing_in_world(uploaded, limits, then, recorded, earlier)
+  goes_by_containers(uploaded, limits, then, recorded, earlier)
   prove until_stray.has(stray) and 0 < before.size < until_stray.size
   prove rules.is_never_named(until_stray, before.size, earlier.inside)
   prove rules.is_never_packed(until_stray, before.size, stray.item)
@@ -295,31 +296,5 @@ pub proof fn stray_parcel_stops_following(
   scans.history_grows(uploaded, stray.at, now)
   prove identical(history[..until_stray.size], until_stray)
   rules.stray_stays_out(history, until_stray.size, earlier.inside, then, own)
-  standing_in_world(uploaded, limits, now, recorded, standing)
-}
-
-proof fn standing_in_world(
-  uploaded: [Scan],
-  limits: Limits,
-  now: Moment,
-  recorded: [Record],
-  standing: Standing,
-) {
-  require standings(uploaded, limits, now, recorded).has(standing)
-
-  spec world = World.of(scans.history(uploaded, now))
-  spec parcel = Item.parcel(standing.parcel)
-
-  claim world.is_as_of(now) and world.has_no_strays()
-  claim world.around(parcel) == standing.inside
-  claim world.sightings.get(parcel) == standing.proven
-  claim world.position(parcel)?.place == standing.presumed.place
-  claim standing.presumed == standing.proven
-    or (standing.presumed == world.inferred(parcel) and standing.presumed.at > standing.proven.at)
-
-  history = scans.history(uploaded, now)
-  rules.world_is_settled(history, now)
-  rules.parcel_sighting_is_last(history, standing.parcel)
-  own = own_scans(history, standing.parcel)
-  prove own.last() is some(last) and standing.proven == rules.sighting_of(last, parcel)
+  goes_by_containers(uploaded, limits, now, recorded, standing)
 }

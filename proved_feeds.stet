@@ -1,7 +1,7 @@
 // What users rely on when they put feeds together, stated for all that they could upload.
 
 import ./parcels { Limits, Name, Record, Scan, Standing, standings }
-import ./proved_records { goes_by_scans, own_records_are_followed }
+import ./src/proofs/backing { goes_by_containers, goes_by_limits_and_records, goes_by_own_scans }
 import ./src/proofs/lists { filter_twice }
 import ./src/records
 import ./src/rules { World, is_in_feed, names }
@@ -43,16 +43,18 @@ pub proof fn other_feeds_change_nothing(
   claim every place: Name { together.look_at.has(place) == alone.look_at.has(place) }
 
   // It has the same scans and the same containers.
-  goes_by_scans(feed, limits, now, feed_records, alone)
-  goes_by_scans(uploaded, limits, now, recorded, together)
+  goes_by_own_scans(feed, limits, now, feed_records, alone)
+  goes_by_containers(feed, limits, now, feed_records, alone)
+  goes_by_own_scans(uploaded, limits, now, recorded, together)
+  goes_by_containers(uploaded, limits, now, recorded, together)
   same_scans(uploaded, feed, now, alone.parcel)
   prove together.proven == alone.proven and together.presumed == alone.presumed
   prove together.inside == alone.inside and together.status == alone.status
   prove together.failed_attempts == alone.failed_attempts
 
   // It has the same records too.
-  own_records_are_followed(feed, limits, now, feed_records, alone)
-  own_records_are_followed(uploaded, limits, now, recorded, together)
+  goes_by_limits_and_records(feed, limits, now, feed_records, alone)
+  goes_by_limits_and_records(uploaded, limits, now, recorded, together)
   records.other_parcels_are_ignored(recorded, feed_records, now, alone.parcel)
   prove together.payment == alone.payment
   prove every place: Name { together.look_at.has(place) == alone.look_at.has(place) }

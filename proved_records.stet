@@ -1,11 +1,7 @@
 // What users rely on about searches and payments, stated for all that they could upload.
 
-import ./parcels { Limits, Name, Record, Scan, Sighting, Standing, standings }
-import ./src/actions
-import ./src/payments
-import ./src/progress
-import ./src/records
-import ./src/rules { World }
+import ./parcels { Limits, Name, Record, Scan, Standing, standings }
+import ./src/proofs/backing { goes_by_containers, goes_by_limits_and_records, goes_by_own_scans }
 import ./src/scans { own_scans }
 import ./src/searches
 
@@ -31,35 +27,13 @@ pub proof fn records_are_not_scans(
   }
 
   // The parcel has a scan, so it has a standing in both reports, and each goes by the scans alone.
-  goes_by_scans(uploaded, limits, now, recorded, standing)
+  goes_by_own_scans(uploaded, limits, now, recorded, standing)
+  goes_by_containers(uploaded, limits, now, recorded, standing)
   others = standings(uploaded, limits, now, other_records)
   if others.first_where(other => other.parcel == standing.parcel) is some(other) {
-    goes_by_scans(uploaded, limits, now, other_records, other)
+    goes_by_own_scans(uploaded, limits, now, other_records, other)
+    goes_by_containers(uploaded, limits, now, other_records, other)
   }
-}
-
-pub proof fn goes_by_scans(
-  uploaded: [Scan],
-  limits: Limits,
-  now: Moment,
-  recorded: [Record],
-  standing: Standing,
-) {
-  require standings(uploaded, limits, now, recorded).has(standing)
-
-  spec history = scans.history(uploaded, now)
-  spec own = own_scans(history, standing.parcel)
-
-  claim own.last() is some(last)
-    and uploaded.has(last)
-    and last.at <= now
-    and last.item == :parcel(standing.parcel)
-    and standing.proven == Sighting.of(last)
-  claim standing.status == progress.status_by_rule(own)
-  claim standing.failed_attempts == progress.attempt_times(own).size
-  claim parcels.follows_containers(standing, World.of(history))
-
-  prove parcels.is_backed_by(standing, own)
 }
 
 // True if the record is for this parcel, and had been made by `now`.
@@ -96,7 +70,7 @@ pub proof fn nothing_is_paid_twice(
   claim standing.due is none | some(:recovery) or is_back_in_play(standing)
   claim standing.payment is some(payment) and payment.at <= paid.at
 
-  own_records_are_followed(uploaded, limits, now, recorded, standing)
+  goes_by_limits_and_records(uploaded, limits, now, recorded, standing)
 }
 
 // A payment is only reported if it was made and is still outstanding, so nothing else can silence a
@@ -119,7 +93,7 @@ pub proof fn payment_is_real(
       }
   }
 
-  own_records_are_followed(uploaded, limits, now, recorded, standing)
+  goes_by_limits_and_records(uploaded, limits, now, recorded, standing)
 }
 
 // Money is asked back just when a paid parcel has turned up, unless that was waived.
@@ -208,7 +182,7 @@ pub proof fn searches_are_heeded(
     }
   }
 
-  own_records_are_followed(uploaded, limits, now, recorded, standing)
+  goes_by_limits_and_records(uploaded, limits, now, recorded, standing)
   if standing.look_at.first() is some(place) {
     prove standing.look_at.has(place)
     prove not was_searched(place, standing, recorded, limits, now)
@@ -238,38 +212,10 @@ pub proof fn waived_parcel_is_not_forgotten(
       and not is_missing
       and standing.failed_attempts >= limits.max_attempts)
 
-  own_records_are_followed(uploaded, limits, now, recorded, standing)
+  goes_by_limits_and_records(uploaded, limits, now, recorded, standing)
   searches_are_heeded(uploaded, limits, now, recorded, standing)
   if standing.look_at.first() is some(place) {
     prove standing.look_at.has(place)
     prove not was_searched(place, standing, recorded, limits, now)
-  }
-}
-
-// Picks out what `standings` claims of one standing's records.
-pub proof fn own_records_are_followed(
-  uploaded: [Scan],
-  limits: Limits,
-  now: Moment,
-  recorded: [Record],
-  standing: Standing,
-) {
-  require standings(uploaded, limits, now, recorded).has(standing)
-
-  spec its_records = records.own_records(records.history(recorded, now), standing.parcel)
-
-  claim every record in its_records { recorded.has(record) and is_for(record, standing, now) }
-  claim every record in recorded { its_records.has(record) or not is_for(record, standing, now) }
-  claim parcels.keeps_limits(standing, limits, now)
-  claim payments.is_by_rule(standing.payment, its_records)
-  claim if actions.is_sought(parcels.facts_of(standing), limits, now) {
-    searches.are_left(
-      standing.look_at,
-      standing.presumed,
-      standing.proven,
-      own_scans(scans.history(uploaded, now), standing.parcel),
-      its_records,
-      limits,
-    )
   }
 }

@@ -62,7 +62,6 @@ pub fn Progress.of(own: [Scan]) -> Progress {
   require not own.is_empty()
   proved require is_oldest_first(own)
   claim result.proven == Sighting.of(own[own.size - 1])
-  claim result.failed_attempts <= own.count(scan => scan.event is :attempted)
   claim result.failed_attempts == attempt_times(own).size
   claim result.status == status_by_rule(own)
   claim if result.status.is_closed { own.any(scan => scan.event is :delivered | :returned) }
