@@ -134,11 +134,7 @@ pub proof fn handover_settles_it(
   claim standing.due is none or (standing.due == :recovery and standing.payment is not none)
 
   scans.last_is_latest(uploaded, now, :parcel(standing.parcel), handover)
-
-  // These steps keep the search short.
-  own = own_scans(scans.history(uploaded, now), standing.parcel)
   goes_by_own_scans(uploaded, limits, now, recorded, standing)
-  prove own.last() is some(last) and uploaded.has(last) and is_own(last, standing, now)
   prove standing.status is :delivered | :returned
 }
 

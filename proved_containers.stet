@@ -135,7 +135,6 @@ pub proof fn container_scans_pass_down(
   rules.every_container_is_heard(World.of(history), now, :parcel(standing.parcel), container)
   rules.sightings_are_real(history, :container(container))
   prove history.has(scan)
-  prove World.of(history).sightings.get(:container(container)) is some(last) and last.at >= scan.at
 }
 
 // No scan of an unrelated item can hide a lost parcel. It's presumed where it was itself scanned,

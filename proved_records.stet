@@ -184,7 +184,6 @@ pub proof fn searches_are_heeded(
 
   goes_by_limits_and_records(uploaded, limits, now, recorded, standing)
   if standing.look_at.first() is some(place) {
-    prove standing.look_at.has(place)
     prove not was_searched(place, standing, recorded, limits, now)
   }
 }

@@ -192,12 +192,7 @@ fn Tracker.apply_each(edit self, tied: [Scan], edit scanned: List<Size>) {
   claim identical(@world, (old self).world.after_each(tied))
   claim @lists_scanned_at(@time, scanned)
 
-  for i, scan in tied {
-    invariant identical(@world, (old self).world.after_each(tied[..i]))
-    invariant @lists_scanned_at(@time, scanned)
-
-    @apply(scan, edit scanned)
-  }
+  for scan in tied { @apply(scan, edit scanned) }
 }
 
 // Adds the items that the scan names to `scanned`.

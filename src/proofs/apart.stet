@@ -274,11 +274,7 @@ proof fn replay_apart(history: [Scan], feed: [Scan]) {
   }
 
   scan_apart(before_last(history), ready_for(our_earlier, scan), feed, scan)
-  if is_in_feed(scan.item, feed) {
-    prove identical(World.with_strays(ours), ready_for(our_earlier, scan).after(scan))
-  } else {
-    prove identical(ours, our_earlier)
-  }
+  if not is_in_feed(scan.item, feed) { prove identical(ours, our_earlier) }
 }
 
 pub proof fn feed_fares_the_same(history: [Scan], feed: [Scan], item: Item) {

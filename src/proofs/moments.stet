@@ -81,6 +81,8 @@ pub proof fn moment_is_sound(world: World, time: Moment, up_to_packings: [Scan],
 
   each_is_sound(world, time, up_to_packings)
   putting_back_is_sound(world.after_each(up_to_packings), time)
+
+  // The other scans and the second look keep it so, just as the first ones did.
   each_is_sound(looked, time, others)
   putting_back_is_sound(looked.after_each(others), time)
   no_strays_are_left(looked_again, time)
