@@ -2,7 +2,8 @@
 # Tests the output and exit codes of the built program, $PROGRAM.
 set -eu
 
-examples=$(cd "$(dirname "$0")/../examples" && pwd)
+top=$(cd "$(dirname "$0")/.." && pwd)
+examples=$top/examples
 scratch=$(mktemp -d)
 trap 'rm -rf "$scratch"' EXIT
 cd "$scratch"
@@ -22,6 +23,17 @@ expect_exit() {
     exit 1
   fi
 }
+
+# Prints the block of README.md that's fenced with this language.
+readme_block() { sed -n "/^\`\`\`$1\$/,/^\`\`\`\$/p" "$top/README.md" | grep -v '^```'; }
+
+# README.md's first example runs word for word, and prints what it shows.
+mkdir tmp
+printf '#!/bin/sh\nexec "$PROGRAM" "$@"\n' > tmp/parcels
+chmod +x tmp/parcels
+readme_block sh > example
+expect_exit 0 sh example
+readme_block text | diff - out
 
 expect_exit 0 parcels "$examples/scans.jsonl"
 diff "$examples/standings.txt" out
