@@ -426,6 +426,9 @@ fn Tracker.matched(self, time: Moment) -> List<Size> {
   proved require time == @time
   claim @are_numbers_of(@world.matched(time), result)
 
+  // At most times nothing has been woken.
+  if @waitlist.woken.is_empty() { return [] }
+
   var matched = List<Size>()
   for number in @waitlist.woken {
     invariant matched.all_distinct(each => each)
