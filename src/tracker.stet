@@ -87,9 +87,11 @@ pub fn Tracker.replay(history: [Scan]) -> Tracker {
 fn first_moment(history: [Scan]) -> ([Scan], [Scan]) {
   require not history.is_empty()
 
-  tied = history[..history.find_where(scan => scan.at != history[0].at) else history.size]
-  split = tied.find_where(scan => not is_before_first_look(scan.event)) else tied.size
-  (tied[..split], tied[split..])
+  time = history[0].at
+  split = history.find_where(scan => scan.at != time or not is_before_first_look(scan.event))
+    else history.size
+  rest = history[split..]
+  (history[..split], rest[..rest.find_where(scan => scan.at != time) else rest.size])
 }
 
 // True if the event is a packing, or counts before one in a tie.
